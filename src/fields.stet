@@ -6,6 +6,7 @@
 // The checksum is CRC-16/CCITT, over the mark and the field, as on IBM's disks.
 import crc
 
+pub const mark_size = 4
 pub const checksum_size = 2
 pub const header_size = 4 + checksum_size
 

@@ -1,0 +1,22 @@
+// Disks for the other modules' tests.
+import ./description { Damage, Description }
+import ./disk { Disk }
+import ./machine { Machine }
+
+// A disk that's quick to read in a test.
+pub const small = Description {
+  rate: 250,
+  cylinders: 35,
+  spacing: 2,
+  sides: 1,
+  sectors: 5,
+  sector_size: 128,
+}
+
+pub fn small_with(damage: [Damage]) -> Description { Description { ..small, damage: copy damage } }
+
+pub fn contents_of(described: Description) -> List<u8> { disk.labeled_contents(described, "Ann") }
+
+pub fn machine_with(described: Description, carriage: Int = 37) -> Machine {
+  Machine.new(Disk.new(described, contents_of(described)), carriage)
+}
