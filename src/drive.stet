@@ -1,0 +1,103 @@
+// Works the motor and the head through the controller's registers.
+import ./controller { Command, Controller }
+import ./fields { Mark }
+import ./mechanism { Direction, Position, Rate, Side, Track, position_count }
+
+pub type Drive {
+  pub readonly now: Int = 0,  // microseconds since the driver began
+  pub readonly position: Position = 0,
+  pub readonly arrived: Direction = :outward,
+  last_clock: u32,
+  motor_started: Int? = none,
+  side: Side = 0,
+  rate: Rate = :k250,
+}
+
+pub fn Drive.new() -> Drive { Drive { last_clock: Controller.read(:clock) } }
+
+// Finds position 0 before it starts the motor, so that the search costs no revolutions.
+pub fn Drive.start(edit self) {
+  // The sensor is also on outside position 0, so only its inner edge says where the head is.
+  @step_until_home_is(false, :inward)
+  @step_until_home_is(true, :outward)
+
+  @motor_started = @now
+  @write_control()
+  @sleep(mechanism.spin_up_time)
+}
+
+// Stops the motor, and returns how long it ran.
+pub fn Drive.stop(edit self) -> Int {
+  started = @motor_started.take()
+  @write_control()
+  @now - (started else @now)
+}
+
+// Brings the head to a track, with its last step in the given direction.
+pub fn Drive.seek(edit self, track: Track, approach: Direction) {
+  @side = track.side
+  @write_control()
+  if @position == track.position and @arrived == approach { return }
+
+  run_up = track.position - approach.step - @position
+  for _ in 0..run_up.abs() {
+    @step(if run_up > 0 { :inward } else { :outward })
+  }
+
+  @step(approach)
+  @position = track.position
+  @arrived = approach
+  @sleep(mechanism.settle_time)
+}
+
+pub fn Drive.set_rate(edit self, rate: Rate) {
+  @rate = rate
+  @write_control()
+}
+
+// Reads the field after the next mark of this kind. Returns none if none comes before the deadline.
+pub fn Drive.read(edit self, mark: Mark, length: Size, deadline: Int) -> List<u8>? {
+  if deadline <= @now { return none }
+  Controller.write(:timer, u32(deadline - @now))
+  Controller.write(:length, u32(length))
+  cause = @perform(if mark is :header { :read_header } else { :read_data })
+  if cause == controller.cause_no_mark { none } else { Controller.read_buffer() }
+}
+
+fn Drive.step_until_home_is(edit self, wanted: Bool, direction: Direction) {
+  for _ in 0..=position_count {
+    is_home = Controller.read(:status) & controller.status_home != 0
+    if is_home == wanted { return }
+    @step(direction)
+  }
+
+  panic("the home sensor changes within the carriage's travel")
+}
+
+fn Drive.step(edit self, direction: Direction) {
+  _ = @perform(if direction is :inward { :step_in } else { :step_out })
+}
+
+fn Drive.sleep(edit self, time: u32) {
+  Controller.write(:timer, time)
+  _ = @perform(:sleep)
+}
+
+// Runs a command to its end, and returns the cause of its interrupt.
+fn Drive.perform(edit self, command: Command) -> u32 {
+  Controller.write(:command, command.code)
+  Controller.wait_for_interrupt()
+
+  // The clock wraps every 71 minutes, which is far longer than any command.
+  clock = Controller.read(:clock)
+  @now += clock -% @last_clock
+  @last_clock = clock
+  Controller.read(:cause)
+}
+
+fn Drive.write_control(self) {
+  motor = if @motor_started is none { 0 } else { controller.control_motor }
+  side = u32(@side) << controller.control_side_shift
+  rate = u32(Int(@rate)) << controller.control_rate_shift
+  Controller.write(:control, motor | side | rate)
+}
