@@ -1,0 +1,68 @@
+import ./controller { Controller }
+import ./simulator/description { Damage, Description }
+import ./simulator/samples { machine_with, small, small_with }
+
+const track = Track { position: 6, side: 0 }
+const sector_time = 178 * 32  // from a header's mark to the end of its data
+
+fn address_of(number: Int) -> Address {
+  Address { cylinder: 3, side: 0, number: u8(number), size_code: 0 }
+}
+
+data Heard { rate: Rate?, log: TrackLog, time: Int }
+
+// Makes one pass over cylinder 3, in which the rate may be known already.
+fn pass_over(described: Description, goal: Goal = :everything, rate: Rate? = :k250) -> Heard {
+  with Controller = machine_with(described) {
+    var drive = Drive.new(), findings = Findings.new()
+    findings.rate = rate
+    drive.start()
+    make_pass(edit drive, edit findings, track, :inward, goal)
+    [visit] = Controller.visits else panic("a pass is one visit")
+    Heard { rate: findings.rate, log: findings.on(track), time: visit.until - visit.from }
+  }
+}
+
+fn Heard.numbers(self) -> List<Int> {
+  [1, 2, 3, 4, 5].filter(number => @log.sector_at(address_of(number)) is not none)
+}
+
+test "a healthy track takes one revolution, whatever its order" (interleave: u8, skew: u8) {
+  heard = pass_over(Description { ..small, interleave, skew }, each(Goal.everything, :glance))
+
+  // The last header comes after 196 ms, and its sector is read to the end.
+  expect heard.time == 196_000 + sector_time
+  for number in 1..=5 {
+    sector = heard.log.sector_at(address_of(number)) else panic("it wasn't recovered")
+    expect sector.bytes().starts_with("Ann, cylinder 3, side 0, sector {number} ")
+  }
+}
+
+test "probing finds each rate, in less than one more revolution" {
+  described = Description { ..small, rate: each(250, 300, 500, 1000), sectors: each(4, 5) }
+  heard = pass_over(described, rate: none)
+  expect heard.rate == described.data_rate() and heard.numbers().size == described.sectors
+  expect heard.time <= 2 * revolution_time
+}
+
+test "a silent track takes a revolution, or a quarter at a glance" {
+  blank = small_with([Damage { fault: :erased }])
+  expect pass_over(blank).time == revolution_time and not pass_over(blank).log.is_formatted
+  expect pass_over(blank, :glance).time == revolution_time / 4
+  expect pass_over(blank, rate: none).time == revolution_time
+  expect pass_over(blank, rate: none).rate is none
+}
+
+// With no data mark, the next one to come is sector 3's, and it has a good checksum.
+test "a damaged sector is left out, and costs its neighbors nothing" {
+  heard = pass_over(small_with([Damage { fault: each(description.Fault.all), sectors: (2, 2) }]))
+  expect heard.numbers() == [1, 3, 4, 5]
+}
+
+// The head arrives 36 ms before sector 3, and a sector comes every 40 ms.
+test "a retry ends once its sectors have passed, even if they're still bad" {
+  described = small_with([Damage { fault: :bad_data, sectors: (4, 4) }])
+  heard = pass_over(described, :only([address_of(4), address_of(3)]))
+  expect heard.numbers() == [3]
+  expect heard.time == 76_000 + sector_time
+}
