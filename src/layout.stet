@@ -1,0 +1,94 @@
+// Works out a disk's layout from the headers that were heard.
+import ./fields { Address, SizeCode }
+import ./findings { Findings }
+import ./mechanism { Rate, Side, Spacing, Track, position_count }
+
+// A disk that seems to end short of one of these is taken to have lost its last cylinders.
+const usual_cylinder_counts = [35, 40, 77, 80]
+
+pub data Layout {
+  rate: Rate,
+  spacing: Spacing,
+  cylinders: Int,
+  sides: Int,
+  first_sector: u8,
+  last_sector: u8,
+  size_code: SizeCode,
+} where 1 <= cylinders <= position_count / spacing, 1 <= sides <= 2, first_sector <= last_sector
+
+// How many more positions say that cylinders are two steps apart than say one. Position 4, for
+// example, has cylinder 2 or cylinder 4.
+fn votes_for_double_spacing(findings: Findings) -> Int {
+  var votes = 0
+  for position in 2..position_count by 2 {
+    votes += Int(has_cylinder(findings, position, position / 2))
+    votes -= Int(has_cylinder(findings, position, position))
+  }
+
+  votes
+}
+
+fn has_cylinder(findings: Findings, position: mechanism.Position, cylinder: Int) -> Bool {
+  [0, 1].any(
+    side => findings.on(Track { position, side }).addresses
+      .any(address => address.cylinder == cylinder)
+  )
+}
+
+// With no evidence it's single spacing, which leaves no position unread.
+pub fn likely_spacing(findings: Findings) -> Spacing {
+  if votes_for_double_spacing(findings) > 0 { 2 } else { 1 }
+}
+
+// It takes two cylinders, since one may have been written with the wrong number.
+pub fn is_spacing_clear(findings: Findings) -> Bool {
+  votes_for_double_spacing(findings).abs() >= 2
+}
+
+// Returns none if no header has been read.
+pub fn infer(findings: Findings, spacing: Spacing) -> Layout? {
+  var addresses = List<Address>(), cylinders = 1, sides = 1
+  for position in 0..position_count by spacing {
+    for side in 0..2 {
+      log = findings.on(Track { position, side })
+      if not log.is_formatted { continue }
+      cylinders = position / spacing + 1
+      sides = max(sides, side + 1)
+      addresses.append(log.addresses.keys())
+    }
+  }
+
+  numbers = addresses.map(address => address.number)
+  size_codes: [SizeCode] = [0, 1, 2, 3]
+  Layout {
+    rate: try findings.rate,
+    spacing,
+    cylinders: usual_cylinder_count(cylinders, spacing),
+    sides,
+    first_sector: try numbers.min(),
+    last_sector: try numbers.max(),
+    size_code: try size_codes.max_by(code => addresses.count(address => address.size_code == code)),
+  }
+}
+
+fn usual_cylinder_count(heard: Int, spacing: Spacing) -> Int {
+  usual_cylinder_counts.first_where(count => heard <= count <= position_count / spacing) else heard
+}
+
+// The disk's tracks, in the order of its image.
+pub fn Layout.tracks(self) -> List<Track> {
+  List.filled_by(@cylinders * @sides, i => Track {
+    position: i / @sides * @spacing,
+    side: i % @sides,
+  })
+}
+
+// The addresses that belong on a track, in the order of the image.
+pub fn Layout.addresses_on(self, track: Track) -> List<Address> {
+  List.filled_by(Int(@last_sector) - @first_sector + 1, i => Address {
+    cylinder: u8(track.position / @spacing),
+    side: u8(track.side),
+    number: u8(i + @first_sector),
+    size_code: @size_code,
+  })
+}

@@ -1,0 +1,87 @@
+import ./fields { Header }
+
+// A header that was heard at a position, on the side that it names.
+data Heard {
+  position: mechanism.Position,
+  cylinder: u8,
+  side: u8 = 0,
+  number: u8 = 1,
+  size_code: u8 = 2,
+}
+
+fn findings_of(headers: [Heard]) -> Findings {
+  var found = Findings.new()
+  found.rate = :k250
+  for heard in headers {
+    bytes = [heard.cylinder, heard.side, heard.number, heard.size_code]
+    field = concat([bytes, fields.checksum(:header, bytes).be_bytes()])
+    edit log = found.on(Track { position: heard.position, side: heard.side })
+    log.is_formatted = true
+    log.note(Header.parse(field) else panic("the header is intact"))
+  }
+
+  found
+}
+
+// The spacing and whether it's clear, given the cylinders named at positions 0, 2, 4 and so on.
+fn spacing_from(cylinders: [u8]) -> (Int, Bool) {
+  found = findings_of(List.filled_by(cylinders.size, i => Heard {
+    position: 2 * i,
+    cylinder: cylinders[i],
+  }))
+
+  (likely_spacing(found), is_spacing_clear(found))
+}
+
+test spacing_from {
+  []              => (1, false)
+  [0]             => (1, false)
+  [0, 1]          => (2, false)
+  [0, 1, 2]       => (2, true)
+  [0, 2, 4]       => (1, true)
+  [0, 1, 4, 6]    => (1, false)
+  [0, 1, 4, 6, 8] => (1, true)
+  [0, 9, 9]       => (1, false)
+}
+
+test usual_cylinder_count {
+  1, 2  => 35
+  35, 2 => 35
+  36, 2 => 40
+  41, 2 => 41
+  41, 1 => 77
+  78, 1 => 80
+  84, 1 => 84
+}
+
+test "the layout covers every header, and has the commonest size" {
+  found = findings_of([
+    Heard { position: 0, cylinder: 0, number: 3, size_code: 3 },
+    Heard { position: 4, cylinder: 2, number: 2, side: 1 },
+    Heard { position: 76, cylinder: 38, number: 4 },
+  ])
+
+  layout = infer(found, 2) else panic("headers were heard")
+  expect layout == Layout {
+    rate: :k250,
+    spacing: 2,
+    cylinders: 40,
+    sides: 2,
+    first_sector: 2,
+    last_sector: 4,
+    size_code: 2,
+  }
+
+  expect layout.tracks().size == 80 and layout.tracks()[3] == Track { position: 2, side: 1 }
+  expect layout.addresses_on(Track { position: 2, side: 1 })
+    == [2, 3, 4].map(number => Address { cylinder: 1, side: 1, number: u8(number), size_code: 2 })
+}
+
+test "a side whose headers are all bad still counts" {
+  var found = findings_of([Heard { position: 0, cylinder: 0 }])
+  expect infer(found, 1)?.sides == 1
+  found.on(Track { position: 9, side: 1 }).is_formatted = true
+  expect infer(found, 1)?.sides == 2
+}
+
+expect infer(findings_of([]), 1) is none
