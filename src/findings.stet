@@ -1,11 +1,11 @@
 // All that the head has heard so far, kept by the track where it was heard.
 import ./fields { Address, Header, Sector }
-import ./mechanism { Rate, Track, position_count }
+import ./mechanism { Rate, Track, track_count }
 
 pub type Findings {
   pub rate: Rate? = none,
-  logs: List<TrackLog> = List.filled(2 * position_count, TrackLog {}),
-} where logs.size == 2 * position_count
+  logs: List<TrackLog> = List.filled(track_count, TrackLog {}),
+} where logs.size == track_count
 
 pub type TrackLog {
   pub is_formatted: Bool = false,  // Some header's mark was heard, even if the header was bad.
@@ -15,7 +15,15 @@ pub type TrackLog {
 
 pub fn Findings.new() -> Findings { Findings {} }
 
-pub fn Findings.on(self, track: Track) -> edit TrackLog { @logs[2 * track.position + track.side] }
+pub fn Findings.on(self, track: Track) -> edit TrackLog { @logs[track.index()] }
+
+pub fn Findings.is_side_formatted(self, side: mechanism.Side) -> Bool {
+  for position in 0..mechanism.position_count {
+    if @on(Track { position, side }).is_formatted { return true }
+  }
+
+  false
+}
 
 pub fn TrackLog.note(edit self, header: Header) { @addresses.add(header.address) }
 

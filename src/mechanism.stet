@@ -15,6 +15,10 @@ pub type Side = Int where 0 <= it <= 1
 // A ring on one side of the disk, named by where the head is and not by what's written there.
 pub data Track { position: Position, side: Side }
 
+pub const track_count = 2 * position_count
+
+pub fn Track.index(self) -> Int { 2 * @position + @side }
+
 // The steps from one cylinder to the next. A 40-track disk has them two apart.
 pub type Spacing = Int where 1 <= it <= 2
 
