@@ -1,0 +1,64 @@
+import ./controller { Controller }
+import ./simulator/description { Damage, Description }
+import ./simulator/samples { machine_with, small, small_with }
+
+fn job_on(described: Description) -> Rescue {
+  with Controller = machine_with(described) { rescue.run() }
+}
+
+test "a healthy disk's map is one row" {
+  job = job_on(small)
+  expect is_all_recovered(job)
+  expect map(job) == """
+    250 kbit/s, 35 double-spaced cylinders, 1 side, sectors 1-5 of 128 bytes
+    Recovered 175 of 175 sectors in 58.7 revolutions.
+
+    cylinders  side 0  passes
+         0-34  .....        1
+
+    .  recovered
+
+    """
+}
+
+test "each loss is shown with its cause and its place in the image" {
+  damage = [
+    Damage { fault: :bad_data, cylinders: (1, 2), side: 1, sectors: (2, 2) },
+    Damage { fault: :no_data_mark, cylinders: (4, 4), side: 0, sectors: (5, 5) },
+    Damage { fault: :wrong_side, cylinders: (4, 4), side: 1, sectors: (1, 1) },
+    Damage { fault: :bad_header, cylinders: (34, 34), side: 1 },
+  ]
+
+  job = job_on(Description { ..small_with(damage), sides: 2 })
+  expect not is_all_recovered(job)
+  expect map(job) == """
+    250 kbit/s, 35 double-spaced cylinders, 2 sides, sectors 1-5 of 128 bytes
+    Recovered 341 of 350 sectors in 88.7 revolutions.
+
+    cylinders  side 0  passes  side 1  passes
+            0  .....        1  .....        1
+          1-2  .....        1  .D...        1
+            3  .....        1  .....        1
+            4  ....D        1  A....        1
+         5-33  .....        1  .....        1
+           34  .....        1  HHHHH        1
+
+    .  recovered
+    D  data missing or with a bad checksum
+    A  header gives another address
+    H  header missing or with a bad checksum
+
+    These bytes of the image were lost, and are zeros:
+      2048-2175
+      3328-3455
+      5632-5887
+      44160-44799
+
+    """
+}
+
+test "a blank disk isn't called recovered" {
+  job = job_on(small_with([Damage { fault: :erased }]))
+  expect not is_all_recovered(job)
+  expect map(job) == "No sector header could be read in 181.6 revolutions.\n"
+}
