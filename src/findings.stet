@@ -11,6 +11,7 @@ pub type TrackLog {
   pub is_formatted: Bool = false,  // Some header's mark was heard, even if the header was bad.
   pub readonly addresses: Set<Address> = Set(),
   sectors: List<Sector> = [],
+  pub readonly retried: Set<Address> = Set(),  // the sectors that only a retry could read
 }
 
 pub fn Findings.new() -> Findings { Findings {} }
@@ -27,7 +28,10 @@ pub fn Findings.is_side_formatted(self, side: mechanism.Side) -> Bool {
 
 pub fn TrackLog.note(edit self, header: Header) { @addresses.add(header.address) }
 
-pub fn TrackLog.keep(edit self, take sector: Sector) { @sectors.push(sector) }
+pub fn TrackLog.keep(edit self, take sector: Sector, is_retry: Bool) {
+  if is_retry { @retried.add(sector.address) }
+  @sectors.push(sector)
+}
 
 pub fn TrackLog.sector_at(self, address: Address) -> read Sector? {
   @sectors.first_where(sector => sector.address == address)

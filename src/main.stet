@@ -9,15 +9,17 @@ import system
 import ./controller { Controller }
 import ./report
 import ./rescue { Rescue }
+import ./schedule
 import ./simulator/description { Description }
 import ./simulator/disk { Disk }
 import ./simulator/machine { Machine }
 
 // Rescues a simulated floppy disk, and saves disk.img and map.txt in FOLDER.
 data Options {
-  disk: cli.File,       // a JSON description of the disk in the drive
-  folder: cli.File,     // where to save
-  contents: cli.File?,  // what's written on the disk, in place of a label in each sector
+  disk: cli.File,                  // a JSON description of the disk in the drive
+  folder: cli.File,                // where to save
+  passes: schedule.PassLimit = 5,  // the most passes that any track may get
+  contents: cli.File?,             // what's written on the disk, in place of a label in each sector
 }
 
 Options is cli.Cli {
@@ -73,7 +75,7 @@ fn main() -> u8 {
 
   folder = options.folder.path()
   _lock = reserve(folder) catch e { return complain(not_started, "{e}") }
-  job = with Controller = take simulated { rescue.run() }
+  job = with Controller = take simulated { rescue.run(options.passes) }
   map = report.map(job)
   save(folder, job, map) catch e { return complain(not_saved, "{e}") }
   Console.print(map.trim_end())

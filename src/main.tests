@@ -47,6 +47,13 @@ test "a loss is zeros in the image, and exit code 1" with scenarios {
   })
 }
 
+test "a bad track gets five passes, unless --passes says otherwise" with scenarios {
+  with_tool(() => {
+    expect run_command("scratched usual").stdout.contains(" 0  D...         5\n")
+    expect run_command("scratched gentle --passes 2").stdout.contains(" 0  D...         2\n")
+  })
+}
+
 test "a blank disk gives a map and no image" with scenarios {
   with_tool(() => {
     expect run_command("blank out").exit_code == 1
@@ -74,6 +81,7 @@ test "bad input is refused before anything is saved" with scenarios {
       "typo out",
       "letter out",
       "healthy out --contents long",
+      "healthy out --passes 0",
     ] {
       result = run_command(line)
       expect result.exit_code == 2 and result.stdout == "" and read_file("out/map.txt") is none

@@ -46,6 +46,7 @@ fn probe_rate(edit drive: Drive) -> Rate? {
 
 fn take_sectors(edit drive: Drive, edit log: TrackLog, rate: Rate, goal: Goal) {
   start = drive.now
+  is_retry = goal is :only(_)
   var awaited = if goal is :only(addresses) { copy addresses } else { List<Address>() }
   loop {
     is_glancing = goal is :glance and not log.is_formatted
@@ -56,11 +57,11 @@ fn take_sectors(edit drive: Drive, edit log: TrackLog, rate: Rate, goal: Goal) {
     log.note(header)
     if log.sector_at(header.address) is none
         and read_sector(edit drive, header, rate) is some(sector) {
-      log.keep(sector)
+      log.keep(sector, is_retry)
     }
 
     awaited.retain(address => address != header.address)
-    if goal is :only(_) and awaited.is_empty() { return }
+    if is_retry and awaited.is_empty() { return }
   }
 }
 

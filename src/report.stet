@@ -6,7 +6,8 @@ import ./mechanism { Track }
 import ./rescue { Rescue }
 
 table Outcome   | symbol: Str | is_lost: Bool | meaning: Str {
-  recovered     | "."         | false         | "recovered"
+  recovered     | "."         | false         | "recovered on the first pass"
+  retried       | "+"         | false         | "recovered on a retry"
   bad_data      | "D"         | true          | "data missing or with a bad checksum"
   wrong_address | "A"         | true          | "header gives another address"
   no_header     | "H"         | true          | "header missing or with a bad checksum"
@@ -14,7 +15,10 @@ table Outcome   | symbol: Str | is_lost: Bool | meaning: Str {
 
 fn outcome_at(job: Rescue, track: Track, address: Address) -> Outcome {
   log = job.findings.on(track)
-  if log.sector_at(address) is not none { return :recovered }
+  if log.sector_at(address) is not none {
+    return if log.retried.has(address) { :retried } else { :recovered }
+  }
+
   if log.addresses.has(address) { return :bad_data }
   if log.addresses.any(heard => heard.number == address.number) { return :wrong_address }
   :no_header

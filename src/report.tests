@@ -3,7 +3,7 @@ import ./simulator/description { Damage, Description }
 import ./simulator/samples { machine_with, small, small_with }
 
 fn job_on(described: Description) -> Rescue {
-  with Controller = machine_with(described) { rescue.run() }
+  with Controller = machine_with(described) { rescue.run(3) }
 }
 
 test "a healthy disk's map is one row" {
@@ -16,7 +16,7 @@ test "a healthy disk's map is one row" {
     cylinders  side 0  passes
          0-34  .....        1
 
-    .  recovered
+    .  recovered on the first pass
 
     """
 }
@@ -24,6 +24,7 @@ test "a healthy disk's map is one row" {
 test "each loss is shown with its cause and its place in the image" {
   damage = [
     Damage { fault: :bad_data, cylinders: (1, 2), side: 1, sectors: (2, 2) },
+    Damage { fault: :bad_data, cylinders: (3, 3), sectors: (3, 3), unless_moving: :outward },
     Damage { fault: :no_data_mark, cylinders: (4, 4), side: 0, sectors: (5, 5) },
     Damage { fault: :wrong_side, cylinders: (4, 4), side: 1, sectors: (1, 1) },
     Damage { fault: :bad_header, cylinders: (34, 34), side: 1 },
@@ -33,17 +34,18 @@ test "each loss is shown with its cause and its place in the image" {
   expect not is_all_recovered(job)
   expect map(job) == """
     250 kbit/s, 35 double-spaced cylinders, 2 sides, sectors 1-5 of 128 bytes
-    Recovered 341 of 350 sectors in 88.7 revolutions.
+    Recovered 341 of 350 sectors in 101.3 revolutions.
 
     cylinders  side 0  passes  side 1  passes
             0  .....        1  .....        1
-          1-2  .....        1  .D...        1
-            3  .....        1  .....        1
-            4  ....D        1  A....        1
+          1-2  .....        1  .D...        3
+            3  ..+..        2  ..+..        2
+            4  ....D        3  A....        3
          5-33  .....        1  .....        1
-           34  .....        1  HHHHH        1
+           34  .....        1  HHHHH        3
 
-    .  recovered
+    .  recovered on the first pass
+    +  recovered on a retry
     D  data missing or with a bad checksum
     A  header gives another address
     H  header missing or with a bad checksum

@@ -5,7 +5,7 @@ import ./findings { Findings }
 import ./layout { Layout }
 import ./mechanism { Track }
 import ./pass
-import ./schedule { Schedule }
+import ./schedule { PassLimit, Schedule }
 
 pub type Rescue {
   pub readonly layout: Layout?,  // none if no header could be read
@@ -14,8 +14,8 @@ pub type Rescue {
   pub readonly turning_time: Int,
 }
 
-pub fn run() -> Rescue {
-  var drive = Drive.new(), findings = Findings.new(), schedule = Schedule.new()
+pub fn run(limit: PassLimit) -> Rescue {
+  var drive = Drive.new(), findings = Findings.new(), schedule = Schedule.new(limit)
   drive.start()
   while schedule.next_turn(findings, drive) is some(turn) {
     pass.make_pass(edit drive, edit findings, turn.track, turn.approach, turn.goal)

@@ -1,17 +1,34 @@
 import ./controller { Controller }
-import ./mechanism { revolution_time }
-import ./simulator/description { Damage, Description }
+import ./mechanism { Direction, revolution_time }
+import ./simulator/description { Damage, Description, Fault }
 import ./simulator/machine { Machine }
 import ./simulator/samples { contents_of, machine_with, small, small_with }
 
 // What the driver found, and what the simulated drive went through.
 data Run { rescue: Rescue, machine: Machine }
 
-fn run_on(described: Description) -> Run {
+fn run_on(described: Description, limit: PassLimit = 3) -> Run {
   var simulated = machine_with(described)
-  rescue = with Controller = edit simulated { run() }
+  rescue = with Controller = edit simulated { run(limit) }
   expect not simulated.is_motor_on() and rescue.turning_time == simulated.turning_time
+  expect_gentle(simulated.visits, limit)
   Run { rescue, machine: simulated }
+}
+
+// Checks the rules on wear against the simulated drive's own record.
+fn expect_gentle(visits: [machine.Visit], limit: Int) {
+  var approaches = Map<Track, List<Direction>>(), has_retried = false
+  for visit in visits {
+    edit earlier = approaches.get_or_insert(visit.track, [])
+    if earlier.is_empty() { expect not has_retried } else { has_retried = true }
+    expect earlier.size < limit and earlier.last() != visit.arrived
+    earlier.push(visit.arrived)
+  }
+
+  // A pass may run over to finish a sector, and the one that finds the rate may be twice as long.
+  times = visits.map(visit => visit.until - visit.from)
+  expect times.count(time => time > revolution_time * 5 / 4) <= 1
+  expect times.all(time => time <= revolution_time * 9 / 4)
 }
 
 fn Run.layout(self) -> Layout { @rescue.layout else panic("no layout was found") }
@@ -106,4 +123,88 @@ test "the layout is found although the first and last cylinders are blank" {
 test "a blank disk has no layout, after one pass everywhere" {
   done = run_on(small_with([Damage { fault: :erased }]))
   expect done.rescue.layout is none and done.machine.visits.size == mechanism.track_count
+}
+
+test "a sector that reads from one direction is rescued by the second pass, even at either end" {
+  (cylinder, unless_moving) = (each(0, 40, 83), each(Direction.all))
+  damage = Damage { fault: :bad_data, cylinders: (u8(cylinder), u8(cylinder)), unless_moving }
+  described = Description { ..small_with([damage]), cylinders: 84, spacing: 1 }
+  expect run_on(described, 2).image() == contents_of(described)
+}
+
+test "a disk that's silent from one direction is still found in full" {
+  damage = Damage { fault: :erased, unless_moving: each(Direction.all) }
+  described = Description { ..small_with([damage]), cylinders: 80, spacing: 1, sides: 2 }
+  expect run_on(described, 2).image() == contents_of(described)
+}
+
+test "a dead sector's track gets exactly its allowed passes, and its neighbors one" {
+  limit = each(1, 2, 7)
+  done =
+    run_on(small_with([Damage { fault: :bad_data, cylinders: (3, 3), sectors: (2, 2) }]), limit)
+  expect done.visits_to(6) == limit and done.visits_to(4) == 1 and done.visits_to(8) == 1
+  expect done.image() == contents_without(small, [16])
+}
+
+test "weak sectors add up over many passes" (seed: u64) {
+  damage = Damage { fault: each(Fault.all), cylinders: (5, 6), percent: 60 }
+  expect run_on(Description { ..small_with([damage]), seed }, 100).image() == contents_of(small)
+}
+
+// Flaws are kept to a few tracks, so that they often meet.
+type FlawedCylinder = u8 where it is 0..=2 | 34
+type Number = u8 where 1 <= it <= 5
+
+data Flaw {
+  fault: Fault,
+  cylinder: FlawedCylinder,
+  side: mechanism.Side,
+  from: Number,
+  to: Number,
+  unless_moving: Direction?,
+}
+
+fn Flaw.damage(self, percent: description.Percent = 100) -> Damage {
+  Damage {
+    fault: @fault,
+    cylinders: (@cylinder, @cylinder),
+    side: @side,
+    sectors: (min(@from, @to), max(@from, @to)),
+    percent,
+    unless_moving: @unless_moving,
+  }
+}
+
+// Whether the sector at this place in a two-sided image is spoiled when the head arrives this way.
+fn Flaw.spoils(self, index: Int, arrived: Direction) -> Bool {
+  number = index % 5 + 1
+  index / 10 == @cylinder
+    and index / 5 % 2 == @side
+    and min(@from, @to) <= number <= max(@from, @to)
+    and @unless_moving != arrived
+}
+
+test "exactly the sectors that read from neither direction are lost" (
+  flaws: List<Flaw>,
+  spacing: mechanism.Spacing,
+  interleave: u8,
+  skew: u8,
+) {
+  damage = flaws.map(flaw => flaw.damage())
+  described = Description { ..small, sides: 2, spacing, interleave, skew, damage }
+  lost = List
+    .filled_by(350, index => index)
+    .filter(index => Direction.all.all(arrived => flaws.any(flaw => flaw.spoils(index, arrived))))
+  expect run_on(described).image() == contents_without(described, lost)
+}
+
+test "however a disk flickers, each sector is right or is zeros" (
+  flaws: List<(Flaw, description.Percent)>,
+  seed: u64,
+) {
+  damage = flaws.map(((flaw, percent)) => flaw.damage(percent))
+  described = Description { ..small, sides: 2, seed, damage }
+  recovered = run_on(described, each(1, 4)).image()
+  lost = List.filled_by(350, index => index).filter(index => recovered[index * 128] == 0)
+  expect recovered == contents_without(described, lost)
 }

@@ -1,25 +1,32 @@
 // Decides which track gets the next pass, and counts the passes that each has had.
 import ./drive { Drive }
 import ./findings { Findings }
-import ./layout
+import ./layout { Layout }
 import ./mechanism { Direction, Spacing, Track, position_count, track_count }
 import ./pass { Goal }
 
 // Few disks are formatted from this position on.
 const first_spare_position = 80
 
+pub type PassLimit = Int where it >= 1, "must be at least 1"
+
 pub type Schedule {
+  pub readonly limit: PassLimit,
   pub readonly spacing: Spacing? = none,  // It never changes once it's known.
   passes: List<Size> = List.filled(track_count, 0),
-} where passes.size == track_count
+  approaches: List<Direction> = List.filled(track_count, :inward),  // of each track's last pass
+} where passes.size == track_count, approaches.size == track_count
 
 pub data Turn { track: Track, approach: Direction, goal: Goal }
 
-pub fn Schedule.new() -> Schedule { Schedule {} }
+pub fn Schedule.new(limit: PassLimit) -> Schedule { Schedule { limit } }
 
 pub fn Schedule.passes_over(self, track: Track) -> Size { @passes[track.index()] }
 
-pub fn Schedule.record(edit self, turn: Turn) { @passes[turn.track.index()] += 1 }
+pub fn Schedule.record(edit self, turn: Turn) {
+  @passes[turn.track.index()] += 1
+  @approaches[turn.track.index()] = turn.approach
+}
 
 // Returns none when the job is done.
 pub fn Schedule.next_turn(edit self, findings: Findings, drive: Drive) -> Turn? {
@@ -32,7 +39,29 @@ pub fn Schedule.next_turn(edit self, findings: Findings, drive: Drive) -> Turn? 
     @spacing = layout.likely_spacing(findings)
   }
 
-  first_pass(try @first_unread(try @spacing), findings, drive)
+  spacing = try @spacing
+  if @first_unread(spacing) is some(track) { return first_pass(track, findings, drive) }
+
+  // A retry may show more of the layout, such as a sector number that no first pass could read.
+  @next_retry(findings, try layout.infer(findings, spacing), drive)
+}
+
+// Retries go in rounds, so that no track is worn while another waits for its chance.
+fn Schedule.next_retry(self, findings: Findings, disk: Layout, drive: Drive) -> Turn? {
+  var turns = List<Turn>()
+  for track in disk.tracks() {
+    if @passes_over(track) >= @limit { continue }
+    missing =
+      disk.addresses_on(track).filter(address => findings.on(track).sector_at(address) is none)
+    if missing.is_empty() { continue }
+    turns.push(Turn {
+      track,
+      approach: @approaches[track.index()].opposite(),
+      goal: :only(missing),
+    })
+  }
+
+  turns.min_by(turn => (@passes_over(turn.track), (turn.track.position - drive.position).abs()))
 }
 
 fn Schedule.first_unread(self, spacing: Spacing) -> Track? {
