@@ -32,6 +32,10 @@ pub const control_rate_shift = 2
 
 pub const status_home = u32(1)  // The head is at position 0, or the step outside it.
 
+// The disk has been changed. This stays set, but it doesn't interrupt a command, so a read may
+// finish with the new disk's bytes.
+pub const status_changed = u32(2)
+
 pub const cause_done = u32(1)
 pub const cause_no_mark = u32(2)  // The timer ran out before a mark came.
 

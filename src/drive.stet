@@ -3,6 +3,9 @@ import ./controller { Command, Controller }
 import ./fields { Mark }
 import ./mechanism { Direction, Position, Rate, Side, Track, position_count }
 
+// Any call that waits for the drive may fail with this.
+pub data DiskChanged {}
+
 pub type Drive {
   pub readonly now: Int = 0,  // microseconds since the driver began
   pub readonly position: Position = 0,
@@ -92,7 +95,11 @@ fn Drive.perform(edit self, command: Command) -> u32 {
   clock = Controller.read(:clock)
   @now += clock -% @last_clock
   @last_clock = clock
-  Controller.read(:cause)
+  cause = Controller.read(:cause)
+
+  // This has to come after the command, since the disk may have been changed during it.
+  if Controller.read(:status) & controller.status_changed != 0 { fail DiskChanged {} }
+  cause
 }
 
 fn Drive.write_control(self) {

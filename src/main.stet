@@ -30,6 +30,7 @@ const all_recovered = u8(0)
 const some_lost = u8(1)
 const not_started = u8(2)
 const not_saved = u8(3)
+const disk_changed = u8(4)
 
 fn load_machine(description_file: Path, contents_file: Path?) -> Machine {
   described = json.decode_strict<Description>(io.read(description_file))
@@ -79,5 +80,6 @@ fn main() -> u8 {
   map = report.map(job)
   save(folder, job, map) catch e { return complain(not_saved, "{e}") }
   Console.print(map.trim_end())
+  if job.was_disk_changed { return disk_changed }
   if report.is_all_recovered(job) { all_recovered } else { some_lost }
 }

@@ -54,6 +54,14 @@ test "a bad track gets five passes, unless --passes says otherwise" with scenari
   })
 }
 
+test "a changed disk ends the job with exit code 4, and what came before is saved" with scenarios {
+  with_tool(() => {
+    write_file("swapped", disk_json(`"swap_after_ms": 2000`))
+    expect run_command("swapped out").exit_code == 4
+    expect saved_image().starts_with("First disk") and not saved_image().contains("Second disk")
+  })
+}
+
 test "a blank disk gives a map and no image" with scenarios {
   with_tool(() => {
     expect run_command("blank out").exit_code == 1

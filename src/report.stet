@@ -11,6 +11,7 @@ table Outcome   | symbol: Str | is_lost: Bool | meaning: Str {
   bad_data      | "D"         | true          | "data missing or with a bad checksum"
   wrong_address | "A"         | true          | "header gives another address"
   no_header     | "H"         | true          | "header missing or with a bad checksum"
+  unread        | "?"         | true          | "the disk was changed before the track's first pass was done"
 }
 
 fn outcome_at(job: Rescue, track: Track, address: Address) -> Outcome {
@@ -19,6 +20,7 @@ fn outcome_at(job: Rescue, track: Track, address: Address) -> Outcome {
     return if log.retried.has(address) { :retried } else { :recovered }
   }
 
+  if job.schedule.passes_over(track) == 0 { return :unread }
   if log.addresses.has(address) { return :bad_data }
   if log.addresses.any(heard => heard.number == address.number) { return :wrong_address }
   :no_header
@@ -38,6 +40,11 @@ pub fn is_all_recovered(job: Rescue) -> Bool {
 }
 
 pub fn map(job: Rescue) -> Text {
+  if not job.was_disk_changed { return findings_text(job) }
+  "The disk was changed, which ended the job. It may have more than is shown here.\n{findings_text(job)}"
+}
+
+fn findings_text(job: Rescue) -> Text {
   revolutions = (F64(job.turning_time) / F64(mechanism.revolution_time)).to_fixed(1)
   layout = job.layout else return "No sector header could be read in {revolutions} revolutions.\n"
 

@@ -64,3 +64,24 @@ test "a blank disk isn't called recovered" {
   expect not is_all_recovered(job)
   expect map(job) == "No sector header could be read in 181.6 revolutions.\n"
 }
+
+test "a changed disk's map says so, and shows what wasn't reached" {
+  expect map(job_on(Description { ..small, swap_after_ms: 1500 })) == """
+    The disk was changed, which ended the job. It may have more than is shown here.
+    250 kbit/s, 35 double-spaced cylinders, 1 side, sectors 1-5 of 128 bytes
+    Recovered 16 of 175 sectors in 7.0 revolutions.
+
+    cylinders  side 0  passes
+          0-2  .....        1
+            3  ??.??        0
+         4-34  ?????        0
+
+    .  recovered on the first pass
+    ?  the disk was changed before the track's first pass was done
+
+    These bytes of the image were lost, and are zeros:
+      1920-2175
+      2304-22399
+
+    """
+}

@@ -208,3 +208,24 @@ test "however a disk flickers, each sector is right or is zeros" (
   lost = List.filled_by(350, index => index).filter(index => recovered[index * 128] == 0)
   expect recovered == contents_without(described, lost)
 }
+
+// The second disk has good sectors at the very addresses that the first one lacks.
+fn expect_no_mixing(swap_after_ms: u32) {
+  damage = Damage { fault: :bad_data, cylinders: (0, 9), sectors: (2, 3) }
+  described = Description { ..small_with([damage]), swap_after_ms }
+  done = run_on(described)
+  swap_time = 1000 * Int(swap_after_ms)
+  expect done.rescue.was_disk_changed == (swap_time <= done.machine.now)
+
+  // The job ends with the command that was running, of which the longest is the spin-up.
+  expect done.machine.now <= swap_time + mechanism.spin_up_time
+  if done.rescue.layout is not none { expect not done.image().contains("Second disk") }
+}
+
+test "a disk changed at any moment of the first cylinders isn't mixed in" {
+  for ms in 0..1300 { expect_no_mixing(u32(ms)) }
+}
+
+test "a disk changed later, even during the retries, isn't mixed in" (ms: u16) {
+  expect_no_mixing(14_000 - u32(ms) % 12_000)
+}

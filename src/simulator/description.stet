@@ -26,6 +26,7 @@ pub data Description is Json {
   skew: u8 = 0,        // the slots by which each track is turned from the one before
   seed: u64 = 0,
   damage: List<Damage> = [],
+  swap_after_ms: u32? = none,  // when someone puts in another disk of the same format
 }
   where cylinders * spacing <= position_count, "the cylinders go past the head's last position",
     sectors + first_sector <= 256, "the sector numbers go past 255",

@@ -29,6 +29,14 @@ pub fn Disk.new(description: Description, take contents: List<u8>) -> Disk {
   Disk { description, contents, numbers: interleaved_numbers(description) }
 }
 
+// When this disk is swapped, in microseconds, and for which. The second one is healthy and has the
+// same format, so nothing that's read from it gives it away.
+pub fn Disk.swap(self) -> (Int, Disk)? {
+  time = 1000 * Int(try @description.swap_after_ms)
+  second = Description { ..@description, damage: [], swap_after_ms: none }
+  (time, Disk.new(second, labeled_contents(second, "Second disk")))
+}
+
 // Contents in which every sector is different, and says where it belongs.
 pub fn labeled_contents(description: Description, label: Str) -> List<u8> {
   var contents = List<u8>()

@@ -3,13 +3,14 @@
 import ../controller { Command, Controller, Reading, Setting }
 import ../fields { Mark }
 import ../mechanism { Direction, Rate, Track, position_count }
-import ./disk { Disk, Head }
+import ./disk { Disk, Field, Head }
 
 // What a read finds if it goes on past the end of a field.
 const gap_byte = u8(0x4e)
 
 pub type Machine {
   disk: Disk,
+  swap: (Int, Disk)?,
   pub readonly now: Int = 0,
   pub readonly carriage: Int,
   pub readonly arrived: Direction = :inward,
@@ -34,7 +35,7 @@ pub data Visit { track: Track, arrived: Direction, from: Int, until: Int }
 pub fn Machine.new(take disk: Disk, carriage: Int = 37) -> Machine {
   require -1 <= carriage <= position_count
 
-  Machine { disk, carriage }
+  Machine { swap: disk.swap(), disk, carriage }
 }
 
 pub fn Machine.is_motor_on(self) -> Bool { @motor_started is not none }
@@ -56,7 +57,16 @@ pub Machine is Controller {
 
   fn read(edit self, register: Reading) -> u32 {
     match register {
-      :status => if @carriage <= 0 { controller.status_home } else { 0 }
+      :status => {
+        home = if @carriage <= 0 { controller.status_home } else { 0 }
+        changed = if @swap is some((time, _)) and time <= @now {
+          controller.status_changed
+        } else {
+          0
+        }
+
+        home | changed
+      }
       :cause => replace(edit @cause, 0)
       :clock => u32.wrap(@now)
     }
@@ -110,7 +120,7 @@ fn Machine.read_field(edit self, mark: Mark) {
 
   head = Head { track: Track { position, side: @side }, arrived: @arrived, rate: @rate }
   from = @now
-  if @disk.next_field(mark, head, from, from + @timer) is some(field) {
+  if @next_field(mark, head, from + @timer) is some(field) {
     @buffer = List.filled_by(@length, i => field.bytes.get(i) else gap_byte)
     @advance_to(field.at + @rate.time_for(fields.mark_size + Int(@length)))
   } else {
@@ -119,6 +129,13 @@ fn Machine.read_field(edit self, mark: Mark) {
   }
 
   @record_wear(head.track, from)
+}
+
+// A field comes from whichever disk is in the drive when its mark passes.
+fn Machine.next_field(self, mark: Mark, head: Head, until: Int) -> Field? {
+  (time, second) = @swap else return @disk.next_field(mark, head, @now, until)
+  @disk.next_field(mark, head, @now, min(time, until))
+    else second.next_field(mark, head, max(time, @now), until)
 }
 
 fn Machine.record_wear(edit self, track: Track, from: Int) {

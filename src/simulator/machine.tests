@@ -1,5 +1,6 @@
 import sim
 import tasks
+import ./description
 import ./samples { machine_with, small }
 
 // Runs a command, and returns the cause of its interrupt.
@@ -38,6 +39,17 @@ test "the home sensor is on at the rim" with Controller = machine_with(small, 1)
   expect Controller.read(:status) == 0
   _ = perform(:step_out)
   expect Controller.read(:status) == controller.status_home
+}
+
+test "a disk swapped after a header supplies that header's data" {
+  with Controller = machine_with(description.Description { ..small, swap_after_ms: 521 }, 2) {
+    spin_up()
+    _ = perform(:read_header, 200_000, 6)
+    expect Controller.read(:status) == 0
+    expect perform(:read_data, 2000, 130) == controller.cause_done
+    expect Controller.read_buffer().starts_with("Second disk, cylinder 1, side 0, sector 4")
+    expect Controller.read(:status) == controller.status_changed
+  }
 }
 
 type Abuse = hit_stop | read_stopped | read_spinning_up | read_unsettled | wait_for_nothing
