@@ -1,6 +1,6 @@
 // All that the head has heard so far, kept by the track where it was heard.
 import ./fields { Address, Header, Sector }
-import ./mechanism { Rate, Track, track_count }
+import ./mechanism { Rate, Track, revolution_time, track_count }
 
 pub type Findings {
   pub rate: Rate? = none,
@@ -8,7 +8,8 @@ pub type Findings {
 } where logs.size == track_count
 
 pub type TrackLog {
-  pub is_formatted: Bool = false,  // Some header's mark was heard, even if the header was bad.
+  pub readonly last_mark: Int? = none,               // when a header last passed, even a bad one
+  pub readonly shortest_gap: Int = revolution_time,  // from one header to another
   pub readonly addresses: Set<Address> = Set(),
   sectors: List<Sector> = [],
   pub readonly retried: Set<Address> = Set(),  // the sectors that only a retry could read
@@ -20,13 +21,20 @@ pub fn Findings.on(self, track: Track) -> edit TrackLog { @logs[track.index()] }
 
 pub fn Findings.is_side_formatted(self, side: mechanism.Side) -> Bool {
   for position in 0..mechanism.position_count {
-    if @on(Track { position, side }).is_formatted { return true }
+    if @on(Track { position, side }).is_formatted() { return true }
   }
 
   false
 }
 
-pub fn TrackLog.note(edit self, header: Header) { @addresses.add(header.address) }
+pub fn TrackLog.is_formatted(self) -> Bool { @last_mark is not none }
+
+pub fn TrackLog.note_mark(edit self, time: Int) {
+  if @last_mark is some(before) { @shortest_gap = min(@shortest_gap, time - before) }
+  @last_mark = time
+}
+
+pub fn TrackLog.note_header(edit self, header: Header) { @addresses.add(header.address) }
 
 pub fn TrackLog.keep(edit self, take sector: Sector, is_retry: Bool) {
   if is_retry { @retried.add(sector.address) }

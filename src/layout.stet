@@ -1,7 +1,7 @@
 // Works out a disk's layout from the headers that were heard.
 import ./fields { Address, SizeCode }
 import ./findings { Findings }
-import ./mechanism { Rate, Side, Spacing, Track, position_count }
+import ./mechanism { Rate, Side, Spacing, Track, position_count, revolution_time }
 
 // A disk that seems to end short of one of these is taken to have lost its last cylinders.
 const usual_cylinder_counts = [35, 40, 77, 80]
@@ -47,28 +47,39 @@ pub fn is_spacing_clear(findings: Findings) -> Bool {
 
 // Returns none if no header has been read.
 pub fn infer(findings: Findings, spacing: Spacing) -> Layout? {
-  var addresses = List<Address>(), cylinders = 1, sides = 1
+  var addresses = List<Address>(), cylinders = 1, sides = 1, gap = revolution_time
   for position in 0..position_count by spacing {
     for side in 0..2 {
       log = findings.on(Track { position, side })
-      if not log.is_formatted { continue }
+      if not log.is_formatted() { continue }
       cylinders = position / spacing + 1
       sides = max(sides, side + 1)
+      gap = min(gap, log.shortest_gap)
       addresses.append(log.addresses.keys())
     }
   }
 
   numbers = addresses.map(address => address.number)
+  slots = (revolution_time + gap / 2) / gap
+  (first_sector, last_sector) = sector_range(try numbers.min(), try numbers.max(), slots)
   size_codes: [SizeCode] = [0, 1, 2, 3]
   Layout {
     rate: try findings.rate,
     spacing,
     cylinders: usual_cylinder_count(cylinders, spacing),
     sides,
-    first_sector: try numbers.min(),
-    last_sector: try numbers.max(),
+    first_sector,
+    last_sector,
     size_code: try size_codes.max_by(code => addresses.count(address => address.size_code == code)),
   }
+}
+
+// A scratch from hub to rim can take the same sector from every track, and then only the timing of
+// the others shows that a track has more slots than numbers. Numbers usually start at 1.
+fn sector_range(lowest: u8, highest: u8, slots: Int) -> (u8, u8) {
+  if Int(highest) - lowest + 1 >= slots { return (lowest, highest) }
+  first = if lowest >= 1 and highest <= slots { 1 } else { min(Int(lowest), 256 - slots) }
+  (u8(first), u8(first + slots - 1))
 }
 
 fn usual_cylinder_count(heard: Int, spacing: Spacing) -> Int {

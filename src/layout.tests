@@ -16,8 +16,8 @@ fn findings_of(headers: [Heard]) -> Findings {
     bytes = [heard.cylinder, heard.side, heard.number, heard.size_code]
     field = concat([bytes, fields.checksum(:header, bytes).be_bytes()])
     edit log = found.on(Track { position: heard.position, side: heard.side })
-    log.is_formatted = true
-    log.note(Header.parse(field) else panic("the header is intact"))
+    log.note_mark(0)
+    log.note_header(Header.parse(field) else panic("the header is intact"))
   }
 
   found
@@ -42,6 +42,16 @@ test spacing_from {
   [0, 1, 4, 6]    => (1, false)
   [0, 1, 4, 6, 8] => (1, true)
   [0, 9, 9]       => (1, false)
+}
+
+test sector_range {
+  1, 9, 9     => (1, 9)
+  1, 9, 1     => (1, 9)
+  1, 8, 9     => (1, 9)
+  3, 8, 9     => (1, 9)
+  0, 14, 16   => (0, 15)
+  193, 200, 9 => (193, 201)
+  249, 255, 9 => (247, 255)
 }
 
 test usual_cylinder_count {
@@ -80,7 +90,7 @@ test "the layout covers every header, and has the commonest size" {
 test "a side whose headers are all bad still counts" {
   var found = findings_of([Heard { position: 0, cylinder: 0 }])
   expect infer(found, 1)?.sides == 1
-  found.on(Track { position: 9, side: 1 }).is_formatted = true
+  found.on(Track { position: 9, side: 1 }).note_mark(0)
   expect infer(found, 1)?.sides == 2
 }
 

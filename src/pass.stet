@@ -26,7 +26,7 @@ pub fn make_pass(
   drive.seek(track, approach)
   if findings.rate is none {
     findings.rate = probe_rate(edit drive)
-    findings.on(track).is_formatted = findings.rate is not none
+    if findings.rate is not none { findings.on(track).note_mark(drive.now) }
   }
 
   if findings.rate is some(rate) {
@@ -49,12 +49,12 @@ fn take_sectors(edit drive: Drive, edit log: TrackLog, rate: Rate, goal: Goal) {
   is_retry = goal is :only(_)
   var awaited = if goal is :only(addresses) { copy addresses } else { List<Address>() }
   loop {
-    is_glancing = goal is :glance and not log.is_formatted
+    is_glancing = goal is :glance and not log.is_formatted()
     deadline = start + if is_glancing { glance_time } else { revolution_time }
     field = drive.read(:header, fields.header_size, deadline) else return
-    log.is_formatted = true
+    log.note_mark(drive.now)
     header = Header.parse(field) else continue
-    log.note(header)
+    log.note_header(header)
     if log.sector_at(header.address) is none
         and read_sector(edit drive, header, rate) is some(sector) {
       log.keep(sector, is_retry)

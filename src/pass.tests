@@ -47,7 +47,7 @@ test "probing finds each rate, in less than one more revolution" {
 
 test "a silent track takes a revolution, or a quarter at a glance" {
   blank = small_with([Damage { fault: :erased }])
-  expect pass_over(blank).time == revolution_time and not pass_over(blank).log.is_formatted
+  expect pass_over(blank).time == revolution_time and not pass_over(blank).log.is_formatted()
   expect pass_over(blank, :glance).time == revolution_time / 4
   expect pass_over(blank, rate: none).time == revolution_time
   expect pass_over(blank, rate: none).rate is none

@@ -229,3 +229,12 @@ test "a disk changed at any moment of the first cylinders isn't mixed in" {
 test "a disk changed later, even during the retries, isn't mixed in" (ms: u16) {
   expect_no_mixing(14_000 - u32(ms) % 12_000)
 }
+
+test "a sector that's gone from every track is still counted as lost" {
+  number = each(1, 3, 5)
+  described = small_with([
+    Damage { fault: each(Fault.erased, :bad_header), sectors: (u8(number), u8(number)) },
+  ])
+  expect run_on(described).image()
+    == contents_without(described, List.filled_by(35, i => 5 * i + number - 1))
+}
