@@ -40,9 +40,7 @@ pub fn Drive.stop(edit self) -> Int {
 pub fn Drive.seek(edit self, track: Track, approach: Direction) {
   @side = track.side
   @write_control()
-  if @position == track.position and @arrived == approach { return }
-
-  run_up = track.position - approach.step - @position
+  run_up = @run_up(track.position, approach) else return
   for _ in 0..run_up.abs() {
     @step(if run_up > 0 { :inward } else { :outward })
   }
@@ -51,6 +49,17 @@ pub fn Drive.seek(edit self, track: Track, approach: Direction) {
   @position = track.position
   @arrived = approach
   @sleep(mechanism.settle_time)
+}
+
+pub fn Drive.seek_time(self, track: Track, approach: Direction) -> Int {
+  run_up = @run_up(track.position, approach) else return 0
+  (run_up.abs() + 1) * mechanism.step_time + mechanism.settle_time
+}
+
+// The steps inward to where a seek's last step begins, or none if the head needn't move.
+fn Drive.run_up(self, position: Position, approach: Direction) -> Int? {
+  if @position == position and @arrived == approach { return none }
+  position - approach.step - @position
 }
 
 pub fn Drive.set_rate(edit self, rate: Rate) {

@@ -26,7 +26,9 @@ test "the head finds position 0 from anywhere, before the disk turns" {
 test "each seek ends on its track, from its direction" (seeks: List<(Track, Direction)>) {
   var drive = started_drive()
   for (track, approach) in seeks {
+    arrival = drive.now + drive.seek_time(track, approach)
     drive.seek(track, approach)
+    expect Controller.now == arrival
     _ = drive.next_header()
     expect Controller.carriage == track.position and Controller.arrived == approach
     expect Controller.visits.last()?.track == track and drive.now == Controller.now

@@ -10,7 +10,7 @@ pub type Findings {
 pub type TrackLog {
   pub readonly last_mark: Int? = none,               // when a header last passed, even a bad one
   pub readonly shortest_gap: Int = revolution_time,  // from one header to another
-  pub readonly addresses: Set<Address> = Set(),
+  pub readonly headers: Map<Address, Int> = Map(),   // when each good header's mark last came
   sectors: List<Sector> = [],
   pub readonly retried: Set<Address> = Set(),  // the sectors that only a retry could read
 }
@@ -34,7 +34,9 @@ pub fn TrackLog.note_mark(edit self, time: Int) {
   @last_mark = time
 }
 
-pub fn TrackLog.note_header(edit self, header: Header) { @addresses.add(header.address) }
+pub fn TrackLog.note_header(edit self, header: Header, time: Int) {
+  @headers[header.address] = time
+}
 
 pub fn TrackLog.keep(edit self, take sector: Sector, is_retry: Bool) {
   if is_retry { @retried.add(sector.address) }
@@ -43,4 +45,8 @@ pub fn TrackLog.keep(edit self, take sector: Sector, is_retry: Bool) {
 
 pub fn TrackLog.sector_at(self, address: Address) -> read Sector? {
   @sectors.first_where(sector => sector.address == address)
+}
+
+pub fn TrackLog.time_if_recovered(self, address: Address) -> Int? {
+  if @sector_at(address) is none { none } else { try @headers.get(address) }
 }

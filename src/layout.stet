@@ -29,10 +29,10 @@ fn votes_for_double_spacing(findings: Findings) -> Int {
 }
 
 fn has_cylinder(findings: Findings, position: mechanism.Position, cylinder: Int) -> Bool {
-  [0, 1].any(
-    side => findings.on(Track { position, side }).addresses
-      .any(address => address.cylinder == cylinder)
-  )
+  [0, 1].any(side => {
+    log = findings.on(Track { position, side })
+    log.headers.any((address, _) => address.cylinder == cylinder)
+  })
 }
 
 // With no evidence it's single spacing, which leaves no position unread.
@@ -55,7 +55,7 @@ pub fn infer(findings: Findings, spacing: Spacing) -> Layout? {
       cylinders = position / spacing + 1
       sides = max(sides, side + 1)
       gap = min(gap, log.shortest_gap)
-      addresses.append(log.addresses.keys())
+      addresses.append(log.headers.keys())
     }
   }
 
@@ -86,6 +86,8 @@ fn usual_cylinder_count(heard: Int, spacing: Spacing) -> Int {
   usual_cylinder_counts.first_where(count => heard <= count <= position_count / spacing) else heard
 }
 
+pub fn Layout.sectors_per_track(self) -> Int { Int(@last_sector) - @first_sector + 1 }
+
 // The disk's tracks, in the order of its image.
 pub fn Layout.tracks(self) -> List<Track> {
   List.filled_by(@cylinders * @sides, i => Track {
@@ -96,7 +98,7 @@ pub fn Layout.tracks(self) -> List<Track> {
 
 // The addresses that belong on a track, in the order of the image.
 pub fn Layout.addresses_on(self, track: Track) -> List<Address> {
-  List.filled_by(Int(@last_sector) - @first_sector + 1, i => Address {
+  List.filled_by(@sectors_per_track(), i => Address {
     cylinder: u8(track.position / @spacing),
     side: u8(track.side),
     number: u8(i + @first_sector),

@@ -17,7 +17,7 @@ fn findings_of(headers: [Heard]) -> Findings {
     field = concat([bytes, fields.checksum(:header, bytes).be_bytes()])
     edit log = found.on(Track { position: heard.position, side: heard.side })
     log.note_mark(0)
-    log.note_header(Header.parse(field) else panic("the header is intact"))
+    log.note_header(Header.parse(field) else panic("the header is intact"), 0)
   }
 
   found

@@ -1,6 +1,6 @@
 // One pass over a track: it takes sectors in whatever order they come, for at most a revolution.
 import ./drive { Drive }
-import ./fields { Address, Header, Sector }
+import ./fields { Header, Sector }
 import ./findings { Findings, TrackLog }
 import ./mechanism { Direction, Rate, Track, revolution_time }
 
@@ -13,8 +13,8 @@ const data_mark_window = 43
 
 pub type Goal =
   | everything
-  | glance               // everything, unless the track starts out silent
-  | only(List<Address>)  // stop once these have passed
+  | glance      // everything, unless the track starts out silent
+  | retry(Int)  // the sectors that begin within this time
 
 pub fn make_pass(
   edit drive: Drive,
@@ -46,22 +46,21 @@ fn probe_rate(edit drive: Drive) -> Rate? {
 
 fn take_sectors(edit drive: Drive, edit log: TrackLog, rate: Rate, goal: Goal) {
   start = drive.now
-  is_retry = goal is :only(_)
-  var awaited = if goal is :only(addresses) { copy addresses } else { List<Address>() }
   loop {
-    is_glancing = goal is :glance and not log.is_formatted()
-    deadline = start + if is_glancing { glance_time } else { revolution_time }
+    deadline = start + match goal {
+      :glance if not log.is_formatted() => glance_time
+      :glance | :everything => revolution_time
+      :retry(time) => time
+    }
+
     field = drive.read(:header, fields.header_size, deadline) else return
     log.note_mark(drive.now)
     header = Header.parse(field) else continue
-    log.note_header(header)
+    log.note_header(header, drive.now - rate.time_for(fields.mark_size + fields.header_size))
     if log.sector_at(header.address) is none
         and read_sector(edit drive, header, rate) is some(sector) {
-      log.keep(sector, is_retry)
+      log.keep(sector, is_retry: goal is :retry(_))
     }
-
-    awaited.retain(address => address != header.address)
-    if is_retry and awaited.is_empty() { return }
   }
 }
 

@@ -1,4 +1,5 @@
 import ./controller { Controller }
+import ./fields { Address }
 import ./simulator/description { Damage, Description }
 import ./simulator/samples { machine_with, small, small_with }
 
@@ -60,9 +61,9 @@ test "a damaged sector is left out, and costs its neighbors nothing" {
 }
 
 // The head arrives 36 ms before sector 3, and a sector comes every 40 ms.
-test "a retry ends once its sectors have passed, even if they're still bad" {
+test "a retry ends with the last sector that begins in its time" {
   described = small_with([Damage { fault: :bad_data, sectors: (4, 4) }])
-  heard = pass_over(described, :only([address_of(4), address_of(3)]))
+  heard = pass_over(described, :retry(76_001))
   expect heard.numbers() == [3]
   expect heard.time == 76_000 + sector_time
 }

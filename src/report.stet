@@ -21,8 +21,8 @@ fn outcome_at(job: Rescue, track: Track, address: Address) -> Outcome {
   }
 
   if job.schedule.passes_over(track) == 0 { return :unread }
-  if log.addresses.has(address) { return :bad_data }
-  if log.addresses.any(heard => heard.number == address.number) { return :wrong_address }
+  if log.headers.has(address) { return :bad_data }
+  if log.headers.any((heard, _) => heard.number == address.number) { return :wrong_address }
   :no_header
 }
 

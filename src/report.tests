@@ -34,7 +34,7 @@ test "each loss is shown with its cause and its place in the image" {
   expect not is_all_recovered(job)
   expect map(job) == """
     250 kbit/s, 35 double-spaced cylinders, 2 sides, sectors 1-5 of 128 bytes
-    Recovered 341 of 350 sectors in 101.3 revolutions.
+    Recovered 341 of 350 sectors in 96.9 revolutions.
 
     cylinders  side 0  passes  side 1  passes
             0  .....        1  .....        1

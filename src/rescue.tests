@@ -238,3 +238,12 @@ test "a sector that's gone from every track is still counted as lost" {
   expect run_on(described).image()
     == contents_without(described, List.filled_by(35, i => 5 * i + number - 1))
 }
+
+// Taking the tracks as they lie would wait half a revolution for each, on average.
+test "scattered retries take under a third of a revolution each" {
+  healthy = Description { ..small, cylinders: 40, sides: 2, sectors: 16, skew: 5 }
+  damage = Damage { fault: each(Fault.bad_data, :erased), sectors: (7, 7) }
+  scratched = Description { ..healthy, damage: [damage] }
+  retry_time = run_on(scratched, 2).rescue.turning_time - run_on(healthy).rescue.turning_time
+  expect retry_time < 80 * revolution_time / 3
+}

@@ -2,7 +2,7 @@
 import ./drive { Drive }
 import ./findings { Findings }
 import ./layout { Layout }
-import ./mechanism { Direction, Spacing, Track, position_count, track_count }
+import ./mechanism { Direction, Spacing, Track, revolution_time, track_count }
 import ./pass { Goal }
 
 // Few disks are formatted from this position on.
@@ -46,22 +46,37 @@ pub fn Schedule.next_turn(edit self, findings: Findings, drive: Drive) -> Turn? 
   @next_retry(findings, try layout.infer(findings, spacing), drive)
 }
 
-// Retries go in rounds, so that no track is worn while another waits for its chance.
+// Retries go in rounds, so that no track is worn while another waits for its chance. Within a
+// round, the next is the one that would be over soonest.
 fn Schedule.next_retry(self, findings: Findings, disk: Layout, drive: Drive) -> Turn? {
-  var turns = List<Turn>()
+  var choices = List<(Turn, Int)>()
   for track in disk.tracks() {
     if @passes_over(track) >= @limit { continue }
-    missing =
-      disk.addresses_on(track).filter(address => findings.on(track).sector_at(address) is none)
-    if missing.is_empty() { continue }
-    turns.push(Turn {
-      track,
-      approach: @approaches[track.index()].opposite(),
-      goal: :only(missing),
-    })
+    log = findings.on(track)
+    recovered = disk.addresses_on(track).filter_map(address => log.time_if_recovered(address))
+    if recovered.size == disk.sectors_per_track() { continue }
+
+    approach = @approaches[track.index()].opposite()
+    seek_time = drive.seek_time(track, approach)
+    listening = listening_time(recovered, disk.sectors_per_track(), drive.now + seek_time)
+    choices.push((Turn { track, approach, goal: :retry(listening) }, seek_time + listening))
   }
 
-  turns.min_by(turn => (@passes_over(turn.track), (turn.track.position - drive.position).abs()))
+  choices.min_by(((turn, time)) => (@passes_over(turn.track), time))?.0
+}
+
+// How long a retry has to listen for every missing header to pass, given when the recovered sectors
+// passed. A missing one may never have been heard, so this goes by where it can't be: it takes a
+// revolution, and cuts off the slots at its end that are known to be done.
+fn listening_time(recovered: [Int], slots: Int, arrival: Int) -> Int {
+  clearance = revolution_time / slots * 99 / 100  // Headers are a slot apart, to within 1%.
+  var end = revolution_time
+  for wait in reverse recovered.map(time => (time - arrival).floor_mod(revolution_time)).sorted() {
+    if wait + clearance < end { break }
+    end = wait - clearance
+  }
+
+  end
 }
 
 fn Schedule.first_unread(self, spacing: Spacing) -> Track? {
