@@ -50,7 +50,7 @@ test "a sector gives back its bytes, and is refused if any bit is wrong" {
   bytes = List.filled_by(128, i => u8(i))
   field = sealed_field(:payload, bytes)
   sector = Sector.verify(header_for(0), field) else panic("the field is intact")
-  expect sector.bytes() == bytes and sector.address == header_for(0).address
+  expect sector.bytes() == bytes and sector.header.address == header_for(0).address
   for bit in 0..field.size * 8 {
     expect Sector.verify(header_for(0), with_bit_flipped(field, bit)) is none
   }

@@ -39,12 +39,15 @@ pub fn TrackLog.note_header(edit self, header: Header, time: Int) {
 }
 
 pub fn TrackLog.keep(edit self, take sector: Sector, is_retry: Bool) {
-  if is_retry { @retried.add(sector.address) }
+  if is_retry { @retried.add(sector.header.address) }
   @sectors.push(sector)
 }
 
 pub fn TrackLog.sector_at(self, address: Address) -> read Sector? {
-  @sectors.first_where(sector => sector.address == address)
+  claim if result is some(sector) { sector.header.address == address }
+  claim (result is not none) == @sectors.any(sector => sector.header.address == address)
+
+  @sectors.first_where(sector => sector.header.address == address)
 }
 
 pub fn TrackLog.time_if_recovered(self, address: Address) -> Int? {
