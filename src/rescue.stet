@@ -16,9 +16,38 @@ pub type Rescue {
 }
 
 pub fn run(limit: PassLimit) -> Rescue {
+  // No track gets more passes than it's allowed, and nothing is read outside a pass.
+  claim before pass.make_pass(track: track) { passes_made(track) < limit }
+  claim never uses Drive.read except [pass.make_pass]
+
+  // No track is retried until every track has had a pass.
+  claim before pass.make_pass(track: track) {
+    if passes_made(track) > 0 {
+      last layout.likely_spacing returned spacing and has_read_every_track(spacing)
+    }
+  }
+
+  // A job that isn't cut short leaves no track out.
+  claim if not result.was_disk_changed {
+    result.schedule.spacing is some(spacing) and has_read_every_track(spacing)
+  }
+
   var drive = Drive.new(), findings = Findings.new(), schedule = Schedule.new(limit)
   var was_disk_changed = false
-  read_disk(edit drive, edit findings, edit schedule) catch DiskChanged(_) {
+  {
+    drive.start()
+    loop {
+      invariant schedule.limit == limit
+      invariant every track: Track { passes_made(track) == schedule.passes_over(track) }
+      invariant if schedule.spacing is some(spacing) {
+        last layout.likely_spacing returned found and found == spacing
+      }
+
+      turn = schedule.next_turn(findings, drive) else break
+      pass.make_pass(edit drive, edit findings, turn.track, turn.approach, turn.goal)
+      schedule.record(turn)
+    }
+  } catch DiskChanged(_) {
     was_disk_changed = true
   }
 
@@ -33,11 +62,11 @@ pub fn run(limit: PassLimit) -> Rescue {
   }
 }
 
-fn read_disk(edit drive: Drive, edit findings: Findings, edit schedule: Schedule) {
-  drive.start()
-  while schedule.next_turn(findings, drive) is some(turn) {
-    pass.make_pass(edit drive, edit findings, turn.track, turn.approach, turn.goal)
-    schedule.record(turn)
+spec fn passes_made(over: Track) -> Int { pass.make_pass(track: over).calls.size }
+
+spec fn has_read_every_track(spacing: mechanism.Spacing) -> Bool {
+  every track: Track {
+    if track.position % spacing == 0 { passes_made(track) > 0 }
   }
 }
 

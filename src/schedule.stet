@@ -30,6 +30,13 @@ pub fn Schedule.record(edit self, turn: Turn) {
 
 // Returns none when the job is done.
 pub fn Schedule.next_turn(edit self, findings: Findings, drive: Drive) -> Turn? {
+  claim @limit == old @limit and @passes == old @passes
+  claim if old @spacing is not none { @spacing == old @spacing }
+  claim if result is some(turn) { @passes_over(turn.track) < @limit }
+  claim if result is none or (result is some(turn) and @passes_over(turn.track) > 0) {
+    @spacing is some(spacing) and @has_read_every_track(spacing)
+  }
+
   // Even positions have cylinders at either spacing, so only they are read until it's known.
   if @spacing is none {
     if not layout.is_spacing_clear(findings) and @first_unread(2) is some(track) {
@@ -49,6 +56,8 @@ pub fn Schedule.next_turn(edit self, findings: Findings, drive: Drive) -> Turn? 
 // Retries go in rounds, so that no track is worn while another waits for its chance. Within a
 // round, the next is the one that would be over soonest.
 fn Schedule.next_retry(self, findings: Findings, disk: Layout, drive: Drive) -> Turn? {
+  claim if result is some(turn) { @passes_over(turn.track) < @limit }
+
   var choices = List<(Turn, Int)>()
   for track in disk.tracks() {
     if @passes_over(track) >= @limit { continue }
@@ -80,12 +89,24 @@ fn listening_time(recovered: [Int], slots: Int, arrival: Int) -> Int {
 }
 
 fn Schedule.first_unread(self, spacing: Spacing) -> Track? {
+  claim if result is some(track) {
+    @passes_over(track) == 0
+  } else {
+    @has_read_every_track(spacing)
+  }
+
   for index, passes in @passes {
     track = Track { position: index / 2, side: index % 2 }
     if passes == 0 and track.position % spacing == 0 { return track }
   }
 
   none
+}
+
+pub spec fn Schedule.has_read_every_track(self, spacing: Spacing) -> Bool {
+  every track: Track {
+    if track.position % spacing == 0 { @passes_over(track) > 0 }
+  }
 }
 
 fn first_pass(track: Track, findings: Findings, drive: Drive) -> Turn {
