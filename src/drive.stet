@@ -6,6 +6,12 @@ import ./mechanism { Direction, Position, Rate, Side, Track, position_count }
 // Any call that waits for the drive may fail with this.
 pub data DiskChanged {}
 
+pub spec fn is_change_seen() -> Bool {
+  any Controller.read(register) returned value {
+    register is :status and value & controller.status_changed != 0
+  }
+}
+
 pub type Drive {
   pub readonly now: Int = 0,  // microseconds since the driver began
   pub readonly position: Position = 0,
@@ -78,7 +84,7 @@ pub fn Drive.read(edit self, mark: Mark, length: Size, deadline: Int) -> List<u8
 
 fn Drive.step_until_home_is(edit self, wanted: Bool, direction: Direction) {
   for _ in 0..=position_count {
-    is_home = Controller.read(:status) & controller.status_home != 0
+    is_home = read_status() & controller.status_home != 0
     if is_home == wanted { return }
     @step(direction)
   }
@@ -97,6 +103,8 @@ fn Drive.sleep(edit self, time: u32) {
 
 // Runs a command to its end, and returns the cause of its interrupt.
 fn Drive.perform(edit self, command: Command) -> u32 {
+  claim fails == is_change_seen()
+
   Controller.write(:command, command.code)
   Controller.wait_for_interrupt()
 
@@ -107,8 +115,14 @@ fn Drive.perform(edit self, command: Command) -> u32 {
   cause = Controller.read(:cause)
 
   // This has to come after the command, since the disk may have been changed during it.
-  if Controller.read(:status) & controller.status_changed != 0 { fail DiskChanged {} }
+  _ = read_status()
   cause
+}
+
+fn read_status() -> u32 {
+  status = Controller.read(:status)
+  if status & controller.status_changed != 0 { fail DiskChanged {} }
+  status
 }
 
 fn Drive.write_control(self) {

@@ -14,6 +14,9 @@ import ./simulator/description { Description }
 import ./simulator/disk { Disk }
 import ./simulator/machine { Machine }
 
+// The rules that `rescue.run` proves cover all that's done to the drive.
+claim never uses Controller except [rescue.run]
+
 // Rescues a simulated floppy disk, and saves disk.img and map.txt in FOLDER.
 data Options {
   disk: cli.File,                  // a JSON description of the disk in the drive

@@ -1,5 +1,5 @@
 // One pass over a track: it takes sectors in whatever order they come, for at most a revolution.
-import ./drive { Drive }
+import ./drive { Drive, is_change_seen }
 import ./fields { Header, Sector }
 import ./findings { Findings, TrackLog }
 import ./mechanism { Direction, Rate, Track, revolution_time }
@@ -23,6 +23,8 @@ pub fn make_pass(
   approach: Direction,
   goal: Goal,
 ) {
+  claim fails == is_change_seen()
+
   drive.seek(track, approach)
   if findings.rate is none {
     findings.rate = probe_rate(edit drive)
@@ -36,6 +38,8 @@ pub fn make_pass(
 
 // Tries each rate in turn, which takes a revolution at most, and leaves the drive at the one found.
 fn probe_rate(edit drive: Drive) -> Rate? {
+  claim fails == is_change_seen()
+
   for rate in Rate.all {
     drive.set_rate(rate)
     if drive.read(:header, fields.header_size, drive.now + glance_time) is not none { return rate }
@@ -45,6 +49,8 @@ fn probe_rate(edit drive: Drive) -> Rate? {
 }
 
 fn take_sectors(edit drive: Drive, edit log: TrackLog, rate: Rate, goal: Goal) {
+  claim fails == is_change_seen()
+
   start = drive.now
   loop {
     deadline = start + match goal {

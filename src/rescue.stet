@@ -1,5 +1,6 @@
 // The whole job, from starting the motor to stopping it.
-import ./drive { DiskChanged, Drive }
+import ./controller { Controller }
+import ./drive { DiskChanged, Drive, is_change_seen }
 import ./fields { Address, Sector }
 import ./findings { Findings }
 import ./layout { Layout }
@@ -31,6 +32,25 @@ pub fn run(limit: PassLimit) -> Rescue {
   claim if not result.was_disk_changed {
     result.schedule.spacing is some(spacing) and has_read_every_track(spacing)
   }
+
+  // A sector is kept only if the drive has said, since it was read, that the disk is still the
+  // same.
+  claim before findings.TrackLog.keep(_, _, _) {
+    not is_change_seen()
+      and after Controller.wait_for_interrupt returned _ { Controller.read(:status) called }
+  }
+
+  // A change ends the job, and is reported.
+  claim before Controller.write(register, _) {
+    if is_change_seen() { register is not :command }
+  }
+
+  claim result.was_disk_changed == is_change_seen()
+
+  // The motor is left off.
+  claim last Controller.write(register, value) returned _
+    and register is :control
+    and value & controller.control_motor == 0
 
   var drive = Drive.new(), findings = Findings.new(), schedule = Schedule.new(limit)
   var was_disk_changed = false

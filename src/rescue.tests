@@ -1,4 +1,3 @@
-import ./controller { Controller }
 import ./mechanism { Direction, revolution_time }
 import ./simulator/description { Damage, Description, Fault }
 import ./simulator/machine { Machine }
