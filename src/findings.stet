@@ -11,9 +11,10 @@ pub type TrackLog {
   pub readonly last_mark: Int? = none,               // when a header last passed, even a bad one
   pub readonly shortest_gap: Int = revolution_time,  // from one header to another
   pub readonly headers: Map<Address, Int> = Map(),   // when each good header's mark last came
-  sectors: List<Sector> = [],
-  pub readonly retried: Set<Address> = Set(),  // the sectors that only a retry could read
+  pub readonly retried: Set<Address> = Set(),        // the sectors that only a retry could read
+  sectors: Map<Address, Sector> = Map(),
 }
+  claim every address, sector in @sectors { sector.header.address == address }
 
 pub fn Findings.new() -> Findings { Findings {} }
 
@@ -39,15 +40,16 @@ pub fn TrackLog.note_header(edit self, header: Header, time: Int) {
 }
 
 pub fn TrackLog.keep(edit self, take sector: Sector, is_retry: Bool) {
-  if is_retry { @retried.add(sector.header.address) }
-  @sectors.push(sector)
+  address = sector.header.address
+  if is_retry { @retried.add(address) }
+  @sectors[address] = sector
 }
 
 pub fn TrackLog.sector_at(self, address: Address) -> read Sector? {
   claim if result is some(sector) { sector.header.address == address }
-  claim (result is not none) == @sectors.any(sector => sector.header.address == address)
+  claim (result is not none) == @sectors.has(address)
 
-  @sectors.first_where(sector => sector.header.address == address)
+  @sectors.get(address)
 }
 
 pub fn TrackLog.time_if_recovered(self, address: Address) -> Int? {
