@@ -86,6 +86,10 @@ fn usual_cylinder_count(heard: Int, spacing: Spacing) -> Int {
   usual_cylinder_counts.first_where(count => heard <= count <= position_count / spacing) else heard
 }
 
+pub fn Layout.is_spacing_confirmed(self, findings: Findings) -> Bool {
+  is_spacing_clear(findings) and likely_spacing(findings) == @spacing
+}
+
 pub fn Layout.sectors_per_track(self) -> Int { Int(@last_sector) - @first_sector + 1 }
 
 // The disk's tracks, in the order of its image.

@@ -40,24 +40,26 @@ pub fn is_all_recovered(job: Rescue) -> Bool {
 }
 
 pub fn map(job: Rescue) -> Text {
-  if not job.was_disk_changed { return findings_text(job) }
-  "The disk was changed, which ended the job. It may have more than is shown here.\n{findings_text(job)}"
-}
+  var text = ""
+  if job.was_disk_changed {
+    text.add("The disk was changed, which ended the job. It may have more than is shown here.\n")
+  }
 
-fn findings_text(job: Rescue) -> Text {
   revolutions = (F64(job.turning_time) / F64(mechanism.revolution_time)).to_fixed(1)
-  layout = job.layout else return "No sector header could be read in {revolutions} revolutions.\n"
+  layout =
+    job.layout else return "{text}No sector header could be read in {revolutions} revolutions.\n"
+
+  text.add("{describe(layout)}\n")
+  if not layout.is_spacing_confirmed(job.findings) {
+    text.add("Too few headers agree on that spacing, so cylinders after 0 may be misplaced.\n")
+  }
 
   outcomes = all_outcomes(job, layout)
   recovered = outcomes.count(outcome => not outcome.is_lost)
-  var sections = [
-    "{describe(layout)}\nRecovered {recovered} of {outcomes.size} sectors in {revolutions} revolutions.\n",
-    grid(job, layout),
-    legend(outcomes),
-  ].map(section => section)
-
-  if recovered < outcomes.size { sections.push(lost_bytes(outcomes, layout)) }
-  sections.join("\n")
+  text.add("Recovered {recovered} of {outcomes.size} sectors in {revolutions} revolutions.\n")
+  text.add("\n{grid(job, layout)}\n{legend(outcomes)}")
+  if recovered < outcomes.size { text.add("\n{lost_bytes(outcomes, layout)}") }
+  text
 }
 
 fn describe(layout: Layout) -> Text {
