@@ -1,9 +1,23 @@
 #!/bin/sh
-# Runs the built program, $PROGRAM, in an empty folder, on the largest disk that fits the drive.
+# Runs the built program, $PROGRAM, in an empty folder, on the largest disks that fit the drive.
 set -eu
 
-echo '{"rate": 1000, "cylinders": 84, "sides": 2, "sectors": 23, "sector_size": 1024}' > largest.json
+# The most bytes, half of whose readings fail.
+cat > largest.json <<'END'
+{"rate": 1000, "cylinders": 84, "sides": 2, "sectors": 23, "sector_size": 1024,
+ "damage": [{"fault": "bad_data", "percent": 50}]}
+END
 seq 1000000 | head -c $((84 * 2 * 23 * 1024)) > contents
-"$PROGRAM" largest.json whole --contents contents > printed
+"$PROGRAM" largest.json whole --contents contents --passes 40 > printed
 cmp contents whole/disk.img
 cmp printed whole/map.txt
+
+# The most sectors, with one on each track that never reads.
+cat > densest.json <<'END'
+{"rate": 1000, "cylinders": 84, "sides": 2, "sectors": 137, "sector_size": 128, "interleave": 7,
+ "damage": [{"fault": "bad_data", "sectors": [9, 9]}]}
+END
+code=0
+"$PROGRAM" densest.json scratched > printed || code=$?
+test "$code" = 1
+grep -q "^Recovered $((168 * 136)) of $((168 * 137)) sectors" printed
