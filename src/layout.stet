@@ -37,7 +37,27 @@ fn has_cylinder(findings: Findings, position: mechanism.Position, cylinder: Int)
 
 // With no evidence it's single spacing, which leaves no position unread.
 pub fn likely_spacing(findings: Findings) -> Spacing {
-  if votes_for_double_spacing(findings) > 0 { 2 } else { 1 }
+  votes = if is_spacing_clear(findings) {
+    votes_for_double_spacing(findings)
+  } else {
+    rough_votes(findings)
+  }
+
+  if votes > 0 { 2 } else { 1 }
+}
+
+// For when few cylinder numbers fit either spacing: each header votes for the one that's nearer.
+fn rough_votes(findings: Findings) -> Int {
+  var votes = 0
+  for position in 2..position_count by 2 {
+    for side in 0..2 {
+      for address, _ in findings.on(Track { position, side }).headers {
+        votes += (3 * position - 4 * Int(address.cylinder)).sign()
+      }
+    }
+  }
+
+  votes
 }
 
 // It takes two cylinders, since one may have been written with the wrong number.

@@ -41,6 +41,8 @@ test spacing_from {
   [0, 2, 4]       => (1, true)
   [0, 1, 4, 6]    => (1, false)
   [0, 1, 4, 6, 8] => (1, true)
+  [3, 1, 7, 5]    => (1, false)
+  [3, 2, 1, 0]    => (2, false)
   [0, 9, 9]       => (1, false)
 }
 

@@ -87,6 +87,6 @@ test "a changed disk's map says so, and shows what wasn't reached" {
 }
 
 // Position 2 calls itself cylinder 2, and no other cylinder's number fits either spacing.
-test "a spacing that rests on one cylinder is called doubtful" {
+test "a spacing that few headers agree on is called doubtful" {
   expect map(job_on(small_with([Damage { fault: :wrong_cylinder }]))).contains("may be misplaced")
 }

@@ -246,3 +246,8 @@ test "scattered retries take under a third of a revolution each" {
   retry_time = run_on(scratched, 2).rescue.turning_time - run_on(healthy).rescue.turning_time
   expect retry_time < 80 * revolution_time / 3
 }
+
+test "a disk whose cylinders are all wrongly numbered gives nothing" {
+  described = Description { ..small_with([Damage { fault: :wrong_cylinder }]), spacing: each(1, 2) }
+  expect run_on(described).image() == List.filled(described.capacity(), u8(0))
+}
