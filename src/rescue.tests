@@ -133,7 +133,13 @@ test "a sector that reads from one direction is rescued by the second pass, even
 
 test "a disk that's silent from one direction is still found in full" {
   damage = Damage { fault: :erased, unless_moving: each(Direction.all) }
-  described = Description { ..small_with([damage]), cylinders: 80, spacing: 1, sides: 2 }
+  described = Description {
+    ..small_with([damage]),
+    cylinders: each(80, 81, 83),
+    spacing: 1,
+    sides: 2,
+  }
+
   expect run_on(described, 2).image() == contents_of(described)
 }
 
