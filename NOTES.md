@@ -6,8 +6,9 @@
   may last two revolutions, where any other lasts one.
 - **Where does a disk end?** A track with no sector marks left looks like one that was never
   formatted. Here the count of cylinders is rounded up to a usual one (35, 40, 77 or 80), since a
-  loss that's reported wrongly does less harm than one that's hidden. A side with no marks at all, or
-  a dead end that begins exactly at one of those counts, still can't be noticed.
+  loss that's reported wrongly does less harm than one that's hidden. A side with no marks at all still
+  can't be noticed, and nor can dead cylinders that begin exactly at one of those counts or past 80.
+- **What should a changed disk leave?** Here the job saves what it had read from the first disk.
 
 ## Rules that must always hold
 1. What I'm told was recovered is what was on my disk, in the right place: a sector counts only when
@@ -19,3 +20,20 @@
 6. An image that was rescued earlier is never overwritten.
 7. The drive isn't abused: the head never hits a stop, nothing is read before the motor and the head
    are steady, and the motor is off at the end.
+
+## Other rules that a user would notice
+- A disk has one rate, one sector size and one range of sector numbers, with its sectors evenly
+  spaced.
+- Every position at the disk's spacing gets a first pass on both sides, even past its last cylinder.
+  On side 1 until something has been heard there, and from position 80 on, that pass gives up after a
+  quarter of a revolution of silence. A probe gives each rate the same quarter. So a damaged track may
+  be missed by its first pass, which with `--passes 1` is its only one.
+- If no first pass reads a good header, there are no retries, and there's a map but no image.
+- The spacing is fixed before the first retry. If it doesn't rest on at least two cylinders, the map
+  warns that it's a guess.
+- A sector that's gone from every track is noticed by timing. Its number is a guess: the range is
+  taken to start at 1 if it can, and otherwise at the lowest number heard.
+- The cylinder past the end gets one more pass if the first pass two cylinders before it got nothing.
+- The map doesn't count a pass that a disk change cut short.
+- A job waits for any other that's using its folder.
+- The count of revolutions includes spin-up and seeks. Simulated time takes no real time.
