@@ -75,7 +75,7 @@ These hold whatever the controller answers.
   found under the address in that header. A header and data that are good are accepted.
 - No track is given more passes than allowed, and nothing is read outside a pass.
 - No track is retried until every track, at the spacing that the driver settled on, has had a first
-  pass. Only a disk change can leave a track without one.
+  pass. A job that ends without a disk change has left none out.
 - A sector is kept only if the drive has said, since reading it, that the disk hasn't changed. Once
   it says otherwise, it gets no more commands, and the job ends as changed.
 - A job that ends leaves the motor off.
