@@ -1,5 +1,7 @@
 import ./mechanism { Direction, revolution_time }
+import ./report
 import ./simulator/description { Damage, Description, Fault }
+import ./simulator/drawn { DrawnDisk }
 import ./simulator/machine { Machine }
 import ./simulator/samples { contents_of, machine_with, small, small_with }
 
@@ -256,4 +258,62 @@ test "scattered retries take under a third of a revolution each" {
 test "a disk whose cylinders are all wrongly numbered gives nothing" {
   described = Description { ..small_with([Damage { fault: :wrong_cylinder }]), spacing: each(1, 2) }
   expect run_on(described).image() == List.filled(described.capacity(), u8(0))
+}
+
+// The symbols in a map's grid, in the order of the image.
+fn symbols_in(map: Str) -> Text {
+  var symbols = "", next_cylinder = 0
+  grid = map.split_text("\n\n").get(1) else panic("the map has no grid")
+  for row in grid.lines()[1..] {
+    cells = row.words().list()
+    (first, last) = cells[0].cut('-')
+    expect first == "{next_cylinder}"
+    while next_cylinder <= ((last else first).to_int() else panic("that's no cylinder")) {
+      for column in 1..cells.size by 2 { symbols.add(cells[column]) }
+      next_cylinder += 1
+    }
+  }
+
+  symbols
+}
+
+// The lines that a map should have for these lost sectors.
+fn range_lines(lost: [Int], sector_size: Int) -> Text {
+  var lines = ""
+  for index in lost {
+    if not lost.has(index - 1) { lines.add("  {index * sector_size}-") }
+    if not lost.has(index + 1) { lines.add("{(index + 1) * sector_size - 1}\n") }
+  }
+
+  lines
+}
+
+// Compares all that a user gets with the model: the image, the map, and whether all is recovered.
+fn expect_as_modeled(described: Description) {
+  symbols = drawn.expected_symbols(described)
+  lost = List.filled_by(symbols.size, index => index).filter(index => symbols[index] != '.')
+  done = run_on(described)
+  map = report.map(done.rescue)
+  expect done.image() == contents_without(described, lost)
+  expect symbols_in(map).replace("+", ".") == symbols
+  expect map.contains("\nRecovered {symbols.size - lost.size} of {symbols.size} sectors")
+  expect (map.cut_text("are zeros:\n").1 else "") == range_lines(lost, described.sector_size)
+  expect report.is_all_recovered(done.rescue) == lost.is_empty()
+}
+
+test "a disk of any format gives the image and the map that a plain model does" (disk: DrawnDisk) {
+  set_time_limit(120s)
+  expect_as_modeled(disk.description())
+}
+
+// On a full track of small sectors, the next sector's data mark is as near as it can be.
+test "on a full track of each size and rate, each fault loses its own sector and no other" {
+  (rate, sector_size) = (each(250, 300, 500, 1000), each(128, 256, 512, 1024))
+  damage = Fault.all.map(fault => {
+    cylinder = u8(3 + Int(fault))
+    Damage { fault, cylinders: (cylinder, cylinder), sectors: (2, 2) }
+  })
+
+  sectors = rate * 25 / (sector_size + 54)
+  expect_as_modeled(Description { ..small, rate, sector_size, sectors, damage })
 }
