@@ -22,8 +22,8 @@
    are steady, and the motor is off at the end.
 
 ## Other rules that a user would notice
-- A disk has one rate, one sector size and one range of sector numbers, with its sectors evenly
-  spaced.
+- A disk has one rate, one sector size and one range of sector numbers, with at least four sectors
+  on a track, evenly spaced.
 - Every position at the disk's spacing gets a first pass on both sides, even past its last cylinder.
   On side 1 until something has been heard there, and from position 80 on, that pass gives up after a
   quarter of a revolution of silence. A probe gives each rate the same quarter. So a damaged track may

@@ -6,6 +6,9 @@ import ./mechanism { Rate, Side, Spacing, Track, position_count, revolution_time
 // A disk that seems to end short of one of these is taken to have lost its last cylinders.
 const usual_cylinder_counts = [35, 40, 77, 80]
 
+// No disk is formatted with fewer sectors on a track.
+const fewest_sectors = 4
+
 pub data Layout {
   rate: Rate,
   spacing: Spacing,
@@ -80,8 +83,7 @@ pub fn infer(findings: Findings, spacing: Spacing) -> Layout? {
   }
 
   numbers = addresses.map(address => address.number)
-  slots = (revolution_time + gap / 2) / gap
-  (first_sector, last_sector) = sector_range(try numbers.min(), try numbers.max(), slots)
+  (first_sector, last_sector) = sector_range(try numbers.min(), try numbers.max(), slot_count(gap))
   size_codes: [SizeCode] = [0, 1, 2, 3]
   Layout {
     rate: try findings.rate,
@@ -92,6 +94,13 @@ pub fn infer(findings: Findings, spacing: Spacing) -> Layout? {
     last_sector,
     size_code: try size_codes.max_by(code => addresses.count(address => address.size_code == code)),
   }
+}
+
+// The slots on a track, given the shortest time between two headers. If that comes to too few, the
+// gap must have spanned several slots.
+fn slot_count(gap: Int) -> Int {
+  timed = (revolution_time + gap / 2) / gap
+  timed * fewest_sectors.ceil_div(timed)
 }
 
 // A scratch from hub to rim can take the same sector from every track, and then only the timing of

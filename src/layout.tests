@@ -46,6 +46,15 @@ test spacing_from {
   [0, 9, 9]       => (1, false)
 }
 
+test slot_count {
+  200_000 => 4
+  100_000 => 4
+  66_666  => 6
+  50_000  => 4
+  40_000  => 5
+  1459    => 137
+}
+
 test sector_range {
   1, 9, 9     => (1, 9)
   1, 9, 1     => (1, 9)
@@ -70,7 +79,7 @@ test "the layout covers every header, and has the commonest size" {
   found = findings_of([
     Heard { position: 0, cylinder: 0, number: 3, size_code: 3 },
     Heard { position: 4, cylinder: 2, number: 2, side: 1 },
-    Heard { position: 76, cylinder: 38, number: 4 },
+    Heard { position: 76, cylinder: 38, number: 5 },
   ])
 
   layout = infer(found, 2) else panic("headers were heard")
@@ -80,13 +89,17 @@ test "the layout covers every header, and has the commonest size" {
     cylinders: 40,
     sides: 2,
     first_sector: 2,
-    last_sector: 4,
+    last_sector: 5,
     size_code: 2,
   }
 
   expect layout.tracks().size == 80 and layout.tracks()[3] == Track { position: 2, side: 1 }
-  expect layout.addresses_on(Track { position: 2, side: 1 })
-    == [2, 3, 4].map(number => Address { cylinder: 1, side: 1, number: u8(number), size_code: 2 })
+  expect layout.addresses_on(Track { position: 2, side: 1 }) == [2, 3, 4, 5].map(number => Address {
+    cylinder: 1,
+    side: 1,
+    number: u8(number),
+    size_code: 2,
+  })
 }
 
 test "a side whose headers are all bad still counts" {

@@ -317,3 +317,10 @@ test "on a full track of each size and rate, each fault loses its own sector and
   sectors = rate * 25 / (sector_size + 54)
   expect_as_modeled(Description { ..small, rate, sector_size, sectors, damage })
 }
+
+// What's left is evenly spaced, so timing alone would take it for a track of one or two sectors.
+test "a disk with only one or two sectors left on each track isn't called whole" {
+  (interleave, first_erased) = each((1, 2), (2, 3))
+  damage = Damage { fault: :erased, sectors: (u8(first_erased), 4) }
+  expect_as_modeled(Description { ..small_with([damage]), sectors: 4, interleave: u8(interleave) })
+}
