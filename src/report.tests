@@ -11,7 +11,7 @@ test "a healthy disk's map is one row" {
   expect is_all_recovered(job)
   expect map(job) == """
     250 kbit/s, 35 double-spaced cylinders, 1 side, sectors 1-5 of 128 bytes
-    Recovered 175 of 175 sectors in 58.7 revolutions.
+    Recovered 175 of 175 sectors in 59.5 revolutions.
 
     cylinders  side 0  passes
          0-34  .....        1
@@ -69,19 +69,19 @@ test "a changed disk's map says so, and shows what wasn't reached" {
   expect map(job_on(Description { ..small, swap_after_ms: 1500 })) == """
     The disk was changed, which ended the job. It may have more than is shown here.
     250 kbit/s, 35 double-spaced cylinders, 1 side, sectors 1-5 of 128 bytes
-    Recovered 16 of 175 sectors in 7.0 revolutions.
+    Recovered 14 of 175 sectors in 7.0 revolutions.
 
     cylinders  side 0  passes
-          0-2  .....        1
-            3  ??.??        0
-         4-34  ?????        0
+          0-1  .....        1
+            2  ...?.        0
+         3-34  ?????        0
 
     .  recovered on the first pass
     ?  the disk was changed before the track's first pass was done
 
     These bytes of the image were lost, and are zeros:
-      1920-2175
-      2304-22399
+      1664-1791
+      1920-22399
 
     """
 }

@@ -97,10 +97,11 @@ test "a healthy two-sided disk takes under 1.15 revolutions a track" {
   expect run_on(formats[0]).rescue.turning_time < 80 * revolution_time * 115 / 100
 }
 
-test "a blank second side adds a quarter of a revolution to each cylinder" {
+test "a blank second side adds a revolution to cylinder 0, and a quarter to each other" {
   done = run_on(small)
   for visit in done.machine.visits.filter(visit => visit.track.side == 1) {
-    expect visit.until - visit.from == revolution_time / 4
+    expect visit.until - visit.from
+      == revolution_time / if visit.track.position == 0 { 1 } else { 4 }
   }
 }
 
@@ -323,4 +324,17 @@ test "a disk with only one or two sectors left on each track isn't called whole"
   (interleave, first_erased) = each((1, 2), (2, 3))
   damage = Damage { fault: :erased, sectors: (u8(first_erased), 4) }
   expect_as_modeled(Description { ..small_with([damage]), sectors: 4, interleave: u8(interleave) })
+}
+
+// With some skews, every glance at side 1 falls in the erased part.
+test "a second side is found although most of each track is erased" {
+  damage = Damage { fault: :erased, side: 1, sectors: (1, 3) }
+  expect_as_modeled(Description {
+    ..small_with([damage]),
+    rate: 300,
+    cylinders: 40,
+    sides: 2,
+    sector_size: 512,
+    skew: u8(each(0..5)),
+  })
 }

@@ -125,7 +125,15 @@ fn first_pass(track: Track, findings: Findings, drive: Drive) -> Turn {
   // still shows its whole extent.
   approach = if track.position == drive.position { drive.arrived } else { drive.arrived.opposite() }
 
-  is_likely_blank = track.position >= first_spare_position
-    or (track.side == 1 and not findings.is_side_formatted(1))
-  Turn { track, approach, goal: if is_likely_blank { :glance } else { :everything } }
+  Turn {
+    track,
+    approach,
+    goal: if is_likely_blank(track, findings) { :glance } else { :everything },
+  }
+}
+
+// A glance can fall in an erased stretch on every cylinder, so side 1 gets one whole revolution.
+fn is_likely_blank(track: Track, findings: Findings) -> Bool {
+  track.position >= first_spare_position
+    or (track.side == 1 and track.position > 0 and not findings.is_side_formatted(1))
 }
