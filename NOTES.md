@@ -25,9 +25,10 @@
 - A disk has one rate, one sector size and one range of sector numbers, with at least four sectors
   on a track, evenly spaced.
 - Every position at the disk's spacing gets a first pass on both sides, even past its last cylinder.
-  On side 1 after cylinder 0 until something has been heard there, and from position 80 on, that pass
-  gives up after a quarter of a revolution of silence. A probe gives each rate the same quarter. So a damaged track may
-  be missed by its first pass, which with `--passes 1` is its only one.
+  On side 1 after cylinder 0 until something has been heard there, and from position 80 on after a
+  silent cylinder, that pass gives up after a quarter of a revolution of silence. A probe gives each
+  rate the same quarter. So a damaged track may be missed by its first pass, which with `--passes 1`
+  is its only one.
 - If no first pass reads a good header, there are no retries, and there's a map but no image.
 - The spacing is fixed before the first retry. If it doesn't rest on at least two cylinders, the map
   warns that it's a guess.

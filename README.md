@@ -3,7 +3,7 @@
 Rescues an old floppy disk of unknown format, in a simulated drive. It works the motor and head
 through an invented controller's registers and interrupts, and learns the data rate, track spacing
 and layout from the sector headers. It takes sectors as they pass, and retries the difficult ones
-later, from alternate directions. A healthy 1.44 MB disk takes 175 revolutions for its 160 tracks.
+later, from alternate directions. A healthy 1.44 MB disk takes 176 revolutions for its 160 tracks.
 
     stet build
     tmp/main disks/letters.json tmp/rescued
@@ -12,11 +12,11 @@ That saves tmp/rescued/disk.img, which has the sectors in order of cylinder, sid
 tmp/rescued/map.txt, which it also prints:
 
     250 kbit/s, 40 double-spaced cylinders, 2 sides, sectors 1-9 of 512 bytes
-    Recovered 713 of 720 sectors in 118.9 revolutions.
+    Recovered 715 of 720 sectors in 116.9 revolutions.
 
     cylinders  side 0     passes  side 1     passes
-            0  D++.+....       5  .........       1
-            1  .+D+++.++       5  .........       1
+            0  +++.+....       3  .........       1
+            1  .+++++.++       3  .........       1
          2-10  .........       1  .........       1
            11  ..++++...       2  ..++++...       2
         12-19  .........       1  .........       1
@@ -33,8 +33,6 @@ tmp/rescued/map.txt, which it also prints:
     H  header missing or with a bad checksum
 
     These bytes of the image were lost, and are zeros:
-      0-511
-      10240-10751
       192000-192511
       201216-201727
       210432-210943

@@ -338,3 +338,10 @@ test "a second side is found although most of each track is erased" {
     skew: u8(each(0..5)),
   })
 }
+
+test "a cylinder past the usual last one is found although most of it is erased" {
+  (cylinders, spacing) = each((41, 2), (42, 2), (81, 1), (84, 1))
+  last = u8(cylinders - 1)
+  damage = Damage { fault: :erased, cylinders: (last, last), sectors: each((1, 4), (2, 5)) }
+  expect_as_modeled(Description { ..small_with([damage]), cylinders, spacing })
+}

@@ -40,14 +40,14 @@ pub fn Schedule.next_turn(edit self, findings: Findings, drive: Drive) -> Turn? 
   // Even positions have cylinders at either spacing, so only they are read until it's known.
   if @spacing is none {
     if not layout.is_spacing_clear(findings) and @first_unread(2) is some(track) {
-      return first_pass(track, findings, drive)
+      return first_pass(track, 2, findings, drive)
     }
 
     @spacing = layout.likely_spacing(findings)
   }
 
   spacing = try @spacing
-  if @first_unread(spacing) is some(track) { return first_pass(track, findings, drive) }
+  if @first_unread(spacing) is some(track) { return first_pass(track, spacing, findings, drive) }
 
   // A retry may show more of the layout, such as a sector number that no first pass could read.
   @next_retry(findings, try layout.infer(findings, spacing), drive)
@@ -120,20 +120,21 @@ pub spec fn Schedule.has_read_every_track(self, spacing: Spacing) -> Bool {
   }
 }
 
-fn first_pass(track: Track, findings: Findings, drive: Drive) -> Turn {
+fn first_pass(track: Track, spacing: Spacing, findings: Findings, drive: Drive) -> Turn {
   // The approach changes with each cylinder, so that a disk which reads from only one direction
   // still shows its whole extent.
   approach = if track.position == drive.position { drive.arrived } else { drive.arrived.opposite() }
 
-  Turn {
-    track,
-    approach,
-    goal: if is_likely_blank(track, findings) { :glance } else { :everything },
-  }
+  goal: Goal = if is_likely_blank(track, spacing, findings) { :glance } else { :everything }
+  Turn { track, approach, goal }
 }
 
-// A glance can fall in an erased stretch on every cylinder, so side 1 gets one whole revolution.
-fn is_likely_blank(track: Track, findings: Findings) -> Bool {
-  track.position >= first_spare_position
-    or (track.side == 1 and track.position > 0 and not findings.is_side_formatted(1))
+// A glance can fall in an erased stretch, and a side or a last cylinder that's missed is never
+// retried. So side 1's first track and the track after a formatted one get a whole revolution.
+fn is_likely_blank(track: Track, spacing: Spacing, findings: Findings) -> Bool {
+  if track.position >= first_spare_position {
+    not findings.on(Track { ..track, position: track.position - spacing }).is_formatted()
+  } else {
+    track.side == 1 and track.position > 0 and not findings.is_side_formatted(1)
+  }
 }
