@@ -121,8 +121,75 @@ pub fn Layout.is_spacing_confirmed(self, findings: Findings) -> Bool {
 
 pub fn Layout.sectors_per_track(self) -> Int { Int(@last_sector) - @first_sector + 1 }
 
+// Whether the disk has a sector with this address.
+pub spec fn Layout.has(self, address: Address) -> Bool {
+  address.cylinder < @cylinders
+    and address.side < @sides
+    and @first_sector <= address.number <= @last_sector
+    and address.size_code == @size_code
+}
+
+pub spec fn Layout.sector_count(self) -> Int {
+  @cylinders * @sides * (Int(@last_sector) - @first_sector + 1)
+}
+
+pub spec fn Layout.sector_size(self) -> Int { [128, 256, 512, 1024][@size_code] }
+
+// How many sectors come before this one, in order of cylinder, side and number.
+pub spec fn Layout.place_of(self, address: Address) -> Int {
+  tracks_before = Int(address.cylinder) * @sides + address.side
+  tracks_before * (Int(@last_sector) - @first_sector + 1) + address.number - @first_sector
+}
+
+// Every address on the disk, in the order of its image.
+pub fn Layout.addresses(self) -> List<Address> {
+  claim result.size == @sector_count()
+  claim every place, address in result { @has(address) and @place_of(address) == place }
+  claim every address: Address {
+    if @has(address) { result.get(@place_of(address)) == address }
+  }
+
+  var addresses = List<Address>()
+  for done, track in @tracks() {
+    invariant addresses.size == done * @sectors_per_track()
+    invariant every place, address in addresses { @has(address) and @place_of(address) == place }
+
+    addresses.append(@addresses_on(track))
+  }
+
+  prove every address: Address {
+    if @has(address) { addresses.get(@place_of(address)) == address }
+  } by {
+    own_place(self, address, address)
+    own_place(self, address, addresses[@place_of(address)])
+  }
+
+  addresses
+}
+
+// Each sector has a place in the image, which no other shares.
+proof fn own_place(layout: Layout, one: Address, other: Address) {
+  require layout.has(one), layout.has(other)
+  claim 0 <= layout.place_of(one) < layout.sector_count()
+  claim if layout.place_of(one) == layout.place_of(other) { one == other }
+}
+
+pub fn Layout.track_of(self, address: Address) -> Track {
+  require address.cylinder < @cylinders, address.side < @sides
+  claim result.position == address.cylinder * @spacing and result.side == address.side
+
+  Track { position: Int(address.cylinder) * @spacing, side: address.side }
+}
+
 // The disk's tracks, in the order of its image.
 pub fn Layout.tracks(self) -> List<Track> {
+  claim result.size == @cylinders * @sides
+  claim every i, track in result {
+    track.position / @spacing < @cylinders
+      and track.side < @sides
+      and track.position / @spacing * @sides + track.side == i
+  }
+
   List.filled_by(@cylinders * @sides, i => Track {
     position: i / @sides * @spacing,
     side: i % @sides,

@@ -92,15 +92,41 @@ spec fn has_read_every_track(spacing: mechanism.Spacing) -> Bool {
 
 // The disk's sectors in order of cylinder, side and number, with zeros for each that was lost.
 pub fn image(findings: Findings, layout: Layout) -> List<u8> {
+  claim is_image_of(result, findings, layout)
+
   var bytes = List<u8>()
-  for track in layout.tracks() {
-    for address in layout.addresses_on(track) {
-      match findings.on(track).sector_at(address) {
-        some(sector) => bytes.extend(sector.bytes())
-        none => bytes.grow_by(fields.sector_size(address.size_code), 0)
-      }
+  addresses = layout.addresses()
+  for place, address in addresses {
+    invariant bytes.size == place * layout.sector_size()
+    invariant every done in 0..place {
+      appears_at(bytes, bytes_for(findings, layout, addresses[done]), done * layout.sector_size())
+    }
+
+    match findings.on(layout.track_of(address)).sector_at(address) {
+      some(sector) => bytes.extend(sector.bytes())
+      none => bytes.grow_by(fields.sector_size(address.size_code), 0)
     }
   }
 
   bytes
+}
+
+// Every sector is in its own place, whatever was lost before it, and there's nothing else.
+pub spec fn is_image_of(bytes: [u8], findings: Findings, layout: Layout) -> Bool {
+  size = layout.sector_size()
+  bytes.size == layout.sector_count() * size and every address: Address {
+    if layout.has(address) {
+      appears_at(bytes, bytes_for(findings, layout, address), layout.place_of(address) * size)
+    }
+  }
+}
+
+// What was kept under this address, from the track where it belongs, or else zeros.
+spec fn bytes_for(findings: Findings, layout: Layout, address: Address) -> [u8] {
+  require layout.has(address)
+
+  match findings.on(layout.track_of(address)).sector_at(address) {
+    some(sector) => sector.bytes()
+    none => repeated_byte(0, layout.sector_size())
+  }
 }
