@@ -5,6 +5,14 @@ import ./layout { Layout }
 import ./mechanism { Track }
 import ./rescue { Rescue }
 
+const change_warning =
+  "The disk was changed, which ended the job. It may have more than is shown here.\n"
+
+const spacing_warning =
+  "Too few headers agree on that spacing, so cylinders after 0 may be misplaced.\n"
+
+const losses_heading = "These bytes of the image were lost, and are zeros:\n"
+
 table Outcome   | symbol: Str | is_lost: Bool | meaning: Str {
   recovered     | "."         | false         | "recovered on the first pass"
   retried       | "+"         | false         | "recovered on a retry"
@@ -14,7 +22,29 @@ table Outcome   | symbol: Str | is_lost: Bool | meaning: Str {
   unread        | "?"         | true          | "the disk was changed before the track's first pass was done"
 }
 
+// What each line of the legend tells a reader.
+spec fn is_true_of(outcome: Outcome, job: Rescue, track: Track, address: Address) -> Bool {
+  log = job.findings.on(track)
+  has_had_pass = job.schedule.passes_over(track) > 0
+  is_number_heard = any heard, _ in log.headers { heard.number == address.number }
+  match outcome {
+    :recovered => not log.retried.has(address)
+    :retried => log.retried.has(address)
+    :bad_data => has_had_pass and log.headers.has(address)
+    :wrong_address => has_had_pass and is_number_heard and not log.headers.has(address)
+    :no_header => has_had_pass and not is_number_heard
+    :unread => not has_had_pass
+  }
+}
+
+pub spec fn is_lost(job: Rescue, layout: Layout, address: Address) -> Bool {
+  layout.has(address) and job.findings.on(layout.track_of(address)).sector_at(address) is none
+}
+
 fn outcome_at(job: Rescue, track: Track, address: Address) -> Outcome {
+  claim is_true_of(result, job, track, address)
+  claim result.is_lost == (job.findings.on(track).sector_at(address) is none)
+
   log = job.findings.on(track)
   if log.sector_at(address) is not none {
     return if log.retried.has(address) { :retried } else { :recovered }
@@ -32,33 +62,49 @@ fn outcomes_on(job: Rescue, layout: Layout, track: Track) -> List<Outcome> {
 
 // One for each sector of the image, in its order.
 fn all_outcomes(job: Rescue, layout: Layout) -> List<Outcome> {
-  layout.tracks().flat_map(track => outcomes_on(job, layout, track))
+  claim result.size == layout.sector_count()
+  claim every address: Address {
+    if layout.has(address) {
+      result[layout.place_of(address)].is_lost == is_lost(job, layout, address)
+    }
+  }
+
+  layout.addresses().map(address => outcome_at(job, layout.track_of(address), address))
 }
 
 pub fn is_all_recovered(job: Rescue) -> Bool {
+  claim result
+    == (job.layout is some(layout) and every address: Address { not is_lost(job, layout, address) })
+
   job.layout is some(layout) and not all_outcomes(job, layout).any(outcome => outcome.is_lost)
 }
 
 pub fn map(job: Rescue) -> Text {
-  var text = ""
-  if job.was_disk_changed {
-    text.add("The disk was changed, which ended the job. It may have more than is shown here.\n")
+  // It ends by listing every byte that was lost, and no others.
+  claim if job.layout is some(layout) and not is_all_recovered(job) {
+    result.ends_with(listing(lost_ranges(job, layout)))
   }
+
+  claim if job.was_disk_changed { result.starts_with(change_warning) }
+  claim if job.layout is some(layout) and not layout.is_spacing_confirmed(job.findings) {
+    result.contains(spacing_warning)
+  }
+
+  var text = ""
+  if job.was_disk_changed { text.add(change_warning) }
 
   revolutions = (F64(job.turning_time) / F64(mechanism.revolution_time)).to_fixed(1)
   layout =
     job.layout else return "{text}No sector header could be read in {revolutions} revolutions.\n"
 
   text.add("{describe(layout)}\n")
-  if not layout.is_spacing_confirmed(job.findings) {
-    text.add("Too few headers agree on that spacing, so cylinders after 0 may be misplaced.\n")
-  }
+  if not layout.is_spacing_confirmed(job.findings) { text.add(spacing_warning) }
 
   outcomes = all_outcomes(job, layout)
   recovered = outcomes.count(outcome => not outcome.is_lost)
   text.add("Recovered {recovered} of {outcomes.size} sectors in {revolutions} revolutions.\n")
   text.add("\n{grid(job, layout)}\n{legend(outcomes)}")
-  if recovered < outcomes.size { text.add("\n{lost_bytes(outcomes, layout)}") }
+  if recovered < outcomes.size { text.add("\n{lost_bytes(lost_ranges(job, layout))}") }
   text
 }
 
@@ -99,13 +145,69 @@ fn legend(outcomes: [Outcome]) -> Text {
     .join("")
 }
 
-fn lost_bytes(outcomes: [Outcome], layout: Layout) -> Text {
-  var text = "These bytes of the image were lost, and are zeros:\n", start = 0
-  for run in outcomes.chunks_by(outcome => outcome.is_lost) {
-    end = start + run.size * fields.sector_size(layout.size_code)
-    if run[0].is_lost { text.add("  {start}-{end - 1}\n") }
-    start = end
+fn lost_bytes(ranges: [ByteRange]) -> Text {
+  claim result == listing(ranges)
+
+  var text = copy losses_heading
+  for range in ranges { text.add("  {range.first}-{range.last}\n") }
+  text
+}
+
+spec fn listing(ranges: [ByteRange]) -> [u8] {
+  losses_heading.bytes + ranges.flat_map(range => "  {range.first}-{range.last}\n".bytes)
+}
+
+data ByteRange { first: Int, last: Int }
+
+spec fn is_listed(ranges: [ByteRange], offset: Int) -> Bool {
+  any range in ranges { range.first <= offset <= range.last }
+}
+
+// The bytes of the image that were lost. Neighboring sectors share a range.
+fn lost_ranges(job: Rescue, layout: Layout) -> List<ByteRange> {
+  claim every address: Address {
+    if layout.has(address) {
+      start = layout.place_of(address) * layout.sector_size()
+      every offset in start..start + layout.sector_size() {
+        is_listed(result, offset) == is_lost(job, layout, address)
+      }
+    }
   }
 
-  text
+  claim every range in result {
+    0 <= range.first <= range.last < layout.sector_count() * layout.sector_size()
+  }
+
+  ranges_of(all_outcomes(job, layout), fields.sector_size(layout.size_code))
+}
+
+fn ranges_of(outcomes: [Outcome], size: Size) -> List<ByteRange> {
+  proved require size > 0
+  claim every place, outcome in outcomes {
+    every offset in place * size..(place + 1) * size {
+      is_listed(result, offset) == outcome.is_lost
+    }
+  }
+
+  claim every range in result { 0 <= range.first <= range.last < outcomes.size * size }
+
+  var ranges = List<ByteRange>()
+  for place, outcome in outcomes {
+    invariant every range in ranges { 0 <= range.first <= range.last < place * size }
+    invariant every done in 0..place {
+      every offset in done * size..(done + 1) * size {
+        is_listed(ranges, offset) == outcomes[done].is_lost
+      }
+    }
+
+    if not outcome.is_lost { continue }
+    (first, last) = (place * size, (place + 1) * size - 1)
+    if edit ranges.last() is some(range) and range.last == first - 1 {
+      range.last = last
+    } else {
+      ranges.push(ByteRange { first, last })
+    }
+  }
+
+  ranges
 }
