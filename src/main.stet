@@ -17,6 +17,9 @@ import ./simulator/machine { Machine }
 // The rules that `rescue.run` proves cover all that's done to the drive.
 claim never uses Controller except [rescue.run]
 
+// Nothing is replaced or removed, since `save_new` only writes to a name that's free.
+claim never uses files except [files.read, io.make_folders, io.lock, io.save_new]
+
 // Rescues a simulated floppy disk, and saves disk.img and map.txt in FOLDER.
 data Options {
   disk: cli.File,                  // a JSON description of the disk in the drive
@@ -45,12 +48,15 @@ fn load_machine(description_file: Path, contents_file: Path?) -> Machine {
   Machine.new(Disk.new(described, contents))
 }
 
+fn map_file(folder: Path) -> Path { "{folder}/map.txt" }
+fn image_file(folder: Path) -> Path { "{folder}/disk.img" }
+
 // A folder that can't take the results is refused now, before the disk is worn for nothing.
 fn reserve(folder: Path) -> io.Lock {
   io.make_folders(folder)
   lock = io.lock("{folder}/")
-  for name in ["map.txt", "disk.img"] {
-    if io.exists("{folder}/{name}") { fail io.error("{folder}/{name}", :exists) }
+  for file in [map_file(folder), image_file(folder)] {
+    if io.exists(file) { fail io.error(file, :exists) }
   }
 
   lock
@@ -58,10 +64,26 @@ fn reserve(folder: Path) -> io.Lock {
 
 // The map goes first, since an image without it would hide its losses.
 fn save(folder: Path, job: Rescue, map: Str) {
-  io.save_new("{folder}/map.txt", map)
+  claim if succeeds { is_saved(folder, job, map) }
+  claim before io.save_new(path, _, _) { path == map_file(folder) or is_map_saved(folder, map) }
+
+  io.save_new(map_file(folder), map)
   if job.layout is some(layout) {
-    io.save_new("{folder}/disk.img", rescue.image(job.findings, layout))
+    io.save_new(image_file(folder), rescue.image(job.findings, layout))
   }
+}
+
+spec fn is_map_saved(folder: Path, map: Str) -> Bool {
+  any io.save_new(path, bytes, _) returned _ { path == map_file(folder) and bytes == map.bytes }
+}
+
+spec fn is_saved(folder: Path, job: Rescue, map: Str) -> Bool {
+  is_map_saved(folder, map)
+    and if job.layout is some(layout) {
+      any io.save_new(path, bytes, _) returned _ {
+        path == image_file(folder) and rescue.is_image_of(bytes, job.findings, layout)
+      }
+    }
 }
 
 fn complain(exit_code: u8, message: Str) -> u8 {
@@ -69,6 +91,30 @@ fn complain(exit_code: u8, message: Str) -> u8 {
 }
 
 fn main() -> u8 {
+  // Without a job, only a request such as --help can end with 0.
+  claim rescue.run called or result == 2 or cli.report returned result
+  claim rescue.run.calls.size <= 1
+
+  // Unless saving failed, the job's own map and image are in the folder that was asked for.
+  claim rescue.run never called
+    or save failed _
+    or (last rescue.run returned job and any cli.read<Options>(_, _, _, _, _) returned options {
+      is_saved(options.folder.path(), job, report.map(job))
+    })
+
+  claim every rescue.run(_) returned job {
+    result
+      == if save failed _ {
+        3
+      } else if job.was_disk_changed {
+        4
+      } else if report.is_all_recovered(job) {
+        0
+      } else {
+        1
+      }
+  }
+
   options = cli.read<Options>("floppy") catch e { return cli.report(e) }
   simulated = load_machine(options.disk.path(), options.contents?.path()) catch e {
     return match e {
