@@ -12,6 +12,18 @@ pub spec fn is_change_seen() -> Bool {
   }
 }
 
+// Whether the drive has said, since its last command ended, that the disk is still the same.
+pub spec fn is_same_disk() -> Bool {
+  not is_change_seen()
+    and after Controller.wait_for_interrupt returned _ { Controller.read(:status) called }
+}
+
+pub spec fn is_motor_left_off() -> Bool {
+  last Controller.write(register, value) returned _
+    and register is :control
+    and value & controller.control_motor == 0
+}
+
 pub type Drive {
   pub readonly now: Int = 0,  // microseconds since the driver began
   pub readonly position: Position = 0,
@@ -19,13 +31,15 @@ pub type Drive {
   last_clock: u32,
   motor_started: Int? = none,
   side: Side = 0,
-  rate: Rate = :k250,
+  pub readonly rate: Rate = :k250,
 }
 
 pub fn Drive.new() -> Drive { Drive { last_clock: Controller.read(:clock) } }
 
 // Finds position 0 before it starts the motor, so that the search costs no revolutions.
 pub fn Drive.start(edit self) {
+  claim fails == is_change_seen()
+
   // The sensor is also on outside position 0, so only its inner edge says where the head is.
   @step_until_home_is(false, :inward)
   @step_until_home_is(true, :outward)
@@ -37,6 +51,8 @@ pub fn Drive.start(edit self) {
 
 // Stops the motor, and returns how long it ran.
 pub fn Drive.stop(edit self) -> Int {
+  claim is_motor_left_off()
+
   started = @motor_started.take()
   @write_control()
   @now - (started else @now)
@@ -44,6 +60,8 @@ pub fn Drive.stop(edit self) -> Int {
 
 // Brings the head to a track, with its last step in the given direction.
 pub fn Drive.seek(edit self, track: Track, approach: Direction) {
+  claim fails == is_change_seen()
+
   @side = track.side
   @write_control()
   run_up = @run_up(track.position, approach) else return
@@ -75,6 +93,27 @@ pub fn Drive.set_rate(edit self, rate: Rate) {
 
 // Reads the field after the next mark of this kind. Returns none if none comes before the deadline.
 pub fn Drive.read(edit self, mark: Mark, length: Size, deadline: Int) -> List<u8>? {
+  claim fails == is_change_seen()
+
+  // It gives one command at most, which is set to search for this mark until the deadline.
+  claim before Controller.write(register, value) {
+    if register is :command {
+      Controller.write(:command, _) never called
+        and value == (if mark is :header { Command.read_header } else { :read_data }).code
+        and last Controller.write(:timer, time) returned _
+        and time == deadline - old @now
+        and last Controller.write(:length, bytes) returned _
+        and bytes == length
+    }
+  }
+
+  // The bytes are that command's.
+  claim before Controller.read_buffer {
+    last Drive.perform returned cause and cause != controller.cause_no_mark
+  }
+
+  claim if succeeds and result is some(field) { last Controller.read_buffer returned field }
+
   if deadline <= @now { return none }
   Controller.write(:timer, u32(deadline - @now))
   Controller.write(:length, u32(length))
@@ -83,6 +122,8 @@ pub fn Drive.read(edit self, mark: Mark, length: Size, deadline: Int) -> List<u8
 }
 
 fn Drive.step_until_home_is(edit self, wanted: Bool, direction: Direction) {
+  claim fails == is_change_seen()
+
   for _ in 0..=position_count {
     is_home = read_status() & controller.status_home != 0
     if is_home == wanted { return }

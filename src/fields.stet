@@ -44,7 +44,7 @@ spec fn ends_with_checksum(mark: Mark, field: [u8]) -> Bool {
 }
 
 // Whether these bytes are a good header for this address.
-spec fn is_header_for(address: Address, field: [u8]) -> Bool {
+pub spec fn is_header_for(address: Address, field: [u8]) -> Bool {
   field.size == 6
     and field[..4] == [address.cylinder, address.side, address.number, address.size_code]
     and ends_with_checksum(:header, field)

@@ -1,6 +1,7 @@
 // One pass over a track: it takes sectors in whatever order they come, for at most a revolution.
-import ./drive { Drive, is_change_seen }
-import ./fields { Header, Sector }
+import ./controller { Controller }
+import ./drive { Drive, is_change_seen, is_same_disk }
+import ./fields { Header, Mark, Sector }
 import ./findings { Findings, TrackLog }
 import ./mechanism { Direction, Rate, Track, revolution_time }
 
@@ -31,9 +32,7 @@ pub fn make_pass(
     if findings.rate is not none { findings.on(track).note_mark(drive.now) }
   }
 
-  if findings.rate is some(rate) {
-    take_sectors(edit drive, edit findings.on(track), rate, goal)
-  }
+  if findings.rate is not none { take_sectors(edit drive, edit findings.on(track), goal) }
 }
 
 // Tries each rate in turn, which takes a revolution at most, and leaves the drive at the one found.
@@ -48,8 +47,30 @@ fn probe_rate(edit drive: Drive) -> Rate? {
   none
 }
 
-fn take_sectors(edit drive: Drive, edit log: TrackLog, rate: Rate, goal: Goal) {
+fn take_sectors(edit drive: Drive, edit log: TrackLog, goal: Goal) {
   claim fails == is_change_seen()
+  claim never uses Controller except [Drive.read]
+  claim before TrackLog.keep(_, _, _) { is_same_disk() }
+
+  // Data is only looked for straight after a header, and never for long enough to find another
+  // sector's. That's at least a whole data field away, and the smallest has 128 bytes.
+  claim before Drive.read(_, mark, _, deadline) {
+    if mark is :payload {
+      last Drive.read(then, previous) returned some(_)
+        and previous is :header
+        and (deadline - then.now) * then.rate.kilobits < 128 * 8000
+    }
+  }
+
+  // A sector that's kept is made of the last header and the data that was read after it.
+  claim before TrackLog.keep(_, sector, _) {
+    last Drive.read(mark: Mark.header) returned some(header)
+      and fields.is_header_for(sector.header.address, header)
+      and last Drive.read(mark: mark) returned some(field)
+      and mark is :payload
+      and field.size >= 2
+      and sector.bytes() == field[..field.size - 2]
+  }
 
   start = drive.now
   loop {
@@ -62,16 +83,15 @@ fn take_sectors(edit drive: Drive, edit log: TrackLog, rate: Rate, goal: Goal) {
     field = drive.read(:header, fields.header_size, deadline) else return
     log.note_mark(drive.now)
     header = Header.parse(field) else continue
-    log.note_header(header, drive.now - rate.time_for(fields.mark_size + fields.header_size))
-    if log.sector_at(header.address) is none
-        and read_sector(edit drive, header, rate) is some(sector) {
+    log.note_header(header, drive.now - drive.rate.time_for(fields.mark_size + fields.header_size))
+    if log.sector_at(header.address) is none and read_sector(edit drive, header) is some(sector) {
       log.keep(sector, is_retry: goal is :retry(_))
     }
   }
 }
 
 // Reads the data of the header that has just passed.
-fn read_sector(edit drive: Drive, header: Header, rate: Rate) -> Sector? {
-  deadline = drive.now + rate.time_for(data_mark_window)
+fn read_sector(edit drive: Drive, header: Header) -> Sector? {
+  deadline = drive.now + drive.rate.time_for(data_mark_window)
   Sector.verify(header, try drive.read(:payload, header.field_size(), deadline))
 }

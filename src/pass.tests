@@ -1,4 +1,3 @@
-import ./controller { Controller }
 import ./fields { Address }
 import ./simulator/description { Damage, Description }
 import ./simulator/samples { machine_with, small, small_with }

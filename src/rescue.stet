@@ -1,6 +1,6 @@
 // The whole job, from starting the motor to stopping it.
 import ./controller { Controller }
-import ./drive { DiskChanged, Drive, is_change_seen }
+import ./drive { DiskChanged, Drive, is_change_seen, is_motor_left_off, is_same_disk }
 import ./fields { Address, Sector }
 import ./findings { Findings }
 import ./layout { Layout }
@@ -35,10 +35,7 @@ pub fn run(limit: PassLimit) -> Rescue {
 
   // A sector is kept only if the drive has said, since it was read, that the disk is still the
   // same.
-  claim before findings.TrackLog.keep(_, _, _) {
-    not is_change_seen()
-      and after Controller.wait_for_interrupt returned _ { Controller.read(:status) called }
-  }
+  claim before findings.TrackLog.keep(_, _, _) { is_same_disk() }
 
   // A change ends the job, and is reported.
   claim before Controller.write(register, _) {
@@ -47,10 +44,7 @@ pub fn run(limit: PassLimit) -> Rescue {
 
   claim result.was_disk_changed == is_change_seen()
 
-  // The motor is left off.
-  claim last Controller.write(register, value) returned _
-    and register is :control
-    and value & controller.control_motor == 0
+  claim is_motor_left_off()
 
   var drive = Drive.new(), findings = Findings.new(), schedule = Schedule.new(limit)
   var was_disk_changed = false
