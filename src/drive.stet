@@ -1,5 +1,5 @@
 // Works the motor and the head through the controller's registers.
-import ./controller { Command, Controller }
+import ./controller { Command, Controller, Setting }
 import ./fields { Mark }
 import ./mechanism { Direction, Position, Rate, Side, Track, position_count }
 
@@ -24,13 +24,30 @@ pub spec fn is_motor_left_off() -> Bool {
     and value & controller.control_motor == 0
 }
 
+// How far inward the step commands have moved the head.
+pub spec fn steps_inward() -> Int {
+  Controller.write(:command, Command.step_in.code).calls.size
+    - Controller.write(:command, Command.step_out.code).calls.size
+}
+
+pub spec fn is_read_command(register: Setting, value: u32) -> Bool {
+  register is :command and (value == Command.read_header.code or value == Command.read_data.code)
+}
+
+// Whether the control register was last set to this side and rate.
+pub spec fn is_selected(side: Side, rate: Rate) -> Bool {
+  last Controller.write(:control, value) returned _
+    and (value >> controller.control_side_shift) & 1 == side
+    and (value >> controller.control_rate_shift) & 3 == Int(rate)
+}
+
 pub type Drive {
   pub readonly now: Int = 0,  // microseconds since the driver began
   pub readonly position: Position = 0,
   pub readonly arrived: Direction = :outward,
   last_clock: u32,
   motor_started: Int? = none,
-  side: Side = 0,
+  pub readonly side: Side = 0,
   pub readonly rate: Rate = :k250,
 }
 
@@ -39,6 +56,7 @@ pub fn Drive.new() -> Drive { Drive { last_clock: Controller.read(:clock) } }
 // Finds position 0 before it starts the motor, so that the search costs no revolutions.
 pub fn Drive.start(edit self) {
   claim fails == is_change_seen()
+  claim before Controller.write(register, value) { not is_read_command(register, value) }
 
   // The sensor is also on outside position 0, so only its inner edge says where the head is.
   @step_until_home_is(false, :inward)
@@ -52,6 +70,7 @@ pub fn Drive.start(edit self) {
 // Stops the motor, and returns how long it ran.
 pub fn Drive.stop(edit self) -> Int {
   claim is_motor_left_off()
+  claim Controller.write(:command, _) never called
 
   started = @motor_started.take()
   @write_control()
@@ -61,11 +80,24 @@ pub fn Drive.stop(edit self) -> Int {
 // Brings the head to a track, with its last step in the given direction.
 pub fn Drive.seek(edit self, track: Track, approach: Direction) {
   claim fails == is_change_seen()
+  claim before Controller.write(register, value) { not is_read_command(register, value) }
+  claim before Controller.write(register, _) {
+    if is_change_seen() { register is not :command }
+  }
+
+  claim if succeeds {
+    old @position + steps_inward() == track.position
+      and @position == track.position
+      and @side == track.side
+      and is_selected(@side, @rate)
+  }
 
   @side = track.side
   @write_control()
   run_up = @run_up(track.position, approach) else return
-  for _ in 0..run_up.abs() {
+  for done in 0..run_up.abs() {
+    invariant steps_inward() == if run_up > 0 { done } else { -done }
+
     @step(if run_up > 0 { :inward } else { :outward })
   }
 
@@ -87,6 +119,8 @@ fn Drive.run_up(self, position: Position, approach: Direction) -> Int? {
 }
 
 pub fn Drive.set_rate(edit self, rate: Rate) {
+  claim Controller.write(:command, _) never called
+
   @rate = rate
   @write_control()
 }
@@ -99,6 +133,7 @@ pub fn Drive.read(edit self, mark: Mark, length: Size, deadline: Int) -> List<u8
   claim before Controller.write(register, value) {
     if register is :command {
       Controller.write(:command, _) never called
+        and not is_change_seen()
         and value == (if mark is :header { Command.read_header } else { :read_data }).code
         and last Controller.write(:timer, time) returned _
         and time == deadline - old @now

@@ -1,6 +1,6 @@
 // One pass over a track: it takes sectors in whatever order they come, for at most a revolution.
 import ./controller { Controller }
-import ./drive { Drive, is_change_seen, is_same_disk }
+import ./drive { Drive, is_change_seen, is_same_disk, is_selected, steps_inward }
 import ./fields { Header, Mark, Sector }
 import ./findings { Findings, TrackLog }
 import ./mechanism { Direction, Rate, Track, revolution_time }
@@ -25,6 +25,17 @@ pub fn make_pass(
   goal: Goal,
 ) {
   claim fails == is_change_seen()
+  claim never uses Controller except [Drive.seek, probe_rate, take_sectors]
+
+  // Every read is on this track, and what it finds is put down to no other.
+  claim before Drive.read(reader) {
+    old drive.position + steps_inward() == track.position and is_selected(track.side, reader.rate)
+  }
+
+  claim if succeeds { drive.position == old drive.position + steps_inward() }
+  claim every other: Track {
+    other == track or identical(findings.on(other), (old findings).on(other))
+  }
 
   drive.seek(track, approach)
   if findings.rate is none {
@@ -38,6 +49,7 @@ pub fn make_pass(
 // Tries each rate in turn, which takes a revolution at most, and leaves the drive at the one found.
 fn probe_rate(edit drive: Drive) -> Rate? {
   claim fails == is_change_seen()
+  claim never uses Controller except [Drive.read, Drive.set_rate]
 
   for rate in Rate.all {
     drive.set_rate(rate)
@@ -50,6 +62,7 @@ fn probe_rate(edit drive: Drive) -> Rate? {
 fn take_sectors(edit drive: Drive, edit log: TrackLog, goal: Goal) {
   claim fails == is_change_seen()
   claim never uses Controller except [Drive.read]
+  claim before Controller.write(_, _) { not is_change_seen() }
   claim before TrackLog.keep(_, _, _) { is_same_disk() }
 
   // Data is only looked for straight after a header, and never for long enough to find another

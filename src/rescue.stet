@@ -1,6 +1,6 @@
 // The whole job, from starting the motor to stopping it.
 import ./controller { Controller }
-import ./drive { DiskChanged, Drive, is_change_seen, is_motor_left_off, is_same_disk }
+import ./drive { DiskChanged, Drive, is_change_seen, is_motor_left_off, is_same_disk, steps_inward }
 import ./fields { Address, Sector }
 import ./findings { Findings }
 import ./layout { Layout }
@@ -20,6 +20,10 @@ pub fn run(limit: PassLimit) -> Rescue {
   // No track gets more passes than it's allowed, and nothing is read outside a pass.
   claim before pass.make_pass(track: track) { passes_made(track) < limit }
   claim never uses Drive.read except [pass.make_pass]
+  claim never uses Controller.write except [Drive.start, pass.make_pass, Drive.stop]
+
+  // Each pass begins with the head where the driver believes, counting steps from position 0.
+  claim before pass.make_pass(drive: start) { is_head_at(start.position) }
 
   // No track is retried until every track has had a pass.
   claim before pass.make_pass(track: track) {
@@ -52,6 +56,7 @@ pub fn run(limit: PassLimit) -> Rescue {
     drive.start()
     loop {
       invariant schedule.limit == limit
+      invariant is_head_at(drive.position) and not is_change_seen()
       invariant every track: Track { passes_made(track) == schedule.passes_over(track) }
       invariant if schedule.spacing is some(spacing) {
         last layout.likely_spacing returned found and found == spacing
@@ -74,6 +79,10 @@ pub fn run(limit: PassLimit) -> Rescue {
     turning_time,
     was_disk_changed,
   }
+}
+
+spec fn is_head_at(position: Int) -> Bool {
+  Drive.start returned _ and after Drive.start returned _ { steps_inward() == position }
 }
 
 spec fn passes_made(over: Track) -> Int { pass.make_pass(track: over).calls.size }
