@@ -142,6 +142,14 @@ pub fn Drive.read(edit self, mark: Mark, length: Size, deadline: Int) -> List<u8
     }
   }
 
+  // Deadlines are in the controller's own time.
+  claim if succeeds and deadline > old @now {
+    last Controller.read(:clock) returned clock
+      and @now - old @now == clock -% old @last_clock
+      and @last_clock == clock
+      and after Controller.wait_for_interrupt returned _ { Controller.read(:clock) called }
+  }
+
   // The bytes are that command's.
   claim before Controller.read_buffer {
     last Drive.perform returned cause and cause != controller.cause_no_mark

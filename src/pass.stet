@@ -12,10 +12,12 @@ const glance_time = revolution_time / 4
 // checksum is just as good.
 const data_mark_window = 43
 
+type ListeningTime = Int where it <= revolution_time
+
 pub type Goal =
   | everything
-  | glance      // everything, unless the track starts out silent
-  | retry(Int)  // the sectors that begin within this time
+  | glance                // everything, unless the track starts out silent
+  | retry(ListeningTime)  // the sectors that begin within this time
 
 pub fn make_pass(
   edit drive: Drive,
@@ -26,6 +28,7 @@ pub fn make_pass(
 ) {
   claim fails == is_change_seen()
   claim never uses Controller except [Drive.seek, probe_rate, take_sectors]
+  claim probe_rate.calls.size <= 1 and take_sectors.calls.size <= 1
 
   // Every read is on this track, and what it finds is put down to no other.
   claim before Drive.read(reader) {
@@ -50,6 +53,10 @@ pub fn make_pass(
 fn probe_rate(edit drive: Drive) -> Rate? {
   claim fails == is_change_seen()
   claim never uses Controller except [Drive.read, Drive.set_rate]
+  claim Drive.read.calls.size <= 4
+  claim before Drive.read(reader, _, length, deadline) {
+    deadline - reader.now <= revolution_time / 4 and length == fields.header_size
+  }
 
   for rate in Rate.all {
     drive.set_rate(rate)
@@ -64,6 +71,14 @@ fn take_sectors(edit drive: Drive, edit log: TrackLog, goal: Goal) {
   claim never uses Controller except [Drive.read]
   claim before Controller.write(_, _) { not is_change_seen() }
   claim before TrackLog.keep(_, _, _) { is_same_disk() }
+
+  // No search for a header goes past one revolution, so at most one sector is read after that.
+  claim before Drive.read(_, mark, length, deadline) {
+    match mark {
+      :header => deadline <= old drive.now + revolution_time and length == fields.header_size
+      :payload => length <= 1024 + fields.checksum_size
+    }
+  }
 
   // Data is only looked for straight after a header, and never for long enough to find another
   // sector's. That's at least a whole data field away, and the smallest has 128 bytes.

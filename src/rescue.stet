@@ -22,6 +22,9 @@ pub fn run(limit: PassLimit) -> Rescue {
   claim never uses Drive.read except [pass.make_pass]
   claim never uses Controller.write except [Drive.start, pass.make_pass, Drive.stop]
 
+  // Only the pass that finds the rate both probes and takes sectors.
+  claim before pass.probe_rate(_) { pass.take_sectors never called }
+
   // Each pass begins with the head where the driver believes, counting steps from position 0.
   claim before pass.make_pass(drive: start) { is_head_at(start.position) }
 
@@ -56,6 +59,7 @@ pub fn run(limit: PassLimit) -> Rescue {
     drive.start()
     loop {
       invariant schedule.limit == limit
+      invariant findings.rate is not none or pass.take_sectors never called
       invariant is_head_at(drive.position) and not is_change_seen()
       invariant every track: Track { passes_made(track) == schedule.passes_over(track) }
       invariant if schedule.spacing is some(spacing) {

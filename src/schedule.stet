@@ -89,6 +89,9 @@ fn Schedule.tracks_past_the_end(self, findings: Findings, disk: Layout) -> List<
 // passed. A missing one may never have been heard, so this goes by where it can't be: it takes a
 // revolution, and cuts off the slots at its end that are known to be done.
 fn listening_time(recovered: [Int], slots: Int, arrival: Int) -> Int {
+  require slots >= 1
+  claim result <= revolution_time
+
   clearance = revolution_time / slots * 99 / 100  // Headers are a slot apart, to within 1%.
   var end = revolution_time
   for wait in reverse recovered.map(time => (time - arrival).floor_mod(revolution_time)).sorted() {
