@@ -85,6 +85,15 @@ pub fn Drive.seek(edit self, track: Track, approach: Direction) {
     if is_change_seen() { register is not :command }
   }
 
+  // The head never hits a stop, and it's given time to settle after its last step.
+  claim before Controller.wait_for_interrupt {
+    -1 <= old @position + steps_inward() <= position_count
+  }
+
+  claim if succeeds {
+    after Drive.step returned _ { Drive.sleep(time: u32(mechanism.settle_time)) returned _ }
+  }
+
   claim if succeeds {
     old @position + steps_inward() == track.position
       and @position == track.position
@@ -181,6 +190,11 @@ fn Drive.step(edit self, direction: Direction) {
 }
 
 fn Drive.sleep(edit self, time: u32) {
+  claim if succeeds { Controller.write(:command, Command.sleep.code) called }
+  claim before Drive.perform(_, _) {
+    last Controller.write(:timer, set) returned _ and set == time
+  }
+
   Controller.write(:timer, time)
   _ = @perform(:sleep)
 }
