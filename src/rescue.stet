@@ -43,6 +43,7 @@ pub fn run(limit: PassLimit) -> Rescue {
   // A sector is kept only if the drive has said, since it was read, that the disk is still the
   // same.
   claim before findings.TrackLog.keep(_, _, _) { is_same_disk() }
+  claim never uses findings.TrackLog.keep except [pass.take_sectors]
 
   // A change ends the job, and is reported.
   claim before Controller.write(register, _) {
