@@ -160,7 +160,6 @@ pub fn Layout.addresses(self) -> List<Address> {
   prove every address: Address {
     if @has(address) { addresses.get(@place_of(address)) == address }
   } by {
-    own_place(self, address, address)
     own_place(self, address, addresses[@place_of(address)])
   }
 

@@ -193,7 +193,10 @@ fn ranges_of(outcomes: [Outcome], size: Size) -> List<ByteRange> {
 
   var ranges = List<ByteRange>()
   for place, outcome in outcomes {
+    // The ranges end before this sector, so it can be added without changing any earlier byte.
     invariant every range in ranges { 0 <= range.first <= range.last < place * size }
+
+    // They're right for the sectors so far.
     invariant every done in 0..place {
       every offset in done * size..(done + 1) * size {
         is_listed(ranges, offset) == outcomes[done].is_lost
