@@ -86,6 +86,10 @@ spec fn is_saved(folder: Path, job: Rescue, map: Str) -> Bool {
     }
 }
 
+spec fn exit_code_for(job: Rescue) -> Int {
+  if job.was_disk_changed { 4 } else if report.is_all_recovered(job) { 0 } else { 1 }
+}
+
 fn complain(exit_code: u8, message: Str) -> u8 {
   io.report(exit_code, "floppy: {system.unquoted_line(message)}")
 }
@@ -93,7 +97,12 @@ fn complain(exit_code: u8, message: Str) -> u8 {
 fn main() -> u8 {
   // Without a job, only a request such as --help can end with 0.
   claim rescue.run called or result == 2 or cli.report returned result
+
+  // There's one job, with the limit of passes that was asked for.
   claim rescue.run.calls.size <= 1
+  claim before rescue.run(limit) {
+    any cli.read<Options>(_, _, _, _, _) returned options { limit == options.passes }
+  }
 
   // Unless saving failed, the job's own map and image are in the folder that was asked for.
   claim rescue.run never called
@@ -103,16 +112,7 @@ fn main() -> u8 {
     })
 
   claim every rescue.run(_) returned job {
-    result
-      == if save failed _ {
-        3
-      } else if job.was_disk_changed {
-        4
-      } else if report.is_all_recovered(job) {
-        0
-      } else {
-        1
-      }
+    result == if save failed _ { 3 } else { exit_code_for(job) }
   }
 
   options = cli.read<Options>("floppy") catch e { return cli.report(e) }
