@@ -6,17 +6,27 @@
   may last two revolutions, where any other lasts one.
 - **Where does a disk end?** A track with no sector marks left looks like one that was never
   formatted. Here the count of cylinders is rounded up to a usual one (35, 40, 77 or 80), since a
-  loss that's reported wrongly does less harm than one that's hidden. A side with no marks at all still
-  can't be noticed, and nor can dead cylinders that begin exactly at one of those counts or past 80.
+  loss that's reported wrongly does less harm than one that's hidden. Some losses still aren't
+  noticed, and the exit code can then be 0. Should a second look be spent on these, on every disk?
+  - A second side that's silent on cylinder 0 and at every later glance.
+  - Last cylinders that are silent on their first pass, if they begin exactly at one of those counts,
+    or from position 80 on. They may be dead, or may read only from the other direction.
+  - Sectors that are gone from every track, if the rest look like a whole track, as when every other
+    one of eight is gone.
+- **Does a sector count when the spacing is only a guess?** Here it does, and the map warns of it.
+  If that guess rests on one wrongly numbered cylinder, that cylinder's bytes are called recovered
+  under the number that it gives, against rule 1. It takes a disk with hardly any good headers, or
+  one that's changed early. Refusing them would also lose good sectors from such disks.
 - **What should a changed disk leave?** Here the job saves what it had read from the first disk.
 
 ## Rules that must always hold
 1. What I'm told was recovered is what was on my disk, in the right place: a sector counts only when
    its address and its checksum both agree.
 2. No track is retried until every track has had a first pass.
-3. No track gets more passes than I allowed.
+3. No track gets more passes than I allowed. A pass reads no other track, and listens for one
+   revolution at most, apart from probing and finishing its last sector.
 4. If the disk is changed, the job ends, and nothing from the second disk gets into my image.
-5. Every sector that wasn't recovered is on the map of losses.
+5. Every sector that wasn't recovered is on the map of losses, and exit code 0 means there are none.
 6. An image that was rescued earlier is never overwritten.
 7. The drive isn't abused: the head never hits a stop, nothing is read before the motor and the head
    are steady, and the motor is off at the end.

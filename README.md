@@ -68,25 +68,54 @@ A `fault` is `bad_data`, `bad_header`, `no_data_mark`, `wrong_cylinder`, `wrong_
 often it shows, and `unless_moving` (`inward` or `outward`) names an approach that avoids it.
 
 ## What's proved
-These hold whatever the controller answers.
+These hold whatever the controller answers. None says that a readable sector will be found, which is
+only tested.
+
+**Sectors**
 - A sector can only be kept if its header and its data both end with their checksums, and it's only
   found under the address in that header. A header and data that are good are accepted.
-- No track is given more passes than allowed, and nothing is read outside a pass.
-- No track is retried until every track, at the spacing that the driver settled on, has had a first
-  pass. A job that ends without a disk change has left none out.
+- Its data is the field that was read straight after that header, in a search that's set to end
+  sooner than 128 bytes can pass. Another sector's data is always further away.
 - A sector is kept only if the drive has said, since reading it, that the disk hasn't changed. Once
   it says otherwise, it gets no more commands, and the job ends as changed.
+
+**Wear**
+- No track is given more passes than `--passes` allows, and nothing is read outside a pass.
+- No track is retried until every track, at the spacing that the driver settled on, has had a first
+  pass. A job that ends without a disk change has left none out.
+- A pass reads only the track that it's counted against, and what it finds is put down to no other.
+  That goes by the side selected, and the steps commanded since the head was sent to position 0.
+- A pass sets no search for a header to run past one revolution, by the controller's clock, so at
+  most one sector is read after that. Until the rate is known, a pass first probes, with at most four
+  searches of a quarter of a revolution. Only the pass that finds the rate does both.
+- A seek never steps the head into a stop, and waits for it to settle after its last step.
 - A job that ends leaves the motor off.
+
+**What you get,** for the layout that the driver found
+- The image has each sector in its own place and nothing else: the bytes that were kept for that
+  address, from the track where it belongs, or else a whole sector of zeros.
+- If any sector is lost, the map ends with byte ranges that cover every lost sector and nothing else.
+- The symbol chosen for a sector is a loss just when the sector is missing, and the cause that it
+  gives agrees with the headers that were noted on its track.
+- The map says so if the disk was changed, or if the driver counts the spacing as a guess.
+- After a job, the exit code is 3 if saving failed, or else 4 if the disk was changed, or else 0 if
+  there's a layout and none of its sectors is lost, or else 1. Unless it's 3, that job's map was
+  saved in the folder, and then its image if it has a layout.
+- A file is only ever saved under a name that's free, and none is removed.
 
 ## What's only tested
 - That the checksum is CRC-16/CCITT. Like any 16-bit checksum, it can miss about one in 65,536
   heavily garbled readings. The simulator's damage is of a kind that it always catches.
-- Finding the rate, spacing and layout, pairing data with its own header, and putting each sector in
-  its place in the image and on the map.
-- That a pass reaches the track it was meant for, how long it lasts, and how many revolutions a job
-  takes. The tests read these from the simulated drive's own record.
-- That an earlier rescue is never overwritten, and that an image is whole and has its map even after
-  a crash.
+- Finding the rate, spacing and layout. A sector outside the layout that was found is in neither the
+  image nor the map, and the exit code can then be 0. NOTES.md says what the driver can't notice.
+- That every sector which can be read is recovered, that the headers heard are noted, and that the
+  map's grid and totals are drawn correctly. Disks of every rate and sector size, up to full tracks,
+  are compared with a plain model.
+- Finding position 0, waiting for the motor, and how many revolutions a job takes. The tests read
+  these from the simulated drive's own record.
+- That the simulated controller keeps to its timer, its clock and the rest of src/controller.stet.
+- That a folder with an earlier rescue is refused before the job starts, that two jobs take turns,
+  and that an image is whole and has its map even after a crash.
 
 The simulated drive checks at run time that the head never hits a stop, and that nothing is read
-before the motor and head are steady. NOTES.md says what the driver can't notice.
+before the motor and head are steady.
