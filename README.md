@@ -75,7 +75,7 @@ only tested.
 - A sector can only be kept if its header and its data both end with their checksums, and it's only
   found under the address in that header. A header and data that are good are accepted.
 - Its data is the field that was read straight after that header, in a search that's set to end
-  sooner than 128 bytes can pass. Another sector's data is always further away.
+  sooner than 128 bytes can pass. That's too soon for another sector's, if sectors don't overlap.
 - A sector is kept only if the drive has said, since reading it, that the disk hasn't changed. Once
   it says otherwise, it gets no more commands, and the job ends as changed.
 
@@ -88,7 +88,7 @@ only tested.
 - A pass sets no search for a header to run past one revolution, by the controller's clock, so at
   most one sector is read after that. Until the rate is known, a pass first probes, with at most four
   searches of a quarter of a revolution. Only the pass that finds the rate does both.
-- A seek never steps the head into a stop, and waits for it to settle after its last step.
+- By that count, a seek never steps the head into a stop. It lets the head settle after its last step.
 - A job that ends leaves the motor off.
 
 **What you get,** for the layout that the driver found
