@@ -345,3 +345,45 @@ test "a cylinder past the usual last one is found although most of it is erased"
   damage = Damage { fault: :erased, cylinders: (last, last), sectors: each((1, 4), (2, 5)) }
   expect_as_modeled(Description { ..small_with([damage]), cylinders, spacing })
 }
+
+// The sectors of the image that aren't zeros. Each has a label that says where it belongs.
+fn Run.sectors(self) -> List<List<u8>> {
+  found = @rescue.layout else return []
+  @image()
+    .chunks(fields.sector_size(found.size_code))
+    .filter(sector => sector.any(byte => byte != 0))
+    .map(sector => copy sector)
+}
+
+// For a disk whose whole layout may not show: each sector that can be read is in the image.
+fn expect_nothing_readable_lost(described: Description) {
+  var readable = List<List<u8>>()
+  (contents, size) = (contents_of(described), described.sector_size)
+  for index, symbol in drawn.expected_symbols(described).bytes {
+    if symbol == '.' {
+      readable.push(copy contents[index * size..(index + 1) * size])
+    }
+  }
+
+  expect run_on(described).sectors() == readable
+}
+
+// The even positions alone suggest double spacing, since position 2 calls itself cylinder 1.
+test "a wrong guess at the spacing doesn't leave the odd cylinders unread" {
+  damage = [
+    Damage { fault: :wrong_cylinder, cylinders: (2, 2) },
+    Damage { fault: :erased, cylinders: (4, 4) },
+  ]
+
+  expect_nothing_readable_lost(Description { ..small_with(damage), cylinders: 6, spacing: 1 })
+}
+
+// No first pass reads a header past cylinder 0, so the guess is single spacing.
+test "a spacing that only the retries show is the one that's used" {
+  damage = [
+    Damage { fault: :bad_header, cylinders: (1, 1), unless_moving: :outward },
+    Damage { fault: :bad_header, cylinders: (2, 2), unless_moving: :inward },
+  ]
+
+  expect_nothing_readable_lost(Description { ..small_with(damage), cylinders: 3 })
+}
