@@ -13,6 +13,7 @@ fn run_on(described: Description, limit: PassLimit = 3) -> Run {
   rescue = with Controller = edit simulated { run(limit) }
   expect not simulated.is_motor_on() and rescue.turning_time == simulated.turning_time
   expect_gentle(simulated.visits, limit)
+  if not rescue.was_disk_changed { expect_every_track_visited(simulated.visits, described) }
   Run { rescue, machine: simulated }
 }
 
@@ -30,6 +31,16 @@ fn expect_gentle(visits: [machine.Visit], limit: Int) {
   times = visits.map(visit => visit.until - visit.from)
   expect times.count(time => time > revolution_time * 5 / 4) <= 1
   expect times.all(time => time <= revolution_time * 9 / 4)
+}
+
+// This goes by the disk's true tracks, whatever the driver took its spacing to be.
+fn expect_every_track_visited(visits: [machine.Visit], described: Description) {
+  visited = Set.of(visits.map(visit => visit.track))
+  for cylinder in 0..described.cylinders {
+    for side in 0..described.sides {
+      expect visited.has(Track { position: cylinder * described.spacing, side })
+    }
+  }
 }
 
 fn Run.layout(self) -> Layout { @rescue.layout else panic("no layout was found") }
@@ -386,4 +397,9 @@ test "a spacing that only the retries show is the one that's used" {
   ]
 
   expect_nothing_readable_lost(Description { ..small_with(damage), cylinders: 3 })
+}
+
+test "however late a disk shows its spacing, nothing readable is lost" {
+  disk = drawn.each_remnant()
+  if disk.shows_spacing() { expect_nothing_readable_lost(disk.description()) }
 }

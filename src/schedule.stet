@@ -32,6 +32,10 @@ pub fn Schedule.record(edit self, turn: Turn) {
 pub fn Schedule.next_turn(edit self, findings: Findings, drive: Drive) -> Turn? {
   claim @limit == old @limit and @passes == old @passes
   claim if old @spacing is not none { @spacing == old @spacing }
+  claim if @spacing != old @spacing {
+    layout.is_spacing_clear(findings) and @spacing == layout.likely_spacing(findings)
+  }
+
   claim if result is some(turn) { @passes_over(turn.track) < @limit }
   claim if result is none or (result is some(turn) and @passes_over(turn.track) > 0) {
     @spacing is some(spacing) and @has_read_every_track(spacing)

@@ -2,6 +2,7 @@
 import ../fields
 import ../mechanism { Direction, Side, Spacing }
 import ./description { Damage, Description, Fault, Kilobits, SectorSize, Sides }
+import ./samples
 
 // Damage that always shows, on part of one track. Its numbers wrap around to fit the disk.
 pub data Scratch {
@@ -94,4 +95,47 @@ fn can_avoid(damage: [Damage], faults: [Fault]) -> Bool {
   Direction.all.any(arrived => damage.all(one => {
     one.unless_moving == arrived or not faults.has(one.fault)
   }))
+}
+
+// What's become of a whole cylinder. One that's `one_way` has good headers from that direction
+// only.
+pub type Condition = sound | erased | misnumbered | one_way(Direction)
+
+// A disk with so few cylinders that its spacing is hard to tell. Cylinder 0 is sound.
+pub data Remnant { spacing: Spacing, later_cylinders: [Condition; 3] }
+
+// Runs the test once for every such disk.
+pub fn each_remnant() -> Remnant {
+  Remnant {
+    spacing: each(1, 2),
+    later_cylinders: [each_condition(), each_condition(), each_condition()],
+  }
+}
+
+fn each_condition() -> Condition {
+  each(Condition.sound, :erased, :misnumbered, :one_way(:inward), :one_way(:outward))
+}
+
+pub fn Remnant.description(self) -> Description {
+  var damage = List<Damage>()
+  for index, condition in @later_cylinders {
+    cylinders = (u8(index + 1), u8(index + 1))
+    match condition {
+      :sound => {}
+      :erased => damage.push(Damage { fault: :erased, cylinders })
+      :misnumbered => damage.push(Damage { fault: :wrong_cylinder, cylinders })
+      :one_way(unless_moving) =>
+        damage.push(Damage { fault: :bad_header, cylinders, unless_moving })
+    }
+  }
+
+  Description { ..samples.small_with(damage), cylinders: 4, spacing: @spacing }
+}
+
+// Whether it has a mark at an odd position, or two more good cylinders than misnumbered ones.
+pub fn Remnant.shows_spacing(self) -> Bool {
+  [first, _, third] = @later_cylinders
+  good = @later_cylinders.count(condition => condition is :sound | :one_way(_))
+  (@spacing == 1 and (first is not :erased or third is not :erased))
+    or good >= 2 + @later_cylinders.count(condition => condition is :misnumbered)
 }
