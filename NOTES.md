@@ -40,8 +40,9 @@
   rate the same quarter. So a damaged track may be missed by its first pass, which with `--passes 1`
   is its only one.
 - If no first pass reads a good header, there are no retries, and there's a map but no image.
-- The spacing is fixed before the first retry. If it doesn't rest on at least two cylinders, the map
-  warns that it's a guess.
+- The spacing is clear once there's a mark at an odd position, or two more cylinders' numbers fit one
+  spacing than the other. Until then it's a guess, which a retry may change, and every position gets
+  a first pass. The map warns of a guess.
 - A sector that's gone from every track is noticed by timing. Its number is a guess: the range is
   taken to start at 1 if it can, and otherwise at the lowest number heard.
 - The cylinder past the end gets one more pass if the first pass two cylinders before it got nothing.

@@ -81,8 +81,8 @@ only tested.
 
 **Wear**
 - No track is given more passes than `--passes` allows, and nothing is read outside a pass.
-- No track is retried until every track, at the spacing that the driver settled on, has had a first
-  pass. A job that ends without a disk change has left none out.
+- No track is retried until every track has had a first pass, and a job that ends without a disk
+  change has left none out. Odd positions are skipped only if the driver found double spacing clear.
 - A pass reads only the track that it's counted against, and what it finds is put down to no other.
   That goes by the side selected, and the steps commanded since the head was sent to position 0.
 - A pass sets no search for a header to run past one revolution, by the controller's clock, so at

@@ -38,15 +38,21 @@ fn has_cylinder(findings: Findings, position: mechanism.Position, cylinder: Int)
   })
 }
 
-// With no evidence it's single spacing, which leaves no position unread.
-pub fn likely_spacing(findings: Findings) -> Spacing {
-  votes = if is_spacing_clear(findings) {
-    votes_for_double_spacing(findings)
-  } else {
-    rough_votes(findings)
+// Returns none while the spacing could still be either.
+pub fn clear_spacing(findings: Findings) -> Spacing? {
+  // A double-spaced disk has nothing at an odd position.
+  for position in 1..position_count by 2 {
+    if [0, 1].any(side => findings.on(Track { position, side }).is_formatted()) { return 1 }
   }
 
-  if votes > 0 { 2 } else { 1 }
+  // It takes two cylinders, since one may have been written with the wrong number.
+  votes = votes_for_double_spacing(findings)
+  if votes >= 2 { 2 } else if votes <= -2 { 1 } else { none }
+}
+
+// With no evidence it's single spacing, which leaves no position out.
+pub fn likely_spacing(findings: Findings) -> Spacing {
+  clear_spacing(findings) else if rough_votes(findings) > 0 { 2 } else { 1 }
 }
 
 // For when few cylinder numbers fit either spacing: each header votes for the one that's nearer.
@@ -61,11 +67,6 @@ fn rough_votes(findings: Findings) -> Int {
   }
 
   votes
-}
-
-// It takes two cylinders, since one may have been written with the wrong number.
-pub fn is_spacing_clear(findings: Findings) -> Bool {
-  votes_for_double_spacing(findings).abs() >= 2
 }
 
 // Returns none if no header has been read.
@@ -116,7 +117,7 @@ fn usual_cylinder_count(heard: Int, spacing: Spacing) -> Int {
 }
 
 pub fn Layout.is_spacing_confirmed(self, findings: Findings) -> Bool {
-  is_spacing_clear(findings) and likely_spacing(findings) == @spacing
+  clear_spacing(findings) == @spacing
 }
 
 pub fn Layout.sectors_per_track(self) -> Int { Int(@last_sector) - @first_sector + 1 }

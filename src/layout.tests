@@ -30,7 +30,7 @@ fn spacing_from(cylinders: [u8]) -> (Int, Bool) {
     cylinder: cylinders[i],
   }))
 
-  (likely_spacing(found), is_spacing_clear(found))
+  (likely_spacing(found), clear_spacing(found) is not none)
 }
 
 test spacing_from {
@@ -44,6 +44,12 @@ test spacing_from {
   [3, 1, 7, 5]    => (1, false)
   [3, 2, 1, 0]    => (2, false)
   [0, 9, 9]       => (1, false)
+}
+
+test "any mark at an odd position settles the spacing" {
+  var found = findings_of([Heard { position: 2, cylinder: 1 }])
+  found.on(Track { position: each(1, 83), side: each(0, 1) }).note_mark(0)
+  expect clear_spacing(found) == 1
 }
 
 test slot_count {

@@ -30,15 +30,11 @@ pub fn run(limit: PassLimit) -> Rescue {
 
   // No track is retried until every track has had a pass.
   claim before pass.make_pass(track: track) {
-    if passes_made(track) > 0 {
-      last layout.likely_spacing returned spacing and has_read_every_track(spacing)
-    }
+    if passes_made(track) > 0 { has_read_every_track() }
   }
 
   // A job that isn't cut short leaves no track out.
-  claim if not result.was_disk_changed {
-    result.schedule.spacing is some(spacing) and has_read_every_track(spacing)
-  }
+  claim if not result.was_disk_changed { has_read_every_track() }
 
   // A sector is kept only if the drive has said, since it was read, that the disk is still the
   // same.
@@ -63,9 +59,7 @@ pub fn run(limit: PassLimit) -> Rescue {
       invariant findings.rate is not none or pass.take_sectors never called
       invariant is_head_at(drive.position) and not is_change_seen()
       invariant every track: Track { passes_made(track) == schedule.passes_over(track) }
-      invariant if schedule.spacing is some(spacing) {
-        last layout.likely_spacing returned found and found == spacing
-      }
+      invariant if schedule.spacing == 2 { is_double_spacing_shown() }
 
       turn = schedule.next_turn(findings, drive) else break
       pass.make_pass(edit drive, edit findings, turn.track, turn.approach, turn.goal)
@@ -76,9 +70,8 @@ pub fn run(limit: PassLimit) -> Rescue {
   }
 
   turning_time = drive.stop()
-  spacing = schedule.spacing else layout.likely_spacing(findings)
   Rescue {
-    layout: layout.infer(findings, spacing),
+    layout: schedule.infer_layout(findings),
     findings,
     schedule,
     turning_time,
@@ -92,10 +85,15 @@ spec fn is_head_at(position: Int) -> Bool {
 
 spec fn passes_made(over: Track) -> Int { pass.make_pass(track: over).calls.size }
 
-spec fn has_read_every_track(spacing: mechanism.Spacing) -> Bool {
+// Odd positions may be left out only once the disk has shown that it has nothing there.
+spec fn has_read_every_track() -> Bool {
   every track: Track {
-    if track.position % spacing == 0 { passes_made(track) > 0 }
+    passes_made(track) > 0 or (track.position % 2 == 1 and is_double_spacing_shown())
   }
+}
+
+spec fn is_double_spacing_shown() -> Bool {
+  any layout.clear_spacing(_) returned spacing { spacing == 2 }
 }
 
 // The disk's sectors in order of cylinder, side and number, with zeros for each that was lost.

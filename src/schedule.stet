@@ -12,7 +12,7 @@ pub type PassLimit = Int where it >= 1, "must be at least 1"
 
 pub type Schedule {
   pub readonly limit: PassLimit,
-  pub readonly spacing: Spacing? = none,  // It never changes once it's known.
+  pub readonly spacing: Spacing? = none,  // It's none until it's clear, and then never changes.
   passes: List<Size> = List.filled(track_count, 0),
   approaches: List<Direction> = List.filled(track_count, :inward),  // of each track's last pass
 } where passes.size == track_count, approaches.size == track_count
@@ -32,29 +32,28 @@ pub fn Schedule.record(edit self, turn: Turn) {
 pub fn Schedule.next_turn(edit self, findings: Findings, drive: Drive) -> Turn? {
   claim @limit == old @limit and @passes == old @passes
   claim if old @spacing is not none { @spacing == old @spacing }
-  claim if @spacing != old @spacing {
-    layout.is_spacing_clear(findings) and @spacing == layout.likely_spacing(findings)
-  }
-
+  claim if @spacing != old @spacing { @spacing == layout.clear_spacing(findings) }
   claim if result is some(turn) { @passes_over(turn.track) < @limit }
   claim if result is none or (result is some(turn) and @passes_over(turn.track) > 0) {
-    @spacing is some(spacing) and @has_read_every_track(spacing)
+    @has_read_every_track(@spacing else 1)
   }
 
-  // Even positions have cylinders at either spacing, so only they are read until it's known.
-  if @spacing is none {
-    if not layout.is_spacing_clear(findings) and @first_unread(2) is some(track) {
-      return first_pass(track, 2, findings, drive)
-    }
+  if @spacing is none { @spacing = layout.clear_spacing(findings) }
 
-    @spacing = layout.likely_spacing(findings)
+  // Even positions have cylinders at either spacing, so they go first while it's in doubt.
+  if @spacing is none and @first_unread(2) is some(track) {
+    return first_pass(track, 2, findings, drive)
   }
 
-  spacing = try @spacing
-  if @first_unread(spacing) is some(track) { return first_pass(track, spacing, findings, drive) }
+  stride = @spacing else 1
+  if @first_unread(stride) is some(track) { return first_pass(track, stride, findings, drive) }
 
   // A retry may show more of the layout, such as a sector number that no first pass could read.
-  @next_retry(findings, try layout.infer(findings, spacing), drive)
+  @next_retry(findings, try @infer_layout(findings), drive)
+}
+
+pub fn Schedule.infer_layout(self, findings: Findings) -> Layout? {
+  layout.infer(findings, @spacing else layout.likely_spacing(findings))
 }
 
 // Retries go in rounds, so that no track is worn while another waits for its chance. Within a
