@@ -403,3 +403,17 @@ test "however late a disk shows its spacing, nothing readable is lost" {
   disk = drawn.each_remnant()
   if disk.shows_spacing() { expect_nothing_readable_lost(disk.description()) }
 }
+
+// Position 2 calls itself cylinder 2, which is right for a single-spaced disk.
+test "a misnumbered cylinder isn't called recovered when it's the only clue to the spacing" {
+  damage = Damage { fault: :wrong_cylinder, cylinders: (1, 1) }
+  described = Description { ..small_with([damage]), cylinders: 2 }
+  expect_nothing_readable_lost(described)
+  expect report.map(run_on(described).rescue).contains("\nRecovered 5 of")
+}
+
+test "a misnumbered cylinder isn't called recovered when the disk is changed just after it" {
+  damage = Damage { fault: :wrong_cylinder, cylinders: (1, 1) }
+  described = Description { ..small_with([damage]), swap_after_ms: 1400 }
+  expect report.map(run_on(described).rescue).contains("\nRecovered 5 of")
+}
