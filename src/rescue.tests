@@ -417,3 +417,32 @@ test "a misnumbered cylinder isn't called recovered when the disk is changed jus
   described = Description { ..small_with([damage]), swap_after_ms: 1400 }
   expect report.map(run_on(described).rescue).contains("\nRecovered 5 of")
 }
+
+// However little of the disk was seen, the image has the sectors that the map calls recovered, each
+// with the disk's own bytes for its address, and only zeros besides.
+fn expect_only_own_bytes(described: Description) {
+  done = run_on(described)
+  found = done.rescue.layout else return
+  (bytes, size) = (done.image(), described.sector_size)
+  symbols = symbols_in(report.map(done.rescue))
+  for place, Address { cylinder, side, number, .. } in found.addresses() {
+    sector = bytes[place * size..(place + 1) * size]
+    if symbols[place] is '.' | '+' {
+      expect sector.starts_with("Ann, cylinder {cylinder}, side {side}, sector {number} ")
+    } else {
+      expect sector.all(byte => byte == 0)
+    }
+  }
+}
+
+test "whatever the clues to the spacing, what's called recovered is the disk's own" {
+  expect_only_own_bytes(drawn.each_remnant().description())
+}
+
+test "whenever a misnumbered disk is changed, what's called recovered is its own" {
+  damage = Damage { fault: :wrong_cylinder, cylinders: each((1, 1), (2, 2), (1, 3)) }
+  spacing = each(1, 2)
+  for ms in 500..3000 by 100 {
+    expect_only_own_bytes(Description { ..small_with([damage]), spacing, swap_after_ms: u32(ms) })
+  }
+}
