@@ -13,10 +13,10 @@
     or from position 80 on. They may be dead, or may read only from the other direction.
   - Sectors that are gone from every track, if the rest look like a whole track, as when every other
     one of eight is gone.
-- **Does a sector count when the spacing is only a guess?** Here it does, and the map warns of it.
-  If that guess rests on one wrongly numbered cylinder, that cylinder's bytes are called recovered
-  under the number that it gives, against rule 1. It takes a disk with hardly any good headers, or
-  one that's changed early. Refusing them would also lose good sectors from such disks.
+- **Should a sector be kept when the spacing is only a guess?** Past cylinder 0 its address can't be
+  checked, so here it's zeros, and S on the map. That loses a good cylinder or two from a disk with
+  hardly any others, or one that's changed in its first cylinders. The alternative is to keep those
+  bytes, marked as doubtful, though they may belong elsewhere.
 - **What should a changed disk leave?** Here the job saves what it had read from the first disk.
 
 ## Rules that must always hold

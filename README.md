@@ -94,6 +94,8 @@ only tested.
 **What you get,** for the layout that the driver found
 - The image has each sector in its own place and nothing else: the bytes that were kept for that
   address, from the track where it belongs, or else a whole sector of zeros.
+- A sector past cylinder 0 counts as recovered only if the spacing rests on two cylinders' numbers, or
+  on a mark at an odd position. So one wrongly numbered cylinder can't vouch for itself.
 - If any sector is lost, the map ends with byte ranges that cover every lost sector and nothing else.
 - The symbol chosen for a sector is a loss just when the sector is missing, and the cause that it
   gives agrees with the headers that were noted on its track.

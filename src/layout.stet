@@ -1,7 +1,7 @@
 // Works out a disk's layout from the headers that were heard.
-import ./fields { Address, SizeCode }
+import ./fields { Address, Sector, SizeCode }
 import ./findings { Findings }
-import ./mechanism { Rate, Side, Spacing, Track, position_count, revolution_time }
+import ./mechanism { Position, Rate, Side, Spacing, Track, position_count, revolution_time }
 
 // A disk that seems to end short of one of these is taken to have lost its last cylinders.
 const usual_cylinder_counts = [35, 40, 77, 80]
@@ -12,6 +12,7 @@ const fewest_sectors = 4
 pub data Layout {
   rate: Rate,
   spacing: Spacing,
+  is_spacing_clear: Bool,  // If not, it's a guess.
   cylinders: Int,
   sides: Int,
   first_sector: u8,
@@ -22,24 +23,55 @@ pub data Layout {
 // How many more positions say that cylinders are two steps apart than say one. Position 4, for
 // example, has cylinder 2 or cylinder 4.
 fn votes_for_double_spacing(findings: Findings) -> Int {
+  claim if result >= 2 { do_two_cylinders_fit(findings, 2) }
+  claim if result <= -2 { do_two_cylinders_fit(findings, 1) }
+
   var votes = 0
-  for position in 2..position_count by 2 {
-    votes += Int(has_cylinder(findings, position, position / 2))
-    votes -= Int(has_cylinder(findings, position, position))
+  for half in 1..position_count / 2 {
+    invariant if votes >= 1 {
+      any one: Position { one < 2 * half and fits(findings, one, 2) }
+    }
+
+    invariant if votes <= -1 {
+      any one: Position { one < 2 * half and fits(findings, one, 1) }
+    }
+
+    invariant if votes >= 2 { do_two_cylinders_fit(findings, 2) }
+    invariant if votes <= -2 { do_two_cylinders_fit(findings, 1) }
+
+    position = 2 * half
+    votes += Int(fits(findings, position, 2)) - Int(fits(findings, position, 1))
   }
 
   votes
 }
 
-fn has_cylinder(findings: Findings, position: mechanism.Position, cylinder: Int) -> Bool {
-  [0, 1].any(side => {
+// Whether a header here names the cylinder that this spacing would put here. Position 0 is no clue.
+fn fits(findings: Findings, position: Position, spacing: Spacing) -> Bool {
+  position > 0 and [0, 1].any(side => {
     log = findings.on(Track { position, side })
-    log.headers.any((address, _) => address.cylinder == cylinder)
+    log.headers.any((address, _) => Int(address.cylinder) * spacing == position)
   })
+}
+
+spec fn do_two_cylinders_fit(findings: Findings, spacing: Spacing) -> Bool {
+  any one: Position, other: Position {
+    one < other and fits(findings, one, spacing) and fits(findings, other, spacing)
+  }
+}
+
+// Whether the spacing rests on more than one cylinder's number, which could be wrong.
+pub spec fn is_borne_out(findings: Findings, spacing: Spacing) -> Bool {
+  do_two_cylinders_fit(findings, spacing)
+    or (spacing == 1 and any track: Track {
+      track.position % 2 == 1 and findings.on(track).is_formatted()
+    })
 }
 
 // Returns none while the spacing could still be either.
 pub fn clear_spacing(findings: Findings) -> Spacing? {
+  claim if result is some(spacing) { is_borne_out(findings, spacing) }
+
   // A double-spaced disk has nothing at an odd position.
   for position in 1..position_count by 2 {
     if [0, 1].any(side => findings.on(Track { position, side }).is_formatted()) { return 1 }
@@ -71,6 +103,10 @@ fn rough_votes(findings: Findings) -> Int {
 
 // Returns none if no header has been read.
 pub fn infer(findings: Findings, spacing: Spacing) -> Layout? {
+  claim if result is some(found) and found.is_spacing_clear {
+    is_borne_out(findings, found.spacing)
+  }
+
   var addresses = List<Address>(), cylinders = 1, sides = 1, gap = revolution_time
   for position in 0..position_count by spacing {
     for side in 0..2 {
@@ -89,6 +125,7 @@ pub fn infer(findings: Findings, spacing: Spacing) -> Layout? {
   Layout {
     rate: try findings.rate,
     spacing,
+    is_spacing_clear: clear_spacing(findings) == spacing,
     cylinders: usual_cylinder_count(cylinders, spacing),
     sides,
     first_sector,
@@ -116,8 +153,21 @@ fn usual_cylinder_count(heard: Int, spacing: Spacing) -> Int {
   usual_cylinder_counts.first_where(count => heard <= count <= position_count / spacing) else heard
 }
 
-pub fn Layout.is_spacing_confirmed(self, findings: Findings) -> Bool {
-  clear_spacing(findings) == @spacing
+// Returns none if the sector is lost. A cylinder's number is checked by its position and the
+// spacing, so past cylinder 0 a guess is no check: it may have come from that very number.
+pub fn Layout.recovered(self, findings: Findings, address: Address) -> read Sector? {
+  require address.cylinder < @cylinders, address.side < @sides
+  claim (result is not none) == @is_recovered(findings, address)
+
+  if address.cylinder > 0 and not @is_spacing_clear { return none }
+  findings.on(@track_of(address)).sector_at(address)
+}
+
+pub spec fn Layout.is_recovered(self, findings: Findings, address: Address) -> Bool {
+  require address.cylinder < @cylinders, address.side < @sides
+
+  findings.on(@track_of(address)).sector_at(address) is not none
+    and (address.cylinder == 0 or @is_spacing_clear)
 }
 
 pub fn Layout.sectors_per_track(self) -> Int { Int(@last_sector) - @first_sector + 1 }

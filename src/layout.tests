@@ -92,6 +92,7 @@ test "the layout covers every header, and has the commonest size" {
   expect layout == Layout {
     rate: :k250,
     spacing: 2,
+    is_spacing_clear: true,
     cylinders: 40,
     sides: 2,
     first_sector: 2,

@@ -9,7 +9,7 @@ const change_warning =
   "The disk was changed, which ended the job. It may have more than is shown here.\n"
 
 const spacing_warning =
-  "Too few headers agree on that spacing, so cylinders after 0 may be misplaced.\n"
+  "Too few headers agree on that spacing, so no cylinder after 0 counts as recovered.\n"
 
 const losses_heading = "These bytes of the image were lost, and are zeros:\n"
 
@@ -18,38 +18,46 @@ table Outcome   | symbol: Str | is_lost: Bool | meaning: Str {
   retried       | "+"         | false         | "recovered on a retry"
   bad_data      | "D"         | true          | "data missing or with a bad checksum"
   wrong_address | "A"         | true          | "header gives another address"
+  unchecked     | "S"         | true          | "address can't be checked, since the spacing is a guess"
   no_header     | "H"         | true          | "header missing or with a bad checksum"
   unread        | "?"         | true          | "the disk was changed before the track's first pass was done"
 }
 
 // What each line of the legend tells a reader.
-spec fn is_true_of(outcome: Outcome, job: Rescue, track: Track, address: Address) -> Bool {
+spec fn is_true_of(outcome: Outcome, job: Rescue, layout: Layout, address: Address) -> Bool {
+  require address.cylinder < layout.cylinders, address.side < layout.sides
+
+  track = layout.track_of(address)
   log = job.findings.on(track)
   has_had_pass = job.schedule.passes_over(track) > 0
   is_number_heard = any heard, _ in log.headers { heard.number == address.number }
   match outcome {
     :recovered => not log.retried.has(address)
     :retried => log.retried.has(address)
-    :bad_data => has_had_pass and log.headers.has(address)
+    :bad_data => has_had_pass and log.headers.has(address) and log.sector_at(address) is none
     :wrong_address => has_had_pass and is_number_heard and not log.headers.has(address)
+    :unchecked => not layout.is_spacing_clear and log.sector_at(address) is not none
     :no_header => has_had_pass and not is_number_heard
     :unread => not has_had_pass
   }
 }
 
 pub spec fn is_lost(job: Rescue, layout: Layout, address: Address) -> Bool {
-  layout.has(address) and job.findings.on(layout.track_of(address)).sector_at(address) is none
+  layout.has(address) and not layout.is_recovered(job.findings, address)
 }
 
-fn outcome_at(job: Rescue, track: Track, address: Address) -> Outcome {
-  claim is_true_of(result, job, track, address)
-  claim result.is_lost == (job.findings.on(track).sector_at(address) is none)
+fn outcome_at(job: Rescue, layout: Layout, address: Address) -> Outcome {
+  require address.cylinder < layout.cylinders, address.side < layout.sides
+  claim is_true_of(result, job, layout, address)
+  claim result.is_lost == not layout.is_recovered(job.findings, address)
 
+  track = layout.track_of(address)
   log = job.findings.on(track)
-  if log.sector_at(address) is not none {
+  if layout.recovered(job.findings, address) is not none {
     return if log.retried.has(address) { :retried } else { :recovered }
   }
 
+  if log.sector_at(address) is not none { return :unchecked }
   if job.schedule.passes_over(track) == 0 { return :unread }
   if log.headers.has(address) { return :bad_data }
   if log.headers.any((heard, _) => heard.number == address.number) { return :wrong_address }
@@ -57,7 +65,7 @@ fn outcome_at(job: Rescue, track: Track, address: Address) -> Outcome {
 }
 
 fn outcomes_on(job: Rescue, layout: Layout, track: Track) -> List<Outcome> {
-  layout.addresses_on(track).map(address => outcome_at(job, track, address))
+  layout.addresses_on(track).map(address => outcome_at(job, layout, address))
 }
 
 // One for each sector of the image, in its order.
@@ -69,7 +77,7 @@ fn all_outcomes(job: Rescue, layout: Layout) -> List<Outcome> {
     }
   }
 
-  layout.addresses().map(address => outcome_at(job, layout.track_of(address), address))
+  layout.addresses().map(address => outcome_at(job, layout, address))
 }
 
 pub fn is_all_recovered(job: Rescue) -> Bool {
@@ -86,7 +94,7 @@ pub fn map(job: Rescue) -> Text {
   }
 
   claim if job.was_disk_changed { result.starts_with(change_warning) }
-  claim if job.layout is some(layout) and not layout.is_spacing_confirmed(job.findings) {
+  claim if job.layout is some(layout) and not layout.is_spacing_clear {
     result.contains(spacing_warning)
   }
 
@@ -98,7 +106,7 @@ pub fn map(job: Rescue) -> Text {
     job.layout else return "{text}No sector header could be read in {revolutions} revolutions.\n"
 
   text.add("{describe(layout)}\n")
-  if not layout.is_spacing_confirmed(job.findings) { text.add(spacing_warning) }
+  if not layout.is_spacing_clear { text.add(spacing_warning) }
 
   outcomes = all_outcomes(job, layout)
   recovered = outcomes.count(outcome => not outcome.is_lost)

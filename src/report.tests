@@ -88,5 +88,12 @@ test "a changed disk's map says so, and shows what wasn't reached" {
 
 // Position 2 calls itself cylinder 2, and no other cylinder's number fits either spacing.
 test "a spacing that few headers agree on is called doubtful" {
-  expect map(job_on(small_with([Damage { fault: :wrong_cylinder }]))).contains("may be misplaced")
+  text = map(job_on(small_with([Damage { fault: :wrong_cylinder }])))
+  expect text.contains("Too few headers agree on that spacing")
+}
+
+test "a sector that was read under a guess at the spacing is listed as lost" {
+  text = map(job_on(Description { ..small, cylinders: 2 }))
+  expect text.contains("Recovered 5 of 175") and text.contains(" 1  SSSSS ")
+  expect text.contains("S  address can't be checked") and text.ends_with("zeros:\n  640-22399\n")
 }

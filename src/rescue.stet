@@ -15,6 +15,9 @@ pub type Rescue {
   pub readonly turning_time: Int,
   pub readonly was_disk_changed: Bool,
 }
+  claim if @layout is some(found) and found.is_spacing_clear {
+    layout.is_borne_out(@findings, found.spacing)
+  }
 
 pub fn run(limit: PassLimit) -> Rescue {
   // No track gets more passes than it's allowed, and nothing is read outside a pass.
@@ -108,7 +111,7 @@ pub fn image(findings: Findings, layout: Layout) -> List<u8> {
       appears_at(bytes, bytes_for(findings, layout, addresses[done]), done * layout.sector_size())
     }
 
-    match findings.on(layout.track_of(address)).sector_at(address) {
+    match layout.recovered(findings, address) {
       some(sector) => bytes.extend(sector.bytes())
       none => bytes.grow_by(fields.sector_size(address.size_code), 0)
     }
@@ -127,12 +130,12 @@ pub spec fn is_image_of(bytes: [u8], findings: Findings, layout: Layout) -> Bool
   }
 }
 
-// What was kept under this address, from the track where it belongs, or else zeros.
+// What was recovered under this address, from the track where it belongs, or else zeros.
 spec fn bytes_for(findings: Findings, layout: Layout, address: Address) -> [u8] {
   require layout.has(address)
 
   match findings.on(layout.track_of(address)).sector_at(address) {
-    some(sector) => sector.bytes()
-    none => repeated_byte(0, layout.sector_size())
+    some(sector) if layout.is_recovered(findings, address) => sector.bytes()
+    else => repeated_byte(0, layout.sector_size())
   }
 }
