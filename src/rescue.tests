@@ -446,3 +446,9 @@ test "whenever a misnumbered disk is changed, what's called recovered is its own
     expect_only_own_bytes(Description { ..small_with([damage]), spacing, swap_after_ms: u32(ms) })
   }
 }
+
+// With this skew, the disk turns so that each probe at its rate falls in the erased part.
+test "a disk with half of each track erased isn't taken for a blank one" {
+  damage = Damage { fault: :erased, sectors: (1, 8) }
+  expect_as_modeled(Description { ..small_with([damage]), sectors: 17, skew: 2 })
+}
