@@ -452,3 +452,10 @@ test "a disk with half of each track erased isn't taken for a blank one" {
   damage = Damage { fault: :erased, sectors: (1, 8) }
   expect_as_modeled(Description { ..small_with([damage]), sectors: 17, skew: 2 })
 }
+
+test "one sector left on each track shows the rate, whatever the skew" {
+  (rate, sectors) = (each(250, 300, 500, 1000), each(4..=13))
+  damage = Damage { fault: :erased, sectors: (2, u8(sectors)) }
+  described = Description { ..small_with([damage]), rate, sectors, skew: u8(each(0..sectors)) }
+  expect run_on(described, 1).layout().rate.kilobits == rate
+}
