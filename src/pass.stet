@@ -42,15 +42,21 @@ pub fn make_pass(
 
   drive.seek(track, approach)
   if findings.rate is none {
-    findings.rate = probe_rate(edit drive)
+    findings.rate = probe_rate(edit drive, first_rate_at(track))
     if findings.rate is not none { findings.on(track).note_mark(drive.now) }
   }
 
   if findings.rate is not none { take_sectors(edit drive, edit findings.on(track), goal) }
 }
 
+// If each probe began with the same rate, some skew would keep the disk's own rate in an erased
+// stretch of every track. Squares modulo a prime have no short pattern for it to follow.
+fn first_rate_at(track: Track) -> Rate {
+  Rate.all[track.position * track.position % 89 % Rate.all.size]
+}
+
 // Tries each rate in turn, which takes a revolution at most, and leaves the drive at the one found.
-fn probe_rate(edit drive: Drive) -> Rate? {
+fn probe_rate(edit drive: Drive, first: Rate) -> Rate? {
   claim fails == is_change_seen()
   claim never uses Controller except [Drive.read, Drive.set_rate]
   claim Drive.read.calls.size <= 4
@@ -58,7 +64,8 @@ fn probe_rate(edit drive: Drive) -> Rate? {
     deadline - reader.now <= revolution_time / 4 and length == fields.header_size
   }
 
-  for rate in Rate.all {
+  for tried in 0..Rate.all.size {
+    rate = Rate.all[(Int(first) + tried) % Rate.all.size]
     drive.set_rate(rate)
     if drive.read(:header, fields.header_size, drive.now + glance_time) is not none { return rate }
   }

@@ -26,7 +26,7 @@ pub fn run(limit: PassLimit) -> Rescue {
   claim never uses Controller.write except [Drive.start, pass.make_pass, Drive.stop]
 
   // Only the pass that finds the rate both probes and takes sectors.
-  claim before pass.probe_rate(_) { pass.take_sectors never called }
+  claim before pass.probe_rate(_, _) { pass.take_sectors never called }
 
   // Each pass begins with the head where the driver believes, counting steps from position 0.
   claim before pass.make_pass(drive: start) { is_head_at(start.position) }
