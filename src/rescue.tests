@@ -459,3 +459,20 @@ test "one sector left on each track shows the rate, whatever the skew" {
   described = Description { ..small_with([damage]), rate, sectors, skew: u8(each(0..sectors)) }
   expect run_on(described, 1).layout().rate.kilobits == rate
 }
+
+// With this skew, every glance at side 1 falls on the one erased sector.
+test "a second side is found although its first cylinder is dead" {
+  damage = [
+    Damage { fault: :erased, side: 1, sectors: (1, 1) },
+    Damage { fault: :erased, side: 1, cylinders: (0, 0) },
+  ]
+
+  expect_as_modeled(Description {
+    ..small_with(damage),
+    cylinders: 40,
+    sides: 2,
+    sectors: 4,
+    sector_size: 1024,
+    skew: 1,
+  })
+}
