@@ -476,3 +476,18 @@ test "a second side is found although its first cylinder is dead" {
     skew: 1,
   })
 }
+
+test "one sector on each of any seven cylinders in a row shows a second side" (
+  first: u8,
+  spacing: mechanism.Spacing,
+  skew: u8,
+) {
+  from = 1 + first % 28
+  damage = [
+    Damage { fault: :erased, side: 1, cylinders: (0, from - 1) },
+    Damage { fault: :erased, side: 1, cylinders: (from + 7, 255) },
+    Damage { fault: :erased, side: 1, sectors: (2, 5) },
+  ]
+
+  expect_as_modeled(Description { ..small_with(damage), sides: 2, spacing, skew })
+}
