@@ -8,7 +8,7 @@
   formatted. Here the count of cylinders is rounded up to a usual one (35, 40, 77 or 80), since a
   loss that's reported wrongly does less harm than one that's hidden. Some losses still aren't
   noticed, and the exit code can then be 0. Should a second look be spent on these, on every disk?
-  - A second side that's silent on cylinder 0 and at every later glance.
+  - A second side that's silent on every seventh cylinder and at every glance between.
   - Last cylinders that are silent on their first pass, if they begin exactly at one of those counts,
     or from position 80 on. They may be dead, or may read only from the other direction.
   - Sectors that are gone from every track, if the rest look like a whole track, as when every other
@@ -35,10 +35,10 @@
 - A disk has one rate, one sector size and one range of sector numbers, with at least four sectors
   on a track, evenly spaced.
 - Every position at the disk's spacing gets a first pass on both sides, even past its last cylinder.
-  On side 1 after cylinder 0 until something has been heard there, and from position 80 on after a
-  silent cylinder, that pass gives up after a quarter of a revolution of silence. A probe gives each
-  rate the same quarter. So a damaged track may be missed by its first pass, which with `--passes 1`
-  is its only one.
+  On side 1 until something has been heard there, except on every seventh cylinder, and from position
+  80 on after a silent cylinder, that pass gives up after a quarter of a revolution of silence. A
+  probe gives each rate the same quarter. So a damaged track may be missed by its first pass, which
+  with `--passes 1` is its only one.
 - If no first pass reads a good header, there are no retries, and there's a map but no image.
 - The spacing is clear once there's a mark at an odd position, or two more cylinders' numbers fit one
   spacing than the other. Until then it's a guess, which a retry may change, and every position gets

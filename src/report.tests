@@ -11,7 +11,7 @@ test "a healthy disk's map is one row" {
   expect is_all_recovered(job)
   expect map(job) == """
     250 kbit/s, 35 double-spaced cylinders, 1 side, sectors 1-5 of 128 bytes
-    Recovered 175 of 175 sectors in 59.5 revolutions.
+    Recovered 175 of 175 sectors in 63.2 revolutions.
 
     cylinders  side 0  passes
          0-34  .....        1

@@ -108,11 +108,11 @@ test "a healthy two-sided disk takes under 1.15 revolutions a track" {
   expect run_on(formats[0]).rescue.turning_time < 80 * revolution_time * 115 / 100
 }
 
-test "a blank second side adds a revolution to cylinder 0, and a quarter to each other" {
+test "a blank second side adds a revolution to every seventh cylinder, and a quarter to each other" {
   done = run_on(small)
   for visit in done.machine.visits.filter(visit => visit.track.side == 1) {
     expect visit.until - visit.from
-      == revolution_time / if visit.track.position == 0 { 1 } else { 4 }
+      == revolution_time / if visit.track.position % 14 == 0 { 1 } else { 4 }
   }
 }
 

@@ -8,6 +8,10 @@ import ./pass { Goal }
 // Few disks are formatted from this position on.
 const first_spare_position = 80
 
+// A second side that has been silent still gets a whole revolution on one cylinder in this many.
+// It's odd, so that those cylinders are approached from both directions.
+const side_check_interval = 7
+
 pub type PassLimit = Int where it >= 1, "must be at least 1"
 
 pub type Schedule {
@@ -136,11 +140,12 @@ fn first_pass(track: Track, spacing: Spacing, findings: Findings, drive: Drive) 
 }
 
 // A glance can fall in an erased stretch, and a side or a last cylinder that's missed is never
-// retried. So side 1's first track and the track after a formatted one get a whole revolution.
+// retried. So some of side 1's tracks, and the track after a formatted one, get a whole revolution.
 fn is_likely_blank(track: Track, spacing: Spacing, findings: Findings) -> Bool {
   if track.position >= first_spare_position {
     not findings.on(Track { ..track, position: track.position - spacing }).is_formatted()
   } else {
-    track.side == 1 and track.position > 0 and not findings.is_side_formatted(1)
+    is_checked = track.position / spacing % side_check_interval == 0
+    track.side == 1 and not is_checked and not findings.is_side_formatted(1)
   }
 }
