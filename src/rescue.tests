@@ -491,3 +491,9 @@ test "one sector on each of any seven cylinders in a row shows a second side" (
 
   expect_as_modeled(Description { ..small_with(damage), sides: 2, spacing, skew })
 }
+
+// What's left is in slots 0, 3, 6 and 9 of 13, so the shortest gap is nearly a quarter of a track.
+test "a disk with four of thirteen sectors left on each track isn't called whole" {
+  damage = Damage { fault: :erased, sectors: (5, 13) }
+  expect_as_modeled(Description { ..small_with([damage]), sectors: 13, interleave: 3 })
+}
