@@ -497,3 +497,21 @@ test "a disk with four of thirteen sectors left on each track isn't called whole
   damage = Damage { fault: :erased, sectors: (5, 13) }
   expect_as_modeled(Description { ..small_with([damage]), sectors: 13, interleave: 3 })
 }
+
+// With a prime number of slots, no two of them fit any smaller number.
+test "any two or three sectors left on each track show how many there were" (
+  second: u8,
+  third: u8,
+  interleave: u8,
+) {
+  sectors = each(5, 13, 23)
+  left = [1, 2 + second % (sectors - 1), 1 + third % sectors]
+  var damage = List<Damage>()
+  for number in 1..=sectors {
+    if not left.has(number) {
+      damage.push(Damage { fault: :erased, sectors: (u8(number), u8(number)) })
+    }
+  }
+
+  expect_as_modeled(Description { ..small_with(damage), sectors, interleave })
+}
