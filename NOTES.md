@@ -11,8 +11,8 @@
   - A second side that's silent on every seventh cylinder and at every glance between.
   - Last cylinders that are silent on their first pass, if they begin exactly at one of those counts,
     or from position 80 on. They may be dead, or may read only from the other direction.
-  - Sectors that are gone from every track, if the rest look like a whole track, as when every other
-    one of eight is gone.
+  - Sectors that are gone from every track, if the rest are evenly spaced and numbered in a row, as
+    when 5 to 8 are gone from eight with an interleave of 2.
 - **Should a sector be kept when the spacing is only a guess?** Past cylinder 0 its address can't be
   checked, so here it's zeros, and S on the map. That loses a good cylinder or two from a disk with
   hardly any others, or one that's changed in its first cylinders. The alternative is to keep those
@@ -43,8 +43,9 @@
 - The spacing is clear once there's a mark at an odd position, or two more cylinders' numbers fit one
   spacing than the other. Until then it's a guess, which a retry may change, and every position gets
   a first pass. The map warns of a guess.
-- A sector that's gone from every track is noticed by timing. Its number is a guess: the range is
-  taken to start at 1 if it can, and otherwise at the lowest number heard.
+- A sector that's gone from every track is noticed by timing: a track has the fewest slots that fit
+  every gap and number heard. The sector's number is a guess: the range is taken to start at 1 if it
+  can, and otherwise at the lowest number heard.
 - The cylinder past the end gets one more pass if the first pass two cylinders before it got nothing.
 - The map doesn't count a pass that a disk change cut short.
 - A job waits for any other that's using its folder.

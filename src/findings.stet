@@ -8,10 +8,10 @@ pub type Findings {
 } where logs.size == track_count
 
 pub type TrackLog {
-  pub readonly last_mark: Int? = none,               // when a header last passed, even a bad one
-  pub readonly shortest_gap: Int = revolution_time,  // from one header to another
-  pub readonly headers: Map<Address, Int> = Map(),   // when each good header's mark last came
-  pub readonly retried: Set<Address> = Set(),        // the sectors that only a retry could read
+  pub readonly last_mark: Int? = none,  // when a header last passed, even a bad one
+  pub readonly gaps: Set<Int> = Set(),  // from one header to the next heard, less whole revolutions
+  pub readonly headers: Map<Address, Int> = Map(),  // when each good header's mark last came
+  pub readonly retried: Set<Address> = Set(),  // the sectors that only a retry could read
   sectors: Map<Address, Sector> = Map(),
 }
   claim every address, sector in @sectors { sector.header.address == address }
@@ -31,7 +31,7 @@ pub fn Findings.is_side_formatted(self, side: mechanism.Side) -> Bool {
 pub fn TrackLog.is_formatted(self) -> Bool { @last_mark is not none }
 
 pub fn TrackLog.note_mark(edit self, time: Int) {
-  if @last_mark is some(before) { @shortest_gap = min(@shortest_gap, time - before) }
+  if @last_mark is some(before) { @gaps.add((time - before) % revolution_time) }
   @last_mark = time
 }
 

@@ -9,6 +9,9 @@ const usual_cylinder_counts = [35, 40, 77, 80]
 // No disk is formatted with fewer sectors on a track.
 const fewest_sectors = 4
 
+// The microseconds by which the clock's rounding can put a gap off a whole number of slots.
+const timing_tolerance = 2
+
 pub data Layout {
   rate: Rate,
   spacing: Spacing,
@@ -107,20 +110,22 @@ pub fn infer(findings: Findings, spacing: Spacing) -> Layout? {
     is_borne_out(findings, found.spacing)
   }
 
-  var addresses = List<Address>(), cylinders = 1, sides = 1, gap = revolution_time
+  var addresses = List<Address>(), cylinders = 1, sides = 1, gaps = Set<Int>()
   for position in 0..position_count by spacing {
     for side in 0..2 {
       log = findings.on(Track { position, side })
       if not log.is_formatted() { continue }
       cylinders = position / spacing + 1
       sides = max(sides, side + 1)
-      gap = min(gap, log.shortest_gap)
+      gaps.add_all(log.gaps)
       addresses.append(log.headers.keys())
     }
   }
 
   numbers = addresses.map(address => address.number)
-  (first_sector, last_sector) = sector_range(try numbers.min(), try numbers.max(), slot_count(gap))
+  (lowest, highest) = (try numbers.min(), try numbers.max())
+  slots = slot_count(gaps.keys(), Int(highest) - lowest + 1)
+  (first_sector, last_sector) = sector_range(lowest, highest, slots)
   size_codes: [SizeCode] = [0, 1, 2, 3]
   Layout {
     rate: try findings.rate,
@@ -134,11 +139,18 @@ pub fn infer(findings: Findings, spacing: Spacing) -> Layout? {
   }
 }
 
-// The slots on a track, given the shortest time between two headers. If that comes to too few, the
-// gap must have spanned several slots.
-fn slot_count(gap: Int) -> Int {
-  timed = (revolution_time + gap / 2) / gap
-  timed * fewest_sectors.ceil_div(timed)
+// The fewest evenly spaced slots that have room for the numbers heard, and account for every gap.
+fn slot_count(gaps: [Int], number_span: Int) -> Int {
+  for slots in max(number_span, fewest_sectors)..=256 {
+    if gaps.all(gap => is_whole_slots(gap, slots)) { return slots }
+  }
+
+  panic("a track's headers are evenly spaced")
+}
+
+fn is_whole_slots(gap: Int, slots: Int) -> Bool {
+  nearest = (gap * slots + revolution_time / 2) / revolution_time
+  (gap - nearest * revolution_time / slots).abs() <= timing_tolerance
 }
 
 // A scratch from hub to rim can take the same sector from every track, and then only the timing of

@@ -53,12 +53,29 @@ test "any mark at an odd position settles the spacing" {
 }
 
 test slot_count {
-  200_000 => 4
-  100_000 => 4
-  66_666  => 6
-  50_000  => 4
-  40_000  => 5
-  1459    => 137
+  [], 1                => 4
+  [0], 1               => 4
+  [100_000], 2         => 4
+  [66_666], 3          => 6
+  [50_000], 4          => 4
+  [50_000], 7          => 8
+  [40_000], 2          => 5
+  [80_000, 120_000], 2 => 5
+  [46_153, 61_539], 4  => 13
+  [1459], 2            => 137
+}
+
+// The gaps can't tell a count from its multiples, unless they have no factor in common with it.
+test "two headers give the true count of slots, or one that the same timing would" (
+  one: u8,
+  other: u8,
+) {
+  for slots in 4..=137 {
+    (from, to) = (Int(min(one, other)), Int(max(one, other)))
+    gap = (to * revolution_time / slots - from * revolution_time / slots) % revolution_time
+    fewest = slots / slots.gcd(to - from)
+    expect slot_count([gap], 1) == 4.round_up(fewest)
+  }
 }
 
 test sector_range {
