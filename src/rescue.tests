@@ -515,3 +515,8 @@ test "any two or three sectors left on each track show how many there were" (
 
   expect_as_modeled(Description { ..small_with(damage), sectors, interleave })
 }
+
+test "a forty-first cylinder that's silent from one direction isn't left behind" {
+  damage = Damage { fault: :erased, cylinders: (40, 40), unless_moving: :inward }
+  expect_as_modeled(Description { ..small_with([damage]), cylinders: 41 })
+}
