@@ -520,3 +520,17 @@ test "a forty-first cylinder that's silent from one direction isn't left behind"
   damage = Damage { fault: :erased, cylinders: (40, 40), unless_moving: :inward }
   expect_as_modeled(Description { ..small_with([damage]), cylinders: 41 })
 }
+
+test "wherever a disk ends, last cylinders that read from one direction are recovered" {
+  (cylinders, spacing) =
+    each((36, 2), (41, 2), (42, 2), (41, 1), (78, 1), (81, 1), (83, 1), (84, 1))
+  (before_last, last) = (u8(cylinders - 2), u8(cylinders - 1))
+  damage = [before_last, last].map(cylinder => Damage {
+    fault: :erased,
+    cylinders: (cylinder, cylinder),
+    unless_moving: each(Direction.all),
+  })
+
+  described = Description { ..small_with(damage), cylinders, spacing, sides: each(1, 2) }
+  expect_nothing_readable_lost(described)
+}
