@@ -9,8 +9,8 @@
   loss that's reported wrongly does less harm than one that's hidden. Some losses still aren't
   noticed, and the exit code can then be 0. Should a second look be spent on these, on every disk?
   - A second side that's silent on every seventh cylinder and at every glance between.
-  - Last cylinders that are silent on their first pass, if they begin exactly at one of those counts,
-    or from position 80 on. They may be dead, or may read only from the other direction.
+  - Last cylinders that are silent, if they begin exactly at one of those counts, or from position 80
+    on. Only the first of them is tried from both directions, so a dead one can hide a later one.
   - Sectors that are gone from every track, if the rest are evenly spaced and numbered in a row, as
     when 5 to 8 are gone from eight with an interleave of 2.
 - **Should a sector be kept when the spacing is only a guess?** Past cylinder 0 its address can't be
@@ -46,7 +46,7 @@
 - A sector that's gone from every track is noticed by timing: a track has the fewest slots that fit
   every gap and number heard. The sector's number is a guess: the range is taken to start at 1 if it
   can, and otherwise at the lowest number heard.
-- The cylinder past the end gets one more pass if the first pass two cylinders before it got nothing.
+- The cylinder past the end gets a second pass, from the other direction, even on a healthy disk.
 - The map doesn't count a pass that a disk change cut short.
 - A job waits for any other that's using its folder.
 - The count of revolutions includes spin-up and seeks. Simulated time takes no real time.

@@ -55,5 +55,3 @@ pub fn TrackLog.sector_at(self, address: Address) -> read Sector? {
 pub fn TrackLog.time_if_recovered(self, address: Address) -> Int? {
   if @sector_at(address) is none { none } else { try @headers.get(address) }
 }
-
-pub fn TrackLog.was_first_pass_empty(self) -> Bool { @retried.size == @sectors.size }

@@ -11,7 +11,7 @@ test "a healthy disk's map is one row" {
   expect is_all_recovered(job)
   expect map(job) == """
     250 kbit/s, 35 double-spaced cylinders, 1 side, sectors 1-5 of 128 bytes
-    Recovered 175 of 175 sectors in 63.2 revolutions.
+    Recovered 175 of 175 sectors in 64.5 revolutions.
 
     cylinders  side 0  passes
          0-34  .....        1
@@ -34,7 +34,7 @@ test "each loss is shown with its cause and its place in the image" {
   expect not is_all_recovered(job)
   expect map(job) == """
     250 kbit/s, 35 double-spaced cylinders, 2 sides, sectors 1-5 of 128 bytes
-    Recovered 341 of 350 sectors in 96.9 revolutions.
+    Recovered 341 of 350 sectors in 98.9 revolutions.
 
     cylinders  side 0  passes  side 1  passes
             0  .....        1  .....        1

@@ -91,21 +91,26 @@ const formats = [
   Description { rate: 1000, cylinders: 84, sides: 2, sectors: 4, sector_size: 128 },
 ]
 
-test "a healthy disk of an unknown format is read whole, with one pass on each track" {
+test "a healthy disk of an unknown format is read whole, with one pass on each of its tracks" {
   described = formats[each(0..formats.size)]
   done = run_on(described)
   expect done.image() == contents_of(described)
   expect done.layout().rate.kilobits == described.rate
     and done.layout().spacing == described.spacing
   for position in 0..mechanism.position_count {
-    passes = Int(position % described.spacing == 0)
-    expect done.visits_to(position, 0) == passes and done.visits_to(position, 1) == passes
+    for side in 0..2 {
+      is_past_the_end =
+        position == described.cylinders * described.spacing and side < described.sides
+      expect done.visits_to(position, side)
+        == Int(position % described.spacing == 0) + Int(is_past_the_end)
+    }
   }
 }
 
 // No driver could take less than a revolution for each track.
-test "a healthy two-sided disk takes under 1.15 revolutions a track" {
-  expect run_on(formats[0]).rescue.turning_time < 80 * revolution_time * 115 / 100
+test "a healthy two-sided disk takes under 1.15 revolutions a track, and a look past its end" {
+  second_look = 2 * revolution_time + revolution_time / 4  // both sides, and the seek
+  expect run_on(formats[0]).rescue.turning_time - second_look < 80 * revolution_time * 115 / 100
 }
 
 test "a blank second side adds a revolution to every seventh cylinder, and a quarter to each other" {

@@ -66,7 +66,7 @@ fn Schedule.next_retry(self, findings: Findings, disk: Layout, drive: Drive) -> 
   claim if result is some(turn) { @passes_over(turn.track) < @limit }
 
   var choices = List<(Turn, Int)>()
-  for track in disk.tracks() + @tracks_past_the_end(findings, disk) {
+  for track in disk.tracks() + @tracks_past_the_end(disk) {
     if @passes_over(track) >= @limit { continue }
     log = findings.on(track)
     recovered = disk.addresses_on(track).filter_map(address => log.time_if_recovered(address))
@@ -81,15 +81,12 @@ fn Schedule.next_retry(self, findings: Findings, disk: Layout, drive: Drive) -> 
   choices.min_by(((turn, time)) => (@passes_over(turn.track), time))?.0
 }
 
-// The cylinder past the end was first approached as the one before the last was. If that first pass
-// got nothing, this one may only have seemed blank, so it gets a look from the other direction.
-fn Schedule.tracks_past_the_end(self, findings: Findings, disk: Layout) -> List<Track> {
-  past = mechanism.Position.of(disk.cylinders * disk.spacing) else return []
-  alike = mechanism.Position.of(past - 2 * disk.spacing) else return []
-  List.filled_by(disk.sides, side => Track { position: past, side }).filter(track => {
-    @passes_over(track) == 1
-      and findings.on(Track { ..track, position: alike }).was_first_pass_empty()
-  })
+// The cylinder past the end may only have seemed blank, so it gets a look from the other direction.
+fn Schedule.tracks_past_the_end(self, disk: Layout) -> List<Track> {
+  position = mechanism.Position.of(disk.cylinders * disk.spacing) else return []
+  List
+    .filled_by(disk.sides, side => Track { position, side })
+    .filter(track => @passes_over(track) == 1)
 }
 
 // How long a retry has to listen for every missing header to pass, given when the recovered sectors
