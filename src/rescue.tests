@@ -539,3 +539,8 @@ test "wherever a disk ends, last cylinders that read from one direction are reco
   described = Description { ..small_with(damage), cylinders, spacing, sides: each(1, 2) }
   expect_nothing_readable_lost(described)
 }
+
+test "a disk whose headers are all bad on the first pass gets its retries" {
+  damage = Damage { fault: :bad_header, unless_moving: :inward }
+  expect_nothing_readable_lost(Description { ..small_with([damage]), cylinders: 1 })
+}
