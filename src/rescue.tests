@@ -544,3 +544,17 @@ test "a disk whose headers are all bad on the first pass gets its retries" {
   damage = Damage { fault: :bad_header, unless_moving: :inward }
   expect_nothing_readable_lost(Description { ..small_with([damage]), cylinders: 1 })
 }
+
+test "each track where a mark is heard is retried until it's whole or out of passes" (seed: u64) {
+  damage = Damage {
+    fault: each(Fault.bad_header, :bad_data, :no_data_mark),
+    percent: each(95, 100),
+  }
+
+  described = Description { ..small_with([damage]), cylinders: 3, seed }
+  done = run_on(described, 4)
+  for cylinder in 0..3 {
+    kept = done.sectors().count(sector => sector.starts_with("Ann, cylinder {cylinder},"))
+    expect kept == described.sectors or done.visits_to(2 * cylinder) == 4
+  }
+}
