@@ -39,7 +39,8 @@
   80 on after a silent cylinder, that pass gives up after a quarter of a revolution of silence. A
   probe gives each rate the same quarter. So a damaged track may be missed by its first pass, which
   with `--passes 1` is its only one.
-- If no first pass reads a good header, there are no retries, and there's a map but no image.
+- Until a good header is read, only tracks where a mark was heard are retried. If none is ever read,
+  there's a map but no image.
 - The spacing is clear once there's a mark at an odd position, or two more cylinders' numbers fit one
   spacing than the other. Until then it's a guess, which a retry may change, and every position gets
   a first pass. The map warns of a guess.

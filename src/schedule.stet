@@ -53,12 +53,26 @@ pub fn Schedule.next_turn(edit self, findings: Findings, drive: Drive) -> Turn? 
   if @first_unread(stride) is some(track) { return first_pass(track, stride, findings, drive) }
 
   // A retry may show more of the layout, such as a sector number that no first pass could read.
-  @next_retry(findings, try @infer_layout(findings), drive)
+  disk = @infer_layout(findings) else return @next_search_for_header(findings)
+  @next_retry(findings, disk, drive)
 }
 
 pub fn Schedule.infer_layout(self, findings: Findings) -> Layout? {
   layout.infer(findings, @spacing else layout.likely_spacing(findings))
 }
+
+// Until a good header shows a layout, the tracks that have marks are retried in rounds.
+fn Schedule.next_search_for_header(self, findings: Findings) -> Turn? {
+  claim if result is some(turn) { @passes_over(turn.track) < @limit }
+
+  track = try List
+    .filled_by(track_count, index => Track { position: index / 2, side: index % 2 })
+    .filter(track => findings.on(track).is_formatted() and @passes_over(track) < @limit)
+    .min_by(track => @passes_over(track))
+  Turn { track, approach: @next_approach(track), goal: :retry(revolution_time) }
+}
+
+fn Schedule.next_approach(self, track: Track) -> Direction { @approaches[track.index()].opposite() }
 
 // Retries go in rounds, so that no track is worn while another waits for its chance. Within a
 // round, the next is the one that would be over soonest.
@@ -72,7 +86,7 @@ fn Schedule.next_retry(self, findings: Findings, disk: Layout, drive: Drive) -> 
     recovered = disk.addresses_on(track).filter_map(address => log.time_if_recovered(address))
     if recovered.size == disk.sectors_per_track() { continue }
 
-    approach = @approaches[track.index()].opposite()
+    approach = @next_approach(track)
     seek_time = drive.seek_time(track, approach)
     listening = listening_time(recovered, disk.sectors_per_track(), drive.now + seek_time)
     choices.push((Turn { track, approach, goal: :retry(listening) }, seek_time + listening))
