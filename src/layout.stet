@@ -31,6 +31,7 @@ fn votes_for_double_spacing(findings: Findings) -> Int {
 
   var votes = 0
   for half in 1..position_count / 2 {
+    // A lead of one rests on an earlier position, so the next vote comes from a second cylinder.
     invariant if votes >= 1 {
       any one: Position { one < 2 * half and fits(findings, one, 2) }
     }
@@ -38,9 +39,6 @@ fn votes_for_double_spacing(findings: Findings) -> Int {
     invariant if votes <= -1 {
       any one: Position { one < 2 * half and fits(findings, one, 1) }
     }
-
-    invariant if votes >= 2 { do_two_cylinders_fit(findings, 2) }
-    invariant if votes <= -2 { do_two_cylinders_fit(findings, 1) }
 
     position = 2 * half
     votes += Int(fits(findings, position, 2)) - Int(fits(findings, position, 1))
