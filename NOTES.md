@@ -13,6 +13,8 @@
     on. Only the first of them is tried from both directions, so a dead one can hide a later one.
   - Sectors that are gone from every track, if the rest are evenly spaced and numbered in a row, as
     when 5 to 8 are gone from eight with an interleave of 2.
+- **Should a disk that seems blank be retried?** Here it gets one probe on each track, which can miss
+  a disk that has only a few damaged tracks left. Retrying it would take up to 180 revolutions a round.
 - **Should a sector be kept when the spacing is only a guess?** Past cylinder 0 its address can't be
   checked, so here it's zeros, and S on the map. That loses a good cylinder or two from a disk with
   hardly any others, or one that's changed in its first cylinders. The alternative is to keep those

@@ -3,7 +3,7 @@
 Rescues an old floppy disk of unknown format, in a simulated drive. It works the motor and head
 through an invented controller's registers and interrupts, and learns the data rate, track spacing
 and layout from the sector headers. It takes sectors as they pass, and retries the difficult ones
-later, from alternate directions. A healthy 1.44 MB disk takes 176 revolutions for its 160 tracks.
+later, from alternate directions. A healthy 1.44 MB disk takes 178 revolutions for its 160 tracks.
 
     stet build
     tmp/main disks/letters.json tmp/rescued
@@ -12,10 +12,10 @@ That saves tmp/rescued/disk.img, which has the sectors in order of cylinder, sid
 tmp/rescued/map.txt, which it also prints:
 
     250 kbit/s, 40 double-spaced cylinders, 2 sides, sectors 1-9 of 512 bytes
-    Recovered 715 of 720 sectors in 116.9 revolutions.
+    Recovered 715 of 720 sectors in 120.8 revolutions.
 
     cylinders  side 0     passes  side 1     passes
-            0  +++.+....       3  .........       1
+            0  +++.+....       4  .........       1
             1  .+++++.++       3  .........       1
          2-10  .........       1  .........       1
            11  ..++++...       2  ..++++...       2
@@ -49,6 +49,9 @@ bytes on the simulated disk, where each sector otherwise holds a label.
 | 2 | The job didn't start: bad input, or the folder already has an image or a map |
 | 3 | The results couldn't be saved |
 | 4 | The disk was changed. What came before that is saved |
+
+The results are saved before the map is printed. If printing fails, the exit code is 101 in place of
+the job's own, or 141 if a pipe was closed.
 
 ## Describing a disk
 The JSON file is read only by the simulator. The driver sees nothing but src/controller.stet.
@@ -92,17 +95,18 @@ only tested.
 - A job that ends leaves the motor off.
 
 **What you get,** for the layout that the driver found
-- The image has each sector in its own place and nothing else: the bytes that were kept for that
-  address, from the track where it belongs, or else a whole sector of zeros.
-- A sector past cylinder 0 counts as recovered only if the spacing rests on two cylinders' numbers, or
-  on a mark at an odd position. So one wrongly numbered cylinder can't vouch for itself.
+- The image has each sector in its own place and nothing else: the bytes that were recovered for
+  that address, from the track where it belongs, or else a whole sector of zeros.
+- A sector past cylinder 0 counts as recovered only if two cylinders' numbers were found to fit the
+  spacing, or it's single spacing and an odd position has a mark. So one wrongly numbered cylinder
+  can't vouch for itself. Whether a number fits is only tested.
 - If any sector is lost, the map ends with byte ranges that cover every lost sector and nothing else.
-- The symbol chosen for a sector is a loss just when the sector is missing, and the cause that it
-  gives agrees with the headers that were noted on its track.
+- The symbol chosen for a sector is a loss just when the sector isn't recovered, and the cause that
+  it gives agrees with the headers that were noted on its track.
 - The map says so if the disk was changed, or if the driver counts the spacing as a guess.
-- After a job, the exit code is 3 if saving failed, or else 4 if the disk was changed, or else 0 if
-  there's a layout and none of its sectors is lost, or else 1. Unless it's 3, that job's map was
-  saved in the folder, and then its image if it has a layout.
+- After a job, unless printing fails, the exit code is 3 if saving failed, or else 4 if the disk was
+  changed, or else 0 if there's a layout and none of its sectors is lost, or else 1. Unless it's 3,
+  that job's map was saved in the folder, and then its image if it has a layout.
 - A file is only ever saved under a name that's free, and none is removed.
 
 ## What's only tested
@@ -113,8 +117,8 @@ only tested.
 - That every sector which can be read is recovered, that the headers heard are noted, and that the
   map's grid and totals are drawn correctly. Disks of every rate and sector size, up to full tracks,
   are compared with a plain model.
-- Finding position 0, waiting for the motor, and how many revolutions a job takes. The tests read
-  these from the simulated drive's own record.
+- Finding position 0, waiting for the motor, that retries alternate in direction, and how many
+  revolutions a job takes. The tests read these from the simulated drive's own record.
 - That the simulated controller keeps to its timer, its clock and the rest of src/controller.stet.
 - That a folder with an earlier rescue is refused before the job starts, that two jobs take turns,
   and that an image is whole and has its map even after a crash.
