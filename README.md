@@ -53,6 +53,25 @@ bytes on the simulated disk, where each sector otherwise holds a label.
 The results are saved before the map is printed. If printing fails, the exit code is 101 in place of
 the job's own, or 141 if a pipe was closed.
 
+## Limits
+- Probing is part of a track's first pass, so the pass that finds the data rate may last two
+  revolutions, where any other lasts one.
+- A track with no sector marks left looks like one that was never formatted. So these losses aren't
+  noticed, and the exit code can then be 0:
+  - A second side that's silent on every seventh cylinder and at every glance between.
+  - Last cylinders that are silent, if they begin exactly at a usual count (35, 40, 77 or 80), or from
+    position 80 on. Only the first of them is tried from both directions, so a dead one can hide a
+    later one.
+  - Sectors that are gone from every track, if the rest are evenly spaced and numbered in a row, as
+    when 5 to 8 are gone from eight with an interleave of 2.
+- A disk that seems blank gets one probe on each track and no retries, which can miss a disk that has
+  only a few damaged tracks left.
+- When the spacing is only a guess, sectors past cylinder 0 are zeros, marked S, since their addresses
+  can't be checked. That loses a good cylinder or two from a disk with hardly any others, or from one
+  that's changed in its first cylinders.
+- After a disk change, only what had come from the first disk is saved, and that disk may have more
+  than its map shows.
+
 ## Describing a disk
 The JSON file is read only by the simulator. The driver sees nothing but src/controller.stet.
 
@@ -113,7 +132,7 @@ only tested.
 - That the checksum is CRC-16/CCITT. Like any 16-bit checksum, it can miss about one in 65,536
   heavily garbled readings. The simulator's damage is of a kind that it always catches.
 - Finding the rate, spacing and layout. A sector outside the layout that was found is in neither the
-  image nor the map, and the exit code can then be 0. NOTES.md says what the driver can't notice.
+  image nor the map, and the exit code can then be 0. Limits, above, says what can be missed.
 - That every sector which can be read is recovered, that the headers heard are noted, and that the
   map's grid and totals are drawn correctly. Disks of every rate and sector size, up to full tracks,
   are compared with a plain model.
