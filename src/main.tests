@@ -111,3 +111,12 @@ test "whatever fails, an image is whole and has its map" with scenarios {
     }
   })
 }
+
+// This is the name that `io.save_new` gives to its own draft of a map.
+test "a file that's named like a draft isn't removed" with scenarios {
+  with_tool(() => {
+    write_file("out/.map.txt.c250d55d27a9a2d7.saving~", "earlier")
+    expect run_command("healthy out").exit_code == 0
+    expect read_file("out/.map.txt.c250d55d27a9a2d7.saving~") == "earlier"
+  })
+}
