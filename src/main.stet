@@ -17,8 +17,14 @@ import ./simulator/machine { Machine }
 // The rules that `rescue.run` proves cover all that's done to the drive.
 claim never uses Controller except [rescue.run]
 
-// Nothing is replaced or removed, since `save_new` only writes to a name that's free.
-claim never uses files except [files.read, io.make_folders, io.lock, io.save_new]
+// No file is replaced, since `stage` and `rename_new` only take a name that's free. `io.save_new`
+// won't do, because it removes any file that has the name of its own draft.
+claim never uses files except [
+  files.read, io.make_folders, io.lock, io.stage, io.rename_new, io.remove,
+]
+
+// Only a file that this job made is removed.
+claim before io.remove(path, _) { any io.stage(_, _, draft, _) returned _ { draft == path } }
 
 // Rescues a simulated floppy disk, and saves disk.img and map.txt in FOLDER.
 data Options {

@@ -1,6 +1,7 @@
 // These tests run the real main on a simulated computer.
 import server/scenarios {
-  CommandResult, check_concurrent, read_file, read_file_bytes, run_command, write_file,
+  CommandResult, check_concurrent, main_host, power_loss, read_file, read_file_bytes, run_command,
+  write_file,
 }
 
 const shape =
@@ -26,6 +27,18 @@ fn with_tool(scene: fn()) {
 
 fn saved_image() -> List<u8> {
   read_file_bytes("out/disk.img") else panic("there's no image")
+}
+
+// Every file in the folder, hidden or not, by its name.
+fn folder_files() -> Map<Text, List<u8>> {
+  main_host().edit_disk(disk => {
+    var files = Map<Text, List<u8>>()
+    for path, bytes in disk.files {
+      if path.strip_prefix("out/") is some(name) { files[name] = bytes }
+    }
+
+    files
+  })
 }
 
 test "a healthy disk's bytes are saved, and its map is saved and printed" with scenarios {
@@ -118,5 +131,17 @@ test "a file that's named like a draft isn't removed" with scenarios {
     write_file("out/.map.txt.c250d55d27a9a2d7.saving~", "earlier")
     expect run_command("healthy out").exit_code == 0
     expect read_file("out/.map.txt.c250d55d27a9a2d7.saving~") == "earlier"
+  })
+}
+
+// A job that's cut short shows the names that jobs use, without the test having to know them.
+test "whatever an earlier job left, the next changes none of it" with scenarios {
+  with_tool(() => {
+    _ = simulate(() => run_command("scratched out"))
+    power_loss()  // Otherwise a later one could take away what that job hadn't synced.
+    earlier = folder_files()
+    _ = run_command("healthy out")
+    later = folder_files()
+    for name, bytes in earlier { expect later.get(name) == bytes }
   })
 }
