@@ -126,7 +126,7 @@ only tested.
 - After a job, unless printing fails, the exit code is 3 if saving failed, or else 4 if the disk was
   changed, or else 0 if there's a layout and none of its sectors is lost, or else 1. Unless it's 3,
   that job's map was saved in the folder, and then its image if it has a layout.
-- A file is only ever saved under a name that's free, and none is removed.
+- A file is only ever saved under a name that's free, and only one that the job made is removed.
 
 ## What's only tested
 - That the checksum is CRC-16/CCITT. Like any 16-bit checksum, it can miss about one in 65,536

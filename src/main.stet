@@ -3,6 +3,7 @@
 // Puts the disk that DISK describes in the simulated drive, rescues it, and saves its image and its
 // map in FOLDER.
 import cli
+import codec
 import io
 import json
 import system
@@ -20,11 +21,18 @@ claim never uses Controller except [rescue.run]
 // No file is replaced, since `stage` and `rename_new` only take a name that's free. `io.save_new`
 // won't do, because it removes any file that has the name of its own draft.
 claim never uses files except [
-  files.read, io.make_folders, io.lock, io.stage, io.rename_new, io.remove,
+  files.read,
+  io.make_folders,
+  io.lock,
+  io.stage,
+  io.rename_new,
+  io.remove,
 ]
 
 // Only a file that this job made is removed.
-claim before io.remove(path, _) { any io.stage(_, _, draft, _) returned _ { draft == path } }
+claim before io.remove(path, _) {
+  any io.stage(_, _, draft, _) returned _ { draft == path }
+}
 
 // Rescues a simulated floppy disk, and saves disk.img and map.txt in FOLDER.
 data Options {
@@ -57,6 +65,12 @@ fn load_machine(description_file: Path, contents_file: Path?) -> Machine {
 fn map_file(folder: Path) -> Path { "{folder}/map.txt" }
 fn image_file(folder: Path) -> Path { "{folder}/disk.img" }
 
+// A hidden name that no other file will have.
+fn new_draft_file(folder: Path) -> Path {
+  name = ".draft-{codec.hex(Random.bytes(16))}"
+  "{folder}/{name}"
+}
+
 // A folder that can't take the results is refused now, before the disk is worn for nothing.
 fn reserve(folder: Path) -> io.Lock {
   io.make_folders(folder)
@@ -71,23 +85,39 @@ fn reserve(folder: Path) -> io.Lock {
 // The map goes first, since an image without it would hide its losses.
 fn save(folder: Path, job: Rescue, map: Str) {
   claim if succeeds { is_saved(folder, job, map) }
-  claim before io.save_new(path, _, _) { path == map_file(folder) or is_map_saved(folder, map) }
+  claim before io.rename_new(_, path, _) { path == map_file(folder) or is_map_saved(folder, map) }
 
-  io.save_new(map_file(folder), map)
+  save_file(folder, map_file(folder), map)
   if job.layout is some(layout) {
-    io.save_new(image_file(folder), rescue.image(job.findings, layout))
+    save_file(folder, image_file(folder), rescue.image(job.findings, layout))
   }
 }
 
+// The file gets its name only once it's whole. A failure gives that name, and not the draft's.
+fn save_file(folder: Path, path: Path, bytes: [u8]) {
+  draft = new_draft_file(folder)
+  io.stage(path, bytes, at: draft) catch e { fail io.error(path, e.reason) }
+  io.rename_new(draft, path) catch e {
+    io.remove(draft)
+    fail io.error(path, e.reason)
+  }
+}
+
+spec fn was_renamed(draft: Path, path: Path) -> Bool {
+  any io.rename_new(from, to, _) returned _ { from == draft and to == path }
+}
+
 spec fn is_map_saved(folder: Path, map: Str) -> Bool {
-  any io.save_new(path, bytes, _) returned _ { path == map_file(folder) and bytes == map.bytes }
+  any io.stage(_, bytes, draft, _) returned _ {
+    bytes == map.bytes and was_renamed(draft, map_file(folder))
+  }
 }
 
 spec fn is_saved(folder: Path, job: Rescue, map: Str) -> Bool {
   is_map_saved(folder, map)
     and if job.layout is some(layout) {
-      any io.save_new(path, bytes, _) returned _ {
-        path == image_file(folder) and rescue.is_image_of(bytes, job.findings, layout)
+      any io.stage(_, bytes, draft, _) returned _ {
+        rescue.is_image_of(bytes, job.findings, layout) and was_renamed(draft, image_file(folder))
       }
     }
 }
