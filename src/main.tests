@@ -1,4 +1,5 @@
 // These tests run the real main on a simulated computer.
+import file_details
 import server/scenarios {
   CommandResult, check_concurrent, main_host, power_loss, read_file, read_file_bytes, run_command,
   write_file,
@@ -143,5 +144,14 @@ test "whatever an earlier job left, the next changes none of it" with scenarios 
     _ = run_command("healthy out")
     later = folder_files()
     for name, bytes in earlier { expect later.get(name) == bytes }
+  })
+}
+
+test "a folder that can't be written to is refused before the job starts" with scenarios {
+  with_tool(() => {
+    main_host().run_function(() => file_details.make_folder("out", 0o555))
+    expect run_command("scratched out")
+      == CommandResult { exit_code: 2, stderr: "floppy: \"out\": access is denied\n" }
+    expect folder_files().is_empty()
   })
 }
