@@ -122,6 +122,20 @@ spec fn is_saved(folder: Path, job: Rescue, map: Str) -> Bool {
     }
 }
 
+// A file that isn't empty has been written and synced in this folder, and then removed.
+spec fn is_shown_writable(folder: Path) -> Bool {
+  any io.stage(_, bytes, draft, durable) returned _ {
+    bytes.size > 0
+      and durable
+      and is_draft_in(folder, draft)
+      and any io.remove(removed, _) returned _ { removed == draft }
+  }
+}
+
+spec fn is_draft_in(folder: Path, draft: Path) -> Bool {
+  any new_draft_file(place) returned path { place == folder and path == draft }
+}
+
 spec fn exit_code_for(job: Rescue) -> Int {
   if job.was_disk_changed { 4 } else if report.is_all_recovered(job) { 0 } else { 1 }
 }
@@ -138,6 +152,13 @@ fn main() -> u8 {
   claim rescue.run.calls.size <= 1
   claim before rescue.run(limit) {
     any cli.read<Options>(_, _, _, _, _) returned options { limit == options.passes }
+  }
+
+  // The drive isn't started until the folder that was asked for has taken a file.
+  claim before rescue.run(_) {
+    any cli.read<Options>(_, _, _, _, _) returned options {
+      is_shown_writable(options.folder.path())
+    }
   }
 
   // Unless saving failed, the job's own map and image are in the folder that was asked for.

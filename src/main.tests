@@ -155,3 +155,44 @@ test "a folder that can't be written to is refused before the job starts" with s
     expect folder_files().is_empty()
   })
 }
+
+// Ways for a folder to take no file. Some let one be made, and only fail when it's written or
+// synced.
+table Obstacle   | reason: system.FsError {
+  read_only_mode | :denied
+  no_room        | :full
+  no_size        | :too_large
+  failing_syncs  | :other
+}
+
+fn obstruct(obstacle: Obstacle) {
+  match obstacle {
+    :read_only_mode => main_host().run_function(() => file_details.chmod("out", 0o555))
+    :no_room => main_host().edit_disk(disk => { disk.free_bytes = 0 })
+    :no_size => main_host().edit_disk(disk => { disk.max_file_size = 0 })
+
+    // The first sync is of the folder's own name.
+    :failing_syncs => main_host().edit_disk(disk => { disk.syncs_before_failure = 1 })
+  }
+}
+
+test "whatever keeps a small file out of the folder, the job doesn't start" with scenarios {
+  obstacle = each(Obstacle.all)
+  with_tool(() => {
+    write_file("out/notes.txt", "earlier")
+    earlier = folder_files()
+    obstruct(obstacle)
+    expect run_command("scratched out")
+      == CommandResult { exit_code: 2, stderr: "floppy: {io.error("out", obstacle.reason)}\n" }
+    expect folder_files() == earlier
+  })
+}
+
+test "a folder with room for just the shortest map isn't refused" with scenarios {
+  with_tool(() => {
+    map = run_command("blank roomy").stdout
+    main_host().edit_disk(disk => { disk.free_bytes = map.size })
+    expect run_command("blank out") == CommandResult { exit_code: 1, stdout: map }
+    expect folder_files() == Map.of_pairs([("map.txt", copy map.bytes)])
+  })
+}
