@@ -46,7 +46,7 @@ bytes on the simulated disk, where each sector otherwise holds a label.
 |-|-|
 | 0 | Every sector of the layout that was found is recovered |
 | 1 | Some were lost, or no layout was found |
-| 2 | The job didn't start: bad input, or the folder already has an image or a map |
+| 2 | The job didn't start: bad input, or the folder can't take a small file, or already has an image or a map |
 | 3 | The results couldn't be saved |
 | 4 | The disk was changed. What came before that is saved |
 
@@ -112,6 +112,7 @@ only tested.
   searches of a quarter of a revolution. Only the pass that finds the rate does both.
 - By that count, a seek never steps the head into a stop. It lets the head settle after its last step.
 - A job that ends leaves the motor off.
+- The drive isn't started until a small file has been written in the folder, and removed again.
 
 **What you get,** for the layout that the driver found
 - The image has each sector in its own place and nothing else: the bytes that were recovered for

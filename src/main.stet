@@ -79,7 +79,15 @@ fn reserve(folder: Path) -> io.Lock {
     if io.exists(file) { fail io.error(file, :exists) }
   }
 
+  try_writing(folder) catch e { fail io.error(folder, e.reason) }
   lock
+}
+
+// The file is shorter than any map, so that no job which could be saved is refused.
+fn try_writing(folder: Path) {
+  draft = new_draft_file(folder)
+  io.stage(map_file(folder), "Can this folder take the results of a rescue?\n", at: draft)
+  io.remove(draft)
 }
 
 // The map goes first, since an image without it would hide its losses.
