@@ -196,3 +196,16 @@ test "a folder with room for just the shortest map isn't refused" with scenarios
     expect folder_files() == Map.of_pairs([("map.txt", copy map.bytes)])
   })
 }
+
+test "an image that doesn't fit leaves no map, so the same command works later" with scenarios {
+  with_tool(() => {
+    main_host().edit_disk(disk => { disk.max_file_size = capacity - 1 })
+    expect run_command("scratched out")
+      == CommandResult { exit_code: 3, stderr: "floppy: \"out/disk.img\": it's too large\n" }
+    expect folder_files().is_empty()
+
+    main_host().edit_disk(disk => { disk.max_file_size = capacity })
+    expect run_command("scratched out").exit_code == 1
+    expect folder_files().keys().sorted() == ["disk.img", "map.txt"]
+  })
+}
