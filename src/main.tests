@@ -1,5 +1,6 @@
 // These tests run the real main on a simulated computer.
 import file_details
+import sim
 import server/scenarios {
   CommandResult, check_concurrent, main_host, power_loss, read_file, read_file_bytes, run_command,
   write_file,
@@ -207,5 +208,80 @@ test "an image that doesn't fit leaves no map, so the same command works later" 
     main_host().edit_disk(disk => { disk.max_file_size = capacity })
     expect run_command("scratched out").exit_code == 1
     expect folder_files().keys().sorted() == ["disk.img", "map.txt"]
+  })
+}
+
+// A job makes fewer calls on its files than this.
+const call_limit = 75
+
+// Each number lets that many calls through, and then fails one.
+fn run_with_failures(command: Str, failing_calls: [Int]) -> CommandResult {
+  main_host().edit_disk(disk => { disk.failing_calls = copy failing_calls })
+  result = run_command(command)
+  main_host().edit_disk(disk => {
+    if failing_calls[0] == call_limit { expect disk.failing_calls.size == failing_calls.size }
+    disk.failing_calls = []
+  })
+
+  result
+}
+
+test "whichever call fails, a job saves all of its results or leaves nothing" with scenarios {
+  (disk, calls) = (each("scratched", "blank"), each(0..=call_limit))
+  with_tool(() => {
+    write_file("out/notes.txt", "earlier")
+    earlier = folder_files()
+    usual = run_command("{disk} usual")
+    result = run_with_failures("{disk} out", [calls])
+    if result.exit_code is 2 | 3 {
+      expect result.stdout == "" and result.stderr.lines().size == 1
+      expect folder_files() == earlier
+      expect run_command("{disk} out") == usual
+    } else {
+      expect result == usual
+    }
+
+    var expected = earlier
+    for name in ["map.txt", "disk.img"] {
+      if read_file_bytes("usual/{name}") is some(bytes) { expected[name] = bytes }
+    }
+
+    expect folder_files() == expected
+  })
+}
+
+test "a second failure while clearing up never leaves an image without its map" with scenarios {
+  set_time_limit(120s)
+  (first, second) = (each(0..=call_limit), each(0..20))
+  with_tool(() => {
+    _ = run_with_failures("healthy out", [first, second])
+    expect not folder_files().has("disk.img") or folder_files().has("map.txt")
+    power_loss()
+    expect not folder_files().has("disk.img") or folder_files().has("map.txt")
+  })
+}
+
+// The other program takes no lock, and writes only where the name is free.
+test "a job that loses a name to another program leaves just that program's file" with scenarios {
+  (name, operation) = (each("map.txt", "disk.img"), each(1..=call_limit))
+  with_tool(() => {
+    (result, was_taken) = sim.pause_at_file_operation(
+      operation,
+      1m,
+      () => run_command("healthy out"),
+      _ => {
+        is_free = read_file_bytes("out/{name}") is none
+        if is_free { write_file("out/{name}", "another's") }
+        is_free
+      },
+    )
+
+    if operation == call_limit { expect was_taken is none }
+    if was_taken == true {
+      expect result.exit_code is 2 | 3
+      expect folder_files().size == 1 and read_file("out/{name}") == "another's"
+    } else {
+      expect result.exit_code == 0
+    }
   })
 }
