@@ -47,11 +47,16 @@ bytes on the simulated disk, where each sector otherwise holds a label.
 | 0 | Every sector of the layout that was found is recovered |
 | 1 | Some were lost, or no layout was found |
 | 2 | The job didn't start: bad input, or the folder can't take a small file, or already has an image or a map |
-| 3 | The results couldn't be saved |
+| 3 | The results couldn't be saved. Nothing of them is left, so the same command can be run again |
 | 4 | The disk was changed. What came before that is saved |
 
 The results are saved before the map is printed. If printing fails, the exit code is 101 in place of
 the job's own, or 141 if a pipe was closed.
+
+An image is never there without its map. Only a crash, or a second failure while clearing up, can
+leave a map without the image that it describes. Either can also leave a hidden file whose name
+begins with `.draft-`. No job removes a file that it didn't make, so remove those yourself. A folder
+that has a map is refused until you do.
 
 ## Limits
 - Probing is part of a track's first pass, so the pass that finds the data rate may last two

@@ -30,9 +30,7 @@ claim never uses files except [
 ]
 
 // Only a file that this job made is removed.
-claim before io.remove(path, _) {
-  any io.stage(_, _, draft, _) returned _ { draft == path }
-}
+claim before io.remove(path, _) { is_own_draft(path) or has_own_file(path) }
 
 // Rescues a simulated floppy disk, and saves disk.img and map.txt in FOLDER.
 data Options {
@@ -87,28 +85,70 @@ fn reserve(folder: Path) -> io.Lock {
 fn try_writing(folder: Path) {
   draft = new_draft_file(folder)
   io.stage(map_file(folder), "Can this folder take the results of a rescue?\n", at: draft)
-  io.remove(draft)
+  io.remove(draft) catch e {
+    clear_up([:of_draft(draft)])
+    fail e
+  }
 }
+
+// A name that this job has given to a file. A rename that fails may or may not have been made, so
+// a result's name is the job's own only if that very file is found under it.
+type Name = of_draft(Path) | of_result(Path, io.Stat)
 
 // The map goes first, since an image without it would hide its losses.
 fn save(folder: Path, job: Rescue, map: Str) {
   claim if succeeds { is_saved(folder, job, map) }
   claim before io.rename_new(_, path, _) { path == map_file(folder) or is_map_saved(folder, map) }
 
-  save_file(folder, map_file(folder), map)
-  if job.layout is some(layout) {
-    save_file(folder, image_file(folder), rescue.image(job.findings, layout))
+  var names = List<Name>()
+  {
+    save_file(edit names, folder, map_file(folder), map)
+    if job.layout is some(layout) {
+      save_file(edit names, folder, image_file(folder), rescue.image(job.findings, layout))
+    }
+  } catch e {
+    clear_up(names) catch _ {}  // It's the first failure that says why nothing was saved.
+    fail e
   }
 }
 
 // The file gets its name only once it's whole. A failure gives that name, and not the draft's.
-fn save_file(folder: Path, path: Path, bytes: [u8]) {
+fn save_file(edit names: List<Name>, folder: Path, path: Path, bytes: [u8]) {
   draft = new_draft_file(folder)
-  io.stage(path, bytes, at: draft) catch e { fail io.error(path, e.reason) }
-  io.rename_new(draft, path) catch e {
-    io.remove(draft)
+  {
+    io.stage(path, bytes, at: draft)
+    names.push(:of_draft(draft))
+    names.push(:of_result(path, io.stat(draft) else fail io.error(draft, :missing)))
+    io.rename_new(draft, path)
+  } catch e {
     fail io.error(path, e.reason)
   }
+}
+
+// This goes backward and stops at a failure, so the map stays for as long as the image does.
+fn clear_up(names: [Name]) {
+  for name in reverse names {
+    match name {
+      :of_draft(draft) => io.remove(draft)
+      :of_result(path, own) => if io.stat_no_follow(path) is some(found)
+          and found.is_same_file(own) {
+        io.remove(path)
+      }
+    }
+  }
+}
+
+spec fn is_own_draft(path: Path) -> Bool {
+  any io.stage(_, _, draft, _) returned _ { draft == path }
+}
+
+spec fn is_own_file(file: io.Stat) -> Bool {
+  any io.stat(draft) returned some(own) { is_own_draft(draft) and own.is_same_file(file) }
+}
+
+// The latest look was at this name, and found a file that the job wrote.
+spec fn has_own_file(path: Path) -> Bool {
+  last io.stat_no_follow(seen) returned some(found) and seen == path and is_own_file(found)
 }
 
 spec fn was_renamed(draft: Path, path: Path) -> Bool {
@@ -123,6 +163,7 @@ spec fn is_map_saved(folder: Path, map: Str) -> Bool {
 
 spec fn is_saved(folder: Path, job: Rescue, map: Str) -> Bool {
   is_map_saved(folder, map)
+    and after io.rename_new(_, _, _) returned _ { io.remove never called }
     and if job.layout is some(layout) {
       any io.stage(_, bytes, draft, _) returned _ {
         rescue.is_image_of(bytes, job.findings, layout) and was_renamed(draft, image_file(folder))
