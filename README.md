@@ -132,7 +132,10 @@ only tested.
 - After a job, unless printing fails, the exit code is 3 if saving failed, or else 4 if the disk was
   changed, or else 0 if there's a layout and none of its sectors is lost, or else 1. Unless it's 3,
   that job's map was saved in the folder, and then its image if it has a layout.
-- A file is only ever saved under a name that's free, and only one that the job made is removed.
+- A file is only ever saved under a name that's free. One is removed only if it's the job's own
+  draft, or has just been found to be the very file that the job wrote.
+- The image gets its name only after the map is saved, and the map isn't removed before the image.
+- If saving fails, all that was written for it is removed, unless clearing up fails too.
 
 ## What's only tested
 - That the checksum is CRC-16/CCITT. Like any 16-bit checksum, it can miss about one in 65,536
@@ -145,8 +148,10 @@ only tested.
 - Finding position 0, waiting for the motor, that retries alternate in direction, and how many
   revolutions a job takes. The tests read these from the simulated drive's own record.
 - That the simulated controller keeps to its timer, its clock and the rest of src/controller.stet.
-- That a folder with an earlier rescue is refused before the job starts, that two jobs take turns,
-  and that an image is whole and has its map even after a crash.
+- That a folder with an earlier rescue is refused before the job starts, that one which could take
+  the results isn't, that a refused job leaves nothing in it, and that two jobs take turns.
+- That an image is whole and has its map even after a crash, and that the library's calls on files
+  do as they say: a write that fails leaves no part, and none touches another file.
 
 The simulated drive checks at run time that the head never hits a stop, and that nothing is read
 before the motor and head are steady.

@@ -100,6 +100,19 @@ fn save(folder: Path, job: Rescue, map: Str) {
   claim if succeeds { is_saved(folder, job, map) }
   claim before io.rename_new(_, path, _) { path == map_file(folder) or is_map_saved(folder, map) }
 
+  // Unless clearing up fails too, a failure leaves nothing that was written.
+  claim if fails {
+    clear_up failed _
+      or ((after io.stage(_, _, draft, _) returned _ { was_removed(draft) })
+        and is_taken_back(map_file(folder))
+        and is_taken_back(image_file(folder)))
+  }
+
+  // The map isn't removed while the job's image is there.
+  claim before io.remove(path, _) {
+    is_own_draft(path) or path == image_file(folder) or is_taken_back(image_file(folder))
+  }
+
   var names = List<Name>()
   {
     save_file(edit names, folder, map_file(folder), map)
@@ -149,6 +162,31 @@ spec fn is_own_file(file: io.Stat) -> Bool {
 // The latest look was at this name, and found a file that the job wrote.
 spec fn has_own_file(path: Path) -> Bool {
   last io.stat_no_follow(seen) returned some(found) and seen == path and is_own_file(found)
+}
+
+spec fn was_removed(path: Path) -> Bool {
+  any io.remove(removed, _) returned _ { removed == path }
+}
+
+// Either no rename to this name was tried, or the name is clear.
+spec fn is_taken_back(path: Path) -> Bool {
+  not (any io.rename_new(_, to, _) returned _ { to == path }
+      or any io.rename_new(_, to, _) failed _ { to == path })
+    or is_name_clear(path)
+}
+
+// It has been removed, or was found to be free, or to have a file that wasn't written for it.
+spec fn is_name_clear(path: Path) -> Bool {
+  was_removed(path) or any io.stat_no_follow(seen) returned found {
+    seen == path
+      and (found is none or any io.stat(draft) returned some(own) {
+        is_draft_of(path, draft) and found is some(other) and not other.is_same_file(own)
+      })
+  }
+}
+
+spec fn is_draft_of(path: Path, draft: Path) -> Bool {
+  any io.stage(target, _, at, _) returned _ { target == path and at == draft }
 }
 
 spec fn was_renamed(draft: Path, path: Path) -> Bool {
