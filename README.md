@@ -125,6 +125,8 @@ only tested.
 - A sector past cylinder 0 counts as recovered only if two cylinders' numbers were found to fit the
   spacing, or it's single spacing and an odd position has a mark. So one wrongly numbered cylinder
   can't vouch for itself. Whether a number fits is only tested.
+- The count of sectors on a track fits every gap that was noted between headers, on either side of
+  any cylinder. Noting the gaps, and whether one fits, are only tested.
 - If any sector is lost, the map ends with byte ranges that cover every lost sector and nothing else.
 - The symbol chosen for a sector is a loss just when the sector isn't recovered, and the cause that
   it gives agrees with the headers that were noted on its track.

@@ -108,9 +108,27 @@ pub fn infer(findings: Findings, spacing: Spacing) -> Layout? {
     is_borne_out(findings, found.spacing)
   }
 
+  // A track has a slot for every header that was timed, on either side of any cylinder.
+  claim if result is some(found) {
+    every track: Track {
+      if track.position % spacing == 0 and findings.on(track).is_formatted() {
+        every gap in findings.on(track).gaps { is_whole_slots(gap, found.sectors_per_track()) }
+      }
+    }
+  }
+
   var addresses = List<Address>(), cylinders = 1, sides = 1, gaps = Set<Int>()
   for position in 0..position_count by spacing {
+    invariant position % spacing == 0
+    invariant every track: Track {
+      if track.position < position { has_gaps_of(gaps, findings, spacing, track) }
+    }
+
     for side in 0..2 {
+      invariant every track: Track {
+        if track.index() < 2 * position + side { has_gaps_of(gaps, findings, spacing, track) }
+      }
+
       log = findings.on(Track { position, side })
       if not log.is_formatted() { continue }
       cylinders = position / spacing + 1
@@ -137,8 +155,16 @@ pub fn infer(findings: Findings, spacing: Spacing) -> Layout? {
   }
 }
 
+spec fn has_gaps_of(gaps: Set<Int>, findings: Findings, spacing: Spacing, track: Track) -> Bool {
+  if track.position % spacing == 0 and findings.on(track).is_formatted() {
+    every gap in findings.on(track).gaps { gaps.has(gap) }
+  }
+}
+
 // The fewest evenly spaced slots that have room for the numbers heard, and account for every gap.
 fn slot_count(gaps: [Int], number_span: Int) -> Int {
+  claim number_span <= result <= 256 and every gap in gaps { is_whole_slots(gap, result) }
+
   for slots in max(number_span, fewest_sectors)..=256 {
     if gaps.all(gap => is_whole_slots(gap, slots)) { return slots }
   }

@@ -263,6 +263,19 @@ test "a sector that's gone from every track is still counted as lost" {
     == contents_without(described, List.filled_by(35, i => 5 * i + number - 1))
 }
 
+// The other side has nothing to time: it's erased, or has one sector left on each track.
+test "a sector that's gone from every track is noticed by either side's timing alone" {
+  (other_side, first_erased, number) = (each(0, 1), each(1, 2), u8(each(2..=5)))
+  damage = [
+    Damage { fault: :erased, sectors: (number, number) },
+    Damage { fault: :erased, side: other_side, sectors: (u8(first_erased), 5) },
+  ]
+
+  // An erased side 1 is just a one-sided disk.
+  sides = if other_side == 1 and first_erased == 1 { 1 } else { 2 }
+  expect_as_modeled(Description { ..small_with(damage), sides })
+}
+
 // Taking the tracks as they lie would wait half a revolution for each, on average.
 test "scattered retries take under a third of a revolution each" {
   healthy = Description { ..small, cylinders: 40, sides: 2, sectors: 16, skew: 5 }
