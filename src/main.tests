@@ -285,3 +285,127 @@ test "a job that loses a name to another program leaves just that program's file
     }
   })
 }
+
+// A one- or two-sided disk of 35 cylinders, with five sectors on a track.
+fn write_small_disk(sides: Int, more: Str) {
+  size = `"rate": 250, "cylinders": 35, "spacing": 2, "sectors": 5, "sector_size": 128`
+  write_file("small", "\{{size}, \"sides\": {sides}, {more}}")
+}
+
+test "a last sector that only side 1's timing shows is on the map" with scenarios {
+  with_tool(() => {
+    write_small_disk(
+      2,
+      `"damage": [{"fault": "erased", "side": 0}, {"fault": "erased", "sectors": [5, 5]}]`,
+    )
+
+    var map = """
+      250 kbit/s, 35 double-spaced cylinders, 2 sides, sectors 1-5 of 128 bytes
+      Recovered 140 of 350 sectors in 377.1 revolutions.
+
+      cylinders  side 0  passes  side 1  passes
+           0-34  HHHHH        5  ....H        5
+
+      .  recovered on the first pass
+      H  header missing or with a bad checksum
+
+      These bytes of the image were lost, and are zeros:
+        0-639
+
+      """
+
+    for start in 1152..=43_392 by 1280 { map.add("  {start}-{start + 767}\n") }
+    map.add("  44672-44799\n")
+    expect run_command("small out") == CommandResult { exit_code: 1, stdout: map }
+  })
+}
+
+test "a job adds only its image and its map to a folder, and only once" with scenarios {
+  with_tool(() => {
+    write_small_disk(1, `"damage": [{"fault": "bad_data", "cylinders": [3, 3], "sectors": [2, 2]}]`)
+    for name in ["notes.txt", "map.txt.tmp", "disk.img.tmp"] { write_file("out/{name}", "mine") }
+    var expected = folder_files()
+    map = """
+      250 kbit/s, 35 double-spaced cylinders, 1 side, sectors 1-5 of 128 bytes
+      Recovered 174 of 175 sectors in 68.8 revolutions.
+
+      cylinders  side 0  passes
+            0-2  .....        1
+              3  .D...        5
+           4-34  .....        1
+
+      .  recovered on the first pass
+      D  data missing or with a bad checksum
+
+      These bytes of the image were lost, and are zeros:
+        2048-2175
+
+      """
+
+    expect run_command("small out") == CommandResult { exit_code: 1, stdout: map }
+    expected["map.txt"] = copy map.bytes
+    expected["disk.img"] = saved_image()
+    expect folder_files() == expected
+
+    expect run_command("small out")
+      == CommandResult { exit_code: 2, stderr: "floppy: \"out/map.txt\": it already exists\n" }
+    expect folder_files() == expected
+  })
+}
+
+test "a file in place of the folder is refused" with scenarios {
+  with_tool(() => {
+    expect run_command("healthy letter")
+      == CommandResult { exit_code: 2, stderr: "floppy: \"letter\": it isn't a folder\n" }
+    expect read_file("letter") == "Dear Ann,"
+  })
+}
+
+test "a disk changed before its spacing is clear gives only cylinder 0" with scenarios {
+  with_tool(() => {
+    write_small_disk(1, `"swap_after_ms": 1300`)
+    map = """
+      The disk was changed, which ended the job. It may have more than is shown here.
+      250 kbit/s, 35 double-spaced cylinders, 1 side, sectors 1-5 of 128 bytes
+      Too few headers agree on that spacing, so no cylinder after 0 counts as recovered.
+      Recovered 5 of 175 sectors in 6.0 revolutions.
+
+      cylinders  side 0  passes
+              0  .....        1
+              1  SSSSS        1
+           2-34  ?????        0
+
+      .  recovered on the first pass
+      S  address can't be checked, since the spacing is a guess
+      ?  the disk was changed before the track's first pass was done
+
+      These bytes of the image were lost, and are zeros:
+        640-22399
+
+      """
+
+    expect run_command("small out") == CommandResult { exit_code: 4, stdout: map }
+  })
+}
+
+test "a disk that seems blank takes one round of probes" with scenarios {
+  with_tool(() => {
+    write_small_disk(1, `"damage": [{"fault": "erased"}]`)
+    map = "No sector header could be read in 181.6 revolutions.\n"
+    expect run_command("small out") == CommandResult { exit_code: 1, stdout: map }
+  })
+}
+
+test "a file system without hard links, safe renames or folder syncs takes the results"
+    with scenarios {
+  with_tool(() => {
+    main_host().edit_disk(disk => {
+      disk.supports_links = each(true, false)
+      disk.supports_new_renames = each(true, false)
+      disk.can_sync_folders = each(true, false)
+    })
+
+    expect run_command("healthy out").exit_code == 0
+    expect folder_files().keys().sorted() == ["disk.img", "map.txt"]
+  })
+}

@@ -21,3 +21,17 @@ code=0
 "$PROGRAM" densest.json scratched > printed || code=$?
 test "$code" = 1
 grep -q "^Recovered $((168 * 136)) of $((168 * 137)) sectors" printed
+
+# Real writes that fail, under a limit on a file's size in blocks. Call it in a subshell.
+run_limited() {
+  ulimit -f "$1"
+  "$PROGRAM" largest.json limited 2>&1 || echo "exit $?"
+}
+test "$(run_limited 0)" = "floppy: \"limited\": it's too large
+exit 2"
+test -z "$(ls -A limited)"
+test "$(run_limited 200)" = "floppy: \"limited/disk.img\": it's too large
+exit 3"
+test -z "$(ls -A limited)"
+"$PROGRAM" largest.json limited --contents contents --passes 40 > printed
+diff -r whole limited
