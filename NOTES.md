@@ -40,5 +40,7 @@ None.
   more looks than that are spent on finding where a disk ends.
 - After a disk change, what came from the first disk is saved. The map doesn't count a pass that the
   change cut short.
+- The small file that tries the folder is shorter than any map, but has a name of 39 bytes, which the
+  folder's path must leave room for. A folder that the job made stays, even if nothing is saved in it.
 - A job waits for any other that's using its folder.
 - The count of revolutions includes spin-up and seeks. Simulated time takes no real time.

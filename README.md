@@ -55,8 +55,8 @@ the job's own, or 141 if a pipe was closed.
 
 An image is never there without its map. Only a crash, or a second failure while clearing up, can
 leave a map without the image that it describes. Either can also leave a hidden file whose name
-begins with `.draft-`. No job removes a file that it didn't make, so remove those yourself. A folder
-that has a map is refused until you do.
+begins with `.draft-`. No job removes a file that it didn't make, so those stay until you remove
+them, and a folder that has a map is refused.
 
 ## Limits
 - Probing is part of a track's first pass, so the pass that finds the data rate may last two
@@ -76,6 +76,7 @@ that has a map is refused until you do.
   that's changed in its first cylinders.
 - After a disk change, only what had come from the first disk is saved, and that disk may have more
   than its map shows.
+- Room for the image isn't checked before the job, since its size isn't known yet.
 
 ## Describing a disk
 The JSON file is read only by the simulator. The driver sees nothing but src/controller.stet.
