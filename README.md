@@ -47,7 +47,7 @@ bytes on the simulated disk, where each sector otherwise holds a label.
 | 0 | Every sector of the layout that was found is recovered |
 | 1 | Some were lost, or no layout was found |
 | 2 | The job didn't start: bad input, or the folder can't take a small file, or already has an image or a map |
-| 3 | The results couldn't be saved. Nothing of them is left, so the same command can be run again |
+| 3 | The results couldn't be saved. What was written is cleared up, so the same command can be run again |
 | 4 | The disk was changed. What came before that is saved |
 
 The results are saved before the map is printed. If printing fails, the exit code is 101 in place of
@@ -126,8 +126,9 @@ only tested.
 - A sector past cylinder 0 counts as recovered only if two cylinders' numbers were found to fit the
   spacing, or it's single spacing and an odd position has a mark. So one wrongly numbered cylinder
   can't vouch for itself. Whether a number fits is only tested.
-- The count of sectors on a track fits every gap that was noted between headers, on either side of
-  any cylinder. Noting the gaps, and whether one fits, are only tested.
+- When a layout is worked out, its count of sectors fits every gap noted so far between headers, on
+  either side of any cylinder. Noting the gaps, whether one fits, and that the job ends with the
+  layout from all of them are only tested.
 - If any sector is lost, the map ends with byte ranges that cover every lost sector and nothing else.
 - The symbol chosen for a sector is a loss just when the sector isn't recovered, and the cause that
   it gives agrees with the headers that were noted on its track.
