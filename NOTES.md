@@ -1,14 +1,18 @@
 # Notes
 
 ## Open questions
-None.
+- Should a check pass take new sectors from a track whose own first pass a disk change cut short? The
+  ticket says that it takes nothing while any track is unread, so it doesn't. With `--passes 1` that
+  uses up the track's only pass, and its other sectors stay `?` until `--passes` is raised.
 
 ## Rules that must always hold
 1. What I'm told was recovered is what was on my disk, in the right place: a sector counts only when
    its address and its checksum both agree.
-2. No track is retried until every track has had a first pass.
-3. No track gets more passes than I allowed. A pass reads no other track, and listens for one
-   revolution at most, apart from probing and finishing its last sector.
+2. No track is retried until every track has had a first pass, in this job or an earlier one. A check
+   pass is no retry: while any track is unread, it takes nothing new.
+3. No track gets a pass once its count, the earlier map's included, has reached what I allowed. A pass
+   reads no other track, and listens for one revolution at most, apart from probing and finishing its
+   last sector.
 4. If the disk is changed, the job ends, and nothing from the second disk gets into my image.
 5. Every sector that wasn't recovered is on the map of losses, and exit code 0 means there are none.
 6. No file that was there before the job, whatever its name, is ever changed or removed.
@@ -16,6 +20,9 @@ None.
    are steady, and the motor is off at the end.
 8. The drive isn't started for a folder that I can't write to.
 9. An image is never left without its map.
+10. Every sector that an earlier rescue recovered is in the resumed job's image, unchanged, at its own
+    address.
+11. Nothing is added from a disk that hasn't passed the check.
 
 ## Other rules that a user would notice
 - A disk has one rate, one sector size and one range of sector numbers, with at least four sectors
@@ -23,11 +30,11 @@ None.
 - Probing for the data rate is part of a track's first pass.
 - A disk ends at the last cylinder where a mark was heard, rounded up to a usual count (35, 40, 77 or
   80), since a loss that's reported wrongly does less harm than one that's hidden.
-- Every position at the disk's spacing gets a first pass on both sides, even past its last cylinder.
-  On side 1 until something has been heard there, except on every seventh cylinder, and from position
-  80 on after a silent cylinder, that pass gives up after a quarter of a revolution of silence. A
-  probe gives each rate the same quarter. So a damaged track may be missed by its first pass, which
-  with `--passes 1` is its only one.
+- Every position at the disk's spacing gets a first pass on both sides, even past its last cylinder,
+  unless a resumed job has to leave it alone. On side 1 until something has been heard there, except
+  on every seventh cylinder, and from position 80 on after a silent cylinder, that pass gives up
+  after a quarter of a revolution of silence. A probe gives each rate the same quarter. So a damaged
+  track may be missed by its first pass, which with `--passes 1` is its only one.
 - Until a good header is read, only tracks where a mark was heard are retried, so a disk that seems
   blank isn't. If none is ever read, there's a map but no image.
 - The spacing is clear once there's a mark at an odd position, or two more cylinders' numbers fit one
@@ -36,11 +43,26 @@ None.
 - A sector that's gone from every track is noticed by timing, on either side: a track has the fewest
   slots that fit every gap and number heard. The sector's number is a guess: the range is taken to
   start at 1 if it can, and otherwise at the lowest number heard.
-- The cylinder past the end gets a second pass, from the other direction, even on a healthy disk. No
-  more looks than that are spent on finding where a disk ends.
+- The cylinder past the end gets a second pass, from the other direction, even on a healthy disk, in
+  a job that gave it its first. No more looks than that are spent on finding where a disk ends.
 - After a disk change, what came from the first disk is saved. The map doesn't count a pass that the
   change cut short.
 - The small file that tries the folder is shorter than any map, but has a name of 39 bytes, which the
   folder's path must leave room for. A folder that the job made stays, even if nothing is saved in it.
 - A job waits for any other that's using its folder.
 - The count of revolutions includes spin-up and seeks. Simulated time takes no real time.
+
+### In a resumed job
+- EARLIER is refused before FOLDER is looked at or made.
+- A map is one that this program could write if drawing it again gives the same bytes, its layout is
+  one that a job could find, and its symbols agree with its passes and warnings.
+- A track with a count of 0 is unread, even if the pass that was cut short got all of its sectors.
+- A check pass lasts a whole revolution, and the direction changes with each cylinder. Once no track
+  is unread, it takes what it can read, marked `+`. Until then, a lost sector that it could have taken
+  keeps the earlier map's symbol, so `?` can stand beside a count above 0.
+- The check has passed once a fourth witness matches, even if the disk is changed later in that pass.
+- The rate, the spacing and the sector size are the earlier map's. Cylinders, sides and slots on a
+  track are never fewer than it has, and its sector numbers stand until what's heard contradicts them.
+  If no layout fits both that map and what's heard, it isn't the same disk, and the exit code is 5.
+- The earlier layout's tracks count as formatted, so none of them gets only a glance.
+- The total of revolutions is the earlier map's figure plus this job's, as each is printed.
