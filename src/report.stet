@@ -13,14 +13,25 @@ const spacing_warning =
 
 const losses_heading = "These bytes of the image were lost, and are zeros:\n"
 
-table Outcome   | symbol: Str | is_lost: Bool | meaning: Str {
-  recovered     | "."         | false         | "recovered on the first pass"
-  retried       | "+"         | false         | "recovered on a retry"
-  bad_data      | "D"         | true          | "data missing or with a bad checksum"
-  wrong_address | "A"         | true          | "header gives another address"
-  unchecked     | "S"         | true          | "address can't be checked, since the spacing is a guess"
-  no_header     | "H"         | true          | "header missing or with a bad checksum"
-  unread        | "?"         | true          | "the disk was changed before the track's first pass was done"
+pub table Outcome | symbol: Str | is_lost: Bool | meaning: Str {
+  recovered       | "."         | false         | "recovered on the first pass"
+  retried         | "+"         | false         | "recovered on a retry"
+  bad_data        | "D"         | true          | "data missing or with a bad checksum"
+  wrong_address   | "A"         | true          | "header gives another address"
+  unchecked       | "S"         | true          | "address can't be checked, since the spacing is a guess"
+  no_header       | "H"         | true          | "header missing or with a bad checksum"
+  unread          | "?"         | true          | "the disk was changed before the track's first pass was done"
+}
+
+pub type Revolutions = Decimal(1)
+
+// All that a map says about a disk whose layout was found.
+pub data Summary {
+  was_disk_changed: Bool,
+  layout: Layout,
+  revolutions: Revolutions,
+  outcomes: List<Outcome>,  // for each sector, in the order of the image
+  passes: List<Size>,       // for each track, in the same order
 }
 
 // What each line of the legend tells a reader.
@@ -64,10 +75,6 @@ fn outcome_at(job: Rescue, layout: Layout, address: Address) -> Outcome {
   :no_header
 }
 
-fn outcomes_on(job: Rescue, layout: Layout, track: Track) -> List<Outcome> {
-  layout.addresses_on(track).map(address => outcome_at(job, layout, address))
-}
-
 // One for each sector of the image, in its order.
 fn all_outcomes(job: Rescue, layout: Layout) -> List<Outcome> {
   claim result.size == layout.sector_count()
@@ -98,21 +105,45 @@ pub fn map(job: Rescue) -> Text {
     result.contains(spacing_warning)
   }
 
+  layout = job.layout else return map_without_layout(job.was_disk_changed, revolutions_of(job))
+  summarize(job, layout).map()
+}
+
+fn revolutions_of(job: Rescue) -> Revolutions {
+  exact = F64(job.turning_time) / F64(mechanism.revolution_time)
+  Revolutions.read(exact.to_fixed(1)) else panic("that's a number with one place")
+}
+
+fn summarize(job: Rescue, layout: Layout) -> Summary {
+  Summary {
+    was_disk_changed: job.was_disk_changed,
+    layout,
+    revolutions: revolutions_of(job),
+    outcomes: all_outcomes(job, layout),
+    passes: layout.tracks().map(track => job.schedule.passes_over(track)),
+  }
+}
+
+fn map_without_layout(was_disk_changed: Bool, revolutions: Revolutions) -> Text {
+  warning = if was_disk_changed { change_warning } else { "" }
+  "{warning}No sector header could be read in {revolutions} revolutions.\n"
+}
+
+pub fn Summary.recovered_count(self) -> Size { @outcomes.count(outcome => not outcome.is_lost) }
+
+pub fn Summary.map(self) -> Text {
   var text = ""
-  if job.was_disk_changed { text.add(change_warning) }
+  if @was_disk_changed { text.add(change_warning) }
+  text.add("{describe(@layout)}\n")
+  if not @layout.is_spacing_clear { text.add(spacing_warning) }
 
-  revolutions = (F64(job.turning_time) / F64(mechanism.revolution_time)).to_fixed(1)
-  layout =
-    job.layout else return "{text}No sector header could be read in {revolutions} revolutions.\n"
+  recovered = @recovered_count()
+  text.add("Recovered {recovered} of {@outcomes.size} sectors in {@revolutions} revolutions.\n")
+  text.add("\n{@grid()}\n{legend(@outcomes)}")
+  if recovered < @outcomes.size {
+    text.add("\n{lost_bytes(ranges_of(@outcomes, fields.sector_size(@layout.size_code)))}")
+  }
 
-  text.add("{describe(layout)}\n")
-  if not layout.is_spacing_clear { text.add(spacing_warning) }
-
-  outcomes = all_outcomes(job, layout)
-  recovered = outcomes.count(outcome => not outcome.is_lost)
-  text.add("Recovered {recovered} of {outcomes.size} sectors in {revolutions} revolutions.\n")
-  text.add("\n{grid(job, layout)}\n{legend(outcomes)}")
-  if recovered < outcomes.size { text.add("\n{lost_bytes(lost_ranges(job, layout))}") }
   text
 }
 
@@ -127,15 +158,16 @@ fn describe(layout: Layout) -> Text {
 }
 
 // Has a symbol for each sector. Neighboring cylinders that fared alike share a row.
-fn grid(job: Rescue, layout: Layout) -> Text {
+fn Summary.grid(self) -> Text {
   var heading: List<Text> = ["cylinders"]
-  for side in 0..layout.sides { heading.extend(["side {side}", "passes"]) }
+  for side in 0..@layout.sides { heading.extend(["side {side}", "passes"]) }
 
-  cylinders = layout.tracks().chunks(layout.sides).map(tracks => tracks.flat_map(track => [
-    outcomes_on(job, layout, track).map(outcome => outcome.symbol).join(""),
-    "{job.schedule.passes_over(track)}",
-  ]))
+  var track_cells = List<Text>()
+  for index, outcomes in @outcomes.chunks(@layout.sectors_per_track()) {
+    track_cells.extend([outcomes.map(outcome => outcome.symbol).join(""), "{@passes[index]}"])
+  }
 
+  cylinders = track_cells.chunks(2 * @layout.sides).map(cells => copy cells)
   var rows: List<List<Text>> = [heading], first = 0
   for alike in cylinders.chunks_by(cells => cells) {
     last = first + alike.size - 1
