@@ -189,6 +189,12 @@ fn usual_cylinder_count(heard: Int, spacing: Spacing) -> Int {
   usual_cylinder_counts.first_where(count => heard <= count <= position_count / spacing) else heard
 }
 
+// Whether `infer` could have come to this many cylinders and sectors.
+pub fn Layout.could_be_inferred(self) -> Bool {
+  @cylinders == usual_cylinder_count(@cylinders, @spacing)
+    and @sectors_per_track() >= fewest_sectors
+}
+
 // Returns none if the sector is lost. A cylinder's number is checked by its position and the
 // spacing, so past cylinder 0 a guess is no check: it may have come from that very number.
 pub fn Layout.recovered(self, findings: Findings, address: Address) -> read Sector? {

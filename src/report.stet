@@ -5,10 +5,10 @@ import ./layout { Layout }
 import ./mechanism { Track }
 import ./rescue { Rescue }
 
-const change_warning =
+pub const change_warning =
   "The disk was changed, which ended the job. It may have more than is shown here.\n"
 
-const spacing_warning =
+pub const spacing_warning =
   "Too few headers agree on that spacing, so no cylinder after 0 counts as recovered.\n"
 
 const losses_heading = "These bytes of the image were lost, and are zeros:\n"
@@ -124,7 +124,7 @@ fn summarize(job: Rescue, layout: Layout) -> Summary {
   }
 }
 
-fn map_without_layout(was_disk_changed: Bool, revolutions: Revolutions) -> Text {
+pub fn map_without_layout(was_disk_changed: Bool, revolutions: Revolutions) -> Text {
   warning = if was_disk_changed { change_warning } else { "" }
   "{warning}No sector header could be read in {revolutions} revolutions.\n"
 }

@@ -1,0 +1,123 @@
+// Reads a map back. The parsing is loose, since the result is drawn again and has to give the very
+// same text.
+import ./fields { SizeCode }
+import ./layout { Layout }
+import ./mechanism { Rate, Spacing }
+import ./report { Outcome, Revolutions, Summary }
+
+// Returns none unless this program could have written the text, as the map of an image.
+pub fn read(text: Str) -> Summary? {
+  claim if result is some(summary) { summary.map() == text }
+
+  summary = try parse(text)
+  if is_possible(summary) and summary.map() == text { summary } else { none }
+}
+
+// Whether this is the map of a job that found no layout, and so saved no image.
+pub fn is_without_layout(text: Str) -> Bool {
+  revolutions = revolutions_in(text) else return false
+  text == report.map_without_layout(text.starts_with(report.change_warning), revolutions)
+}
+
+fn parse(text: Str) -> Summary? {
+  [totals, grid, ..] = text.trim_prefix(report.change_warning).split_text("\n\n") else return none
+  lines = totals.lines()
+  layout = try parse_layout(try lines.first(), not text.contains(report.spacing_warning))
+  (outcomes, passes) = try parse_grid(grid, layout)
+  Summary {
+    was_disk_changed: text.starts_with(report.change_warning),
+    layout,
+    revolutions: try revolutions_in(try lines.last()),
+    outcomes,
+    passes,
+  }
+}
+
+// Counts are kept to a u32, which no job can outgrow, so that another job's can be added to them.
+fn count_in(word: Str) -> u32? { u32.of(try word.parse_digits(10)) }
+
+// Reads the number in "... in 12.3 revolutions."
+fn revolutions_in(line: Str) -> Revolutions? {
+  [.., number, _] = line.words().list() else return none
+  _ = try count_in(number.cut('.').0)
+  Revolutions.read(number)
+}
+
+// Reads "3-7", or "3" as 3 to 3.
+fn range_in(word: Str) -> (u8, u8)? {
+  (first, last) = word.cut('-')
+  (try u8.of(try count_in(first)), try u8.of(try count_in(last else first)))
+}
+
+// Reads "250 kbit/s, 35 double-spaced cylinders, 1 side, sectors 1-5 of 128 bytes".
+fn parse_layout(line: Str, is_spacing_clear: Bool) -> Layout? {
+  [kilobits, _, length, spaced, _, side_count, _, _, numbers, _, size, _] =
+    line.words().list() else return none
+  spacing: Spacing = if spaced == "double-spaced" { 2 } else { 1 }
+  (cylinders, sides) = (Int(try count_in(length)), Int(try count_in(side_count)))
+  (first_sector, last_sector) = try range_in(numbers)
+  fits = 1 <= cylinders <= mechanism.position_count / spacing and 1 <= sides <= 2
+  if not fits or first_sector > last_sector { return none }
+
+  size_codes: [SizeCode] = [0, 1, 2, 3]
+  Layout {
+    rate: try Rate.all.first_where(rate => "{rate.kilobits}" == kilobits),
+    spacing,
+    is_spacing_clear,
+    cylinders,
+    sides,
+    first_sector,
+    last_sector,
+    size_code: try size_codes.first_where(code => "{fields.sector_size(code)}" == size),
+  }
+}
+
+// Returns each sector's outcome and each track's passes.
+fn parse_grid(grid: Str, layout: Layout) -> (List<Outcome>, List<Size>)? {
+  var outcomes = List<Outcome>(), passes = List<Size>()
+  for row in (try grid.cut('\n').1).lines() {
+    cells = row.words().list()
+    if cells.size != 1 + 2 * layout.sides { return none }
+    (first, last) = try range_in(cells[0])
+    if passes.size != Int(first) * layout.sides { return none }
+
+    for _ in first..=last {
+      for track in cells[1..].chunks(2) {
+        if track[0].size != layout.sectors_per_track() { return none }
+        for symbol in track[0].bytes {
+          outcomes.push(try Outcome.all.first_where(outcome => outcome.symbol[0] == symbol))
+        }
+
+        passes.push(Int(try count_in(track[1])))
+      }
+    }
+  }
+
+  if passes.size == layout.cylinders * layout.sides { (outcomes, passes) } else { none }
+}
+
+fn is_possible(summary: Summary) -> Bool {
+  layout = summary.layout
+  if not layout.could_be_inferred() { return false }
+  if summary.passes.has(0) and not summary.was_disk_changed { return false }
+  for index, outcomes in summary.outcomes.chunks(layout.sectors_per_track()) {
+    is_checkable = layout.is_spacing_clear or index < layout.sides
+    passes = summary.passes[index]
+    if not outcomes.all(outcome => can_show(summary, outcome, passes, is_checkable)) {
+      return false
+    }
+  }
+
+  true
+}
+
+// Whether a track can have this symbol. A pass that a disk change cut short isn't among its passes.
+fn can_show(summary: Summary, outcome: Outcome, passes: Size, is_checkable: Bool) -> Bool {
+  match outcome {
+    :recovered => is_checkable
+    :retried => is_checkable and passes >= if summary.was_disk_changed { 1 } else { 2 }
+    :unchecked => not is_checkable
+    :bad_data | :wrong_address | :no_header => passes > 0
+    :unread => passes == 0
+  }
+}
