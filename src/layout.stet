@@ -234,6 +234,30 @@ pub spec fn Layout.place_of(self, address: Address) -> Int {
   tracks_before * (Int(@last_sector) - @first_sector + 1) + address.number - @first_sector
 }
 
+// Returns the sector's place in the image, or none if the disk has no such sector.
+pub fn Layout.find(self, address: Address) -> Int? {
+  claim (result is not none) == @has(address)
+  claim if result is some(place) { place == @place_of(address) and 0 <= place < @sector_count() }
+
+  if address.cylinder >= @cylinders or address.side >= @sides { return none }
+  if address.size_code != @size_code or not @first_sector <= address.number <= @last_sector {
+    return none
+  }
+
+  index = Int(address.cylinder) * @sides + address.side
+  index * @sectors_per_track() + address.number - @first_sector
+}
+
+// Returns the track's place among `tracks`, or none if it's outside the layout.
+pub fn Layout.find_track(self, track: Track) -> Int? {
+  cylinder = track.position / @spacing
+  if track.position % @spacing != 0 or cylinder >= @cylinders or track.side >= @sides {
+    return none
+  }
+
+  cylinder * @sides + track.side
+}
+
 // Every address on the disk, in the order of its image.
 pub fn Layout.addresses(self) -> List<Address> {
   claim result.size == @sector_count()

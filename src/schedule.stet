@@ -65,8 +65,7 @@ pub fn Schedule.infer_layout(self, findings: Findings) -> Layout? {
 fn Schedule.next_search_for_header(self, findings: Findings) -> Turn? {
   claim if result is some(turn) { @passes_over(turn.track) < @limit }
 
-  track = try List
-    .filled_by(track_count, index => Track { position: index / 2, side: index % 2 })
+  track = try mechanism.all_tracks()
     .filter(track => findings.on(track).is_formatted() and @passes_over(track) < @limit)
     .min_by(track => @passes_over(track))
   Turn { track, approach: @next_approach(track), goal: :retry(revolution_time) }

@@ -1,0 +1,110 @@
+// An earlier rescue, as its map and its image tell it, and whether a job can go on from it.
+import ./fields { Address }
+import ./layout { Layout }
+import ./map_reader
+import ./mechanism { Track }
+import ./report { Outcome, Summary }
+import ./schedule { PassLimit }
+
+// The check needs this many witnesses to match, and makes no more passes than this to find them.
+pub const witnesses_needed = 4
+pub const most_check_passes = 8
+
+pub table Refusal | message: Str {
+  bad_map         | "it isn't a map that this program could write"
+  wrong_size      | "its size isn't the one that the map gives"
+  filled_loss     | "it has more than zeros in a range that the map calls lost"
+  guessed_spacing | "its spacing was a guess, so it can't be resumed"
+  finished        | "nothing is left to read"
+  out_of_passes   | "nothing is left to read, so raise --passes to retry its losses"
+  few_witnesses   | "the disk can't be checked, since too few tracks with a pass left have sectors to compare"
+}
+
+pub type Earlier { pub readonly summary: Summary, pub readonly image: List<u8> }
+  claim @summary.layout.is_spacing_clear
+
+pub fn Earlier.parse(map: Str, take image: List<u8>) -> Earlier {
+  claim if succeeds { result.summary.map() == map and result.image == old image }
+
+  if map_reader.is_without_layout(map) { fail Refusal.wrong_size }  // That job saved no image.
+  summary = map_reader.read(map) else fail Refusal.bad_map
+  size = fields.sector_size(summary.layout.size_code)
+  if image.size != summary.outcomes.size * size { fail Refusal.wrong_size }
+  for place, bytes in image.chunks(size) {
+    if summary.outcomes[place].is_lost and bytes.any(byte => byte != 0) { fail Refusal.filled_loss }
+  }
+
+  if not summary.layout.is_spacing_clear { fail Refusal.guessed_spacing }
+  Earlier { summary, image }
+}
+
+pub fn Earlier.layout(self) -> Layout { @summary.layout }
+
+// What the map shows for this address on this track, or none if it doesn't belong there.
+pub fn Earlier.outcome_at(self, track: Track, address: Address) -> Outcome? {
+  place = try @layout().find(address)
+  if @layout().track_of(address) == track { @summary.outcomes[place] } else { none }
+}
+
+// Returns none unless this address was recovered from this track.
+pub fn Earlier.bytes_at(self, track: Track, address: Address) -> [u8]? {
+  if (try @outcome_at(track, address)).is_lost { return none }
+  (place, size) = (try @layout().find(address), fields.sector_size(address.size_code))
+  @image[place * size..(place + 1) * size]
+}
+
+// One byte repeated is what any disk may have in a sector that was never used.
+pub fn Earlier.is_witness(self, track: Track, address: Address) -> Bool {
+  @bytes_at(track, address) is some(bytes) and bytes.any(byte => byte != bytes[0])
+}
+
+// A map has no count for a track outside its layout.
+pub fn Earlier.passes_over(self, track: Track) -> Size {
+  @summary.passes[@layout().find_track(track) else return 0]
+}
+
+// A job that ran to its end has already found nothing outside its layout.
+pub fn Earlier.rules_out(self, track: Track) -> Bool {
+  not @summary.was_disk_changed and @layout().find_track(track) is none
+}
+
+fn Earlier.is_unread(self, track: Track) -> Bool {
+  track.position % @layout().spacing == 0 and @passes_over(track) == 0 and not @rules_out(track)
+}
+
+fn Earlier.losses_on(self, track: Track) -> Int {
+  @layout().addresses_on(track).count(address => @bytes_at(track, address) is none)
+}
+
+fn Earlier.witnesses_on(self, track: Track) -> Int {
+  @layout().addresses_on(track).count(address => @is_witness(track, address))
+}
+
+fn Earlier.tracks_with_a_pass_left(self, limit: PassLimit) -> List<Track> {
+  @layout().tracks().filter(track => @passes_over(track) < limit)
+}
+
+// The tracks that the check may read, in its order.
+pub fn Earlier.check_tracks(self, limit: PassLimit) -> List<Track> {
+  claim result.size <= most_check_passes
+
+  var tracks = @tracks_with_a_pass_left(limit).filter(track => @witnesses_on(track) > 0)
+  tracks.sort_by(track => (@losses_on(track), @passes_over(track), -track.index()))
+  tracks.truncate(most_check_passes)
+  tracks
+}
+
+// Why a job with this limit can't go on from here, or none if it can.
+pub fn Earlier.refusal(self, limit: PassLimit) -> Refusal? {
+  readable = @tracks_with_a_pass_left(limit)
+  can_retry = readable.any(track => @losses_on(track) > 0)
+  if not can_retry and not mechanism.all_tracks().any(track => @is_unread(track)) {
+    return if @summary.outcomes.any(outcome => outcome.is_lost) {
+      :out_of_passes
+    } else {
+      :finished
+    }
+  }
+
+  if readable.sum(track => @witnesses_on(track)) < witnesses_needed { :few_witnesses } else { none }
+}
