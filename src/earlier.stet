@@ -53,6 +53,16 @@ pub fn Earlier.bytes_at(self, track: Track, address: Address) -> [u8]? {
   @image[place * size..(place + 1) * size]
 }
 
+// The addresses whose numbers, by the map, were in a good header.
+pub fn Earlier.heard_addresses(self) -> List<Address> {
+  var heard = List<Address>()
+  for place, address in @layout().addresses() {
+    if @summary.outcomes[place] is not (:no_header | :unread) { heard.push(address) }
+  }
+
+  heard
+}
+
 // One byte repeated is what any disk may have in a sector that was never used.
 pub fn Earlier.is_witness(self, track: Track, address: Address) -> Bool {
   @bytes_at(track, address) is some(bytes) and bytes.any(byte => byte != bytes[0])

@@ -1,9 +1,12 @@
-// All that the head has heard so far, kept by the track where it was heard.
+// All that the head has heard so far, kept by the track where it was heard, and any earlier rescue
+// that this job goes on from.
+import ./earlier { Earlier }
 import ./fields { Address, Header, Sector }
 import ./mechanism { Rate, Track, revolution_time, track_count }
 
 pub type Findings {
-  pub rate: Rate? = none,
+  pub readonly earlier: Earlier?,
+  pub rate: Rate?,
   logs: List<TrackLog> = List.filled(track_count, TrackLog {}),
 } where logs.size == track_count
 
@@ -16,13 +19,29 @@ pub type TrackLog {
 }
   claim every address, sector in @sectors { sector.header.address == address }
 
-pub fn Findings.new() -> Findings { Findings {} }
+pub fn Findings.new(take earlier: Earlier? = none) -> Findings {
+  Findings { rate: earlier?.layout().rate, earlier }
+}
 
 pub fn Findings.on(self, track: Track) -> edit TrackLog { @logs[track.index()] }
 
+pub fn Findings.earlier_bytes(self, track: Track, address: Address) -> [u8]? {
+  @earlier?.bytes_at(track, address)
+}
+
+// What any job has recovered under this address on this track. An earlier job's comes first.
+pub fn Findings.bytes_at(self, track: Track, address: Address) -> [u8]? {
+  @earlier_bytes(track, address) else @on(track).sector_at(address)?.bytes()
+}
+
+// A map doesn't say where marks were heard, so every track of its layout is taken to have them.
+pub fn Findings.is_formatted(self, track: Track) -> Bool {
+  @on(track).is_formatted() or @earlier?.layout().find_track(track) is not none
+}
+
 pub fn Findings.is_side_formatted(self, side: mechanism.Side) -> Bool {
   for position in 0..mechanism.position_count {
-    if @on(Track { position, side }).is_formatted() { return true }
+    if @is_formatted(Track { position, side }) { return true }
   }
 
   false

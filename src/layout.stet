@@ -1,5 +1,5 @@
 // Works out a disk's layout from the headers that were heard.
-import ./fields { Address, Sector, SizeCode }
+import ./fields { Address, SizeCode }
 import ./findings { Findings }
 import ./mechanism { Position, Rate, Side, Spacing, Track, position_count, revolution_time }
 
@@ -61,9 +61,13 @@ spec fn do_two_cylinders_fit(findings: Findings, spacing: Spacing) -> Bool {
   }
 }
 
-// Whether the spacing rests on more than one cylinder's number, which could be wrong.
+// Whether the spacing rests on more than one cylinder's number, which could be wrong. An earlier
+// map is taken at its word.
 pub spec fn is_borne_out(findings: Findings, spacing: Spacing) -> Bool {
   do_two_cylinders_fit(findings, spacing)
+    or (findings.earlier is some(earlier)
+      and earlier.layout().is_spacing_clear
+      and earlier.layout().spacing == spacing)
     or (spacing == 1 and any track: Track {
       track.position % 2 == 1 and findings.on(track).is_formatted()
     })
@@ -72,6 +76,8 @@ pub spec fn is_borne_out(findings: Findings, spacing: Spacing) -> Bool {
 // Returns none while the spacing could still be either.
 pub fn clear_spacing(findings: Findings) -> Spacing? {
   claim if result is some(spacing) { is_borne_out(findings, spacing) }
+
+  if findings.earlier is some(earlier) { return earlier.layout().spacing }
 
   // A double-spaced disk has nothing at an odd position.
   for position in 1..position_count by 2 {
@@ -102,7 +108,8 @@ fn rough_votes(findings: Findings) -> Int {
   votes
 }
 
-// Returns none if no header has been read.
+// Returns none if no header has been read, or if no layout fits both the earlier map and what's
+// been heard since.
 pub fn infer(findings: Findings, spacing: Spacing) -> Layout? {
   claim if result is some(found) and found.is_spacing_clear {
     is_borne_out(findings, found.spacing)
@@ -118,6 +125,12 @@ pub fn infer(findings: Findings, spacing: Spacing) -> Layout? {
   }
 
   var addresses = List<Address>(), cylinders = 1, sides = 1, gaps = Set<Int>()
+  before = findings.earlier?.layout()
+  if findings.earlier is some(earlier) {
+    addresses = earlier.heard_addresses()
+    (cylinders, sides) = (earlier.layout().cylinders, earlier.layout().sides)
+  }
+
   for position in 0..position_count by spacing {
     invariant position % spacing == 0
     invariant every track: Track {
@@ -131,7 +144,7 @@ pub fn infer(findings: Findings, spacing: Spacing) -> Layout? {
 
       log = findings.on(Track { position, side })
       if not log.is_formatted() { continue }
-      cylinders = position / spacing + 1
+      cylinders = max(cylinders, position / spacing + 1)
       sides = max(sides, side + 1)
       gaps.add_all(log.gaps)
       addresses.append(log.headers.keys())
@@ -140,9 +153,19 @@ pub fn infer(findings: Findings, spacing: Spacing) -> Layout? {
 
   numbers = addresses.map(address => address.number)
   (lowest, highest) = (try numbers.min(), try numbers.max())
-  slots = slot_count(gaps.keys(), Int(highest) - lowest + 1)
-  (first_sector, last_sector) = sector_range(lowest, highest, slots)
-  size_codes: [SizeCode] = [0, 1, 2, 3]
+
+  // A map has no timing, so its count of sectors stands in for the gaps that its job heard.
+  fewest_slots = max(Int(highest) - lowest + 1, before?.sectors_per_track() else 0)
+  slots = slot_count(gaps.keys(), fewest_slots) else {
+    if before is not none { return none }
+    panic("a track's headers are evenly spaced")
+  }
+
+  (first_sector, last_sector) = match before {
+    some(kept) if kept.has_range(lowest, highest, slots) => (kept.first_sector, kept.last_sector)
+    else => sector_range(lowest, highest, slots)
+  }
+
   Layout {
     rate: try findings.rate,
     spacing,
@@ -151,8 +174,17 @@ pub fn infer(findings: Findings, spacing: Spacing) -> Layout? {
     sides,
     first_sector,
     last_sector,
-    size_code: try size_codes.max_by(code => addresses.count(address => address.size_code == code)),
+    size_code: try (before?.size_code else commonest_size(addresses)),
   }
+}
+
+fn Layout.has_range(self, lowest: u8, highest: u8, slots: Int) -> Bool {
+  @first_sector <= lowest and highest <= @last_sector and slots == @sectors_per_track()
+}
+
+fn commonest_size(addresses: [Address]) -> SizeCode? {
+  size_codes: [SizeCode] = [0, 1, 2, 3]
+  try size_codes.max_by(code => addresses.count(address => address.size_code == code))
 }
 
 spec fn has_gaps_of(gaps: Set<Int>, findings: Findings, spacing: Spacing, track: Track) -> Bool {
@@ -162,14 +194,16 @@ spec fn has_gaps_of(gaps: Set<Int>, findings: Findings, spacing: Spacing, track:
 }
 
 // The fewest evenly spaced slots that have room for the numbers heard, and account for every gap.
-fn slot_count(gaps: [Int], number_span: Int) -> Int {
-  claim number_span <= result <= 256 and every gap in gaps { is_whole_slots(gap, result) }
+fn slot_count(gaps: [Int], number_span: Int) -> Int? {
+  claim if result is some(slots) {
+    number_span <= slots <= 256 and every gap in gaps { is_whole_slots(gap, slots) }
+  }
 
   for slots in max(number_span, fewest_sectors)..=256 {
     if gaps.all(gap => is_whole_slots(gap, slots)) { return slots }
   }
 
-  panic("a track's headers are evenly spaced")
+  none
 }
 
 fn is_whole_slots(gap: Int, slots: Int) -> Bool {
@@ -197,18 +231,18 @@ pub fn Layout.could_be_inferred(self) -> Bool {
 
 // Returns none if the sector is lost. A cylinder's number is checked by its position and the
 // spacing, so past cylinder 0 a guess is no check: it may have come from that very number.
-pub fn Layout.recovered(self, findings: Findings, address: Address) -> read Sector? {
+pub fn Layout.recovered(self, findings: Findings, address: Address) -> [u8]? {
   require address.cylinder < @cylinders, address.side < @sides
   claim (result is not none) == @is_recovered(findings, address)
 
   if address.cylinder > 0 and not @is_spacing_clear { return none }
-  findings.on(@track_of(address)).sector_at(address)
+  findings.bytes_at(@track_of(address), address)
 }
 
 pub spec fn Layout.is_recovered(self, findings: Findings, address: Address) -> Bool {
   require address.cylinder < @cylinders, address.side < @sides
 
-  findings.on(@track_of(address)).sector_at(address) is not none
+  findings.bytes_at(@track_of(address), address) is not none
     and (address.cylinder == 0 or @is_spacing_clear)
 }
 

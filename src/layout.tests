@@ -1,4 +1,8 @@
+import ./earlier { Earlier }
 import ./fields { Header }
+import ./simulator/description { Damage, Description }
+import ./simulator/samples { earlier_of, small, small_with }
+import ./rescue
 
 // A header that was heard at a position, on the side that it names.
 data Heard {
@@ -9,8 +13,8 @@ data Heard {
   size_code: u8 = 2,
 }
 
-fn findings_of(headers: [Heard]) -> Findings {
-  var found = Findings.new()
+fn findings_of(headers: [Heard], earlier: Earlier? = none) -> Findings {
+  var found = Findings.new(earlier)
   found.rate = :k250
   for heard in headers {
     bytes = [heard.cylinder, heard.side, heard.number, heard.size_code]
@@ -134,3 +138,44 @@ test "a side whose headers are all bad still counts" {
 }
 
 expect infer(findings_of([]), 1) is none
+
+fn inferred(found: Findings) -> Layout {
+  infer(found, likely_spacing(found)) else panic("there's no layout")
+}
+
+// Only marks show the last five cylinders and side 1, and only timing shows sector 5.
+test "with nothing new heard, the layout and the image are the earlier ones" {
+  damage = [
+    Damage { fault: :bad_header, cylinders: (35, 39) },
+    Damage { fault: :bad_header, side: 1 },
+    Damage { fault: :erased, sectors: (5, 5) },
+  ]
+
+  earlier = earlier_of(Description { ..small_with(damage), cylinders: 40, sides: 2 })
+  found = findings_of([], earlier)
+  expect inferred(found) == earlier.layout()
+    and rescue.image(found, inferred(found)) == earlier.image
+}
+
+test "a new header extends the earlier layout, but can't change its spacing or its size" {
+  earlier = earlier_of(small)
+  headers =
+    List.filled_by(250, i => Heard { position: 72, cylinder: 72, side: 1, number: u8(i % 7) })
+  expect inferred(findings_of(headers, earlier))
+    == Layout { ..earlier.layout(), cylinders: 40, sides: 2, first_sector: 0, last_sector: 6 }
+}
+
+test "a new header corrects a guess at the numbers, and the earlier sectors move with them" {
+  damage = Damage { fault: :erased, sectors: (6, 6) }
+  earlier = earlier_of(Description { ..small_with([damage]), first_sector: 2 })
+  found = findings_of([Heard { position: 0, cylinder: 0, number: 6, size_code: 0 }], earlier)
+  expect earlier.layout().first_sector == 1
+  expect inferred(found) == Layout { ..earlier.layout(), first_sector: 2, last_sector: 6 }
+  expect rescue.image(found, inferred(found)) == earlier.image[128..] + earlier.image[..128]
+}
+
+test "there's no layout if no count of slots fits both the earlier map and the timing" {
+  var found = findings_of([Heard { position: 0, cylinder: 0, number: 255 }], earlier_of(small))
+  found.on(Track { position: 0, side: 0 }).note_mark(revolution_time / 7)
+  expect infer(found, 2) is none
+}

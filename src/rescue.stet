@@ -112,7 +112,7 @@ pub fn image(findings: Findings, layout: Layout) -> List<u8> {
     }
 
     match layout.recovered(findings, address) {
-      some(sector) => bytes.extend(sector.bytes())
+      some(recovered) => bytes.extend(recovered)
       none => bytes.grow_by(fields.sector_size(address.size_code), 0)
     }
   }
@@ -134,7 +134,9 @@ pub spec fn is_image_of(bytes: [u8], findings: Findings, layout: Layout) -> Bool
 spec fn bytes_for(findings: Findings, layout: Layout, address: Address) -> [u8] {
   require layout.has(address)
 
-  match findings.on(layout.track_of(address)).sector_at(address) {
+  track = layout.track_of(address)
+  if findings.earlier_bytes(track, address) is some(bytes) { return bytes }
+  match findings.on(track).sector_at(address) {
     some(sector) if layout.is_recovered(findings, address) => sector.bytes()
     else => repeated_byte(0, layout.sector_size())
   }

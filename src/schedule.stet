@@ -153,7 +153,7 @@ fn first_pass(track: Track, spacing: Spacing, findings: Findings, drive: Drive) 
 // retried. So some of side 1's tracks, and the track after a formatted one, get a whole revolution.
 fn is_likely_blank(track: Track, spacing: Spacing, findings: Findings) -> Bool {
   if track.position >= first_spare_position {
-    not findings.on(Track { ..track, position: track.position - spacing }).is_formatted()
+    not findings.is_formatted(Track { ..track, position: track.position - spacing })
   } else {
     is_checked = track.position / spacing % side_check_interval == 0
     track.side == 1 and not is_checked and not findings.is_side_formatted(1)

@@ -1,4 +1,9 @@
 // Disks for the other modules' tests.
+import ../controller { Controller }
+import ../earlier { Earlier }
+import ../report
+import ../rescue { Rescue }
+import ../schedule { PassLimit }
 import ./description { Damage, Description }
 import ./disk { Disk }
 import ./machine { Machine }
@@ -19,4 +24,14 @@ pub fn contents_of(described: Description) -> List<u8> { disk.labeled_contents(d
 
 pub fn machine_with(described: Description, carriage: Int = 37) -> Machine {
   Machine.new(Disk.new(described, contents_of(described)), carriage)
+}
+
+// What a later job would read from this one's folder.
+pub fn saved(job: Rescue) -> Earlier {
+  layout = job.layout else panic("no layout was found")
+  Earlier.parse(report.map(job), rescue.image(job.findings, layout))
+}
+
+pub fn earlier_of(described: Description, limit: PassLimit = 1) -> Earlier {
+  saved(with Controller = machine_with(described) { rescue.run(limit) })
 }
