@@ -1,11 +1,13 @@
 // All that the head has heard so far, kept by the track where it was heard, and any earlier rescue
 // that this job goes on from.
-import ./earlier { Earlier }
+import ./earlier { Earlier, witnesses_needed }
 import ./fields { Address, Header, Sector }
 import ./mechanism { Rate, Track, revolution_time, track_count }
 
 pub type Findings {
   pub readonly earlier: Earlier?,
+  pub readonly matches: Set<Address> = Set(),  // the witnesses that this disk has too
+  pub readonly has_difference: Bool = false,   // whether an earlier sector has other bytes here
   pub rate: Rate?,
   logs: List<TrackLog> = List.filled(track_count, TrackLog {}),
 } where logs.size == track_count
@@ -15,6 +17,7 @@ pub type TrackLog {
   pub readonly gaps: Set<Int> = Set(),  // from one header to the next heard, less whole revolutions
   pub readonly headers: Map<Address, Int> = Map(),  // when each good header's mark last came
   pub readonly retried: Set<Address> = Set(),  // the sectors that only a retry could read
+  pub readonly passed_over: Set<Address> = Set(),  // last read well, by a pass that takes nothing
   sectors: Map<Address, Sector> = Map(),
 }
   claim every address, sector in @sectors { sector.header.address == address }
@@ -32,6 +35,21 @@ pub fn Findings.earlier_bytes(self, track: Track, address: Address) -> [u8]? {
 // What any job has recovered under this address on this track. An earlier job's comes first.
 pub fn Findings.bytes_at(self, track: Track, address: Address) -> [u8]? {
   @earlier_bytes(track, address) else @on(track).sector_at(address)?.bytes()
+}
+
+pub fn Findings.compare(edit self, track: Track, sector: Sector) {
+  require @earlier_bytes(track, sector.header.address) is not none
+
+  address = sector.header.address
+  if @earlier_bytes(track, address) != sector.bytes() {
+    @has_difference = true
+  } else if @earlier is some(earlier) and earlier.is_witness(track, address) {
+    @matches.add(address)
+  }
+}
+
+pub fn Findings.needs_check(self) -> Bool {
+  @earlier is not none and @matches.size < witnesses_needed
 }
 
 // A map doesn't say where marks were heard, so every track of its layout is taken to have them.
@@ -56,7 +74,10 @@ pub fn TrackLog.note_mark(edit self, time: Int) {
 
 pub fn TrackLog.note_header(edit self, header: Header, time: Int) {
   @headers[header.address] = time
+  _ = @passed_over.swap_remove(header.address)
 }
+
+pub fn TrackLog.pass_over(edit self, address: Address) { @passed_over.add(address) }
 
 pub fn TrackLog.keep(edit self, take sector: Sector, is_retry: Bool) {
   address = sector.header.address

@@ -18,6 +18,7 @@ pub type Goal =
   | everything
   | glance                // everything, unless the track starts out silent
   | retry(ListeningTime)  // the sectors that begin within this time
+  | compare               // nothing new: it only compares an earlier rescue's sectors, as all do
 
 pub fn make_pass(
   edit drive: Drive,
@@ -46,7 +47,7 @@ pub fn make_pass(
     if findings.rate is not none { findings.on(track).note_mark(drive.now) }
   }
 
-  if findings.rate is not none { take_sectors(edit drive, edit findings.on(track), goal) }
+  if findings.rate is not none { take_sectors(edit drive, edit findings, track, goal) }
 }
 
 // If each probe began with the same rate, some skew would keep the disk's own rate in an erased
@@ -73,7 +74,7 @@ fn probe_rate(edit drive: Drive, first: Rate) -> Rate? {
   none
 }
 
-fn take_sectors(edit drive: Drive, edit log: TrackLog, goal: Goal) {
+fn take_sectors(edit drive: Drive, edit findings: Findings, track: Track, goal: Goal) {
   claim fails == is_change_seen()
   claim never uses Controller except [Drive.read]
   claim before Controller.write(_, _) { not is_change_seen() }
@@ -110,17 +111,26 @@ fn take_sectors(edit drive: Drive, edit log: TrackLog, goal: Goal) {
   start = drive.now
   loop {
     deadline = start + match goal {
-      :glance if not log.is_formatted() => glance_time
-      :glance | :everything => revolution_time
+      :glance if not findings.on(track).is_formatted() => glance_time
+      :glance | :everything | :compare => revolution_time
       :retry(time) => time
     }
 
     field = drive.read(:header, fields.header_size, deadline) else return
+    edit log = findings.on(track)
     log.note_mark(drive.now)
     header = Header.parse(field) else continue
     log.note_header(header, drive.now - drive.rate.time_for(fields.mark_size + fields.header_size))
-    if log.sector_at(header.address) is none and read_sector(edit drive, header) is some(sector) {
-      log.keep(sector, is_retry: goal is :retry(_))
+    if log.sector_at(header.address) is not none { continue }
+
+    sector = read_sector(edit drive, header) else continue
+    if findings.earlier_bytes(track, header.address) is not none {
+      findings.compare(track, sector)
+      if findings.has_difference { return }
+    } else if goal is :compare {
+      findings.on(track).pass_over(header.address)
+    } else {
+      findings.on(track).keep(sector, is_retry: goal is :retry(_))
     }
   }
 }

@@ -1,6 +1,11 @@
+import ./earlier { Earlier }
 import ./fields { Address }
 import ./simulator/description { Damage, Description }
-import ./simulator/samples { machine_with, small, small_with }
+import ./simulator/samples {
+  contents_of, earlier_of, machine_holding, machine_with, small, small_with,
+}
+import ./simulator/machine
+import ./rescue
 
 const track = Track { position: 6, side: 0 }
 const sector_time = 178 * 32  // from a header's mark to the end of its data
@@ -65,4 +70,49 @@ test "a retry ends with the last sector that begins in its time" {
   heard = pass_over(described, :retry(76_001))
   expect heard.numbers() == [3]
   expect heard.time == 76_000 + sector_time
+}
+
+// A rescue that lost sector 2 of each track.
+fn earlier_without_sector_2() -> Earlier {
+  earlier_of(small_with([Damage { fault: :bad_data, sectors: (2, 2) }]))
+}
+
+fn resumed_pass(earlier: Earlier, take simulated: machine.Machine, goal: Goal) -> Findings {
+  with Controller = take simulated {
+    var drive = Drive.new(), findings = Findings.new(earlier)
+    drive.start()
+    make_pass(edit drive, edit findings, track, :inward, goal)
+    findings
+  }
+}
+
+test "every kind of pass compares the earlier sectors, and all but one take a new sector" {
+  goal = each(Goal.everything, :glance, :retry(revolution_time), :compare)
+  found = resumed_pass(earlier_without_sector_2(), machine_with(small), goal)
+  expect found.matches == Set.of([1, 3, 4, 5].map(number => address_of(number)))
+  expect not found.has_difference and not found.needs_check()
+  expect (found.bytes_at(track, address_of(2)) is none) == (goal is :compare)
+}
+
+// Sector 3 is the first to come.
+test "a pass stops at a sector that differs by one bit, and the earlier bytes stay" {
+  var contents = contents_of(small)
+  contents[17 * 128 + each(0, 127)] ^= 1
+  goal = each(Goal.everything, :retry(revolution_time), :compare)
+  found = resumed_pass(earlier_without_sector_2(), machine_holding(small, contents), goal)
+  expect found.has_difference and found.on(track).headers.size == 1
+  expect found.bytes_at(track, address_of(3)) == contents_of(small)[17 * 128..18 * 128]
+}
+
+test "a sector that has been damaged since neither matches nor differs" {
+  damaged = small_with([Damage { fault: each(description.Fault.all), sectors: (4, 4) }])
+  found = resumed_pass(earlier_without_sector_2(), machine_with(damaged), :compare)
+  expect found.matches.size == 3 and found.needs_check() and not found.has_difference
+}
+
+test "one byte repeated is no witness, but it's still compared" {
+  earlier = samples.saved(with Controller = machine_holding(small, []) { rescue.run(1) })
+  same = resumed_pass(earlier, machine_holding(small, []), :compare)
+  expect same.matches.is_empty() and not same.has_difference
+  expect resumed_pass(earlier, machine_with(small), :compare).has_difference
 }

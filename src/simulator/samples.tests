@@ -26,6 +26,10 @@ pub fn machine_with(described: Description, carriage: Int = 37) -> Machine {
   Machine.new(Disk.new(described, contents_of(described)), carriage)
 }
 
+pub fn machine_holding(described: Description, contents: [u8]) -> Machine {
+  Machine.new(Disk.new(described, copy contents))
+}
+
 // What a later job would read from this one's folder.
 pub fn saved(job: Rescue) -> Earlier {
   layout = job.layout else panic("no layout was found")
