@@ -48,10 +48,12 @@ pub type Drive {
   last_clock: u32,
   motor_started: Int? = none,
   pub readonly side: Side = 0,
-  pub readonly rate: Rate = :k250,
+  pub readonly rate: Rate,
 }
 
-pub fn Drive.new() -> Drive { Drive { last_clock: Controller.read(:clock) } }
+pub fn Drive.new(rate: Rate? = none) -> Drive {
+  Drive { last_clock: Controller.read(:clock), rate: rate else :k250 }
+}
 
 // Finds position 0 before it starts the motor, so that the search costs no revolutions.
 pub fn Drive.start(edit self) {

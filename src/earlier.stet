@@ -20,11 +20,13 @@ pub table Refusal | message: Str {
   few_witnesses   | "the disk can't be checked, since too few tracks with a pass left have sectors to compare"
 }
 
-pub type Earlier { pub readonly summary: Summary, pub readonly image: List<u8> }
+pub type Earlier { pub readonly summary: Summary, pub readonly image: Frozen<List<u8>> }
   claim @summary.layout.is_spacing_clear
 
 pub fn Earlier.parse(map: Str, take image: List<u8>) -> Earlier {
-  claim if succeeds { result.summary.map() == map and result.image == old image }
+  claim if succeeds {
+    result.summary.map() == map and result.image.value == old image
+  }
 
   if map_reader.is_without_layout(map) { fail Refusal.wrong_size }  // That job saved no image.
   summary = map_reader.read(map) else fail Refusal.bad_map
@@ -35,7 +37,7 @@ pub fn Earlier.parse(map: Str, take image: List<u8>) -> Earlier {
   }
 
   if not summary.layout.is_spacing_clear { fail Refusal.guessed_spacing }
-  Earlier { summary, image }
+  Earlier { summary, image: Frozen.of(image) }
 }
 
 pub fn Earlier.layout(self) -> Layout { @summary.layout }
@@ -50,7 +52,7 @@ pub fn Earlier.outcome_at(self, track: Track, address: Address) -> Outcome? {
 pub fn Earlier.bytes_at(self, track: Track, address: Address) -> [u8]? {
   if (try @outcome_at(track, address)).is_lost { return none }
   (place, size) = (try @layout().find(address), fields.sector_size(address.size_code))
-  @image[place * size..(place + 1) * size]
+  @image.value[place * size..(place + 1) * size]
 }
 
 // The addresses whose numbers, by the map, were in a good header.

@@ -32,6 +32,12 @@ pub fn Findings.earlier_bytes(self, track: Track, address: Address) -> [u8]? {
   @earlier?.bytes_at(track, address)
 }
 
+pub fn Findings.earlier_passes(self, track: Track) -> Size { @earlier?.passes_over(track) else 0 }
+
+pub fn Findings.is_ruled_out(self, track: Track) -> Bool {
+  @earlier is some(earlier) and earlier.rules_out(track)
+}
+
 // What any job has recovered under this address on this track. An earlier job's comes first.
 pub fn Findings.bytes_at(self, track: Track, address: Address) -> [u8]? {
   @earlier_bytes(track, address) else @on(track).sector_at(address)?.bytes()
@@ -90,8 +96,4 @@ pub fn TrackLog.sector_at(self, address: Address) -> read Sector? {
   claim (result is not none) == @sectors.has(address)
 
   @sectors.get(address)
-}
-
-pub fn TrackLog.time_if_recovered(self, address: Address) -> Int? {
-  if @sector_at(address) is none { none } else { try @headers.get(address) }
 }

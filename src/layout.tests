@@ -154,7 +154,7 @@ test "with nothing new heard, the layout and the image are the earlier ones" {
   earlier = earlier_of(Description { ..small_with(damage), cylinders: 40, sides: 2 })
   found = findings_of([], earlier)
   expect inferred(found) == earlier.layout()
-    and rescue.image(found, inferred(found)) == earlier.image
+    and rescue.image(found, inferred(found)) == earlier.image.value
 }
 
 test "a new header extends the earlier layout, but can't change its spacing or its size" {
@@ -171,7 +171,8 @@ test "a new header corrects a guess at the numbers, and the earlier sectors move
   found = findings_of([Heard { position: 0, cylinder: 0, number: 6, size_code: 0 }], earlier)
   expect earlier.layout().first_sector == 1
   expect inferred(found) == Layout { ..earlier.layout(), first_sector: 2, last_sector: 6 }
-  expect rescue.image(found, inferred(found)) == earlier.image[128..] + earlier.image[..128]
+  expect rescue.image(found, inferred(found))
+    == earlier.image.value[128..] + earlier.image.value[..128]
 }
 
 test "there's no layout if no count of slots fits both the earlier map and the timing" {

@@ -74,12 +74,12 @@ fn main() -> u8 {
 
   // There's one job, with the limit of passes that was asked for.
   claim rescue.run.calls.size <= 1
-  claim before rescue.run(limit) {
+  claim before rescue.run(limit, _) {
     any cli.read<Options>(_, _, _, _, _) returned options { limit == options.passes }
   }
 
   // The drive isn't started until the folder that was asked for has taken a file.
-  claim before rescue.run(_) {
+  claim before rescue.run(_, _) {
     any cli.read<Options>(_, _, _, _, _) returned options {
       results.is_shown_writable(options.folder.path())
     }
@@ -92,7 +92,7 @@ fn main() -> u8 {
       results.is_saved(options.folder.path(), job, report.map(job))
     })
 
-  claim every rescue.run(_) returned job {
+  claim every rescue.run(_, _) returned job {
     result == if results.save failed _ { 3 } else { exit_code_for(job) }
   }
 
@@ -106,7 +106,10 @@ fn main() -> u8 {
 
   folder = options.folder.path()
   _lock = results.reserve(folder) catch e { return complain(not_started, "{e}") }
-  job = with Controller = take simulated { rescue.run(options.passes) }
+  job = with Controller = take simulated {
+    rescue.run(options.passes) catch _ { panic("a fresh job has no check") }
+  }
+
   map = report.map(job)
   results.save(folder, job, map) catch e { return complain(not_saved, "{e}") }
   Console.print(map.trim_end())

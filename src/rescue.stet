@@ -1,6 +1,7 @@
 // The whole job, from starting the motor to stopping it.
 import ./controller { Controller }
 import ./drive { DiskChanged, Drive, is_change_seen, is_motor_left_off, is_same_disk, steps_inward }
+import ./earlier { Earlier }
 import ./fields { Address, Sector }
 import ./findings { Findings }
 import ./layout { Layout }
@@ -19,9 +20,12 @@ pub type Rescue {
     layout.is_borne_out(@findings, found.spacing)
   }
 
-pub fn run(limit: PassLimit) -> Rescue {
+// The disk in the drive wasn't shown to be the one that the earlier rescue came from.
+pub data NotSameDisk {}
+
+pub fn run(limit: PassLimit, earlier: Earlier? = none) -> Rescue {
   // No track gets more passes than it's allowed, and nothing is read outside a pass.
-  claim before pass.make_pass(track: track) { passes_made(track) < limit }
+  claim before pass.make_pass(track: track) { passes_over(track, earlier) < limit }
   claim never uses Drive.read except [pass.make_pass]
   claim never uses Controller.write except [Drive.start, pass.make_pass, Drive.stop]
 
@@ -32,12 +36,12 @@ pub fn run(limit: PassLimit) -> Rescue {
   claim before pass.make_pass(drive: start) { is_head_at(start.position) }
 
   // No track is retried until every track has had a pass.
-  claim before pass.make_pass(track: track) {
-    if passes_made(track) > 0 { has_read_every_track() }
+  claim before pass.make_pass(track: track, goal: goal) {
+    if passes_over(track, earlier) > 0 and goal is not :compare { has_read_every_track(earlier) }
   }
 
   // A job that isn't cut short leaves no track out.
-  claim if not result.was_disk_changed { has_read_every_track() }
+  claim if succeeds and not result.was_disk_changed { has_read_every_track(earlier) }
 
   // A sector is kept only if the drive has said, since it was read, that the disk is still the
   // same.
@@ -49,19 +53,20 @@ pub fn run(limit: PassLimit) -> Rescue {
     if is_change_seen() { register is not :command }
   }
 
-  claim result.was_disk_changed == is_change_seen()
+  claim if succeeds { result.was_disk_changed == is_change_seen() }
+  claim if earlier is none { succeeds }
 
   claim is_motor_left_off()
 
-  var drive = Drive.new(), findings = Findings.new(), schedule = Schedule.new(limit)
-  var was_disk_changed = false
+  var findings = Findings.new(earlier), drive = Drive.new(findings.rate)
+  var schedule = Schedule.new(limit, findings), was_disk_changed = false
   {
     drive.start()
-    loop {
-      invariant schedule.limit == limit
+    while not findings.has_difference {
+      invariant schedule.limit == limit and identical(findings.earlier, earlier)
       invariant findings.rate is not none or pass.take_sectors never called
       invariant is_head_at(drive.position) and not is_change_seen()
-      invariant every track: Track { passes_made(track) == schedule.passes_over(track) }
+      invariant every track: Track { passes_over(track, earlier) == schedule.passes_over(track) }
       invariant if schedule.spacing == 2 { is_double_spacing_shown() }
 
       turn = schedule.next_turn(findings, drive) else break
@@ -73,13 +78,10 @@ pub fn run(limit: PassLimit) -> Rescue {
   }
 
   turning_time = drive.stop()
-  Rescue {
-    layout: schedule.infer_layout(findings),
-    findings,
-    schedule,
-    turning_time,
-    was_disk_changed,
-  }
+  if findings.has_difference or findings.needs_check() { fail NotSameDisk {} }
+  found = schedule.infer_layout(findings)
+  if earlier is not none and found is none { fail NotSameDisk {} }
+  Rescue { layout: found, findings, schedule, turning_time, was_disk_changed }
 }
 
 spec fn is_head_at(position: Int) -> Bool {
@@ -88,10 +90,16 @@ spec fn is_head_at(position: Int) -> Bool {
 
 spec fn passes_made(over: Track) -> Int { pass.make_pass(track: over).calls.size }
 
-// Odd positions may be left out only once the disk has shown that it has nothing there.
-spec fn has_read_every_track() -> Bool {
+spec fn passes_over(track: Track, earlier: Earlier?) -> Int {
+  passes_made(track) + (earlier?.passes_over(track) else 0)
+}
+
+// Positions may be left out only once the disk has shown that it has nothing there.
+spec fn has_read_every_track(earlier: Earlier?) -> Bool {
   every track: Track {
-    passes_made(track) > 0 or (track.position % 2 == 1 and is_double_spacing_shown())
+    passes_over(track, earlier) > 0
+      or (track.position % 2 == 1 and is_double_spacing_shown())
+      or (earlier is some(before) and before.rules_out(track))
   }
 }
 

@@ -17,13 +17,15 @@ pub type PassLimit = Int where it >= 1, "must be at least 1"
 pub type Schedule {
   pub readonly limit: PassLimit,
   pub readonly spacing: Spacing? = none,  // It's none until it's clear, and then never changes.
-  passes: List<Size> = List.filled(track_count, 0),
+  passes: List<Size>,  // with the earlier map's
   approaches: List<Direction> = List.filled(track_count, :inward),  // of each track's last pass
 } where passes.size == track_count, approaches.size == track_count
 
 pub data Turn { track: Track, approach: Direction, goal: Goal }
 
-pub fn Schedule.new(limit: PassLimit) -> Schedule { Schedule { limit } }
+pub fn Schedule.new(limit: PassLimit, findings: Findings) -> Schedule {
+  Schedule { limit, passes: mechanism.all_tracks().map(track => findings.earlier_passes(track)) }
+}
 
 pub fn Schedule.passes_over(self, track: Track) -> Size { @passes[track.index()] }
 
@@ -32,25 +34,32 @@ pub fn Schedule.record(edit self, turn: Turn) {
   @approaches[turn.track.index()] = turn.approach
 }
 
-// Returns none when the job is done.
+// Returns none when the job is done, or the check has ended short.
 pub fn Schedule.next_turn(edit self, findings: Findings, drive: Drive) -> Turn? {
   claim @limit == old @limit and @passes == old @passes
   claim if old @spacing is not none { @spacing == old @spacing }
   claim if @spacing != old @spacing { @spacing == layout.clear_spacing(findings) }
   claim if result is some(turn) { @passes_over(turn.track) < @limit }
-  claim if result is none or (result is some(turn) and @passes_over(turn.track) > 0) {
-    @has_read_every_track(@spacing else 1)
+  claim if result is none and not findings.needs_check() {
+    @has_read_every_track(findings, @spacing else 1)
+  }
+
+  claim if result is some(turn) and @passes_over(turn.track) > 0 and turn.goal is not :compare {
+    @has_read_every_track(findings, @spacing else 1)
   }
 
   if @spacing is none { @spacing = layout.clear_spacing(findings) }
+  if findings.needs_check() { return @next_check(findings, drive) }
 
   // Even positions have cylinders at either spacing, so they go first while it's in doubt.
-  if @spacing is none and @first_unread(2) is some(track) {
+  if @spacing is none and @first_unread(findings, 2) is some(track) {
     return first_pass(track, 2, findings, drive)
   }
 
   stride = @spacing else 1
-  if @first_unread(stride) is some(track) { return first_pass(track, stride, findings, drive) }
+  if @first_unread(findings, stride) is some(track) {
+    return first_pass(track, stride, findings, drive)
+  }
 
   // A retry may show more of the layout, such as a sector number that no first pass could read.
   disk = @infer_layout(findings) else return @next_search_for_header(findings)
@@ -61,10 +70,21 @@ pub fn Schedule.infer_layout(self, findings: Findings) -> Layout? {
   layout.infer(findings, @spacing else layout.likely_spacing(findings))
 }
 
+// Each of the check's tracks gets one pass. To take anything from it would be a retry, so that has
+// to wait until no track is unread.
+fn Schedule.next_check(self, findings: Findings, drive: Drive) -> Turn? {
+  tracks = try findings.earlier?.check_tracks(@limit)
+  track = try tracks.first_where(track => @passes_over(track) == findings.earlier_passes(track))
+  is_any_unread = @first_unread(findings, @spacing else 1) is not none
+  goal: Goal = if is_any_unread { :compare } else { :retry(revolution_time) }
+  Turn { track, approach: alternate_approach(track, drive), goal }
+}
+
 // Until a good header shows a layout, the tracks that have marks are retried in rounds.
 fn Schedule.next_search_for_header(self, findings: Findings) -> Turn? {
   claim if result is some(turn) { @passes_over(turn.track) < @limit }
 
+  if findings.earlier is not none { return none }  // What's been heard contradicts its layout.
   track = try mechanism.all_tracks()
     .filter(track => findings.on(track).is_formatted() and @passes_over(track) < @limit)
     .min_by(track => @passes_over(track))
@@ -80,14 +100,17 @@ fn Schedule.next_retry(self, findings: Findings, disk: Layout, drive: Drive) -> 
 
   var choices = List<(Turn, Int)>()
   for track in disk.tracks() + @tracks_past_the_end(disk) {
-    if @passes_over(track) >= @limit { continue }
-    log = findings.on(track)
-    recovered = disk.addresses_on(track).filter_map(address => log.time_if_recovered(address))
+    if @passes_over(track) >= @limit or findings.is_ruled_out(track) { continue }
+    recovered =
+      disk.addresses_on(track).filter(address => findings.bytes_at(track, address) is not none)
     if recovered.size == disk.sectors_per_track() { continue }
 
+    // An earlier job's sector has no time until this one hears its header.
+    log = findings.on(track)
+    times = recovered.filter_map(address => try log.headers.get(address))
     approach = @next_approach(track)
     seek_time = drive.seek_time(track, approach)
-    listening = listening_time(recovered, disk.sectors_per_track(), drive.now + seek_time)
+    listening = listening_time(times, disk.sectors_per_track(), drive.now + seek_time)
     choices.push((Turn { track, approach, goal: :retry(listening) }, seek_time + listening))
   }
 
@@ -119,34 +142,38 @@ fn listening_time(recovered: [Int], slots: Int, arrival: Int) -> Int {
   end
 }
 
-fn Schedule.first_unread(self, spacing: Spacing) -> Track? {
+fn Schedule.first_unread(self, findings: Findings, spacing: Spacing) -> Track? {
   claim if result is some(track) {
-    @passes_over(track) == 0
+    @passes_over(track) == 0 and not findings.is_ruled_out(track)
   } else {
-    @has_read_every_track(spacing)
+    @has_read_every_track(findings, spacing)
   }
 
   for index, passes in @passes {
     track = Track { position: index / 2, side: index % 2 }
-    if passes == 0 and track.position % spacing == 0 { return track }
+    if passes == 0 and track.position % spacing == 0 and not findings.is_ruled_out(track) {
+      return track
+    }
   }
 
   none
 }
 
-pub spec fn Schedule.has_read_every_track(self, spacing: Spacing) -> Bool {
+pub spec fn Schedule.has_read_every_track(self, findings: Findings, spacing: Spacing) -> Bool {
   every track: Track {
-    if track.position % spacing == 0 { @passes_over(track) > 0 }
+    if track.position % spacing == 0 { @passes_over(track) > 0 or findings.is_ruled_out(track) }
   }
 }
 
 fn first_pass(track: Track, spacing: Spacing, findings: Findings, drive: Drive) -> Turn {
-  // The approach changes with each cylinder, so that a disk which reads from only one direction
-  // still shows its whole extent.
-  approach = if track.position == drive.position { drive.arrived } else { drive.arrived.opposite() }
-
   goal: Goal = if is_likely_blank(track, spacing, findings) { :glance } else { :everything }
-  Turn { track, approach, goal }
+  Turn { track, approach: alternate_approach(track, drive), goal }
+}
+
+// The approach changes with each cylinder, so that a disk which reads from only one direction
+// still shows its whole extent, and can pass the check.
+fn alternate_approach(track: Track, drive: Drive) -> Direction {
+  if track.position == drive.position { drive.arrived } else { drive.arrived.opposite() }
 }
 
 // A glance can fall in an erased stretch, and a side or a last cylinder that's missed is never

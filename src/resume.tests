@@ -1,0 +1,183 @@
+// Jobs that go on from an earlier rescue, judged by the simulated drive's own record.
+import ./controller { Controller }
+import ./earlier { Earlier }
+import ./mechanism { Direction, Track, revolution_time }
+import ./rescue { Rescue }
+import ./schedule { PassLimit }
+import ./simulator/description { Damage, Description }
+import ./simulator/machine { Machine, Visit }
+import ./simulator/samples {
+  contents_of, earlier_of, machine_holding, machine_with, small, small_with,
+}
+
+// There's no job if the disk wasn't shown to be the same.
+data Run { job: Rescue?, visits: List<Visit> }
+
+fn resume_in(take simulated: Machine, earlier: Earlier, limit: PassLimit = 5) -> Run {
+  var used = simulated
+  job: Rescue? = with Controller = edit used {
+    rescue.run(limit, earlier) catch _ { none }
+  }
+
+  expect not used.is_motor_on()
+  expect_gentle(used.visits, earlier, limit)
+  Run { job, visits: used.visits }
+}
+
+fn resume(described: Description, earlier: Earlier, limit: PassLimit = 5) -> Run {
+  resume_in(machine_with(described), earlier, limit)
+}
+
+fn expect_gentle(visits: [Visit], earlier: Earlier, limit: Int) {
+  var approaches = Map<Track, List<Direction>>()
+  for visit in visits {
+    edit before = approaches.get_or_insert(visit.track, [])
+    expect earlier.passes_over(visit.track) + before.size < limit and before.last() != visit.arrived
+    expect earlier.summary.was_disk_changed or earlier.layout().tracks().has(visit.track)
+    expect visit.until - visit.from <= revolution_time * 5 / 4
+    before.push(visit.arrived)
+  }
+}
+
+fn Run.finished(self) -> Rescue { @job else panic("the disk didn't pass the check") }
+
+fn Run.image(self) -> List<u8> {
+  job = @finished()
+  rescue.image(job.findings, job.layout else panic("there's no layout"))
+}
+
+// The cylinder of each pass, on a double-spaced disk.
+fn Run.cylinders(self) -> List<Int> { @visits.map(visit => visit.track.position / 2) }
+
+fn bad_sector(cylinder: u8, number: u8) -> Damage {
+  Damage { fault: :bad_data, cylinders: (cylinder, cylinder), sectors: (number, number) }
+}
+
+fn dirty() -> Description { small_with([bad_sector(3, 2), bad_sector(6, 4)]) }
+
+test "after one pass for the check, only the tracks with losses are read" {
+  done = resume(small_with([bad_sector(3, 2)]), earlier_of(dirty()), 4)
+  expect done.cylinders()[0] == 34 and done.cylinders()[1..].sorted() == [3, 3, 3, 6]
+  var expected = contents_of(small)
+  expected[2048..2176].fill(0)
+  expect done.image() == expected
+}
+
+test "a disk of each rate is resumed at that rate" {
+  rate = each(250, 300, 500, 1000)
+  done = resume(Description { ..small, rate }, earlier_of(Description { ..dirty(), rate }))
+  expect done.visits.size == 3 and done.image() == contents_of(small)
+}
+
+test "the check stops after the pass in which a fourth witness matches" {
+  (first_bad, passes) = each((5, 1), (4, 2), (3, 2), (2, 4))
+  worn = small_with([Damage { fault: :bad_data, cylinders: (20, 34), sectors: (u8(first_bad), 5) }])
+  done = resume(worn, earlier_of(dirty()))
+  expect done.cylinders().filter(cylinder => cylinder > 6) == [34, 33, 32, 31][..passes]
+  expect done.image() == contents_of(small)
+}
+
+test "the check gives up after eight passes" {
+  earlier = earlier_of(dirty())
+  seven_dead = resume(small_with([Damage { fault: :erased, cylinders: (28, 34) }]), earlier)
+  eight_dead = resume(small_with([Damage { fault: :erased, cylinders: (27, 34) }]), earlier)
+  expect seven_dead.image() == contents_of(small)
+  expect eight_dead.job is none and eight_dead.cylinders() == [34, 33, 32, 31, 30, 29, 28, 27]
+}
+
+test "three matches aren't enough" {
+  damage = [
+    Damage { fault: :bad_data, cylinders: (0, 33) },
+    Damage { fault: :bad_data, sectors: (4, 5) },
+  ]
+
+  expect resume(small_with(damage), earlier_of(dirty())).job is none
+}
+
+test "a disk that reads from only one direction passes the check" {
+  one_way = small_with([Damage { fault: :erased, unless_moving: each(Direction.all) }])
+  expect resume(one_way, earlier_of(dirty()), 3).image() == contents_of(small)
+}
+
+test "a disk of another format doesn't pass the check" {
+  other = each(
+    Description { ..small, rate: 500 },
+    Description { ..small, spacing: 1, cylinders: 80 },
+    Description { ..small, sector_size: 256 },
+    Description { ..small, sectors: 6, first_sector: 250 },
+  )
+
+  done = resume(other, earlier_of(dirty()))
+  expect done.job is none and done.visits.size == 8
+}
+
+// Both disks have the same labels, but no multiple of 130 slots has room for 137 numbers.
+test "a disk whose timing can't fit the earlier layout isn't the same disk" {
+  dense = Description { ..dirty(), rate: 1000, sectors: 137 }
+  done = resume(Description { ..dense, sectors: 130 }, earlier_of(dense))
+  expect done.job is none and done.visits.size == 1
+}
+
+test "a sector that differs stops the job, even after the check has passed" {
+  cylinder = each(34, 6, 3)
+  var contents = contents_of(small)
+  contents[(5 * cylinder + each(0, 2, 4)) * 128] ^= 1
+  done = resume_in(machine_holding(dirty(), contents), earlier_of(dirty()))
+  expect done.job is none and done.cylinders().find(cylinder) == done.visits.size - 1
+}
+
+test "a disk change stops the job before a fourth match, and ends it as usual after one" {
+  earlier = earlier_of(dirty())
+  var has_passed = false
+  for ms in 0..1800 {
+    done = resume(Description { ..dirty(), swap_after_ms: u32(ms) }, earlier, 20)
+    if done.job is some(job) {
+      // The first to pass is changed while the check's pass still has a sector to go.
+      expect has_passed or job.findings.matches.size == 4
+      expect job.was_disk_changed and done.image() == earlier.image.value
+      has_passed = true
+    } else {
+      expect not has_passed and done.visits.size <= 1
+    }
+  }
+
+  expect has_passed
+}
+
+test "a check pass takes new sectors only if no track is unread" {
+  scratched = small_with([Damage { fault: :bad_data, sectors: (2, 2) }])
+  swap_after_ms = each<u32?>(none, 3000)
+  earlier = earlier_of(Description { ..scratched, swap_after_ms })
+  done = resume(small, earlier, 2)
+  var expected = contents_of(small)
+  start = (5 * done.cylinders()[0] + 1) * 128
+  if swap_after_ms is not none { expected[start..start + 128].fill(0) }
+  expect done.image() == expected
+}
+
+test "after a disk change, the unread tracks come first, and may extend the layout" {
+  long = Description { ..dirty(), cylinders: 40, sides: 2 }
+  no_side_1 = Damage { fault: :erased, side: 1 }
+  earlier =
+    earlier_of(Description { ..long, damage: long.damage + [no_side_1], swap_after_ms: 4000 })
+  done = resume(Description { ..long, damage: [] }, earlier)
+  unread = mechanism.all_tracks()
+    .filter(track => track.position % 2 == 0 and earlier.passes_over(track) == 0)
+  expect earlier.layout().cylinders == 35 and earlier.layout().sides == 1
+  expect done.visits[1..=unread.size].map(visit => visit.track) == unread
+  expect done.cylinders()[1 + unread.size..].sorted() == [3, 6, 40, 40]
+  expect done.image() == contents_of(long)
+}
+
+test "without a disk change, what lies outside the earlier layout is left alone" {
+  done = resume(Description { ..small, cylinders: 40, sides: 2 }, earlier_of(dirty()))
+  expect done.visits.size == 3 and done.image() == contents_of(small)
+}
+
+// The check reads side 0, so only the earlier map says that side 1 is worth more than a glance.
+test "a side that the earlier job found gets whole passes" {
+  damage = Damage { fault: :erased, side: 1, sectors: (1, 4) }
+  described = Description { ..small_with([damage]), sides: 2 }
+  done = resume(described, earlier_of(Description { ..described, swap_after_ms: 2500 }), 2)
+  for visit in done.visits[..40] { expect visit.until - visit.from >= revolution_time * 4 / 5 }
+}
