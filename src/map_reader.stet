@@ -1,9 +1,10 @@
 // Reads a map back. The parsing is loose, since the result is drawn again and has to give the very
 // same text.
+import ./earlier { witnesses_needed }
 import ./fields { SizeCode }
 import ./layout { Layout }
 import ./mechanism { Rate, Spacing }
-import ./report { Outcome, Revolutions, Summary }
+import ./report { Outcome, Revolutions, Share, Summary }
 
 // Returns none unless this program could have written the text, as the map of an image.
 pub fn read(text: Str) -> Summary? {
@@ -27,10 +28,16 @@ fn parse(text: Str) -> Summary? {
   Summary {
     was_disk_changed: text.starts_with(report.change_warning),
     layout,
-    revolutions: try revolutions_in(try lines.last()),
+    revolutions: try revolutions_in(try lines.first_where(line => line.starts_with("Recovered"))),
+    latest: parse_share(try lines.last()),
     outcomes,
     passes,
   }
+}
+
+fn parse_share(line: Str) -> Share? {
+  (sectors, _) = (try line.strip_prefix("This job added ")).cut(' ')
+  Share { sectors: try count_in(sectors), revolutions: try revolutions_in(line) }
 }
 
 // Counts are kept to a u32, which no job can outgrow, so that another job's can be added to them.
@@ -100,6 +107,13 @@ fn is_possible(summary: Summary) -> Bool {
   layout = summary.layout
   if not layout.could_be_inferred() { return false }
   if summary.passes.has(0) and not summary.was_disk_changed { return false }
+  if summary.latest is some(share) {
+    has_witnesses = summary.recovered_count() - share.sectors >= witnesses_needed
+    if not layout.is_spacing_clear or not has_witnesses or share.revolutions > summary.revolutions {
+      return false
+    }
+  }
+
   for index, outcomes in summary.outcomes.chunks(layout.sectors_per_track()) {
     is_checkable = layout.is_spacing_clear or index < layout.sides
     passes = summary.passes[index]
@@ -113,11 +127,13 @@ fn is_possible(summary: Summary) -> Bool {
 
 // Whether a track can have this symbol. A pass that a disk change cut short isn't among its passes.
 fn can_show(summary: Summary, outcome: Outcome, passes: Size, is_checkable: Bool) -> Bool {
+  is_resumed = summary.latest is not none
   match outcome {
     :recovered => is_checkable
-    :retried => is_checkable and passes >= if summary.was_disk_changed { 1 } else { 2 }
+    :retried => is_checkable
+      and passes >= if summary.was_disk_changed or is_resumed { 1 } else { 2 }
     :unchecked => not is_checkable
     :bad_data | :wrong_address | :no_header => passes > 0
-    :unread => passes == 0
+    :unread => passes == 0 or is_resumed  // The check may have used its pass.
   }
 }

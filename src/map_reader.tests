@@ -139,3 +139,15 @@ test "a map that's well drawn is refused if no job could end that way" {
 
   expect parse(summary.map()) == summary and read(summary.map()) is none
 }
+
+fn sample_adding(share: Str) -> Summary? {
+  read(sample.replace("revolutions.\n", "revolutions.\nThis job added {share} revolutions.\n"))
+}
+
+test "a resumed job's share is read back, if it's within the totals" {
+  expect sample_adding("1 sector in 12.3")?.latest == Share { sectors: 1, revolutions: 12.3 }
+  expect sample_adding("0 sectors in 3.0")?.revolutions == 68.8
+  expect sample_adding("170 sectors in 60.0") is not none
+  expect sample_adding(each("1 sectors in 12.3", "171 sectors in 12.3", "2 sectors in 68.9"))
+    is none
+}

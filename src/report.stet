@@ -29,10 +29,13 @@ pub type Revolutions = Decimal(1)
 pub data Summary {
   was_disk_changed: Bool,
   layout: Layout,
-  revolutions: Revolutions,
-  outcomes: List<Outcome>,  // for each sector, in the order of the image
-  passes: List<Size>,       // for each track, in the same order
+  revolutions: Revolutions,  // of all the jobs
+  latest: Share? = none,     // what the latest job added, if it went on from another
+  outcomes: List<Outcome>,   // for each sector, in the order of the image
+  passes: List<Size>,        // for each track, in the same order
 }
+
+pub data Share { sectors: Int, revolutions: Revolutions }
 
 // What each line of the legend tells a reader.
 spec fn is_true_of(outcome: Outcome, job: Rescue, layout: Layout, address: Address) -> Bool {
@@ -42,14 +45,25 @@ spec fn is_true_of(outcome: Outcome, job: Rescue, layout: Layout, address: Addre
   log = job.findings.on(track)
   has_had_pass = job.schedule.passes_over(track) > 0
   is_number_heard = any heard, _ in log.headers { heard.number == address.number }
+  before = job.findings.earlier?.outcome_at(track, address)
+  if before is some(:recovered | :retried) { return before == outcome }
+
+  // The check could have taken this one, so nothing new was found wrong with it.
+  if has_had_pass and log.passed_over.has(address) and log.sector_at(address) is none {
+    return outcome == (before else :unread)
+  }
+
+  is_header_heard = log.headers.has(address) or before == :bad_data
+  is_any_heard = is_number_heard or before is some(:bad_data | :wrong_address)
+  is_untouched = job.schedule.passes_over(track) == job.findings.earlier_passes(track)
   match outcome {
     :recovered => not log.retried.has(address)
     :retried => log.retried.has(address)
-    :bad_data => has_had_pass and log.headers.has(address) and log.sector_at(address) is none
-    :wrong_address => has_had_pass and is_number_heard and not log.headers.has(address)
+    :bad_data => has_had_pass and is_header_heard and log.sector_at(address) is none
+    :wrong_address => has_had_pass and is_any_heard and not is_header_heard
     :unchecked => not layout.is_spacing_clear and log.sector_at(address) is not none
-    :no_header => has_had_pass and not is_number_heard
-    :unread => not has_had_pass
+    :no_header => has_had_pass and not is_any_heard
+    :unread => not has_had_pass or (before == :unread and is_untouched)
   }
 }
 
@@ -64,15 +78,26 @@ fn outcome_at(job: Rescue, layout: Layout, address: Address) -> Outcome {
 
   track = layout.track_of(address)
   log = job.findings.on(track)
+  before = job.findings.earlier?.outcome_at(track, address)
+  if before is some(kept) and not kept.is_lost { return kept }
   if layout.recovered(job.findings, address) is not none {
     return if log.retried.has(address) { :retried } else { :recovered }
   }
 
   if log.sector_at(address) is not none { return :unchecked }
-  if job.schedule.passes_over(track) == 0 { return :unread }
-  if log.headers.has(address) { return :bad_data }
-  if log.headers.any((heard, _) => heard.number == address.number) { return :wrong_address }
-  :no_header
+  passes = job.schedule.passes_over(track)
+  if passes == 0 { return :unread }
+  if log.passed_over.has(address) { return before else :unread }
+  if log.headers.has(address) or before == :bad_data { return :bad_data }
+  if log.headers.any((heard, _) => heard.number == address.number) or before == :wrong_address {
+    return :wrong_address
+  }
+
+  if before == :unread and passes == job.findings.earlier_passes(track) {
+    :unread
+  } else {
+    :no_header
+  }
 }
 
 // One for each sector of the image, in its order.
@@ -115,13 +140,21 @@ fn revolutions_of(job: Rescue) -> Revolutions {
 }
 
 fn summarize(job: Rescue, layout: Layout) -> Summary {
-  Summary {
+  var summary = Summary {
     was_disk_changed: job.was_disk_changed,
     layout,
     revolutions: revolutions_of(job),
     outcomes: all_outcomes(job, layout),
     passes: layout.tracks().map(track => job.schedule.passes_over(track)),
   }
+
+  if job.findings.earlier is some(earlier) {
+    sectors = summary.recovered_count() - earlier.summary.recovered_count()
+    summary.latest = Share { sectors, revolutions: summary.revolutions }
+    summary.revolutions += earlier.summary.revolutions
+  }
+
+  summary
 }
 
 pub fn map_without_layout(was_disk_changed: Bool, revolutions: Revolutions) -> Text {
@@ -139,6 +172,11 @@ pub fn Summary.map(self) -> Text {
 
   recovered = @recovered_count()
   text.add("Recovered {recovered} of {@outcomes.size} sectors in {@revolutions} revolutions.\n")
+  if @latest is some(share) {
+    noun = if share.sectors == 1 { "sector" } else { "sectors" }
+    text.add("This job added {share.sectors} {noun} in {share.revolutions} revolutions.\n")
+  }
+
   text.add("\n{@grid()}\n{legend(@outcomes)}")
   if recovered < @outcomes.size {
     text.add("\n{lost_bytes(ranges_of(@outcomes, fields.sector_size(@layout.size_code)))}")

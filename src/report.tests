@@ -1,6 +1,8 @@
 import ./controller { Controller }
+import ./earlier { Earlier }
 import ./simulator/description { Damage, Description }
-import ./simulator/samples { machine_with, small, small_with }
+import ./simulator/samples { earlier_of, machine_with, saved, small, small_with }
+import ./schedule
 
 fn job_on(described: Description) -> Rescue {
   with Controller = machine_with(described) { rescue.run(3) }
@@ -96,4 +98,83 @@ test "a sector that was read under a guess at the spacing is listed as lost" {
   text = map(job_on(Description { ..small, cylinders: 2 }))
   expect text.contains("Recovered 5 of 175") and text.contains(" 1  SSSSS ")
   expect text.contains("S  address can't be checked") and text.ends_with("zeros:\n  640-22399\n")
+}
+
+fn resumed_on(described: Description, earlier: Earlier, limit: schedule.PassLimit) -> Rescue {
+  with Controller = machine_with(described) { rescue.run(limit, earlier) }
+}
+
+fn fault_at(fault: description.Fault, cylinder: u8, number: u8) -> Damage {
+  Damage { fault, cylinders: (cylinder, cylinder), sectors: (number, number) }
+}
+
+// The first job loses sectors 1 to 3 of cylinders 4 to 7 as D, A and H. In the second, those
+// cylinders have bad data, other addresses, bad headers and no fault.
+test "a resumed job's map has totals, keeps the earlier symbols, and goes by all that was heard" {
+  faults: [description.Fault] = [:bad_data, :wrong_side, :bad_header]
+  var before: List<Damage> = [Damage { ..fault_at(:bad_data, 1, 5), unless_moving: :outward }]
+  var after = List<Damage>()
+  for index, fault in faults {
+    before.push(Damage { fault, cylinders: (4, 7), sectors: (u8(index + 1), u8(index + 1)) })
+    after.push(Damage { fault, cylinders: (u8(index + 4), u8(index + 4)) })
+  }
+
+  earlier = earlier_of(small_with(before), 2)
+  expect earlier.summary.map().contains("Recovered 163 of 175 sectors in 68.8 revolutions")
+  expect map(resumed_on(small_with(after), earlier, 3)) == """
+    250 kbit/s, 35 double-spaced cylinders, 1 side, sectors 1-5 of 128 bytes
+    Recovered 166 of 175 sectors in 78.6 revolutions.
+    This job added 3 sectors in 9.8 revolutions.
+
+    cylinders  side 0  passes
+            0  .....        1
+            1  ....+        2
+          2-3  .....        1
+            4  DDD..        3
+            5  DAA..        3
+            6  DAH..        3
+            7  +++..        3
+         8-33  .....        1
+           34  .....        2
+
+    .  recovered on the first pass
+    +  recovered on a retry
+    D  data missing or with a bad checksum
+    A  header gives another address
+    H  header missing or with a bad checksum
+
+    These bytes of the image were lost, and are zeros:
+      2560-2943
+      3200-3583
+      3840-4223
+
+    """
+}
+
+// The change leaves cylinder 2 as "...?." with no passes, so it's the only one that can be checked.
+test "a sector that the check could read but not take isn't called bad" {
+  earlier = earlier_of(Description { ..small, swap_after_ms: 1500 })
+  second = resumed_on(small, earlier, 1)
+  expect map(second).starts_with("250 kbit/s") and map(second).contains(" 2  ...?.        1\n")
+  expect map(resumed_on(small, saved(second), 2)).contains(" 2  ...+.        2\n")
+
+  // If something is wrong with it, the check or a later retry says what.
+  (fault, symbol) = each((description.Fault.bad_data, "D"), (:wrong_side, "A"), (:erased, "H"))
+  damaged = small_with([fault_at(fault, 2, 4)])
+  expect map(resumed_on(damaged, earlier, 1)).contains(" 2  ...{symbol}.        1\n")
+  expect map(resumed_on(damaged, saved(second), 2)).contains(" 2  ...{symbol}.        2\n")
+}
+
+test "a header that's been cleaned isn't taken for bad data by a check that can't take its sector" {
+  dirty = small_with([Damage { fault: :bad_header, sectors: (2, 2) }])
+  earlier = earlier_of(Description { ..dirty, swap_after_ms: 3000 })
+  text = map(resumed_on(small, earlier, 2))
+  expect text.contains("  .H...        2\n") and not text.contains("D")
+}
+
+test "a job that adds many sectors writes their number without commas" {
+  wide = Description { ..small, sides: 2, sectors: 26 }
+  earlier = earlier_of(Description { ..wide, swap_after_ms: 2500 })
+  added = 1820 - earlier.summary.recovered_count()
+  expect added > 1000 and map(resumed_on(wide, earlier, 2)).contains("added {added} sectors in")
 }
