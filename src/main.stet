@@ -1,12 +1,13 @@
-// floppy DISK FOLDER
+// floppy DISK FOLDER [--resume EARLIER]
 //
 // Puts the disk that DISK describes in the simulated drive, rescues it, and saves its image and its
-// map in FOLDER.
+// map in FOLDER. It can go on from the image and the map in EARLIER.
 import cli
 import io
 import json
 import system
 import ./controller { Controller }
+import ./earlier { Earlier, Refusal }
 import ./report
 import ./rescue { Rescue }
 import ./results
@@ -38,10 +39,11 @@ data Options {
   folder: cli.File,                // where to save
   passes: schedule.PassLimit = 5,  // the most passes that any track may get
   contents: cli.File?,             // what's written on the disk, in place of a label in each sector
+  resume: cli.File?,               // a folder with an earlier rescue of this disk, to go on from
 }
 
 Options is cli.Cli {
-  disk as "DISK", folder as "FOLDER", contents as "--contents FILE"
+  disk as "DISK", folder as "FOLDER", contents as "--contents FILE", resume as "--resume EARLIER"
 }
 
 const all_recovered = u8(0)
@@ -49,6 +51,7 @@ const some_lost = u8(1)
 const not_started = u8(2)
 const not_saved = u8(3)
 const disk_changed = u8(4)
+const not_same_disk = u8(5)
 
 fn load_machine(description_file: Path, contents_file: Path?) -> Machine {
   described = json.decode_strict<Description>(io.read(description_file))
@@ -58,6 +61,12 @@ fn load_machine(description_file: Path, contents_file: Path?) -> Machine {
   }
 
   Machine.new(Disk.new(described, contents))
+}
+
+fn load_earlier(folder: Path, limit: schedule.PassLimit) -> Earlier {
+  earlier = results.load(folder)
+  if earlier.refusal(limit) is some(refusal) { fail refusal }
+  earlier
 }
 
 spec fn exit_code_for(job: Rescue) -> Int {
@@ -85,8 +94,10 @@ fn main() -> u8 {
     }
   }
 
-  // Unless saving failed, the job's own map and image are in the folder that was asked for.
+  // Unless the check or saving failed, the job's own map and image are in the folder that was asked
+  // for.
   claim rescue.run never called
+    or rescue.run failed _
     or results.save failed _
     or (last rescue.run returned job and any cli.read<Options>(_, _, _, _, _) returned options {
       results.is_saved(options.folder.path(), job, report.map(job))
@@ -104,10 +115,23 @@ fn main() -> u8 {
     }
   }
 
+  var earlier: Earlier? = none
+  if options.resume?.path() is some(source) {
+    earlier = load_earlier(source, options.passes) catch e {
+      return match e {
+        io.Error(problem) => complain(not_started, "{problem}")
+        Refusal(refusal) =>
+          complain(not_started, "\"{results.refused_path(source, refusal)}\": {refusal.message}")
+      }
+    }
+  }
+
   folder = options.folder.path()
   _lock = results.reserve(folder) catch e { return complain(not_started, "{e}") }
   job = with Controller = take simulated {
-    rescue.run(options.passes) catch _ { panic("a fresh job has no check") }
+    rescue.run(options.passes, earlier)
+  } catch rescue.NotSameDisk(_) {
+    return complain(not_same_disk, "this wasn't shown to be the same disk, so nothing was saved")
   }
 
   map = report.map(job)

@@ -409,3 +409,207 @@ test "a file system without hard links, safe renames or folder syncs takes the r
     expect folder_files().keys().sorted() == ["disk.img", "map.txt"]
   })
 }
+
+fn write_scratched(name: Str, scratches: [(Int, Int)], more: Str = "") {
+  size = `"rate": 250, "cylinders": 35, "spacing": 2, "sides": 1, "sectors": 5, "sector_size": 128`
+  damage = scratches.map(((cylinder, number)) => {
+    "\{\"fault\": \"bad_data\", \"cylinders\": [{cylinder}, {cylinder}], \"sectors\": [{number}, {number}]}"
+  })
+
+  write_file("./{name}", "\{{size}, \"damage\": [{damage.join(", ")}]{more}}")
+}
+
+const first_map = """
+  250 kbit/s, 35 double-spaced cylinders, 1 side, sectors 1-5 of 128 bytes
+  Recovered 173 of 175 sectors in 63.2 revolutions.
+
+  cylinders  side 0  passes
+        0-2  .....        1
+          3  .D...        1
+        4-5  .....        1
+          6  ...D.        1
+       7-34  .....        1
+
+  .  recovered on the first pass
+  D  data missing or with a bad checksum
+
+  These bytes of the image were lost, and are zeros:
+    2048-2175
+    4224-4351
+
+  """
+
+// Reads a dirty disk once into the folder "first". Cleaning has mended one of its two bad sectors.
+fn with_first_rescue(options: Str, scene: fn()) {
+  with_tool(() => {
+    write_scratched("dirty", [(3, 2), (6, 4)])
+    write_scratched("cleaned", [(3, 2)])
+    write_file("note", "Dear Ann, the garden is doing well this year. ".repeat(9)[..3 * 128])
+    expect run_command("dirty first --passes 1 {options}".trim())
+      == CommandResult { exit_code: 1, stdout: first_map }
+    scene()
+  })
+}
+
+fn first_image() -> List<u8> {
+  read_file_bytes("first/disk.img") else panic("there's no image")
+}
+
+fn expect_stopped(command: Str, exit_code: u8, message: Str) {
+  expect run_command(command) == CommandResult { exit_code, stderr: "floppy: {message}\n" }
+  expect folder_files().is_empty()
+}
+
+test "a resumed job adds what cleaning has mended, and can be resumed in turn" with scenarios {
+  with_first_rescue("", () => {
+    image = first_image()
+    main_host().run_function(() => file_details.chmod("first", 0o555))
+    result = run_command("cleaned out --resume first --passes 3")
+    expect result == CommandResult {
+      exit_code: 1,
+      stdout: """
+        250 kbit/s, 35 double-spaced cylinders, 1 side, sectors 1-5 of 128 bytes
+        Recovered 174 of 175 sectors in 72.0 revolutions.
+        This job added 1 sector in 8.8 revolutions.
+
+        cylinders  side 0  passes
+              0-2  .....        1
+                3  .D...        3
+              4-5  .....        1
+                6  ...+.        2
+             7-33  .....        1
+               34  .....        2
+
+        .  recovered on the first pass
+        +  recovered on a retry
+        D  data missing or with a bad checksum
+
+        These bytes of the image were lost, and are zeros:
+          2048-2175
+
+        """,
+    }
+
+    expect read_file("out/map.txt") == result.stdout
+    expect read_file("first/map.txt") == first_map and first_image() == image
+    label = "First disk, cylinder 6, side 0, sector 4".pad_end(127)
+    expect saved_image() == concat([image[..4224], "{label}\n", image[4352..]])
+
+    write_scratched("mended", [])
+    last = run_command("mended last --resume out")
+    expect last.exit_code == 0 and last.stdout.contains("Recovered 175 of 175")
+    expect last.stdout.contains(" 3  .+...        4\n")
+      and last.stdout.contains(" 33-34  .....        2\n")
+    expect run_command("mended again --resume last")
+      == CommandResult { exit_code: 2, stderr: "floppy: \"last\": nothing is left to read\n" }
+  })
+}
+
+test "a disk that isn't shown to be the same gives exit code 5, and nothing else" with scenarios {
+  disk = each("cleaned --contents other", "hd", "blank", "swapped")
+  with_first_rescue("", () => {
+    write_file("other", "Another patron's letter\n")
+    write_file(
+      "hd",
+      `{"rate": 500, "cylinders": 80, "sides": 2, "sectors": 18, "sector_size": 512}`,
+    )
+    write_scratched("swapped", [], `, "swap_after_ms": 900`)
+    expect_stopped(
+      "{disk} out --resume first",
+      5,
+      "this wasn't shown to be the same disk, so nothing was saved",
+    )
+  })
+}
+
+test "a disk change after the check is reported for that job only" with scenarios {
+  with_first_rescue("", () => {
+    write_scratched("swapped", [], `, "swap_after_ms": 1100`)
+    changed = run_command("swapped out --resume first")
+    expect changed.exit_code == 4 and changed.stdout.starts_with("The disk was changed")
+    expect changed.stdout.contains("added 0 sectors") and saved_image() == first_image()
+    later = run_command("cleaned later --resume out")
+    expect later.exit_code == 1 and later.stdout.starts_with("250 kbit/s")
+  })
+}
+
+test "an earlier rescue can't be resumed into its own folder" with scenarios {
+  with_first_rescue("", () => {
+    expect_stopped("cleaned first --resume first", 2, `"first/map.txt": it already exists`)
+    expect read_file("first/map.txt") == first_map
+  })
+}
+
+// With one pass, nothing is left to read either.
+test "an earlier map or image that's missing or spoiled is refused by name" with scenarios {
+  with_first_rescue("", () => {
+    (command, image) = ("cleaned out --passes 1 --resume", first_image())
+    expect_stopped("{command} copy", 2, `"copy/map.txt": no such file or folder`)
+    write_file("copy/map.txt", first_map)
+    expect_stopped("{command} copy", 2, `"copy/disk.img": no such file or folder`)
+    write_file("copy/disk.img", "cut short\n")
+    expect_stopped(
+      "{command} copy",
+      2,
+      `"copy/disk.img": its size isn't the one that the map gives`,
+    )
+    write_file("copy/disk.img", concat([image[..4300], "!", image[4301..]]))
+    expect_stopped(
+      "{command} copy",
+      2,
+      `"copy/disk.img": it has more than zeros in a range that the map calls lost`,
+    )
+    for map in [copy first_map.bytes[1..], [0xff]] {
+      write_file("first/map.txt", map)
+      expect_stopped(
+        "{command} first",
+        2,
+        `"first/map.txt": it isn't a map that this program could write`,
+      )
+    }
+
+    expect run_command("blank nothing").exit_code == 1
+    expect_stopped("{command} nothing", 2, `"nothing/disk.img": no such file or folder`)
+  })
+}
+
+test "an earlier rescue with a guessed spacing is refused" with scenarios {
+  with_tool(() => {
+    write_small_disk(1, `"swap_after_ms": 1300`)
+    expect run_command("small first").exit_code == 4
+    expect_stopped(
+      "small out --resume first",
+      2,
+      `"first": its spacing was a guess, so it can't be resumed`,
+    )
+  })
+}
+
+test "an earlier rescue with no passes left, or with three witnesses, is refused" with scenarios {
+  with_first_rescue("--contents note", () => {
+    command = "dirty out --resume first --contents note"
+    expect_stopped(
+      "{command} --passes 1",
+      2,
+      `"first": nothing is left to read, so raise --passes to retry its losses`,
+    )
+    expect_stopped(command, 2, "\"first\": {Refusal.few_witnesses.message}")
+    expect Refusal.few_witnesses.message.starts_with("the disk can't be checked")
+  })
+}
+
+test "two jobs that resume one rescue into one folder take turns" with scenarios {
+  with_first_rescue(
+    "",
+    () => check_concurrent("cleaned out --resume first", "dirty out --resume first"),
+  )
+}
+
+test "whatever fails, a resumed job leaves the earlier rescue as it was" with scenarios {
+  with_first_rescue("", () => {
+    image = first_image()
+    _ = simulate(() => run_command("dirty out --resume first"))
+    expect read_file("first/map.txt") == first_map and first_image() == image
+    if read_file_bytes("out/disk.img") is some(saved) { expect saved == image }
+  })
+}

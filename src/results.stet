@@ -1,10 +1,36 @@
-// Reserves a folder for a job, and saves its map and image there: both of them, or nothing.
+// Reserves a folder for a job, and saves its map and image there: both of them, or nothing. A
+// later job may load them.
 import codec
 import io
+import ./earlier { Earlier, Refusal }
 import ./rescue { Rescue }
+import ./mechanism
+
+// No job writes more than these, so they only keep a stray file from filling the memory. An image
+// has at most 256 sectors of 1024 bytes on a track, and a map has under 32 bytes for each sector.
+const largest_image = mechanism.track_count * 256 * 1024
+const largest_map = mechanism.track_count * 256 * 32
 
 fn map_file(folder: Path) -> Path { "{folder}/map.txt" }
 fn image_file(folder: Path) -> Path { "{folder}/disk.img" }
+
+// This takes no lock, since the folder may be read-only. The files never change once they're saved.
+pub fn load(folder: Path) -> Earlier {
+  claim never uses files except [files.read]
+
+  map = io.read(map_file(folder), max_bytes: largest_map)
+  image = io.read(image_file(folder), max_bytes: largest_image)
+  Earlier.parse(map.utf8() else fail Refusal.bad_map, image)
+}
+
+// The file or the folder that a refusal is about.
+pub fn refused_path(folder: Path, refusal: Refusal) -> Path {
+  match refusal {
+    :bad_map => map_file(folder)
+    :wrong_size | :filled_loss => image_file(folder)
+    :guessed_spacing | :finished | :out_of_passes | :few_witnesses => folder
+  }
+}
 
 // A hidden name that no other file will have.
 fn new_draft_file(folder: Path) -> Path {
