@@ -1,10 +1,13 @@
 // Jobs that go on from an earlier rescue, judged by the simulated drive's own record.
 import ./controller { Controller }
 import ./earlier { Earlier }
+import ./map_reader
 import ./mechanism { Direction, Track, revolution_time }
+import ./report { Summary }
 import ./rescue { Rescue }
 import ./schedule { PassLimit }
 import ./simulator/description { Damage, Description }
+import ./simulator/drawn { DrawnDisk, Scratches }
 import ./simulator/machine { Machine, Visit }
 import ./simulator/samples {
   contents_of, earlier_of, machine_holding, machine_with, small, small_with,
@@ -44,6 +47,10 @@ fn Run.finished(self) -> Rescue { @job else panic("the disk didn't pass the chec
 fn Run.image(self) -> List<u8> {
   job = @finished()
   rescue.image(job.findings, job.layout else panic("there's no layout"))
+}
+
+fn Run.summary(self) -> Summary {
+  map_reader.read(report.map(@finished())) else panic("a resumed job's map can be resumed")
 }
 
 // The cylinder of each pass, on a double-spaced disk.
@@ -180,4 +187,154 @@ test "a side that the earlier job found gets whole passes" {
   described = Description { ..small_with([damage]), sides: 2 }
   done = resume(described, earlier_of(Description { ..described, swap_after_ms: 2500 }), 2)
   for visit in done.visits[..40] { expect visit.until - visit.from >= revolution_time * 4 / 5 }
+}
+
+// A track's part of a map.
+data Row { track: Track, symbols: Text, passes: Int }
+
+fn rows_of(summary: Summary) -> List<Row> {
+  symbols = summary.outcomes.map(outcome => outcome.symbol).join("")
+  (tracks, sectors) = (summary.layout.tracks(), summary.layout.sectors_per_track())
+  List.filled_by(tracks.size, index => Row {
+    track: tracks[index],
+    symbols: symbols[index * sectors..(index + 1) * sectors],
+    passes: summary.passes[index],
+  })
+}
+
+fn Row.losses(self) -> Int { @symbols.bytes.count(symbol => symbol is not ('.' | '+')) }
+
+// A plain model of the check, for a disk whose faults always show and whose sectors all have
+// labels. Returns how many of the visits are the check's.
+fn expect_check(described: Description, before: Summary, visits: [Visit], limit: Int) -> Int {
+  rows = rows_of(before).filter(row => row.passes < limit and row.losses() < row.symbols.size)
+  var matches = 0
+  for index, row in rows.reversed().sorted_by(row => (row.losses(), row.passes)).first_items(8) {
+    expect visits[index].track == row.track
+    for offset, symbol in row.symbols.bytes {
+      address = before.layout.addresses_on(row.track)[offset]
+      is_readable = described.damage.all(damage => {
+        not damage.covers(address) or damage.unless_moving == visits[index].arrived
+      })
+
+      matches += Int(symbol is '.' | '+' and is_readable)
+    }
+
+    if matches >= 4 { return index + 1 }
+  }
+
+  panic("the check ended short")
+}
+
+// Returns none if the first job left nothing that can be resumed.
+fn resumable(described: Description, first_limit: PassLimit, limit: PassLimit) -> Earlier? {
+  job = with Controller = machine_with(described) { rescue.run(first_limit) }
+  if job.layout?.is_spacing_clear != true { return none }
+  earlier = samples.saved(job)
+  if earlier.refusal(limit) is none { earlier } else { none }
+}
+
+test "a disk of any format, cleaned and resumed, gives what a plain model of one job does" (
+  disk: DrawnDisk,
+  dirt: Scratches,
+  swap_after_ms: u16?,
+  has_retries: Bool,
+) {
+  set_time_limit(120s)
+  described = disk.description()
+  first = Description {
+    ..described,
+    damage: described.damage + DrawnDisk { ..disk, scratches: dirt }.description().damage,
+    swap_after_ms: swap_after_ms.map(ms => 2000 + u32(ms)),
+  }
+
+  earlier = resumable(first, if has_retries { 2 } else { 1 }, 5) else return
+  done = resume(described, earlier)
+  (before, after) = (earlier.summary, done.summary())
+
+  symbols = drawn.expected_symbols(described)
+  var image = contents_of(described)
+  for place, symbol in symbols.bytes {
+    if symbol != '.' {
+      image[place * disk.sector_size..(place + 1) * disk.sector_size].fill(0)
+    }
+  }
+
+  expect done.image() == image
+  expect rows_of(after).map(row => row.symbols).join("").replace("+", ".") == symbols
+  for row in rows_of(after) {
+    visits = done.visits.count(visit => visit.track == row.track)
+    expect row.passes == earlier.passes_over(row.track) + visits
+    expect row.losses() == 0 or row.passes == 5
+  }
+
+  // After the check, no finished track is read, and no unread one comes after a retry.
+  finished =
+    rows_of(before).filter(row => row.passes > 0 and row.losses() == 0).map(row => row.track)
+  var has_retried = false
+  for index in expect_check(described, before, done.visits, 5)..done.visits.size {
+    track = done.visits[index].track
+    is_unread =
+      earlier.passes_over(track) == 0 and done.visits[..index].all(visit => visit.track != track)
+    expect not finished.has(track) and not (is_unread and has_retried)
+    has_retried = not is_unread
+  }
+}
+
+// One job of several on the same disk, which may be in any state each time.
+data Attempt {
+  scratches: Scratches,
+  percent: description.Percent,
+  limit: u8,
+  swap_after_ms: u16?,
+  seed: u64,
+}
+
+type Attempts = List<Attempt> where it.size <= 5
+
+test "however many jobs there are and however they end, a recovered sector is right and stays" (
+  attempts: Attempts,
+  sides: description.Sides,
+) {
+  set_time_limit(120s)
+  healthy = Description { ..small, sides }
+  disk = DrawnDisk {
+    rate: 250,
+    sector_size: 128,
+    spare_slots: 22,
+    first_sector: 1,
+    spacing: 2,
+    is_long: false,
+    sides,
+    interleave: 1,
+    skew: 0,
+    scratches: [],
+  }
+
+  var earlier = earlier_of(Description { ..dirty(), sides, swap_after_ms: 2500 })
+  for attempt in attempts {
+    damage = DrawnDisk { ..disk, scratches: attempt.scratches }.description().damage
+    described = Description {
+      ..healthy,
+      damage: damage.map(one => Damage { ..one, percent: attempt.percent }),
+      swap_after_ms: attempt.swap_after_ms.map(ms => 1000 + u32(ms) % 16_000),
+      seed: attempt.seed,
+    }
+
+    limit = 1 + attempt.limit % 5
+    if earlier.refusal(limit) is not none { continue }
+    later = samples.saved(resume(described, earlier, limit).job else continue)
+    for place, address in later.layout().addresses() {
+      track = later.layout().track_of(address)
+      label = "Ann, cylinder {address.cylinder}, side {address.side}, sector {address.number} "
+      expect later.summary.outcomes[place].is_lost
+        or later.image.value[place * 128..].starts_with(label)
+      if earlier.bytes_at(track, address) is some(bytes) {
+        expect later.bytes_at(track, address) == bytes
+        expect later.outcome_at(track, address) == earlier.outcome_at(track, address)
+      }
+    }
+
+    earlier = later
+  }
 }

@@ -35,3 +35,25 @@ exit 3"
 test -z "$(ls -A limited)"
 "$PROGRAM" largest.json limited --contents contents --passes 40 > printed
 diff -r whole limited
+
+# The largest disk again, in three jobs: one that a disk change ends, one pass more, and the rest.
+sed 's/"sides": 2/&, "swap_after_ms": 20000/' largest.json > swapped.json
+expect_exit() {
+  wanted=$1
+  shift
+  code=0
+  "$PROGRAM" "$@" > printed || code=$?
+  test "$code" = "$wanted"
+}
+expect_exit 4 swapped.json first --contents contents
+expect_exit 1 largest.json first/second --contents contents --resume first --passes 2
+expect_exit 5 largest.json third --resume first/second
+test ! -s printed
+test -z "$(ls -A third)"
+expect_exit 0 largest.json third --contents contents --resume first/second --passes 40
+cmp contents third/disk.img
+
+# The most sectors again, with a loss on each track to retry.
+expect_exit 1 densest.json retried --resume scratched --passes 10
+cmp scratched/disk.img retried/disk.img
+grep -q "^This job added 0 sectors" printed
