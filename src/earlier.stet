@@ -21,7 +21,8 @@ pub table Refusal | message: Str {
 }
 
 pub type Earlier { pub readonly summary: Summary, pub readonly image: Frozen<List<u8>> }
-  claim @summary.layout.is_spacing_clear
+  claim @summary.layout.is_spacing_clear and @summary.is_complete()
+  claim @image.value.size == @summary.layout.sector_count() * @summary.layout.sector_size()
 
 pub fn Earlier.parse(map: Str, take image: List<u8>) -> Earlier {
   claim if succeeds {
@@ -42,6 +43,26 @@ pub fn Earlier.parse(map: Str, take image: List<u8>) -> Earlier {
 
 pub fn Earlier.layout(self) -> Layout { @summary.layout }
 
+// Whether the map calls this sector recovered.
+pub spec fn Earlier.has_recovered(self, address: Address) -> Bool {
+  layout = @summary.layout
+  layout.has(address)
+    and @summary.outcomes.get(layout.place_of(address)) is some(:recovered | :retried)
+}
+
+// What the image has in this sector's place.
+pub spec fn Earlier.image_at(self, address: Address) -> [u8] {
+  (place, size) = (@summary.layout.place_of(address), @summary.layout.sector_size())
+  @image.value.slice(place * size, (place + 1) * size) else []
+}
+
+// Whether a layout has a place for every sector that was recovered, on the same track.
+pub spec fn Earlier.fits_in(self, later: Layout) -> Bool {
+  later.spacing == @summary.layout.spacing and every address: Address {
+    if @has_recovered(address) { later.has(address) }
+  }
+}
+
 // What the map shows for this address on this track, or none if it doesn't belong there.
 pub fn Earlier.outcome_at(self, track: Track, address: Address) -> Outcome? {
   place = try @layout().find(address)
@@ -50,6 +71,11 @@ pub fn Earlier.outcome_at(self, track: Track, address: Address) -> Outcome? {
 
 // Returns none unless this address was recovered from this track.
 pub fn Earlier.bytes_at(self, track: Track, address: Address) -> [u8]? {
+  claim (result is not none) == (@has_recovered(address) and @layout().track_of(address) == track)
+  claim if result is some(bytes) {
+    bytes == @image_at(address) and bytes.size == @layout().sector_size()
+  }
+
   if (try @outcome_at(track, address)).is_lost { return none }
   (place, size) = (try @layout().find(address), fields.sector_size(address.size_code))
   @image.value[place * size..(place + 1) * size]
@@ -57,6 +83,10 @@ pub fn Earlier.bytes_at(self, track: Track, address: Address) -> [u8]? {
 
 // The addresses whose numbers, by the map, were in a good header.
 pub fn Earlier.heard_addresses(self) -> List<Address> {
+  claim every address: Address {
+    if @has_recovered(address) { result.has(address) }
+  }
+
   var heard = List<Address>()
   for place, address in @layout().addresses() {
     if @summary.outcomes[place] is not (:no_header | :unread) { heard.push(address) }
@@ -67,6 +97,11 @@ pub fn Earlier.heard_addresses(self) -> List<Address> {
 
 // One byte repeated is what any disk may have in a sector that was never used.
 pub fn Earlier.is_witness(self, track: Track, address: Address) -> Bool {
+  claim result
+    == (@bytes_at(track, address) is some(bytes) and any one in bytes {
+      any other in bytes { one != other }
+    })
+
   @bytes_at(track, address) is some(bytes) and bytes.any(byte => byte != bytes[0])
 }
 
@@ -98,7 +133,8 @@ fn Earlier.tracks_with_a_pass_left(self, limit: PassLimit) -> List<Track> {
 
 // The tracks that the check may read, in its order.
 pub fn Earlier.check_tracks(self, limit: PassLimit) -> List<Track> {
-  claim result.size <= most_check_passes
+  claim result.size <= 8
+  claim every track in result { @passes_over(track) < limit and not @rules_out(track) }
 
   var tracks = @tracks_with_a_pass_left(limit).filter(track => @witnesses_on(track) > 0)
   tracks.sort_by(track => (@losses_on(track), @passes_over(track), -track.index()))

@@ -11,6 +11,7 @@ pub type Findings {
   pub rate: Rate?,
   logs: List<TrackLog> = List.filled(track_count, TrackLog {}),
 } where logs.size == track_count
+  claim if @has_difference { @earlier is not none }
 
 pub type TrackLog {
   pub readonly last_mark: Int? = none,  // when a header last passed, even a bad one
@@ -38,13 +39,26 @@ pub fn Findings.is_ruled_out(self, track: Track) -> Bool {
   @earlier is some(earlier) and earlier.rules_out(track)
 }
 
-// What any job has recovered under this address on this track. An earlier job's comes first.
-pub fn Findings.bytes_at(self, track: Track, address: Address) -> [u8]? {
-  @earlier_bytes(track, address) else @on(track).sector_at(address)?.bytes()
+// Whether any job has a sector with this address from this track.
+pub fn Findings.has_sector(self, track: Track, address: Address) -> Bool {
+  @earlier_bytes(track, address) is not none or @on(track).sector_at(address) is not none
 }
 
 pub fn Findings.compare(edit self, track: Track, sector: Sector) {
   require @earlier_bytes(track, sector.header.address) is not none
+  claim identical(@earlier, old @earlier) and identical(@logs, old @logs) and @rate == old @rate
+
+  // A difference is never forgotten, and only a witness with the very same bytes is a match.
+  claim @has_difference
+    == (old @has_difference or @earlier_bytes(track, sector.header.address) != sector.bytes())
+  claim every address: Address {
+    @matches.has(address)
+      == ((old @matches).has(address)
+        or (address == sector.header.address
+          and @earlier is some(earlier)
+          and earlier.is_witness(track, address)
+          and earlier.image_at(address) == sector.bytes()))
+  }
 
   address = sector.header.address
   if @earlier_bytes(track, address) != sector.bytes() {

@@ -111,9 +111,13 @@ fn rough_votes(findings: Findings) -> Int {
 // Returns none if no header has been read, or if no layout fits both the earlier map and what's
 // been heard since.
 pub fn infer(findings: Findings, spacing: Spacing) -> Layout? {
+  require if findings.earlier is some(earlier) { spacing == earlier.layout().spacing }
   claim if result is some(found) and found.is_spacing_clear {
     is_borne_out(findings, found.spacing)
   }
+
+  // No sector that an earlier job recovered is left without a place.
+  claim if result is some(found) and findings.earlier is some(earlier) { earlier.fits_in(found) }
 
   // A track has a slot for every header that was timed, on either side of any cylinder.
   claim if result is some(found) {
@@ -153,6 +157,11 @@ pub fn infer(findings: Findings, spacing: Spacing) -> Layout? {
 
   numbers = addresses.map(address => address.number)
   (lowest, highest) = (try numbers.min(), try numbers.max())
+  prove if findings.earlier is some(earlier) {
+    every address: Address {
+      if earlier.has_recovered(address) { lowest <= address.number <= highest }
+    }
+  }
 
   // A map has no timing, so its count of sectors stands in for the gaps that its job heard.
   fewest_slots = max(Int(highest) - lowest + 1, before?.sectors_per_track() else 0)
@@ -235,15 +244,18 @@ pub fn Layout.recovered(self, findings: Findings, address: Address) -> [u8]? {
   require address.cylinder < @cylinders, address.side < @sides
   claim (result is not none) == @is_recovered(findings, address)
 
+  track = @track_of(address)
+  if findings.earlier_bytes(track, address) is some(bytes) { return bytes }
   if address.cylinder > 0 and not @is_spacing_clear { return none }
-  findings.bytes_at(@track_of(address), address)
+  findings.on(track).sector_at(address)?.bytes()
 }
 
 pub spec fn Layout.is_recovered(self, findings: Findings, address: Address) -> Bool {
   require address.cylinder < @cylinders, address.side < @sides
 
-  findings.bytes_at(@track_of(address), address) is not none
-    and (address.cylinder == 0 or @is_spacing_clear)
+  findings.earlier_bytes(@track_of(address), address) is not none
+    or (findings.on(@track_of(address)).sector_at(address) is not none
+      and (address.cylinder == 0 or @is_spacing_clear))
 }
 
 pub fn Layout.sectors_per_track(self) -> Int { Int(@last_sector) - @first_sector + 1 }

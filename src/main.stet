@@ -87,6 +87,23 @@ fn main() -> u8 {
     any cli.read<Options>(_, _, _, _, _) returned options { limit == options.passes }
   }
 
+  // It goes on from the rescue that was asked for, if any, and not from one that's refused.
+  claim before rescue.run(limit, from) {
+    any cli.read<Options>(_, _, _, _, _) returned options {
+      match options.resume {
+        some(source) => from is some(earlier)
+          and results.is_loaded(source.path(), earlier)
+          and earlier.refusal(limit) is none
+        none => from is none
+      }
+    }
+  }
+
+  // Nothing is saved or printed from a disk that hasn't passed the check.
+  claim if rescue.run failed _ {
+    result == 5 and results.save never called and Console.print never called
+  }
+
   // The drive isn't started until the folder that was asked for has taken a file.
   claim before rescue.run(_, _) {
     any cli.read<Options>(_, _, _, _, _) returned options {

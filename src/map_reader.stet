@@ -8,7 +8,7 @@ import ./report { Outcome, Revolutions, Share, Summary }
 
 // Returns none unless this program could have written the text, as the map of an image.
 pub fn read(text: Str) -> Summary? {
-  claim if result is some(summary) { summary.map() == text }
+  claim if result is some(summary) { summary.map() == text and summary.is_complete() }
 
   summary = try parse(text)
   if is_possible(summary) and summary.map() == text { summary } else { none }
@@ -81,6 +81,10 @@ fn parse_layout(line: Str, is_spacing_clear: Bool) -> Layout? {
 
 // Returns each sector's outcome and each track's passes.
 fn parse_grid(grid: Str, layout: Layout) -> (List<Outcome>, List<Size>)? {
+  claim if result is some((outcomes, passes)) {
+    outcomes.size == layout.sector_count() and passes.size == layout.cylinders * layout.sides
+  }
+
   var outcomes = List<Outcome>(), passes = List<Size>()
   for row in (try grid.cut('\n').1).lines() {
     cells = row.words().list()
@@ -90,7 +94,6 @@ fn parse_grid(grid: Str, layout: Layout) -> (List<Outcome>, List<Size>)? {
 
     for _ in first..=last {
       for track in cells[1..].chunks(2) {
-        if track[0].size != layout.sectors_per_track() { return none }
         for symbol in track[0].bytes {
           outcomes.push(try Outcome.all.first_where(outcome => outcome.symbol[0] == symbol))
         }
@@ -100,7 +103,9 @@ fn parse_grid(grid: Str, layout: Layout) -> (List<Outcome>, List<Size>)? {
     }
   }
 
-  if passes.size == layout.cylinders * layout.sides { (outcomes, passes) } else { none }
+  tracks = layout.cylinders * layout.sides
+  is_whole = passes.size == tracks and outcomes.size == tracks * layout.sectors_per_track()
+  if is_whole { (outcomes, passes) } else { none }
 }
 
 fn is_possible(summary: Summary) -> Bool {

@@ -41,6 +41,9 @@ pub fn make_pass(
     other == track or identical(findings.on(other), (old findings).on(other))
   }
 
+  claim identical(findings.earlier, old findings.earlier)
+  claim if goal is :compare { TrackLog.keep never called }
+
   drive.seek(track, approach)
   if findings.rate is none {
     findings.rate = probe_rate(edit drive, first_rate_at(track))
@@ -78,7 +81,11 @@ fn take_sectors(edit drive: Drive, edit findings: Findings, track: Track, goal: 
   claim fails == is_change_seen()
   claim never uses Controller except [Drive.read]
   claim before Controller.write(_, _) { not is_change_seen() }
-  claim before TrackLog.keep(_, _, _) { is_same_disk() }
+  claim before TrackLog.keep(_, _, _) { is_same_disk() and goal is not :compare }
+  claim identical(findings.earlier, old findings.earlier) and findings.rate == old findings.rate
+  claim every other: Track {
+    other == track or identical(findings.on(other), (old findings).on(other))
+  }
 
   // No search for a header goes past one revolution, so at most one sector is read after that.
   claim before Drive.read(_, mark, length, deadline) {
@@ -98,14 +105,9 @@ fn take_sectors(edit drive: Drive, edit findings: Findings, track: Track, goal: 
     }
   }
 
-  // A sector that's kept is made of the last header and the data that was read after it.
-  claim before TrackLog.keep(_, sector, _) {
-    last Drive.read(mark: Mark.header) returned some(header)
-      and fields.is_header_for(sector.header.address, header)
-      and last Drive.read(mark: mark) returned some(field)
-      and mark is :payload
-      and field.size >= 2
-      and sector.bytes() == field[..field.size - 2]
+  claim before TrackLog.keep(_, sector, _) { is_just_read(sector) }
+  claim before Findings.compare(_, on, sector) {
+    on == track and is_just_read(sector) and is_same_disk()
   }
 
   start = drive.now
@@ -133,6 +135,16 @@ fn take_sectors(edit drive: Drive, edit findings: Findings, track: Track, goal: 
       findings.on(track).keep(sector, is_retry: goal is :retry(_))
     }
   }
+}
+
+// Whether a sector is made of the last header and the data that was read after it.
+spec fn is_just_read(sector: Sector) -> Bool {
+  last Drive.read(mark: Mark.header) returned some(header)
+    and fields.is_header_for(sector.header.address, header)
+    and last Drive.read(mark: mark) returned some(field)
+    and mark is :payload
+    and field.size >= 2
+    and sector.bytes() == field[..field.size - 2]
 }
 
 // Reads the data of the header that has just passed.

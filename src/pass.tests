@@ -91,7 +91,7 @@ test "every kind of pass compares the earlier sectors, and all but one take a ne
   found = resumed_pass(earlier_without_sector_2(), machine_with(small), goal)
   expect found.matches == Set.of([1, 3, 4, 5].map(number => address_of(number)))
   expect not found.has_difference and not found.needs_check()
-  expect (found.bytes_at(track, address_of(2)) is none) == (goal is :compare)
+  expect found.has_sector(track, address_of(2)) == (goal is not :compare)
 }
 
 // Sector 3 is the first to come.
@@ -101,7 +101,8 @@ test "a pass stops at a sector that differs by one bit, and the earlier bytes st
   goal = each(Goal.everything, :retry(revolution_time), :compare)
   found = resumed_pass(earlier_without_sector_2(), machine_holding(small, contents), goal)
   expect found.has_difference and found.on(track).headers.size == 1
-  expect found.bytes_at(track, address_of(3)) == contents_of(small)[17 * 128..18 * 128]
+  layout = found.earlier?.layout() else panic("the job was resumed")
+  expect layout.recovered(found, address_of(3)) == contents_of(small)[17 * 128..18 * 128]
 }
 
 test "a sector that has been damaged since neither matches nor differs" {

@@ -35,6 +35,10 @@ pub data Summary {
   passes: List<Size>,        // for each track, in the same order
 }
 
+pub spec fn Summary.is_complete(self) -> Bool {
+  @outcomes.size == @layout.sector_count() and @passes.size == @layout.cylinders * @layout.sides
+}
+
 pub data Share { sectors: Int, revolutions: Revolutions }
 
 // What each line of the legend tells a reader.

@@ -20,6 +20,14 @@ pub type Rescue {
     layout.is_borne_out(@findings, found.spacing)
   }
 
+  // A resumed job only has a result if its disk passed the check.
+  claim if @findings.earlier is some(earlier) {
+    @findings.matches.size >= 4
+      and not @findings.has_difference
+      and @layout is some(found)
+      and earlier.fits_in(found)
+  }
+
 // The disk in the drive wasn't shown to be the one that the earlier rescue came from.
 pub data NotSameDisk {}
 
@@ -28,6 +36,18 @@ pub fn run(limit: PassLimit, earlier: Earlier? = none) -> Rescue {
   claim before pass.make_pass(track: track) { passes_over(track, earlier) < limit }
   claim never uses Drive.read except [pass.make_pass]
   claim never uses Controller.write except [Drive.start, pass.make_pass, Drive.stop]
+
+  // Until four witnesses match, only the check's tracks are read. After a difference, none is.
+  claim before pass.make_pass(findings: known, track: track) {
+    if earlier is some(before) {
+      not known.has_difference
+        and not before.rules_out(track)
+        and (known.matches.size >= 4 or before.check_tracks(limit).has(track))
+    }
+  }
+
+  claim never uses Findings.compare except [pass.take_sectors]
+  claim if succeeds { identical(result.findings.earlier, earlier) }
 
   // Only the pass that finds the rate both probes and takes sectors.
   claim before pass.probe_rate(_, _) { pass.take_sectors never called }
@@ -110,6 +130,9 @@ spec fn is_double_spacing_shown() -> Bool {
 // The disk's sectors in order of cylinder, side and number, with zeros for each that was lost.
 pub fn image(findings: Findings, layout: Layout) -> List<u8> {
   claim is_image_of(result, findings, layout)
+  claim if findings.earlier is some(earlier) and earlier.fits_in(layout) {
+    keeps_all_of(earlier, result, layout)
+  }
 
   var bytes = List<u8>()
   addresses = layout.addresses()
@@ -134,6 +157,21 @@ pub spec fn is_image_of(bytes: [u8], findings: Findings, layout: Layout) -> Bool
   bytes.size == layout.sector_count() * size and every address: Address {
     if layout.has(address) {
       appears_at(bytes, bytes_for(findings, layout, address), layout.place_of(address) * size)
+    }
+  }
+}
+
+// Every sector that the earlier job recovered is in this image, unchanged, at its own address.
+pub spec fn keeps_all_of(earlier: Earlier, bytes: [u8], layout: Layout) -> Bool {
+  every address: Address {
+    if earlier.has_recovered(address) {
+      layout.has(address)
+        and earlier.image_at(address).size == layout.sector_size()
+        and appears_at(
+          bytes,
+          earlier.image_at(address),
+          layout.place_of(address) * layout.sector_size(),
+        )
     }
   }
 }

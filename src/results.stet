@@ -17,10 +17,20 @@ fn image_file(folder: Path) -> Path { "{folder}/disk.img" }
 // This takes no lock, since the folder may be read-only. The files never change once they're saved.
 pub fn load(folder: Path) -> Earlier {
   claim never uses files except [files.read]
+  claim if succeeds { is_loaded(folder, result) }
 
   map = io.read(map_file(folder), max_bytes: largest_map)
   image = io.read(image_file(folder), max_bytes: largest_image)
   Earlier.parse(map.utf8() else fail Refusal.bad_map, image)
+}
+
+pub spec fn is_loaded(folder: Path, earlier: Earlier) -> Bool {
+  any io.read(path, _) returned bytes {
+    path == image_file(folder) and bytes == earlier.image.value
+  }
+    and any io.read(path, _) returned bytes {
+      path == map_file(folder) and bytes == earlier.summary.map().bytes
+    }
 }
 
 // The file or the folder that a refusal is about.
@@ -173,7 +183,11 @@ pub spec fn is_saved(folder: Path, job: Rescue, map: Str) -> Bool {
     and after io.rename_new(_, _, _) returned _ { io.remove never called }
     and if job.layout is some(layout) {
       any io.stage(_, bytes, draft, _) returned _ {
-        rescue.is_image_of(bytes, job.findings, layout) and was_renamed(draft, image_file(folder))
+        rescue.is_image_of(bytes, job.findings, layout)
+          and was_renamed(draft, image_file(folder))
+          and if job.findings.earlier is some(earlier) {
+            rescue.keeps_all_of(earlier, bytes, layout)
+          }
       }
     }
 }

@@ -40,6 +40,11 @@ pub fn Schedule.next_turn(edit self, findings: Findings, drive: Drive) -> Turn? 
   claim if old @spacing is not none { @spacing == old @spacing }
   claim if @spacing != old @spacing { @spacing == layout.clear_spacing(findings) }
   claim if result is some(turn) { @passes_over(turn.track) < @limit }
+  claim if result is some(turn) { not findings.is_ruled_out(turn.track) }
+  claim if result is some(turn) and findings.needs_check() {
+    findings.earlier is some(earlier) and earlier.check_tracks(@limit).has(turn.track)
+  }
+
   claim if result is none and not findings.needs_check() {
     @has_read_every_track(findings, @spacing else 1)
   }
@@ -82,7 +87,9 @@ fn Schedule.next_check(self, findings: Findings, drive: Drive) -> Turn? {
 
 // Until a good header shows a layout, the tracks that have marks are retried in rounds.
 fn Schedule.next_search_for_header(self, findings: Findings) -> Turn? {
-  claim if result is some(turn) { @passes_over(turn.track) < @limit }
+  claim if result is some(turn) {
+    @passes_over(turn.track) < @limit and findings.earlier is none
+  }
 
   if findings.earlier is not none { return none }  // What's been heard contradicts its layout.
   track = try mechanism.all_tracks()
@@ -96,13 +103,14 @@ fn Schedule.next_approach(self, track: Track) -> Direction { @approaches[track.i
 // Retries go in rounds, so that no track is worn while another waits for its chance. Within a
 // round, the next is the one that would be over soonest.
 fn Schedule.next_retry(self, findings: Findings, disk: Layout, drive: Drive) -> Turn? {
-  claim if result is some(turn) { @passes_over(turn.track) < @limit }
+  claim if result is some(turn) {
+    @passes_over(turn.track) < @limit and not findings.is_ruled_out(turn.track)
+  }
 
   var choices = List<(Turn, Int)>()
   for track in disk.tracks() + @tracks_past_the_end(disk) {
     if @passes_over(track) >= @limit or findings.is_ruled_out(track) { continue }
-    recovered =
-      disk.addresses_on(track).filter(address => findings.bytes_at(track, address) is not none)
+    recovered = disk.addresses_on(track).filter(address => findings.has_sector(track, address))
     if recovered.size == disk.sectors_per_track() { continue }
 
     // An earlier job's sector has no time until this one hears its header.
