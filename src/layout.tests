@@ -180,3 +180,23 @@ test "there's no layout if no count of slots fits both the earlier map and the t
   found.on(Track { position: 0, side: 0 }).note_mark(revolution_time / 7)
   expect infer(found, 2) is none
 }
+
+// Sector 0 is only heard on cylinder 3, whose losses are all "?" if the change cuts its pass short.
+test "the earlier numbers stand, even where the map doesn't show that they were heard" {
+  damage = [
+    Damage { fault: :erased, cylinders: (0, 2), sectors: (0, 0) },
+    Damage { fault: :bad_data, sectors: (0, 0) },
+  ]
+
+  var is_covered = false
+  for ms in 1600..2000 by 10 {
+    described = Description { ..small_with(damage), first_sector: 0, swap_after_ms: u32(ms) }
+    earlier = earlier_of(described)
+    expect inferred(findings_of([], earlier)) == earlier.layout()
+    if earlier.layout().first_sector == 0 and not earlier.summary.outcomes.has(:bad_data) {
+      is_covered = true
+    }
+  }
+
+  expect is_covered
+}
