@@ -53,7 +53,8 @@
 - The count of revolutions includes spin-up and seeks. Simulated time takes no real time.
 
 ### In a resumed job
-- EARLIER is refused before FOLDER is looked at or made.
+- EARLIER is refused before FOLDER is looked at or made. It isn't locked, and a link that leads its
+  map or its image out of the folder is refused.
 - A map is one that this program could write if drawing it again gives the same bytes, its layout is
   one that a job could find, and its symbols agree with its passes and warnings.
 - A track with a count of 0 is unread, even if the pass that was cut short got all of its sectors.

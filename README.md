@@ -44,11 +44,12 @@ bytes on the simulated disk, where each sector otherwise holds a label.
 
 | Exit code | Meaning |
 |-|-|
-| 0 | Every sector of the layout that was found is recovered |
+| 0 | Every sector of the layout that was found is recovered, by this job or an earlier one |
 | 1 | Some were lost, or no layout was found |
-| 2 | The job didn't start: bad input, or the folder can't take a small file, or already has an image or a map |
+| 2 | The job didn't start: bad input, a rescue that can't be resumed, or the folder can't take a small file, or already has an image or a map |
 | 3 | The results couldn't be saved. What was written is cleared up, so the same command can be run again |
 | 4 | The disk was changed. What came before that is saved |
+| 5 | A resumed job's disk wasn't shown to be the same one. Nothing is saved or printed |
 
 The results are saved before the map is printed. If printing fails, the exit code is 101 in place of
 the job's own, or 141 if a pipe was closed.
@@ -57,6 +58,49 @@ An image is never there without its map. Only a crash, or a second failure while
 leave a map without the image that it describes. Either can also leave a hidden file whose name
 begins with `.draft-`. No job removes a file that it didn't make, so those stay until you remove
 them, and a folder that has a map is refused.
+
+## Going on from an earlier rescue
+Read a fragile disk once, clean it, and go back for just what's missing. The same works after a disk
+change.
+
+    tmp/main disks/letters.json tmp/first --passes 1
+    tmp/main disks/letters.json tmp/more --resume tmp/first
+
+The first job recovers 696 sectors in 91.8 revolutions. The second only reads that job's image and
+map, and saves new ones that cover both jobs, which can be resumed in turn. Its map begins:
+
+    250 kbit/s, 40 double-spaced cylinders, 2 sides, sectors 1-9 of 512 bytes
+    Recovered 715 of 720 sectors in 126.6 revolutions.
+    This job added 19 sectors in 34.8 revolutions.
+
+    cylinders  side 0     passes  side 1     passes
+            0  +++.+....       3  .........       1
+            1  .+++++.++       4  .........       1
+         2-10  .........       1  .........       1
+           11  ..++++...       2  ..++++...       2
+        12-19  .........       1  .........       1
+        20-22  .........       1  ......H..       5
+        23-29  .........       1  .........       1
+           30  .D.......       5  .........       1
+        31-38  .........       1  .........       1
+           39  .........       2  ........A       5
+
+**The check** comes first, and took the second pass on cylinder 39 here. A *witness* is a sector that
+was recovered earlier and isn't one byte repeated. Up to eight tracks that have one get a pass each,
+until four witnesses have matched: those with fewest losses first, then fewest passes, then latest in
+the image. While any track is unread, those passes take nothing new. Throughout the job, every earlier
+sector that a pass can read is compared. If one differs, or the check ends short of four, the exit
+code is 5.
+
+**Then** unread tracks are read, and tracks with losses are retried. `--passes` limits the earlier
+map's count plus this job's, the check's included. Tracks outside the earlier layout are left alone,
+unless that job ended by a disk change.
+
+**A job is refused,** with exit code 2 and the first of these reasons, if:
+1. The map or the image is missing, or isn't as this program could have written it.
+2. The earlier spacing was a guess.
+3. Nothing is left to read. If there are losses, raise `--passes`.
+4. The tracks with a pass left have fewer than four witnesses, so the disk can't be checked.
 
 ## Limits
 - Probing is part of a track's first pass, so the pass that finds the data rate may last two
@@ -77,6 +121,15 @@ them, and a folder that has a map is refused.
 - After a disk change, only what had come from the first disk is saved, and that disk may have more
   than its map shows.
 - Room for the image isn't checked before the job, since its size isn't known yet.
+- When resuming:
+  - Another disk with the same bytes where they're compared passes the check. The right disk can fail
+    it, if its best eight tracks hardly read.
+  - The earlier image is trusted. It has no checksums, so a change to it is only noticed in a lost
+    range, or in a sector that happens to be compared.
+  - A map remembers neither directions nor passes outside its layout. So a job's first retry of a track
+    may come from the same direction as the last job's, and each job that follows a disk change counts
+    the outside tracks from 0.
+  - Nor does it remember timing, so a count of sectors is only fitted to the latest job's.
 
 ## Describing a disk
 The JSON file is read only by the simulator. The driver sees nothing but src/controller.stet.
@@ -100,7 +153,7 @@ These hold whatever the controller answers. None says that a readable sector wil
 only tested.
 
 **Sectors**
-- A sector can only be kept if its header and its data both end with their checksums, and it's only
+- A sector that's read can only be kept if its header and its data both end with their checksums, and it's only
   found under the address in that header. A header and data that are good are accepted.
 - Its data is the field that was read straight after that header, in a search that's set to end
   sooner than 128 bytes can pass. That's too soon for another sector's, if sectors don't overlap.
@@ -108,9 +161,12 @@ only tested.
   it says otherwise, it gets no more commands, and the job ends as changed.
 
 **Wear**
-- No track is given more passes than `--passes` allows, and nothing is read outside a pass.
-- No track is retried until every track has had a first pass, and a job that ends without a disk
-  change has left none out. Odd positions are skipped only if the driver found double spacing clear.
+- No track gets a pass once its count, with any earlier map's, has reached `--passes`, and nothing is
+  read outside a pass.
+- No track is retried until every track has had a first pass, apart from a pass that takes nothing,
+  and a job that ends without a disk change or a failed check has left none out. Odd positions are
+  skipped only if the driver found double spacing clear, or the earlier map gives it. Others are
+  skipped only if an earlier job ruled them out, and those get no pass.
 - A pass reads only the track that it's counted against, and what it finds is put down to no other.
   That goes by the side selected, and the steps commanded since the head was sent to position 0.
 - A pass sets no search for a header to run past one revolution, by the controller's clock, so at
@@ -120,22 +176,34 @@ only tested.
 - A job that ends leaves the motor off.
 - The drive isn't started until a small file has been written in the folder, and removed again.
 
+**Resuming**
+- The job goes on from the image in EARLIER, and from a reading of its map that gives the same text
+  when it's drawn again.
+- Every sector that this reading calls recovered is in the saved image, unchanged, at its own address.
+- Nothing is saved or printed unless four different witnesses have matched, and no sector that was
+  compared has differed. Otherwise the exit code is 5.
+- A match is a sector that has just been read from the witness's own track, with no disk change, and
+  that has the very bytes of the earlier image.
+- Until four have matched, only the check's tracks are read, of which there are at most eight. After
+  a difference, no other pass begins.
+
 **What you get,** for the layout that the driver found
 - The image has each sector in its own place and nothing else: the bytes that were recovered for
-  that address, from the track where it belongs, or else a whole sector of zeros.
+  that address, earlier or from the track where it belongs, or else a whole sector of zeros.
 - A sector past cylinder 0 counts as recovered only if two cylinders' numbers were found to fit the
   spacing, or it's single spacing and an odd position has a mark. So one wrongly numbered cylinder
-  can't vouch for itself. Whether a number fits is only tested.
-- When a layout is worked out, its count of sectors fits every gap noted so far between headers, on
-  either side of any cylinder. Noting the gaps, whether one fits, and that the job ends with the
-  layout from all of them are only tested.
+  can't vouch for itself. A resumed job takes the earlier map's word for it. Whether a number fits is
+  only tested.
+- When a layout is worked out, its count of sectors fits every gap that this job has noted between
+  headers, on either side of any cylinder. Noting the gaps, whether one fits, and that the job ends
+  with the layout from all of them are only tested.
 - If any sector is lost, the map ends with byte ranges that cover every lost sector and nothing else.
 - The symbol chosen for a sector is a loss just when the sector isn't recovered, and the cause that
-  it gives agrees with the headers that were noted on its track.
+  it gives agrees with the headers that were noted on its track, and with any earlier map.
 - The map says so if the disk was changed, or if the driver counts the spacing as a guess.
-- After a job, unless printing fails, the exit code is 3 if saving failed, or else 4 if the disk was
-  changed, or else 0 if there's a layout and none of its sectors is lost, or else 1. Unless it's 3,
-  that job's map was saved in the folder, and then its image if it has a layout.
+- After a job, unless the check or printing fails, the exit code is 3 if saving failed, or else 4 if
+  the disk was changed, or else 0 if there's a layout and none of its sectors is lost, or else 1.
+  Unless it's 3, that job's map was saved in the folder, and then its image if it has a layout.
 - A file is only ever saved under a name that's free. One is removed only if it's the job's own
   draft, or has just been found to be the very file that the job wrote.
 - The image gets its name only after the map is saved, and the map isn't removed before the image.
@@ -151,6 +219,10 @@ only tested.
   are compared with a plain model.
 - Finding position 0, waiting for the motor, that retries alternate in direction, and how many
   revolutions a job takes. The tests read these from the simulated drive's own record.
+- In a resumed job: the refusals, looking up a track's count in the earlier map and whether it's
+  outside that layout, the check's order and that it gives a track one pass, that the right disk
+  passes it, that every earlier sector which can be read is compared, that finished tracks aren't
+  read, and the map's totals. Disks of any format are cleaned, resumed and compared with a plain model.
 - That the simulated controller keeps to its timer, its clock and the rest of src/controller.stet.
 - That a folder with an earlier rescue is refused before the job starts, that one which could take
   the results isn't, that a refused job leaves nothing in it, and that two jobs take turns.
