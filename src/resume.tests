@@ -205,8 +205,8 @@ fn rows_of(summary: Summary) -> List<Row> {
 fn Row.losses(self) -> Int { @symbols.bytes.count(symbol => symbol is not ('.' | '+')) }
 
 // A plain model of the check, for a disk whose faults always show and whose sectors all have
-// labels. Returns how many of the visits are the check's.
-fn expect_check(described: Description, before: Summary, visits: [Visit], limit: Int) -> Int {
+// labels. Returns how many of the visits are the check's, or none if it ends short.
+fn expect_check(described: Description, before: Summary, visits: [Visit], limit: Int) -> Int? {
   rows = rows_of(before).filter(row => row.passes < limit and row.losses() < row.symbols.size)
   var matches = 0
   for index, row in rows.reversed().sorted_by(row => (row.losses(), row.passes)).first_items(8) {
@@ -223,7 +223,8 @@ fn expect_check(described: Description, before: Summary, visits: [Visit], limit:
     if matches >= 4 { return index + 1 }
   }
 
-  panic("the check ended short")
+  expect visits.size == min(rows.size, 8)
+  none
 }
 
 // Returns none if the first job left nothing that can be resumed.
@@ -250,7 +251,11 @@ test "a disk of any format, cleaned and resumed, gives what a plain model of one
 
   earlier = resumable(first, if has_retries { 2 } else { 1 }, 5) else return
   done = resume(described, earlier)
-  (before, after) = (earlier.summary, done.summary())
+  before = earlier.summary
+  check_passes = expect_check(described, before, done.visits, 5)
+  expect (done.job is none) == (check_passes is none)
+  after_check = check_passes else return
+  after = done.summary()
 
   symbols = drawn.expected_symbols(described)
   var image = contents_of(described)
@@ -272,7 +277,7 @@ test "a disk of any format, cleaned and resumed, gives what a plain model of one
   finished =
     rows_of(before).filter(row => row.passes > 0 and row.losses() == 0).map(row => row.track)
   var has_retried = false
-  for index in expect_check(described, before, done.visits, 5)..done.visits.size {
+  for index in after_check..done.visits.size {
     track = done.visits[index].track
     is_unread =
       earlier.passes_over(track) == 0 and done.visits[..index].all(visit => visit.track != track)
