@@ -1,15 +1,18 @@
 # Notes
 
 ## Open questions
-- Should a check pass take new sectors from a track whose own first pass a disk change cut short? The
-  ticket says that it takes nothing while any track is unread, so it doesn't. With `--passes 1` that
-  uses up the track's only pass, and its other sectors stay `?` until `--passes` is raised.
+- What if `--revolutions` stops a resumed job before its check has passed? The ticket says that a
+  stopped job saves what it has, but rule 11 outranks it. So that's a check which ended short: nothing
+  is saved, the exit code is 5, and no map counts its passes.
+- Is it exit code 0 if the limit leaves tracks unread, but none in the layout found so far? An
+  80-cylinder disk that's stopped after 35 looks whole, so by rule 5 it's 1, even if the disk does
+  turn out to end there.
 
 ## Rules that must always hold
 1. What I'm told was recovered is what was on my disk, in the right place: a sector counts only when
    its address and its checksum both agree.
 2. No track is retried until every track has had a first pass, in this job or an earlier one. A check
-   pass is no retry: while any track is unread, it takes nothing new.
+   pass is no retry: while any track is unread, it takes nothing new, unless it's its track's first.
 3. No track gets a pass once its count, the earlier map's included, has reached what I allowed. A pass
    reads no other track, and listens for one revolution at most, apart from probing and finishing its
    last sector.
@@ -23,6 +26,8 @@
 10. Every sector that an earlier rescue recovered is in the resumed job's image, unchanged, at its own
     address.
 11. Nothing is added from a disk that hasn't passed the check.
+12. No pass begins, nor the seek to it, once the job has turned the disk as often as I allowed.
+13. A limit of revolutions that stops no pass changes nothing in the image, the map or the exit code.
 
 ## Other rules that a user would notice
 - A disk has one rate, one sector size and one range of sector numbers, with at least four sectors
@@ -44,13 +49,17 @@
   slots that fit every gap and number heard. The sector's number is a guess: the range is taken to
   start at 1 if it can, and otherwise at the lowest number heard.
 - The cylinder past the end gets a second pass, from the other direction, even on a healthy disk, in
-  a job that gave it its first. No more looks than that are spent on finding where a disk ends.
+  the job that finishes the first passes, if its limits allow. No more looks than that are spent on
+  finding where a disk ends.
 - After a disk change, what came from the first disk is saved. The map doesn't count a pass that the
   change cut short.
 - The small file that tries the folder is shorter than any map, but has a name of 39 bytes, which the
   folder's path must leave room for. A folder that the job made stays, even if nothing is saved in it.
 - A job waits for any other that's using its folder.
 - The count of revolutions includes spin-up and seeks. Simulated time takes no real time.
+- Spin-up takes 2.5 revolutions, so a limit of 1 or 2 turns the disk that far and makes no pass.
+- If the limit leaves tracks unread, the map names the first of them, and warns that the disk may have
+  more. Its legend for `?` then doesn't speak of a disk change.
 
 ### In a resumed job
 - EARLIER is refused before FOLDER is looked at or made. It isn't locked, and a link that leads its
@@ -58,9 +67,14 @@
 - A map is one that this program could write if drawing it again gives the same bytes, its layout is
   one that a job could find, and its symbols agree with its passes and warnings.
 - A track with a count of 0 is unread, even if the pass that was cut short got all of its sectors.
-- A check pass lasts a whole revolution, and the direction changes with each cylinder. Once no track
-  is unread, it takes what it can read, marked `+`. Until then, a lost sector that it could have taken
-  keeps the earlier map's symbol, so `?` can stand beside a count above 0.
+- After a limit that left tracks unread, the first passes go on from the track that the map names.
+  Tracks before it that are outside the layout count as having had one pass. After a limit that left
+  none unread, the tracks outside the layout are left alone.
+- A check pass lasts a whole revolution, and the direction changes with each cylinder. Over a track
+  whose count is 0 it's the first pass, and takes what it can read, marked `.`. Any other takes what
+  it can, marked `+`, once no track is unread. Until then, a lost sector that it could have taken
+  keeps the earlier map's symbol.
+- An earlier map may have `?` beside a count above 0, as older versions wrote. That's a loss to retry.
 - The check has passed once a fourth witness matches, even if the disk is changed later in that pass.
 - The rate, the spacing and the sector size are the earlier map's. Cylinders, sides and slots on a
   track are never fewer than it has, and its sector numbers stand until what's heard contradicts them.
