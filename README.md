@@ -88,9 +88,9 @@ map, and saves new ones that cover both jobs, which can be resumed in turn. Its 
 **The check** comes first, and took the second pass on cylinder 39 here. A *witness* is a sector that
 was recovered earlier and isn't one byte repeated. Up to eight tracks that have one get a pass each,
 until four witnesses have matched: those with fewest losses first, then fewest passes, then latest in
-the image. While any track is unread, those passes take nothing new. Throughout the job, every earlier
-sector that a pass can read is compared. If one differs, or the check ends short of four, the exit
-code is 5.
+the image. While any track is unread, those passes take nothing new, except over a track whose count
+is 0, where it's the first pass. Throughout the job, every earlier sector that a pass can read is
+compared. If one differs, or the check ends short of four, the exit code is 5.
 
 **Then** unread tracks are read, and tracks with losses are retried. `--passes` limits the earlier
 map's count plus this job's, the check's included. Tracks outside the earlier layout are left alone,

@@ -533,6 +533,51 @@ test "a disk change after the check is reported for that job only" with scenario
   })
 }
 
+test "with one pass, a healthy disk that's resumed after a disk change is whole" with scenarios {
+  with_tool(() => {
+    write_scratched("swapped", [], `, "swap_after_ms": 4140`)
+    write_scratched("good", [])
+    expect run_command("swapped first --passes 1") == CommandResult {
+      exit_code: 4,
+      stdout: """
+        The disk was changed, which ended the job. It may have more than is shown here.
+        250 kbit/s, 35 double-spaced cylinders, 1 side, sectors 1-5 of 128 bytes
+        Recovered 59 of 175 sectors in 20.2 revolutions.
+
+        cylinders  side 0  passes
+             0-10  .....        1
+               11  ....?        0
+            12-34  ?????        0
+
+        .  recovered on the first pass
+        ?  the disk was changed before the track's first pass was done
+
+        These bytes of the image were lost, and are zeros:
+          7552-22399
+
+        """,
+    }
+
+    expect run_command("good out --resume first --passes 1") == CommandResult {
+      exit_code: 0,
+      stdout: """
+        250 kbit/s, 35 double-spaced cylinders, 1 side, sectors 1-5 of 128 bytes
+        Recovered 175 of 175 sectors in 73.0 revolutions.
+        This job added 116 sectors in 52.8 revolutions.
+
+        cylinders  side 0  passes
+             0-34  .....        1
+
+        .  recovered on the first pass
+
+        """,
+    }
+
+    expect run_command("good whole").exit_code == 0
+    expect read_file_bytes("whole/disk.img") == saved_image()
+  })
+}
+
 test "an earlier rescue can't be resumed into its own folder" with scenarios {
   with_first_rescue("", () => {
     expect_stopped("cleaned first --resume first", 2, `"first/map.txt": it already exists`)

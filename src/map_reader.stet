@@ -139,6 +139,6 @@ fn can_show(summary: Summary, outcome: Outcome, passes: Size, is_checkable: Bool
       and passes >= if summary.was_disk_changed or is_resumed { 1 } else { 2 }
     :unchecked => not is_checkable
     :bad_data | :wrong_address | :no_header => passes > 0
-    :unread => passes == 0 or is_resumed  // The check may have used its pass.
+    :unread => passes == 0 or is_resumed  // An older version's check may have used its pass.
   }
 }

@@ -152,17 +152,45 @@ test "a resumed job's map has totals, keeps the earlier symbols, and goes by all
 }
 
 // The change leaves cylinder 2 as "...?." with no passes, so it's the only one that can be checked.
-test "a sector that the check could read but not take isn't called bad" {
+test "a check that's a track's first pass takes what it can, and says what's wrong with the rest" {
   earlier = earlier_of(Description { ..small, swap_after_ms: 1500 })
-  second = resumed_on(small, earlier, 1)
-  expect map(second).starts_with("250 kbit/s") and map(second).contains(" 2  ...?.        1\n")
-  expect map(resumed_on(small, saved(second), 2)).contains(" 2  ...+.        2\n")
+  text = map(resumed_on(small, earlier, 1))
+  expect text.starts_with("250 kbit/s") and text.contains(" 0-34  .....        1\n")
 
-  // If something is wrong with it, the check or a later retry says what.
   (fault, symbol) = each((description.Fault.bad_data, "D"), (:wrong_side, "A"), (:erased, "H"))
   damaged = small_with([fault_at(fault, 2, 4)])
   expect map(resumed_on(damaged, earlier, 1)).contains(" 2  ...{symbol}.        1\n")
-  expect map(resumed_on(damaged, saved(second), 2)).contains(" 2  ...{symbol}.        2\n")
+}
+
+// This was saved when a check could use up a track's first pass and take nothing.
+const map_with_a_spent_pass = """
+  250 kbit/s, 35 double-spaced cylinders, 1 side, sectors 1-5 of 128 bytes
+  Recovered 174 of 175 sectors in 73.0 revolutions.
+  This job added 115 sectors in 52.8 revolutions.
+
+  cylinders  side 0  passes
+       0-10  .....        1
+         11  ....?        1
+      12-34  .....        1
+
+  .  recovered on the first pass
+  ?  the disk was changed before the track's first pass was done
+
+  These bytes of the image were lost, and are zeros:
+    7552-7679
+
+  """
+
+test "a sector that an older version's check left unread is retried" {
+  var image = samples.contents_of(small)
+  image[7552..7680].fill(0)
+  earlier = Earlier.parse(map_with_a_spent_pass, image)
+  expect map(resumed_on(small, earlier, 2)).contains(" 11  ....+        2\n")
+
+  // If something is wrong with it, the retry says what.
+  (fault, symbol) = each((description.Fault.bad_data, "D"), (:wrong_side, "A"), (:erased, "H"))
+  damaged = small_with([fault_at(fault, 11, 5)])
+  expect map(resumed_on(damaged, earlier, 2)).contains(" 11  ....{symbol}        2\n")
 }
 
 test "a header that's been cleaned isn't taken for bad data by a check that can't take its sector" {

@@ -60,6 +60,11 @@ pub fn run(limit: PassLimit, earlier: Earlier? = none) -> Rescue {
     if passes_over(track, earlier) > 0 and goal is not :compare { has_read_every_track(earlier) }
   }
 
+  // A track's first pass is never spent on comparing alone.
+  claim before pass.make_pass(track: track, goal: goal) {
+    if goal is :compare { passes_over(track, earlier) > 0 }
+  }
+
   // A job that isn't cut short leaves no track out.
   claim if succeeds and not result.was_disk_changed { has_read_every_track(earlier) }
 

@@ -151,7 +151,7 @@ test "a disk change stops the job before a fourth match, and ends it as usual af
   expect has_passed
 }
 
-test "a check pass takes new sectors only if no track is unread" {
+test "a check pass over a track that's been read takes new sectors only if no track is unread" {
   scratched = small_with([Damage { fault: :bad_data, sectors: (2, 2) }])
   swap_after_ms = each<u32?>(none, 3000)
   earlier = earlier_of(Description { ..scratched, swap_after_ms })
@@ -160,6 +160,24 @@ test "a check pass takes new sectors only if no track is unread" {
   start = (5 * done.cylinders()[0] + 1) * 128
   if swap_after_ms is not none { expected[start..start + 128].fill(0) }
   expect done.image() == expected
+}
+
+test "wherever a healthy disk was changed, one pass on each track gets all of it" {
+  var resumed = 0
+  for ms in 1400..4400 by 20 {
+    earlier = earlier_of(Description { ..small, swap_after_ms: u32(ms) })
+    if earlier.refusal(1) is not none { continue }
+    done = resume(small, earlier, 1)
+    expect done.image() == contents_of(small) and not done.summary().outcomes.has(:retried)
+    resumed += 1
+  }
+
+  expect resumed > 10
+}
+
+test "what a check's first pass takes isn't kept if the check then fails" {
+  earlier = earlier_of(Description { ..small, swap_after_ms: 4140 })
+  expect resume(small_with([bad_sector(11, 1)]), earlier, 1).job is none
 }
 
 test "after a disk change, the unread tracks come first, and may extend the layout" {

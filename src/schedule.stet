@@ -53,6 +53,8 @@ pub fn Schedule.next_turn(edit self, findings: Findings, drive: Drive) -> Turn? 
     @has_read_every_track(findings, @spacing else 1)
   }
 
+  claim if result is some(turn) and turn.goal is :compare { @passes_over(turn.track) > 0 }
+
   if @spacing is none { @spacing = layout.clear_spacing(findings) }
   if findings.needs_check() { return @next_check(findings, drive) }
 
@@ -75,13 +77,19 @@ pub fn Schedule.infer_layout(self, findings: Findings) -> Layout? {
   layout.infer(findings, @spacing else layout.likely_spacing(findings))
 }
 
-// Each of the check's tracks gets one pass. To take anything from it would be a retry, so that has
-// to wait until no track is unread.
+// Each of the check's tracks gets one pass. Unless that's the track's first, to take anything from
+// it would be a retry, which has to wait until no track is unread.
 fn Schedule.next_check(self, findings: Findings, drive: Drive) -> Turn? {
   tracks = try findings.earlier?.check_tracks(@limit)
   track = try tracks.first_where(track => @passes_over(track) == findings.earlier_passes(track))
-  is_any_unread = @first_unread(findings, @spacing else 1) is not none
-  goal: Goal = if is_any_unread { :compare } else { :retry(revolution_time) }
+  goal: Goal = if @passes_over(track) == 0 {
+    :everything
+  } else if @first_unread(findings, @spacing else 1) is not none {
+    :compare
+  } else {
+    :retry(revolution_time)
+  }
+
   Turn { track, approach: alternate_approach(track, drive), goal }
 }
 
