@@ -112,7 +112,7 @@ pub fn Earlier.passes_over(self, track: Track) -> Size {
 
 // A job that ran to its end has already found nothing outside its layout.
 pub fn Earlier.rules_out(self, track: Track) -> Bool {
-  not @summary.was_disk_changed and @layout().find_track(track) is none
+  @summary.ending is :finished and @layout().find_track(track) is none
 }
 
 fn Earlier.is_unread(self, track: Track) -> Bool {

@@ -5,7 +5,7 @@ data Files { summary: Summary, image: List<u8> }
 
 fn whole() -> Files {
   summary = Summary {
-    was_disk_changed: false,
+    ending: :finished,
     layout: Layout {
       rate: :k250,
       spacing: 2,
@@ -88,7 +88,7 @@ test "something must be left to read, even if the disk can't be checked either" 
 
 test "after a disk change, the tracks outside the layout are left to read" {
   var files = whole()
-  files.summary.was_disk_changed = true
+  files.summary.ending = :disk_changed
   expect files.parse().refusal(2) is none and files.parse().refusal(1) == :few_witnesses
 }
 

@@ -70,7 +70,7 @@ fn load_earlier(folder: Path, limit: schedule.PassLimit) -> Earlier {
 }
 
 spec fn exit_code_for(job: Rescue) -> Int {
-  if job.was_disk_changed { 4 } else if report.is_all_recovered(job) { 0 } else { 1 }
+  if job.ending is :disk_changed { 4 } else if report.is_all_recovered(job) { 0 } else { 1 }
 }
 
 fn complain(exit_code: u8, message: Str) -> u8 {
@@ -154,6 +154,6 @@ fn main() -> u8 {
   map = report.map(job)
   results.save(folder, job, map) catch e { return complain(not_saved, "{e}") }
   Console.print(map.trim_end())
-  if job.was_disk_changed { return disk_changed }
+  if job.ending is :disk_changed { return disk_changed }
   if report.is_all_recovered(job) { all_recovered } else { some_lost }
 }

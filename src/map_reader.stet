@@ -5,6 +5,7 @@ import ./fields { SizeCode }
 import ./layout { Layout }
 import ./mechanism { Rate, Spacing }
 import ./report { Outcome, Revolutions, Share, Summary }
+import ./rescue { Ending }
 
 // Returns none unless this program could have written the text, as the map of an image.
 pub fn read(text: Str) -> Summary? {
@@ -17,16 +18,22 @@ pub fn read(text: Str) -> Summary? {
 // Whether this is the map of a job that found no layout, and so saved no image.
 pub fn is_without_layout(text: Str) -> Bool {
   revolutions = revolutions_in(text) else return false
-  text == report.map_without_layout(text.starts_with(report.change_warning), revolutions)
+  text == report.map_without_layout(ending_of(text), revolutions)
+}
+
+fn ending_of(text: Str) -> Ending {
+  Ending.all.first_where(ending => ending != :finished and text.starts_with(report.notice(ending)))
+    else :finished
 }
 
 fn parse(text: Str) -> Summary? {
-  [totals, grid, ..] = text.trim_prefix(report.change_warning).split_text("\n\n") else return none
+  ending = ending_of(text)
+  [totals, grid, ..] = text.trim_prefix(report.notice(ending)).split_text("\n\n") else return none
   lines = totals.lines()
   layout = try parse_layout(try lines.first(), not text.contains(report.spacing_warning))
   (outcomes, passes) = try parse_grid(grid, layout)
   Summary {
-    was_disk_changed: text.starts_with(report.change_warning),
+    ending,
     layout,
     revolutions: try revolutions_in(try lines.first_where(line => line.starts_with("Recovered"))),
     latest: parse_share(try lines.last()),
@@ -111,7 +118,7 @@ fn parse_grid(grid: Str, layout: Layout) -> (List<Outcome>, List<Size>)? {
 fn is_possible(summary: Summary) -> Bool {
   layout = summary.layout
   if not layout.could_be_inferred() { return false }
-  if summary.passes.has(0) and not summary.was_disk_changed { return false }
+  if summary.passes.has(0) and summary.ending is :finished { return false }
   if summary.latest is some(share) {
     has_witnesses = summary.recovered_count() - share.sectors >= witnesses_needed
     if not layout.is_spacing_clear or not has_witnesses or share.revolutions > summary.revolutions {
@@ -136,7 +143,7 @@ fn can_show(summary: Summary, outcome: Outcome, passes: Size, is_checkable: Bool
   match outcome {
     :recovered => is_checkable
     :retried => is_checkable
-      and passes >= if summary.was_disk_changed or is_resumed { 1 } else { 2 }
+      and passes >= if summary.ending is :disk_changed or is_resumed { 1 } else { 2 }
     :unchecked => not is_checkable
     :bad_data | :wrong_address | :no_header => passes > 0
     :unread => passes == 0 or is_resumed  // An older version's check may have used its pass.

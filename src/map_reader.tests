@@ -72,8 +72,7 @@ test "a map gives its layout, its totals, and how each sector and track fared" {
     size_code: 0,
   }
 
-  expect read(sample)
-    == Summary { was_disk_changed: false, layout, revolutions: 68.8, outcomes, passes }
+  expect read(sample) == Summary { ending: :finished, layout, revolutions: 68.8, outcomes, passes }
 }
 
 test "a map that's been edited is refused" {
@@ -124,7 +123,7 @@ test "a map that's well drawn is refused if no job could end that way" {
     2 => summary.passes[3] = 1
     3 => summary.passes[7] = 0
     4 => summary.layout.is_spacing_clear = false
-    5 => (summary.was_disk_changed, summary.passes[3], summary.outcomes[18]) = (true, 0, :recovered)
+    5 => (summary.ending, summary.passes[3], summary.outcomes[18]) = (:disk_changed, 0, :recovered)
     6 => {
       summary.layout.last_sector = 3
       summary.outcomes.truncate(35 * 3)

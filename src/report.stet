@@ -3,10 +3,13 @@ import unicode
 import ./fields { Address }
 import ./layout { Layout }
 import ./mechanism { Track }
-import ./rescue { Rescue }
+import ./rescue { Ending, Rescue }
 
-pub const change_warning =
-  "The disk was changed, which ended the job. It may have more than is shown here.\n"
+// The line that a map begins with, if its job was cut short.
+pub table notice(ending: Ending) -> Str {
+  :finished     => ""
+  :disk_changed => "The disk was changed, which ended the job. It may have more than is shown here.\n"
+}
 
 pub const spacing_warning =
   "Too few headers agree on that spacing, so no cylinder after 0 counts as recovered.\n"
@@ -27,7 +30,7 @@ pub type Revolutions = Decimal(1)
 
 // All that a map says about a disk whose layout was found.
 pub data Summary {
-  was_disk_changed: Bool,
+  ending: Ending,
   layout: Layout,
   revolutions: Revolutions,  // of all the jobs
   latest: Share? = none,     // what the latest job added, if it went on from another
@@ -129,12 +132,12 @@ pub fn map(job: Rescue) -> Text {
     result.ends_with(listing(lost_ranges(job, layout)))
   }
 
-  claim if job.was_disk_changed { result.starts_with(change_warning) }
+  claim result.starts_with(notice(job.ending))
   claim if job.layout is some(layout) and not layout.is_spacing_clear {
     result.contains(spacing_warning)
   }
 
-  layout = job.layout else return map_without_layout(job.was_disk_changed, revolutions_of(job))
+  layout = job.layout else return map_without_layout(job.ending, revolutions_of(job))
   summarize(job, layout).map()
 }
 
@@ -145,7 +148,7 @@ fn revolutions_of(job: Rescue) -> Revolutions {
 
 fn summarize(job: Rescue, layout: Layout) -> Summary {
   var summary = Summary {
-    was_disk_changed: job.was_disk_changed,
+    ending: job.ending,
     layout,
     revolutions: revolutions_of(job),
     outcomes: all_outcomes(job, layout),
@@ -161,16 +164,14 @@ fn summarize(job: Rescue, layout: Layout) -> Summary {
   summary
 }
 
-pub fn map_without_layout(was_disk_changed: Bool, revolutions: Revolutions) -> Text {
-  warning = if was_disk_changed { change_warning } else { "" }
-  "{warning}No sector header could be read in {revolutions} revolutions.\n"
+pub fn map_without_layout(ending: Ending, revolutions: Revolutions) -> Text {
+  "{notice(ending)}No sector header could be read in {revolutions} revolutions.\n"
 }
 
 pub fn Summary.recovered_count(self) -> Size { @outcomes.count(outcome => not outcome.is_lost) }
 
 pub fn Summary.map(self) -> Text {
-  var text = ""
-  if @was_disk_changed { text.add(change_warning) }
+  var text = copy notice(@ending)
   text.add("{describe(@layout)}\n")
   if not @layout.is_spacing_clear { text.add(spacing_warning) }
 

@@ -9,12 +9,14 @@ import ./mechanism { Track }
 import ./pass
 import ./schedule { PassLimit, Schedule }
 
+pub type Ending = finished | disk_changed
+
 pub type Rescue {
   pub readonly layout: Layout?,  // none if no header could be read
   pub readonly findings: Findings,
   pub readonly schedule: Schedule,
   pub readonly turning_time: Int,
-  pub readonly was_disk_changed: Bool,
+  pub readonly ending: Ending,
 }
   claim if @layout is some(found) and found.is_spacing_clear {
     layout.is_borne_out(@findings, found.spacing)
@@ -66,7 +68,7 @@ pub fn run(limit: PassLimit, earlier: Earlier? = none) -> Rescue {
   }
 
   // A job that isn't cut short leaves no track out.
-  claim if succeeds and not result.was_disk_changed { has_read_every_track(earlier) }
+  claim if succeeds and result.ending is :finished { has_read_every_track(earlier) }
 
   // A sector is kept only if the drive has said, since it was read, that the disk is still the
   // same.
@@ -78,13 +80,13 @@ pub fn run(limit: PassLimit, earlier: Earlier? = none) -> Rescue {
     if is_change_seen() { register is not :command }
   }
 
-  claim if succeeds { result.was_disk_changed == is_change_seen() }
+  claim if succeeds { (result.ending is :disk_changed) == is_change_seen() }
   claim if earlier is none { succeeds }
 
   claim is_motor_left_off()
 
   var findings = Findings.new(earlier), drive = Drive.new(findings.rate)
-  var schedule = Schedule.new(limit, findings), was_disk_changed = false
+  var schedule = Schedule.new(limit, findings), ending = Ending.finished
   {
     drive.start()
     while not findings.has_difference {
@@ -99,14 +101,14 @@ pub fn run(limit: PassLimit, earlier: Earlier? = none) -> Rescue {
       schedule.record(turn)
     }
   } catch DiskChanged(_) {
-    was_disk_changed = true
+    ending = :disk_changed
   }
 
   turning_time = drive.stop()
   if findings.has_difference or findings.needs_check() { fail NotSameDisk {} }
   found = schedule.infer_layout(findings)
   if earlier is not none and found is none { fail NotSameDisk {} }
-  Rescue { layout: found, findings, schedule, turning_time, was_disk_changed }
+  Rescue { layout: found, findings, schedule, turning_time, ending }
 }
 
 spec fn is_head_at(position: Int) -> Bool {

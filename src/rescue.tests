@@ -13,7 +13,7 @@ fn run_on(described: Description, limit: PassLimit = 3) -> Run {
   rescue = with Controller = edit simulated { run(limit) }
   expect not simulated.is_motor_on() and rescue.turning_time == simulated.turning_time
   expect_gentle(simulated.visits, limit)
-  if not rescue.was_disk_changed { expect_every_track_visited(simulated.visits, described) }
+  if rescue.ending is :finished { expect_every_track_visited(simulated.visits, described) }
   Run { rescue, machine: simulated }
 }
 
@@ -239,7 +239,7 @@ fn expect_no_mixing(swap_after_ms: u32) {
   described = Description { ..small_with([damage]), swap_after_ms }
   done = run_on(described)
   swap_time = 1000 * Int(swap_after_ms)
-  expect done.rescue.was_disk_changed == (swap_time <= done.machine.now)
+  expect (done.rescue.ending is :disk_changed) == (swap_time <= done.machine.now)
 
   // The job ends with the command that was running, of which the longest is the spin-up.
   expect done.machine.now <= swap_time + mechanism.spin_up_time

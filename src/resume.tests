@@ -36,7 +36,7 @@ fn expect_gentle(visits: [Visit], earlier: Earlier, limit: Int) {
   for visit in visits {
     edit before = approaches.get_or_insert(visit.track, [])
     expect earlier.passes_over(visit.track) + before.size < limit and before.last() != visit.arrived
-    expect earlier.summary.was_disk_changed or earlier.layout().tracks().has(visit.track)
+    expect earlier.summary.ending is :disk_changed or earlier.layout().tracks().has(visit.track)
     expect visit.until - visit.from <= revolution_time * 5 / 4
     before.push(visit.arrived)
   }
@@ -141,7 +141,7 @@ test "a disk change stops the job before a fourth match, and ends it as usual af
     if done.job is some(job) {
       // The first to pass is changed while the check's pass still has a sector to go.
       expect has_passed or job.findings.matches.size == 4
-      expect job.was_disk_changed and done.image() == earlier.image.value
+      expect job.ending is :disk_changed and done.image() == earlier.image.value
       has_passed = true
     } else {
       expect not has_passed and done.visits.size <= 1
