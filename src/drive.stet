@@ -69,14 +69,18 @@ pub fn Drive.start(edit self) {
   @sleep(mechanism.spin_up_time)
 }
 
+// How long the motor has been running.
+pub fn Drive.turning_time(self) -> Int { @now - (@motor_started else @now) }
+
 // Stops the motor, and returns how long it ran.
 pub fn Drive.stop(edit self) -> Int {
   claim is_motor_left_off()
   claim Controller.write(:command, _) never called
 
-  started = @motor_started.take()
+  time = @turning_time()
+  @motor_started = none
   @write_control()
-  @now - (started else @now)
+  time
 }
 
 // Brings the head to a track, with its last step in the given direction.

@@ -7,8 +7,9 @@ import ./rescue { Ending, Rescue }
 
 // The line that a map begins with, if its job was cut short.
 pub table notice(ending: Ending) -> Str {
-  :finished     => ""
-  :disk_changed => "The disk was changed, which ended the job. It may have more than is shown here.\n"
+  :finished      => ""
+  :disk_changed  => "The disk was changed, which ended the job. It may have more than is shown here.\n"
+  :limit_reached => "The job reached its limit of revolutions.\n"
 }
 
 pub const spacing_warning =

@@ -5,11 +5,14 @@ import ./earlier { Earlier }
 import ./fields { Address, Sector }
 import ./findings { Findings }
 import ./layout { Layout }
-import ./mechanism { Track }
+import ./mechanism { Track, revolution_time }
 import ./pass
 import ./schedule { PassLimit, Schedule }
 
-pub type Ending = finished | disk_changed
+pub type RevolutionLimit = Int where it >= 1, "must be at least 1"
+
+// The limit of revolutions only counts as reached if it stopped a pass.
+pub type Ending = finished | disk_changed | limit_reached
 
 pub type Rescue {
   pub readonly layout: Layout?,  // none if no header could be read
@@ -33,7 +36,11 @@ pub type Rescue {
 // The disk in the drive wasn't shown to be the one that the earlier rescue came from.
 pub data NotSameDisk {}
 
-pub fn run(limit: PassLimit, earlier: Earlier? = none) -> Rescue {
+pub fn run(
+  limit: PassLimit,
+  earlier: Earlier? = none,
+  revolutions: RevolutionLimit? = none,
+) -> Rescue {
   // No track gets more passes than it's allowed, and nothing is read outside a pass.
   claim before pass.make_pass(track: track) { passes_over(track, earlier) < limit }
   claim never uses Drive.read except [pass.make_pass]
@@ -97,6 +104,11 @@ pub fn run(limit: PassLimit, earlier: Earlier? = none) -> Rescue {
       invariant if schedule.spacing == 2 { is_double_spacing_shown() }
 
       turn = schedule.next_turn(findings, drive) else break
+      if revolutions is some(allowed) and drive.turning_time() / revolution_time >= allowed {
+        ending = :limit_reached
+        break
+      }
+
       pass.make_pass(edit drive, edit findings, turn.track, turn.approach, turn.goal)
       schedule.record(turn)
     }

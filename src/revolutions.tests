@@ -1,0 +1,142 @@
+// Jobs with a limit of revolutions, judged by the simulated drive's own record.
+import ./controller { Controller }
+import ./earlier { Earlier }
+import ./map_reader
+import ./mechanism { revolution_time }
+import ./report
+import ./rescue { Rescue, RevolutionLimit }
+import ./schedule { PassLimit }
+import ./simulator/description { Damage, Description }
+import ./simulator/drawn { DrawnDisk }
+import ./simulator/machine { Machine }
+import ./simulator/samples { earlier_of, machine_with, small, small_with }
+
+// There's no job if the disk wasn't shown to be the same.
+data Run { job: Rescue?, machine: Machine }
+
+fn run_on(
+  described: Description,
+  revolutions: RevolutionLimit?,
+  earlier: Earlier? = none,
+  passes: PassLimit = 5,
+) -> Run {
+  var used = machine_with(described)
+  job: Rescue? = with Controller = edit used {
+    rescue.run(passes, earlier, revolutions) catch _ { none }
+  }
+
+  expect not used.is_motor_on()
+  Run { job, machine: used }
+}
+
+fn Run.finished(self) -> Rescue { @job else panic("the disk didn't pass the check") }
+fn Run.map(self) -> Text { report.map(@finished()) }
+
+// The map and any image.
+fn Run.results(self) -> (Text, List<u8>?)? {
+  job = try @job
+  (report.map(job), job.layout.map(layout => rescue.image(job.findings, layout)))
+}
+
+// How long the disk had turned after this many passes, which is when the next seek would begin.
+fn Run.turned_after(self, passes: Int) -> Int {
+  if passes == 0 { return mechanism.spin_up_time }
+  @machine.visits[passes - 1].until - (@machine.now - @machine.turning_time)
+}
+
+// A plain model: the job makes each pass of one with no limit that begins in time, and then stops.
+fn expect_as_modeled(limited: Run, free: Run, revolutions: Int) {
+  var passes = 0
+  while passes < free.machine.visits.size
+      and free.turned_after(passes) < revolutions * revolution_time {
+    passes += 1
+  }
+
+  expect limited.machine.visits == free.machine.visits[..passes]
+  if passes == free.machine.visits.size {
+    expect limited.results() == free.results()
+    return
+  }
+
+  expect limited.machine.turning_time == free.turned_after(passes)
+  (map, image) = limited.results() else return
+  expect map.starts_with("The job reached its limit of revolutions.\n")
+  expect if image is none {
+    map_reader.is_without_layout(map)
+  } else {
+    map_reader.read(map) is not none
+  }
+}
+
+fn dirty() -> Description {
+  small_with([Damage { fault: :bad_data, cylinders: (3, 6), sectors: (2, 2) }])
+}
+
+test "each limit gives the passes that begin in time, and no others" {
+  described = each(small, dirty(), Description { ..dirty(), sides: 2, spacing: 1 })
+  free = run_on(described, none)
+  for revolutions in 1..=free.machine.turning_time / revolution_time + 1 {
+    expect_as_modeled(run_on(described, revolutions), free, revolutions)
+  }
+}
+
+test "so does a limit on a disk of any format" (disk: DrawnDisk, drawn_limit: u8) {
+  set_time_limit(120s)
+  (described, revolutions) = (disk.description(), 1 + Int(drawn_limit))
+  expect_as_modeled(run_on(described, revolutions), run_on(described, none), revolutions)
+}
+
+// Each probe takes just a revolution, so some passes end on a whole number of them.
+test "a count that's exactly the limit stops the next pass" {
+  blank = small_with([Damage { fault: :erased }])
+  free = run_on(blank, none)
+  var ties = 0
+  for passes in 0..free.machine.visits.size {
+    if free.turned_after(passes) % revolution_time != 0 { continue }
+    revolutions = free.turned_after(passes) / revolution_time
+    expect run_on(blank, revolutions).machine.visits.size == passes
+    ties += 1
+  }
+
+  expect ties > 0
+}
+
+test "a limit that the spin-up reaches allows no pass" {
+  expect run_on(small, each(1, 2)).map() == """
+    The job reached its limit of revolutions.
+    No sector header could be read in 2.5 revolutions.
+
+    """
+}
+
+test "the largest limit is as good as none" {
+  expect run_on(dirty(), Int.max_value()).results() == run_on(dirty(), none).results()
+}
+
+test "a disk that's changed during the last pass allowed is reported as changed" {
+  end = run_on(small, 20).machine.now
+  changed = run_on(Description { ..small, swap_after_ms: u32(end / 1000) }, 20)
+  expect changed.map().starts_with("The disk was changed") and not changed.map().contains("limit")
+}
+
+test "a resumed job counts only its own revolutions" {
+  earlier = earlier_of(dirty())
+  free = run_on(dirty(), none, earlier)
+  for revolutions in 3..20 {
+    limited = run_on(dirty(), revolutions, earlier)
+    expect limited.job is not none
+    expect_as_modeled(limited, free, revolutions)
+  }
+}
+
+// With one witness on a track, the check takes four passes.
+test "a limit that stops the check leaves no results" {
+  worn = small_with([Damage { fault: :bad_data, cylinders: (20, 34), sectors: (2, 5) }])
+  earlier = earlier_of(dirty())
+  free = run_on(worn, none, earlier)
+  for revolutions in 1..12 {
+    limited = run_on(worn, revolutions, earlier)
+    expect (limited.job is none) == (limited.machine.visits.size < 4)
+    expect_as_modeled(limited, free, revolutions)
+  }
+}
