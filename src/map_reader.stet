@@ -3,7 +3,7 @@
 import ./earlier { witnesses_needed }
 import ./fields { SizeCode }
 import ./layout { Layout }
-import ./mechanism { Rate, Spacing }
+import ./mechanism { Position, Rate, Side, Spacing, Track }
 import ./report { Outcome, Revolutions, Share, Summary }
 import ./rescue { Ending }
 
@@ -39,6 +39,17 @@ fn parse(text: Str) -> Summary? {
     latest: parse_share(try lines.last()),
     outcomes,
     passes,
+    first_unread: parse_first_unread(text, layout),
+  }
+}
+
+// Reads "First passes stopped before cylinder 21, side 0, so ...".
+fn parse_first_unread(text: Str, layout: Layout) -> Track? {
+  rest = try text.cut_text("First passes stopped before cylinder ").1
+  [cylinder, side, ..] = rest.split(',').list() else return none
+  Track {
+    position: try Position.of(Int(try count_in(cylinder)) * layout.spacing),
+    side: try Side.of(Int(try count_in(side.trim_prefix(" side ")))),
   }
 }
 
@@ -118,7 +129,7 @@ fn parse_grid(grid: Str, layout: Layout) -> (List<Outcome>, List<Size>)? {
 fn is_possible(summary: Summary) -> Bool {
   layout = summary.layout
   if not layout.could_be_inferred() { return false }
-  if summary.passes.has(0) and summary.ending is :finished { return false }
+  if not can_leave_unread(summary) { return false }
   if summary.latest is some(share) {
     has_witnesses = summary.recovered_count() - share.sectors >= witnesses_needed
     if not layout.is_spacing_clear or not has_witnesses or share.revolutions > summary.revolutions {
@@ -132,6 +143,19 @@ fn is_possible(summary: Summary) -> Bool {
     if not outcomes.all(outcome => can_show(summary, outcome, passes, is_checkable)) {
       return false
     }
+  }
+
+  true
+}
+
+// Whether the way that the job ended accounts for the tracks that have had no pass.
+fn can_leave_unread(summary: Summary) -> Bool {
+  first =
+    summary.first_unread else return summary.ending is :disk_changed or not summary.passes.has(0)
+  if summary.ending is not :limit_reached { return false }
+  for index, track in summary.layout.tracks() {
+    is_unread = summary.passes[index] == 0
+    if track.index() <= first.index() and is_unread != (track == first) { return false }
   }
 
   true

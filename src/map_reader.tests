@@ -150,3 +150,33 @@ test "a resumed job's share is read back, if it's within the totals" {
   expect sample_adding(each("1 sectors in 12.3", "171 sectors in 12.3", "2 sectors in 68.9"))
     is none
 }
+
+// The limit stopped its first passes before cylinder 30.
+fn stopped_sample() -> Summary {
+  var summary = read(sample) else panic("the sample is a map")
+  summary.ending = :limit_reached
+  summary.outcomes[30 * 5..].fill(:unread)
+  summary.passes[30..].fill(0)
+  summary.first_unread = Track { position: 60, side: 0 }
+  summary
+}
+
+test "the track where first passes stopped is read back, even from outside the layout" {
+  var summary = stopped_sample()
+  summary.first_unread = each(Track { position: 60, side: 0 }, Track { position: 58, side: 1 })
+  expect read(summary.map()) == summary
+  expect read(summary.map().replace("before cylinder ", "before cylinder 9")) is none
+}
+
+test "a map is refused if that track doesn't agree with its passes and its first line" {
+  var summary = stopped_sample()
+  match each(0..5) {
+    0 => summary.first_unread = none
+    1 => summary.first_unread = Track { position: 58, side: 0 }
+    2 => summary.first_unread = Track { position: 60, side: 1 }
+    3 => summary.ending = :finished
+    else => summary.ending = :disk_changed
+  }
+
+  expect parse(summary.map()) == summary and read(summary.map()) is none
+}

@@ -15,6 +15,9 @@ pub table notice(ending: Ending) -> Str {
 pub const spacing_warning =
   "Too few headers agree on that spacing, so no cylinder after 0 counts as recovered.\n"
 
+// What `?` means once the limit has left tracks unread, since no disk need have been changed.
+const stopped_meaning = "a job ended before the track's first pass was done"
+
 const losses_heading = "These bytes of the image were lost, and are zeros:\n"
 
 pub table Outcome | symbol: Str | is_lost: Bool | meaning: Str {
@@ -33,10 +36,11 @@ pub type Revolutions = Decimal(1)
 pub data Summary {
   ending: Ending,
   layout: Layout,
-  revolutions: Revolutions,  // of all the jobs
-  latest: Share? = none,     // what the latest job added, if it went on from another
-  outcomes: List<Outcome>,   // for each sector, in the order of the image
-  passes: List<Size>,        // for each track, in the same order
+  revolutions: Revolutions,     // of all the jobs
+  latest: Share? = none,        // what the latest job added, if it went on from another
+  outcomes: List<Outcome>,      // for each sector, in the order of the image
+  passes: List<Size>,           // for each track, in the same order
+  first_unread: Track? = none,  // where the limit stopped the first passes, if it did
 }
 
 pub spec fn Summary.is_complete(self) -> Bool {
@@ -154,6 +158,7 @@ fn summarize(job: Rescue, layout: Layout) -> Summary {
     revolutions: revolutions_of(job),
     outcomes: all_outcomes(job, layout),
     passes: layout.tracks().map(track => job.schedule.passes_over(track)),
+    first_unread: job.first_unread(),
   }
 
   if job.findings.earlier is some(earlier) {
@@ -183,7 +188,8 @@ pub fn Summary.map(self) -> Text {
     text.add("This job added {share.sectors} {noun} in {share.revolutions} revolutions.\n")
   }
 
-  text.add("\n{@grid()}\n{legend(@outcomes)}")
+  text.add("\n{@grid()}\n{@legend()}")
+  if @first_unread is some(track) { text.add("\n{unread_warning(track, @layout)}") }
   if recovered < @outcomes.size {
     text.add("\n{lost_bytes(ranges_of(@outcomes, fields.sector_size(@layout.size_code)))}")
   }
@@ -222,11 +228,20 @@ fn Summary.grid(self) -> Text {
   unicode.format_table(rows, [:right, :left, :right, :left, :right])
 }
 
-fn legend(outcomes: [Outcome]) -> Text {
+fn Summary.legend(self) -> Text {
   Outcome.all
-    .filter(outcome => outcomes.has(outcome))
-    .map(outcome => "{outcome.symbol}  {outcome.meaning}\n")
+    .filter(outcome => @outcomes.has(outcome))
+    .map(outcome => "{outcome.symbol}  {@meaning_of(outcome)}\n")
     .join("")
+}
+
+fn Summary.meaning_of(self, outcome: Outcome) -> Str {
+  if outcome is :unread and @first_unread is not none { stopped_meaning } else { outcome.meaning }
+}
+
+fn unread_warning(first: Track, layout: Layout) -> Text {
+  place = "cylinder {first.position / layout.spacing}, side {first.side}"
+  "First passes stopped before {place}, so the disk may have more than is shown here.\n"
 }
 
 fn lost_bytes(ranges: [ByteRange]) -> Text {

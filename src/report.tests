@@ -206,3 +206,44 @@ test "a job that adds many sectors writes their number without commas" {
   added = 1820 - earlier.summary.recovered_count()
   expect added > 1000 and map(resumed_on(wide, earlier, 2)).contains("added {added} sectors in")
 }
+
+fn stopped_at(revolutions: rescue.RevolutionLimit, described: Description) -> Rescue {
+  with Controller = machine_with(described) { rescue.run(3, revolutions: revolutions) }
+}
+
+test "a map says where the limit stopped the first passes, and doesn't blame a disk change" {
+  expect map(stopped_at(20, small)) == """
+    The job reached its limit of revolutions.
+    250 kbit/s, 35 double-spaced cylinders, 1 side, sectors 1-5 of 128 bytes
+    Recovered 60 of 175 sectors in 20.3 revolutions.
+
+    cylinders  side 0  passes
+         0-11  .....        1
+        12-34  ?????        0
+
+    .  recovered on the first pass
+    ?  a job ended before the track's first pass was done
+
+    First passes stopped before cylinder 11, side 1, so the disk may have more than is shown here.
+
+    These bytes of the image were lost, and are zeros:
+      7680-22399
+
+    """
+}
+
+test "a disk that looks whole when the limit stops its first passes gets the same warning" {
+  expect map(stopped_at(54, Description { ..small, cylinders: 40 })) == """
+    The job reached its limit of revolutions.
+    250 kbit/s, 35 double-spaced cylinders, 1 side, sectors 1-5 of 128 bytes
+    Recovered 175 of 175 sectors in 54.2 revolutions.
+
+    cylinders  side 0  passes
+         0-34  .....        1
+
+    .  recovered on the first pass
+
+    First passes stopped before cylinder 34, side 1, so the disk may have more than is shown here.
+
+    """
+}

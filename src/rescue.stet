@@ -33,6 +33,13 @@ pub type Rescue {
       and earlier.fits_in(found)
   }
 
+// Where the limit stopped the first passes, if it did. That may be outside the layout, which only
+// covers what has been heard so far.
+pub fn Rescue.first_unread(self) -> Track? {
+  if @ending is not :limit_reached { return none }
+  @schedule.first_unread(@findings, try @layout?.spacing)
+}
+
 // The disk in the drive wasn't shown to be the one that the earlier rescue came from.
 pub data NotSameDisk {}
 

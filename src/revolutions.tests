@@ -80,6 +80,15 @@ test "each limit gives the passes that begin in time, and no others" {
   }
 }
 
+test "so does each limit, whatever the clues to the spacing" {
+  set_time_limit(120s)
+  described = drawn.each_remnant().description()
+  free = run_on(described, none)
+  for revolutions in [4, 6, 9, 50, 90] {
+    expect_as_modeled(run_on(described, revolutions), free, revolutions)
+  }
+}
+
 test "so does a limit on a disk of any format" (disk: DrawnDisk, drawn_limit: u8) {
   set_time_limit(120s)
   (described, revolutions) = (disk.description(), 1 + Int(drawn_limit))

@@ -158,7 +158,7 @@ fn listening_time(recovered: [Int], slots: Int, arrival: Int) -> Int {
   end
 }
 
-fn Schedule.first_unread(self, findings: Findings, spacing: Spacing) -> Track? {
+pub fn Schedule.first_unread(self, findings: Findings, spacing: Spacing) -> Track? {
   claim if result is some(track) {
     @passes_over(track) == 0 and not findings.is_ruled_out(track)
   } else {
