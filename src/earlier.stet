@@ -105,14 +105,19 @@ pub fn Earlier.is_witness(self, track: Track, address: Address) -> Bool {
   @bytes_at(track, address) is some(bytes) and bytes.any(byte => byte != bytes[0])
 }
 
-// A map has no count for a track outside its layout.
+// A map has no count for a track outside its layout. But first passes go in order, so if it says
+// where they stopped, the tracks before that have had one.
 pub fn Earlier.passes_over(self, track: Track) -> Size {
-  @summary.passes[@layout().find_track(track) else return 0]
+  if @layout().find_track(track) is some(place) { return @summary.passes[place] }
+  first = @summary.first_unread else return 0
+  Int(track.position % @layout().spacing == 0 and track.index() < first.index())
 }
 
-// A job that ran to its end has already found nothing outside its layout.
+// A job that finished its first passes has already found nothing outside its layout.
 pub fn Earlier.rules_out(self, track: Track) -> Bool {
-  @summary.ending is :finished and @layout().find_track(track) is none
+  @summary.ending is not :disk_changed
+    and @summary.first_unread is none
+    and @layout().find_track(track) is none
 }
 
 fn Earlier.is_unread(self, track: Track) -> Bool {

@@ -4,7 +4,7 @@ import ./earlier { Earlier }
 import ./map_reader
 import ./mechanism { Direction, Track, revolution_time }
 import ./report { Summary }
-import ./rescue { Rescue }
+import ./rescue { Rescue, RevolutionLimit }
 import ./schedule { PassLimit }
 import ./simulator/description { Damage, Description }
 import ./simulator/drawn { DrawnDisk, Scratches }
@@ -16,10 +16,15 @@ import ./simulator/samples {
 // There's no job if the disk wasn't shown to be the same.
 data Run { job: Rescue?, visits: List<Visit> }
 
-fn resume_in(take simulated: Machine, earlier: Earlier, limit: PassLimit = 5) -> Run {
+fn resume_in(
+  take simulated: Machine,
+  earlier: Earlier,
+  limit: PassLimit = 5,
+  revolutions: RevolutionLimit? = none,
+) -> Run {
   var used = simulated
   job: Rescue? = with Controller = edit used {
-    rescue.run(limit, earlier) catch _ { none }
+    rescue.run(limit, earlier, revolutions) catch _ { none }
   }
 
   expect not used.is_motor_on()
@@ -36,7 +41,9 @@ fn expect_gentle(visits: [Visit], earlier: Earlier, limit: Int) {
   for visit in visits {
     edit before = approaches.get_or_insert(visit.track, [])
     expect earlier.passes_over(visit.track) + before.size < limit and before.last() != visit.arrived
-    expect earlier.summary.ending is :disk_changed or earlier.layout().tracks().has(visit.track)
+    expect earlier.summary.ending is :disk_changed
+      or earlier.summary.first_unread is not none
+      or earlier.layout().tracks().has(visit.track)
     expect visit.until - visit.from <= revolution_time * 5 / 4
     before.push(visit.arrived)
   }
@@ -246,8 +253,16 @@ fn expect_check(described: Description, before: Summary, visits: [Visit], limit:
 }
 
 // Returns none if the first job left nothing that can be resumed.
-fn resumable(described: Description, first_limit: PassLimit, limit: PassLimit) -> Earlier? {
-  job = with Controller = machine_with(described) { rescue.run(first_limit) }
+fn resumable(
+  described: Description,
+  first_limit: PassLimit,
+  limit: PassLimit,
+  revolutions: RevolutionLimit?,
+) -> Earlier? {
+  job = with Controller = machine_with(described) {
+    rescue.run(first_limit, revolutions: revolutions)
+  }
+
   if job.layout?.is_spacing_clear != true { return none }
   earlier = samples.saved(job)
   if earlier.refusal(limit) is none { earlier } else { none }
@@ -258,6 +273,7 @@ test "a disk of any format, cleaned and resumed, gives what a plain model of one
   dirt: Scratches,
   swap_after_ms: u16?,
   has_retries: Bool,
+  revolutions: u8?,
 ) {
   set_time_limit(120s)
   described = disk.description()
@@ -267,7 +283,8 @@ test "a disk of any format, cleaned and resumed, gives what a plain model of one
     swap_after_ms: swap_after_ms.map(ms => 2000 + u32(ms)),
   }
 
-  earlier = resumable(first, if has_retries { 2 } else { 1 }, 5) else return
+  allowed: RevolutionLimit? = revolutions.map(drawn_limit => 10 + Int(drawn_limit))
+  earlier = resumable(first, if has_retries { 2 } else { 1 }, 5, allowed) else return
   done = resume(described, earlier)
   before = earlier.summary
   check_passes = expect_check(described, before, done.visits, 5)
@@ -309,6 +326,7 @@ data Attempt {
   scratches: Scratches,
   percent: description.Percent,
   limit: u8,
+  revolutions: u8?,
   swap_after_ms: u16?,
   seed: u64,
 }
@@ -346,7 +364,9 @@ test "however many jobs there are and however they end, a recovered sector is ri
 
     limit = 1 + attempt.limit % 5
     if earlier.refusal(limit) is not none { continue }
-    later = samples.saved(resume(described, earlier, limit).job else continue)
+    allowed: RevolutionLimit? = attempt.revolutions.map(drawn_limit => 1 + Int(drawn_limit))
+    done = resume_in(machine_with(described), earlier, limit, allowed)
+    later = samples.saved(done.job else continue)
     for place, address in later.layout().addresses() {
       track = later.layout().track_of(address)
       label = "Ann, cylinder {address.cylinder}, side {address.side}, sector {address.number} "

@@ -8,8 +8,8 @@ import ./rescue { Rescue, RevolutionLimit }
 import ./schedule { PassLimit }
 import ./simulator/description { Damage, Description }
 import ./simulator/drawn { DrawnDisk }
-import ./simulator/machine { Machine }
-import ./simulator/samples { earlier_of, machine_with, small, small_with }
+import ./simulator/machine { Machine, Visit }
+import ./simulator/samples { contents_of, earlier_of, machine_with, small, small_with }
 
 // There's no job if the disk wasn't shown to be the same.
 data Run { job: Rescue?, machine: Machine }
@@ -148,4 +148,82 @@ test "a limit that stops the check leaves no results" {
     expect (limited.job is none) == (limited.machine.visits.size < 4)
     expect_as_modeled(limited, free, revolutions)
   }
+}
+
+// What several jobs in a row have saved, and all that they did to the disk.
+data Chain { latest: Earlier, visits: List<Visit> }
+
+fn Chain.new(described: Description, revolutions: RevolutionLimit) -> Chain {
+  first = run_on(described, revolutions)
+  Chain { latest: samples.saved(first.finished()), visits: first.machine.visits }
+}
+
+fn Chain.resume(edit self, described: Description, revolutions: RevolutionLimit?) {
+  expect @latest.refusal(5) is none
+  next = run_on(described, revolutions, @latest)
+  @latest = samples.saved(next.finished())
+  @visits.extend(next.machine.visits)
+}
+
+fn Chain.visits_to(self, track: mechanism.Track) -> Int {
+  @visits.count(visit => visit.track == track)
+}
+
+test "wherever the limit stops the first passes, a resumed job gets the rest of the disk" {
+  set_time_limit(120s)
+  (cylinders, spacing, sides) = each((35, 2, 1), (42, 2, 1), (40, 2, 2), (80, 1, 1))
+  described = Description { ..small, cylinders, spacing, sides }
+  for revolutions in 9..140 {
+    var chain = Chain.new(described, revolutions)
+    if chain.latest.summary.first_unread is not none { chain.resume(described, none) }
+    expect chain.latest.image.value == contents_of(described)
+    expect chain.latest.refusal(5) == :finished
+  }
+}
+
+// Going over the blank side from its start each time would use up the whole limit.
+test "short jobs in a row get to the end, and don't read the tracks outside the layout again" {
+  described = Description { ..small, cylinders: 40 }
+  var chain = Chain.new(described, 8)
+  for _ in 0..40 {
+    if chain.latest.summary.first_unread is not none { chain.resume(described, 8) }
+  }
+
+  expect chain.latest.refusal(5) == :finished and chain.latest.image.value == contents_of(described)
+  for position in 0..mechanism.position_count by 2 {
+    expect chain.visits_to(mechanism.Track { position, side: 1 }) == 1
+  }
+}
+
+test "a side that only a later job finds is retried from its start, with its first passes counted" {
+  damage = Damage { fault: :erased, side: 1, cylinders: (0, 13) }
+  described = Description { ..small, sides: 2 }
+  var chain = Chain.new(Description { ..described, damage: [damage] }, 15)
+  expect chain.latest.layout().sides == 1
+  chain.resume(described, none)
+  expect chain.latest.image.value == contents_of(described)
+  for track in chain.latest.layout().tracks() {
+    expect chain.latest.passes_over(track) == chain.visits_to(track)
+  }
+}
+
+test "after a limit that only stopped retries, the tracks outside the layout are left alone" {
+  var chain = Chain.new(dirty(), 66)
+  expect chain.latest.summary.ending is :limit_reached
+  before = chain.visits.size
+  chain.resume(small, none)
+  expect chain.visits[before..].map(visit => visit.track.position / 2).sorted() == [3, 4, 5, 6, 34]
+  expect chain.latest.summary.ending is :finished and chain.latest.image.value == contents_of(small)
+}
+
+test "a limit after a disk change keeps what's unread for the next job" {
+  described = Description { ..small, cylinders: 40 }
+  var chain = Chain {
+    latest: earlier_of(Description { ..described, swap_after_ms: each(3000, 10_900) }),
+    visits: [],
+  }
+
+  chain.resume(described, each(5, 15))
+  chain.resume(described, none)
+  expect chain.latest.image.value == contents_of(described)
 }
