@@ -1,4 +1,4 @@
-// floppy DISK FOLDER [--resume EARLIER]
+// floppy DISK FOLDER [--resume EARLIER] [--revolutions N]
 //
 // Puts the disk that DISK describes in the simulated drive, rescues it, and saves its image and its
 // map in FOLDER. It can go on from the image and the map in EARLIER.
@@ -9,7 +9,7 @@ import system
 import ./controller { Controller }
 import ./earlier { Earlier, Refusal }
 import ./report
-import ./rescue { Rescue }
+import ./rescue { Rescue, RevolutionLimit }
 import ./results
 import ./schedule
 import ./simulator/description { Description }
@@ -38,6 +38,7 @@ data Options {
   disk: cli.File,                  // a JSON description of the disk in the drive
   folder: cli.File,                // where to save
   passes: schedule.PassLimit = 5,  // the most passes that any track may get
+  revolutions: RevolutionLimit?,   // begin no pass once this job has turned the disk N times
   contents: cli.File?,             // what's written on the disk, in place of a label in each sector
   resume: cli.File?,               // a folder with an earlier rescue of this disk, to go on from
 }
@@ -70,7 +71,8 @@ fn load_earlier(folder: Path, limit: schedule.PassLimit) -> Earlier {
 }
 
 spec fn exit_code_for(job: Rescue) -> Int {
-  if job.ending is :disk_changed { 4 } else if report.is_all_recovered(job) { 0 } else { 1 }
+  if job.ending is :disk_changed { return 4 }
+  if report.is_all_recovered(job) and job.first_unread() is none { 0 } else { 1 }
 }
 
 fn complain(exit_code: u8, message: Str) -> u8 {
@@ -81,14 +83,16 @@ fn main() -> u8 {
   // Without a job, only a request such as --help can end with 0.
   claim rescue.run called or result == 2 or cli.report returned result
 
-  // There's one job, with the limit of passes that was asked for.
+  // There's one job, with the limits that were asked for.
   claim rescue.run.calls.size <= 1
-  claim before rescue.run(limit, _) {
-    any cli.read<Options>(_, _, _, _, _) returned options { limit == options.passes }
+  claim before rescue.run(limit, _, revolutions) {
+    any cli.read<Options>(_, _, _, _, _) returned options {
+      limit == options.passes and revolutions == options.revolutions
+    }
   }
 
   // It goes on from the rescue that was asked for, if any, and not from one that's refused.
-  claim before rescue.run(limit, from) {
+  claim before rescue.run(limit, from, _) {
     any cli.read<Options>(_, _, _, _, _) returned options {
       match options.resume {
         some(source) => from is some(earlier)
@@ -105,7 +109,7 @@ fn main() -> u8 {
   }
 
   // The drive isn't started until the folder that was asked for has taken a file.
-  claim before rescue.run(_, _) {
+  claim before rescue.run(_, _, _) {
     any cli.read<Options>(_, _, _, _, _) returned options {
       results.is_shown_writable(options.folder.path())
     }
@@ -120,7 +124,7 @@ fn main() -> u8 {
       results.is_saved(options.folder.path(), job, report.map(job))
     })
 
-  claim every rescue.run(_, _) returned job {
+  claim every rescue.run(_, _, _) returned job {
     result == if results.save failed _ { 3 } else { exit_code_for(job) }
   }
 
@@ -146,7 +150,7 @@ fn main() -> u8 {
   folder = options.folder.path()
   _lock = results.reserve(folder) catch e { return complain(not_started, "{e}") }
   job = with Controller = take simulated {
-    rescue.run(options.passes, earlier)
+    rescue.run(options.passes, earlier, options.revolutions)
   } catch rescue.NotSameDisk(_) {
     return complain(not_same_disk, "this wasn't shown to be the same disk, so nothing was saved")
   }
@@ -155,5 +159,8 @@ fn main() -> u8 {
   results.save(folder, job, map) catch e { return complain(not_saved, "{e}") }
   Console.print(map.trim_end())
   if job.ending is :disk_changed { return disk_changed }
+
+  // A disk that the limit stopped at a usual count of cylinders can look whole.
+  if job.first_unread() is not none { return some_lost }
   if report.is_all_recovered(job) { all_recovered } else { some_lost }
 }

@@ -658,3 +658,190 @@ test "whatever fails, a resumed job leaves the earlier rescue as it was" with sc
     if read_file_bytes("out/disk.img") is some(saved) { expect saved == image }
   })
 }
+
+test "a job that the limit stops is saved, and can be resumed with a limit of its own"
+    with scenarios {
+  with_tool(() => {
+    write_scratched("dirty", [(3, 2), (6, 4)])
+    write_scratched("cleaned", [(3, 2)])
+    write_scratched("good", [])
+    expect run_command("dirty first --revolutions 67") == CommandResult {
+      exit_code: 1,
+      stdout: """
+        The job reached its limit of revolutions.
+        250 kbit/s, 35 double-spaced cylinders, 1 side, sectors 1-5 of 128 bytes
+        Recovered 173 of 175 sectors in 67.1 revolutions.
+
+        cylinders  side 0  passes
+              0-2  .....        1
+                3  .D...        3
+              4-5  .....        1
+                6  ...D.        3
+             7-34  .....        1
+
+        .  recovered on the first pass
+        D  data missing or with a bad checksum
+
+        These bytes of the image were lost, and are zeros:
+          2048-2175
+          4224-4351
+
+        """,
+    }
+
+    expect run_command("cleaned more --resume first --passes 9 --revolutions 8") == CommandResult {
+      exit_code: 1,
+      stdout: """
+        The job reached its limit of revolutions.
+        250 kbit/s, 35 double-spaced cylinders, 1 side, sectors 1-5 of 128 bytes
+        Recovered 174 of 175 sectors in 75.9 revolutions.
+        This job added 1 sector in 8.8 revolutions.
+
+        cylinders  side 0  passes
+              0-2  .....        1
+                3  .D...        5
+              4-5  .....        1
+                6  ...+.        4
+             7-33  .....        1
+               34  .....        2
+
+        .  recovered on the first pass
+        +  recovered on a retry
+        D  data missing or with a bad checksum
+
+        These bytes of the image were lost, and are zeros:
+          2048-2175
+
+        """,
+    }
+
+    expect run_command("good last --resume more --passes 9 --revolutions 8") == CommandResult {
+      exit_code: 0,
+      stdout: """
+        250 kbit/s, 35 double-spaced cylinders, 1 side, sectors 1-5 of 128 bytes
+        Recovered 175 of 175 sectors in 82.4 revolutions.
+        This job added 1 sector in 6.5 revolutions.
+
+        cylinders  side 0  passes
+              0-2  .....        1
+                3  .+...        6
+              4-5  .....        1
+                6  ...+.        4
+             7-32  .....        1
+            33-34  .....        2
+
+        .  recovered on the first pass
+        +  recovered on a retry
+
+        """,
+    }
+  })
+}
+
+test "the limit can stop a round of retries partway" with scenarios {
+  with_tool(() => {
+    write_scratched("dirty", [(3, 2), (6, 4)])
+    expect run_command("dirty out --revolutions 65") == CommandResult {
+      exit_code: 1,
+      stdout: """
+        The job reached its limit of revolutions.
+        250 kbit/s, 35 double-spaced cylinders, 1 side, sectors 1-5 of 128 bytes
+        Recovered 173 of 175 sectors in 65.7 revolutions.
+
+        cylinders  side 0  passes
+              0-2  .....        1
+                3  .D...        2
+              4-5  .....        1
+                6  ...D.        1
+             7-34  .....        1
+
+        .  recovered on the first pass
+        D  data missing or with a bad checksum
+
+        These bytes of the image were lost, and are zeros:
+          2048-2175
+          4224-4351
+
+        """,
+    }
+  })
+}
+
+test "a limit that's only passed during the last pass changes nothing" with scenarios {
+  with_tool(() => {
+    write_scratched("dirty", [(3, 2), (6, 4)])
+    expect run_command("dirty out --revolutions 69") == CommandResult {
+      exit_code: 1,
+      stdout: """
+        250 kbit/s, 35 double-spaced cylinders, 1 side, sectors 1-5 of 128 bytes
+        Recovered 173 of 175 sectors in 69.1 revolutions.
+
+        cylinders  side 0  passes
+              0-2  .....        1
+                3  .D...        5
+              4-5  .....        1
+                6  ...D.        5
+             7-34  .....        1
+
+        .  recovered on the first pass
+        D  data missing or with a bad checksum
+
+        These bytes of the image were lost, and are zeros:
+          2048-2175
+          4224-4351
+
+        """,
+    }
+
+    expect run_command("dirty usual").exit_code == 1
+    expect read_file("usual/map.txt") == read_file("out/map.txt")
+    expect read_file_bytes("usual/disk.img") == saved_image()
+  })
+}
+
+test "a limit that isn't a whole number from 1 up is refused" with scenarios {
+  with_tool(() => {
+    for value in ["0", "-1", "1.5", "many", "", "99999999999999999999"] {
+      result = run_command("healthy out --revolutions={value}")
+      expect result.exit_code == 2 and result.stdout == "" and folder_files().is_empty()
+      expect result.stderr.contains("--revolutions")
+    }
+  })
+}
+
+test "a limit that allows no pass gives a map and no image" with scenarios {
+  with_tool(() => {
+    result = run_command("healthy out --revolutions 1")
+    expect result.exit_code == 1 and result.stdout.starts_with("The job reached its limit")
+    expect folder_files() == Map.of_pairs([("map.txt", copy result.stdout.bytes)])
+  })
+}
+
+test "exit code 0 waits until every track has had a first pass" with scenarios {
+  with_tool(() => {
+    write_file(
+      "long",
+      `{"rate": 250, "cylinders": 40, "spacing": 2, "sides": 1, "sectors": 5, "sector_size": 128}`,
+    )
+
+    first = run_command("long first --revolutions 54")
+    expect first.exit_code == 1 and first.stdout.contains("Recovered 175 of 175")
+    rest = run_command("long out --resume first")
+    expect rest.exit_code == 0 and rest.stdout.contains("Recovered 200 of 200")
+
+    // This only stops the second look past the end.
+    write_scratched("good", [])
+    whole = run_command("good whole --revolutions 63")
+    expect whole.exit_code == 0 and whole.stdout.starts_with("The job reached its limit")
+  })
+}
+
+test "a limit that stops the check gives exit code 5, and nothing else" with scenarios {
+  with_first_rescue("", () => {
+    expect_stopped(
+      "cleaned out --resume first --revolutions 2",
+      5,
+      "this wasn't shown to be the same disk, so nothing was saved",
+    )
+  })
+}

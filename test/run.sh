@@ -57,3 +57,17 @@ cmp contents third/disk.img
 expect_exit 1 densest.json retried --resume scratched --passes 10
 cmp scratched/disk.img retried/disk.img
 grep -q "^This job added 0 sectors" printed
+
+# The largest disk in jobs of 100 revolutions each, and then the rest.
+expect_exit 1 largest.json short --contents contents --revolutions 100
+grep -q "^First passes stopped" printed
+expect_exit 1 largest.json longer --contents contents --resume short --revolutions 100
+grep -q "^The job reached its limit of revolutions" printed
+expect_exit 0 largest.json longest --contents contents --resume longer --passes 40
+cmp contents longest/disk.img
+
+# The most sectors, with a limit that stops no pass, and with one that's all that ends the job.
+expect_exit 1 densest.json roomy --revolutions 9223372036854775807
+diff -r scratched roomy
+expect_exit 1 densest.json stopped --passes 1000000 --revolutions 300
+grep -q "^Recovered .* in 30[01]\.. revolutions" printed
