@@ -74,7 +74,7 @@ pub fn Drive.turning_time(self) -> Int { @now - (@motor_started else @now) }
 
 // Stops the motor, and returns how long it ran.
 pub fn Drive.stop(edit self) -> Int {
-  claim is_motor_left_off()
+  claim is_motor_left_off() and result == (old self).turning_time()
   claim Controller.write(:command, _) never called
 
   time = @turning_time()

@@ -30,6 +30,9 @@ pub fn make_pass(
   claim fails == is_change_seen()
   claim never uses Controller except [Drive.seek, probe_rate, take_sectors]
   claim probe_rate.calls.size <= 1 and take_sectors.calls.size <= 1
+  claim before Controller.write(register, _) {
+    if is_change_seen() { register is not :command }
+  }
 
   // Every read is on this track, and what it finds is put down to no other.
   claim before Drive.read(reader) {

@@ -53,6 +53,18 @@ pub fn run(
   claim never uses Drive.read except [pass.make_pass]
   claim never uses Controller.write except [Drive.start, pass.make_pass, Drive.stop]
 
+  // No pass begins once the disk has turned as often as it may. A pass begins with its seek.
+  claim before pass.make_pass(drive: start) {
+    if revolutions is some(allowed) { start.turning_time() < allowed * revolution_time }
+  }
+
+  // The limit only ends a job that has used it up, and that had another pass to make.
+  claim if succeeds and result.ending is :limit_reached {
+    revolutions is some(allowed)
+      and result.turning_time >= allowed * revolution_time
+      and last Schedule.next_turn returned some(_)
+  }
+
   // Until four witnesses match, only the check's tracks are read. After a difference, none is.
   claim before pass.make_pass(findings: known, track: track) {
     if earlier is some(before) {
@@ -83,6 +95,17 @@ pub fn run(
 
   // A job that isn't cut short leaves no track out.
   claim if succeeds and result.ending is :finished { has_read_every_track(earlier) }
+
+  // Nor does one that the limit stops, unless it names a track that it left.
+  claim if succeeds and result.ending is :limit_reached and result.first_unread() is none {
+    if result.layout is some(found) {
+      every track: Track {
+        track.position % found.spacing != 0
+          or passes_over(track, earlier) > 0
+          or (earlier is some(before) and before.rules_out(track))
+      }
+    }
+  }
 
   // A sector is kept only if the drive has said, since it was read, that the disk is still the
   // same.
