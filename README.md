@@ -39,13 +39,14 @@ tmp/rescued/map.txt, which it also prints:
       276992-277503
       368128-368639
 
-`--passes N` is the most passes that any track may get, 5 by default. `--contents FILE` puts your own
-bytes on the simulated disk, where each sector otherwise holds a label.
+`--passes N` is the most passes that any track may get, 5 by default. `--revolutions N` limits the
+whole job's wear. `--contents FILE` puts your own bytes on the simulated disk, where each sector
+otherwise holds a label.
 
 | Exit code | Meaning |
 |-|-|
 | 0 | Every sector of the layout that was found is recovered, by this job or an earlier one |
-| 1 | Some were lost, or no layout was found |
+| 1 | Some were lost, no layout was found, or `--revolutions` left tracks without a first pass |
 | 2 | The job didn't start: bad input, a rescue that can't be resumed, or the folder can't take a small file, or already has an image or a map |
 | 3 | The results couldn't be saved. What was written is cleared up, so the same command can be run again |
 | 4 | The disk was changed. What came before that is saved |
@@ -61,7 +62,7 @@ them, and a folder that has a map is refused.
 
 ## Going on from an earlier rescue
 Read a fragile disk once, clean it, and go back for just what's missing. The same works after a disk
-change.
+change, or a limit of revolutions.
 
     tmp/main disks/letters.json tmp/first --passes 1
     tmp/main disks/letters.json tmp/more --resume tmp/first
@@ -94,13 +95,36 @@ compared. If one differs, or the check ends short of four, the exit code is 5.
 
 **Then** unread tracks are read, and tracks with losses are retried. `--passes` limits the earlier
 map's count plus this job's, the check's included. Tracks outside the earlier layout are left alone,
-unless that job ended by a disk change.
+unless that job ended by a disk change, or its limit of revolutions stopped its first passes.
 
 **A job is refused,** with exit code 2 and the first of these reasons, if:
 1. The map or the image is missing, or isn't as this program could have written it.
 2. The earlier spacing was a guess.
 3. Nothing is left to read. If there are losses, raise `--passes`.
 4. The tracks with a pass left have fewer than four witnesses, so the disk can't be checked.
+
+## Limiting the whole job's wear
+Say beforehand how many revolutions a fragile disk can take, as a whole number from 1 up. Without the
+option there's no limit.
+
+    tmp/main disks/letters.json tmp/short --revolutions 50
+
+Once the job has turned the disk that often, spin-up and seeks included, no other pass begins, nor
+the seek to it. A pass whose seek has begun is finished, so the total may be a little over. If that
+stops a pass, the job saves what it has, and its map begins:
+
+    The job reached its limit of revolutions.
+    250 kbit/s, 35 double-spaced cylinders, 2 sides, sectors 1-9 of 512 bytes
+    Recovered 375 of 630 sectors in 50.1 revolutions.
+
+This disk has 40 cylinders, but the job didn't get far enough to see that. So the map also says:
+
+    First passes stopped before cylinder 22, side 0, so the disk may have more than is shown here.
+
+With that line the exit code is 1, even if the map shows no loss. A resumed job goes on from that
+track, and a limit that it's given counts only its own revolutions:
+
+    tmp/main disks/letters.json tmp/longer --resume tmp/short --revolutions 50
 
 ## Limits
 - Probing is part of a track's first pass, so the pass that finds the data rate may last two
@@ -120,6 +144,12 @@ unless that job ended by a disk change.
   that's changed in its first cylinders.
 - After a disk change, only what had come from the first disk is saved, and that disk may have more
   than its map shows.
+- A limit of revolutions can be too small to be of use:
+  - Spin-up takes 2.5 revolutions, even if the limit is 1 or 2.
+  - A job that's stopped before the spacing is clear can't be resumed. On a healthy disk, 10
+    revolutions are enough for that.
+  - A resumed job that's stopped before its check has passed saves nothing, with exit code 5.
+  - If it stops the second look at the cylinder past the end, no later job makes up for that.
 - Room for the image isn't checked before the job, since its size isn't known yet.
 - When resuming:
   - Another disk with the same bytes where they're compared passes the check. The right disk can fail
@@ -128,7 +158,8 @@ unless that job ended by a disk change.
     range, or in a sector that happens to be compared.
   - A map remembers neither directions nor passes outside its layout. So a job's first retry of a track
     may come from the same direction as the last job's, and each job that follows a disk change counts
-    the outside tracks from 0.
+    the outside tracks from 0. After a limit, those before the track that the map names count as 1,
+    and the rest as 0.
   - Nor does it remember timing, so a count of sectors is only fitted to the latest job's.
 
 ## Describing a disk
@@ -163,10 +194,14 @@ only tested.
 **Wear**
 - No track gets a pass once its count, with any earlier map's, has reached `--passes`, and nothing is
   read outside a pass.
+- No pass begins, nor its seek, once the driver's count of this job's revolutions has reached
+  `--revolutions`. The limit ends a job only if that count has reached it and another pass was due.
+  That the count agrees with the drive's own record is only tested.
 - No track is retried until every track has had a first pass, apart from a pass that takes nothing,
-  and a job that ends without a disk change or a failed check has left none out. Odd positions are
-  skipped only if the driver found double spacing clear, or the earlier map gives it. Others are
-  skipped only if an earlier job ruled them out, and those get no pass.
+  and a job that ends without a disk change, a failed check or a reached limit has left none out. Odd
+  positions are skipped only if the driver found double spacing clear, or the earlier map gives it.
+  Others are skipped only if an earlier job ruled them out, and those get no pass.
+- A track's first pass is never one that only compares.
 - A pass reads only the track that it's counted against, and what it finds is put down to no other.
   That goes by the side selected, and the steps commanded since the head was sent to position 0.
 - A pass sets no search for a header to run past one revolution, by the controller's clock, so at
@@ -200,10 +235,12 @@ only tested.
 - If any sector is lost, the map ends with byte ranges that cover every lost sector and nothing else.
 - The symbol chosen for a sector is a loss just when the sector isn't recovered, and the cause that
   it gives agrees with the headers that were noted on its track, and with any earlier map.
-- The map says so if the disk was changed, or if the driver counts the spacing as a guess.
+- The map says so if the disk was changed, if the limit of revolutions stopped a pass, or if the driver
+  counts the spacing as a guess.
 - After a job, unless the check or printing fails, the exit code is 3 if saving failed, or else 4 if
-  the disk was changed, or else 0 if there's a layout and none of its sectors is lost, or else 1.
-  Unless it's 3, that job's map was saved in the folder, and then its image if it has a layout.
+  the disk was changed, or else 0 if there's a layout, none of its sectors is lost and the limit left
+  no track at its spacing unread, or else 1. Unless it's 3, that job's map was saved in the folder,
+  and then its image if it has a layout.
 - A file is only ever saved under a name that's free. One is removed only if it's the job's own
   draft, or has just been found to be the very file that the job wrote.
 - The image gets its name only after the map is saved, and the map isn't removed before the image.
@@ -219,6 +256,11 @@ only tested.
   are compared with a plain model.
 - Finding position 0, waiting for the motor, that retries alternate in direction, and how many
   revolutions a job takes. The tests read these from the simulated drive's own record.
+- That a job with a limit of revolutions makes the same passes as one without until it stops, and
+  that a limit which stops no pass changes nothing. Disks of any format are run both ways and
+  compared.
+- That the map names the track where the limit stopped the first passes, and that a resumed job goes
+  on from there.
 - In a resumed job: the refusals, looking up a track's count in the earlier map and whether it's
   outside that layout, the check's order and that it gives a track one pass, that the right disk
   passes it, that every earlier sector which can be read is compared, that finished tracks aren't
