@@ -184,8 +184,8 @@ These hold whatever the controller answers. None says that a readable sector wil
 only tested.
 
 **Sectors**
-- A sector that's read can only be kept if its header and its data both end with their checksums, and it's only
-  found under the address in that header. A header and data that are good are accepted.
+- A sector is kept only if the checksums of its header and its data are both right, and only under the
+  address in that header. A right checksum is never taken for a wrong one.
 - Its data is the field that was read straight after that header, in a search that's set to end
   sooner than 128 bytes can pass. That's too soon for another sector's, if sectors don't overlap.
 - A sector is kept only if the drive has said, since reading it, that the disk hasn't changed. Once
@@ -195,19 +195,22 @@ only tested.
 - No track gets a pass once its count, with any earlier map's, has reached `--passes`, and nothing is
   read outside a pass.
 - No pass begins, nor its seek, once the driver's count of this job's revolutions has reached
-  `--revolutions`. The limit ends a job only if that count has reached it and another pass was due.
-  That the count agrees with the drive's own record is only tested.
-- No track is retried until every track has had a first pass, apart from a pass that takes nothing,
-  and a job that ends without a disk change, a failed check or a reached limit has left none out. Odd
-  positions are skipped only if the driver found double spacing clear, or the earlier map gives it.
-  Others are skipped only if an earlier job ruled them out, and those get no pass.
-- A track's first pass is never one that only compares.
+  `--revolutions`. That the count agrees with the drive's own record is only tested.
+- A job reports that it reached the limit only if that count has reached it and another pass was due.
+  That the limit never drops a retry without saying so is only tested.
+- No track is retried until every track has had a first pass. A check pass that only compares is no
+  retry, and is never a track's first pass.
+- Every track gets a first pass, unless a disk change, a failed check or the limit ends the job.
+- In those two rules, "every track" leaves out the odd positions once double spacing is clear, in this
+  job or the earlier map. It also leaves out the tracks that a resumed job has to leave alone, which
+  get no pass.
 - A pass reads only the track that it's counted against, and what it finds is put down to no other.
   That goes by the side selected, and the steps commanded since the head was sent to position 0.
 - A pass sets no search for a header to run past one revolution, by the controller's clock, so at
   most one sector is read after that. Until the rate is known, a pass first probes, with at most four
   searches of a quarter of a revolution. Only the pass that finds the rate does both.
-- By that count, a seek never steps the head into a stop. It lets the head settle after its last step.
+- Counting steps from position 0, a seek never takes the head into a stop. It lets the head settle
+  after its last step.
 - A job that ends leaves the motor off.
 - The drive isn't started until a small file has been written in the folder, and removed again.
 
@@ -222,7 +225,8 @@ only tested.
 - Until four have matched, only the check's tracks are read, of which there are at most eight. After
   a difference, no other pass begins.
 
-**What you get,** for the layout that the driver found
+**What you get,** for the layout that the driver found. That this layout is the whole disk isn't
+proved, even with exit code 0.
 - The image has each sector in its own place and nothing else: the bytes that were recovered for
   that address, earlier or from the track where it belongs, or else a whole sector of zeros.
 - A sector past cylinder 0 counts as recovered only if two cylinders' numbers were found to fit the
@@ -234,13 +238,16 @@ only tested.
   with the layout from all of them are only tested.
 - If any sector is lost, the map ends with byte ranges that cover every lost sector and nothing else.
 - The symbol chosen for a sector is a loss just when the sector isn't recovered, and the cause that
-  it gives agrees with the headers that were noted on its track, and with any earlier map.
-- The map says so if the disk was changed, if the limit of revolutions stopped a pass, or if the driver
-  counts the spacing as a guess.
-- After a job, unless the check or printing fails, the exit code is 3 if saving failed, or else 4 if
-  the disk was changed, or else 0 if there's a layout, none of its sectors is lost and the limit left
-  no track at its spacing unread, or else 1. Unless it's 3, that job's map was saved in the folder,
-  and then its image if it has a layout.
+  it gives agrees with the headers that were noted on its track, and with any earlier map. The exception
+  is a sector that a check pass read well but couldn't take. It keeps the earlier map's symbol, or
+  gets `?` if it had none, so its cause may be wrong.
+- The map says so if the disk was changed, if the limit of revolutions stopped a first pass, or if the
+  driver counts the spacing as a guess.
+- After a job, unless the check or printing fails, the exit code is the first of these that applies:
+  - 3 if saving failed. With any other, the map was saved, and then the image if there's a layout.
+  - 4 if the disk was changed.
+  - 0 if there's a layout, none of its sectors is lost, and the limit stopped no first pass at its spacing.
+  - 1 otherwise.
 - A file is only ever saved under a name that's free. One is removed only if it's the job's own
   draft, or has just been found to be the very file that the job wrote.
 - The image gets its name only after the map is saved, and the map isn't removed before the image.
