@@ -72,3 +72,75 @@ README.md or NOTES.md names each of these gaps, but each could hurt a user.
 6. **A check pass can use a track's last pass, and throw away a sector that it read well.** Use bug 2's
    commands, with no `first_sector` and the bad header on sector 3. Cylinder 17 ends as `..H......`,
    though that sector read well. It takes another resume, with more passes, to get it.
+
+## 2027-01-09, of 90ed8ee (a second look at the same code)
+Two small bugs were found, both in the command's edges, and neither loses data. The two above are still open.
+
+**Tried,** on the built program:
+- 20,000 damaged disks in one job each, against a model of what can be read, and 25,000 in two jobs, against
+  one job on the same disk. No byte was wrong. The misses that were looked into are gaps listed above or
+  below, or named in README.md or NOTES.md.
+- 3,000 healthy formats up to full tracks, with `--passes 1`, and with 10 revolutions and a resume. All were whole.
+- About 1,200 maps, each with 25 edits of one word, and 8,000 resumes with another format in the drive. None
+  caused a panic or dropped an earlier sector.
+- Odd JSON, options and paths; pipes as DISK and as `--contents`; and output that's full, closed or unread.
+- During a job: a signal, FOLDER renamed, and a file or a link put under a result's name.
+- `--passes 400` on a weak 1.44 MB disk, which wraps the controller's clock: 3 seconds.
+
+### Bug 3: a failure to print goes unreported, unless the job recovered everything
+
+    tmp/main disks/letters.json out > /dev/full
+
+**Right:** exit code 101. README.md says "If printing fails, the exit code is 101 in place of the job's own".
+
+**Seen:** exit code 1, and nothing on standard error. After a disk change it's 4, just as silently. Only a job
+that would exit with 0 gives 101 and a message. So the printed map goes missing unannounced just when it has
+losses to tell of. The image and map.txt are saved.
+
+### Bug 4: a folder whose path ends in `/.` is refused
+
+    mkdir out
+    tmp/main disks/letters.json out/.
+
+**Right:** the job runs, as it does for `out`, `out/./` and `.`, and as `--resume out/.` does. README.md says
+that a folder which could take the results isn't refused.
+
+**Seen:** exit code 2, with a message that doesn't name the folder:
+
+    floppy: "(an invalid path, such as one with a name that's empty, . or .., or contains a slash)": the path or the operation is invalid
+
+`./.` does the same.
+
+### For the owner to decide
+README.md or NOTES.md names the rule behind each of these, but each could hurt a user. The numbers go on
+from the list above.
+
+7. **Cleaning and resuming can call less than half of a disk the whole of it.** This is gap 1 at its worst,
+   and needs no limit of revolutions. Run this with `--passes 1`:
+
+       {"rate": 500, "cylinders": 80, "sides": 2, "sectors": 18, "sector_size": 512,
+        "damage": [{"fault": "erased", "cylinders": [30, 79]}]}
+
+   The map has 35 cylinders, with 30-34 lost, and no warning that 35 is a guess. Take the damage away and
+   resume: "1260 of 1260", exit code 0, and nothing left to resume. The disk has 2,880 sectors, and all now
+   read. README.md's Limits only warns of silent cylinders that begin exactly at a usual count.
+8. **Two patrons' disks can be mixed in one image, with exit code 0,** if their unused space is filled with a
+   pattern of two bytes. Make two files of 368,640 bytes of `6D B6`, and put different letters of 4,000 bytes
+   in each, at 0 and at 300,032. On a healthy 40-cylinder disk of edge.json's format, run the first as
+   `--contents` with `--revolutions 30`, and resume with the second. It gives "720 of 720", with one letter
+   from each. The check compared only filler, though the first letter's sectors would have differed.
+9. **One job can miss a readable last cylinder and exit with 0,** even with `--passes 99`:
+
+       {"rate": 250, "cylinders": 41, "spacing": 2, "sides": 1, "sectors": 9, "sector_size": 512,
+        "damage": [{"fault": "erased", "cylinders": [39, 40], "unless_moving": "outward"},
+                   {"fault": "erased", "cylinders": [40, 40], "sectors": [3, 4]}]}
+
+   It gives "360 of 360", and can't be resumed. Seven sectors of cylinder 40 can be read, and are, if the
+   first fault leaves out cylinder 39. NOTES.md says that a glance may miss a track, but README.md's Limits
+   speaks only of tracks with no marks left.
+10. **A guess at the sector numbers shifts the whole image, and the map doesn't say that it's a guess.** Run
+    bug 2's dirty.json with no options. The disk has sectors 0-8, but the map says "sectors 1-9" and calls 9
+    lost. Every recovered sector is 512 bytes before its place on the disk. README.md doesn't mention this.
+11. **A healthy disk of an unusual length is worn for cylinders that it never had.** With edge.json's format,
+    single spacing and no damage, 40 cylinders take 176.8 revolutions. 41 take 479.8, and exit with 1, as
+    "738 of 1386 sectors" on 77 cylinders.
