@@ -845,3 +845,58 @@ test "a limit that stops the check gives exit code 5, and nothing else" with sce
     )
   })
 }
+
+// A one-sided, double-spaced disk with five sectors on a track.
+fn write_disk(name: Str, cylinders: Int, more: Str = "") {
+  size = `"rate": 250, "spacing": 2, "sides": 1, "sectors": 5, "sector_size": 128`
+  write_file("./{name}", "\{{size}, \"cylinders\": {cylinders}{more}}")
+}
+
+fn page(patron: Str, number: Int) -> Text {
+  line = "Dear {patron}, this is page {number} of my letter."
+  "{line.pad_end(127)}\n"
+}
+
+fn unused_sectors(count: Int) -> Text { "xy".repeat(64 * count) }
+
+// Reads Ann's disk once into the folder "first". Her letter is on cylinder 0.
+fn with_anns_rescue(scene: fn()) {
+  with_tool(() => {
+    fault = `"fault": "bad_data", "cylinders": [2, 3], "sectors": [2, 2], "unless_moving": "inward"`
+    write_disk("ann", 35, ", \"damage\": [\{{fault}}]")
+    write_file("ann.txt", List.filled_by(5, i => page("Ann", i + 1)).join("") + unused_sectors(15))
+    expect run_command("ann first --passes 1 --contents ann.txt") == CommandResult {
+      exit_code: 1,
+      stdout: """
+        250 kbit/s, 35 double-spaced cylinders, 1 side, sectors 1-5 of 128 bytes
+        Recovered 174 of 175 sectors in 63.2 revolutions.
+
+        cylinders  side 0  passes
+              0-1  .....        1
+                2  .D...        1
+             3-34  .....        1
+
+        .  recovered on the first pass
+        D  data missing or with a bad checksum
+
+        These bytes of the image were lost, and are zeros:
+          1408-1535
+
+        """,
+    }
+
+    scene()
+  })
+}
+
+test "another patron's disk with the same filler isn't the same disk" with scenarios {
+  with_anns_rescue(() => {
+    write_disk("bob", 35)
+    write_file("bob.txt", unused_sectors(11) + page("Bob", 1) + unused_sectors(8))
+    expect_stopped(
+      "bob out --resume first --contents bob.txt",
+      5,
+      "this wasn't shown to be the same disk, so nothing was saved",
+    )
+  })
+}
