@@ -56,6 +56,13 @@ pub spec fn Earlier.image_at(self, address: Address) -> [u8] {
   @image.value.slice(place * size, (place + 1) * size) else []
 }
 
+// Whether another sector that was recovered has the same bytes as this one.
+pub spec fn Earlier.has_twin(self, address: Address) -> Bool {
+  any other: Address {
+    other != address and @has_recovered(other) and @image_at(other) == @image_at(address)
+  }
+}
+
 // Whether a layout has a place for every sector that was recovered, on the same track.
 pub spec fn Earlier.fits_in(self, later: Layout) -> Bool {
   later.spacing == @summary.layout.spacing and every address: Address {

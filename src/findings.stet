@@ -13,6 +13,9 @@ pub type Findings {
 } where logs.size == track_count
   claim if @has_difference { @earlier is not none }
 
+  // Sectors that are alike in the earlier image never vouch for a disk.
+  claim every address in @matches { @earlier is some(earlier) and not earlier.has_twin(address) }
+
 pub type TrackLog {
   pub readonly last_mark: Int? = none,  // when a header last passed, even a bad one
   pub readonly gaps: Set<Int> = Set(),  // from one header to the next heard, less whole revolutions
