@@ -28,6 +28,7 @@
 11. Nothing is added from a disk that hasn't passed the check.
 12. No pass begins, nor the seek to it, once the job has turned the disk as often as I allowed.
 13. A limit of revolutions that stops no pass changes nothing in the image, the map or the exit code.
+14. Sectors that are alike in my earlier image never vouch for a disk.
 
 ## Other rules that a user would notice
 - A disk has one rate, one sector size and one range of sector numbers, with at least four sectors

@@ -87,11 +87,12 @@ map, and saves new ones that cover both jobs, which can be resumed in turn. Its 
            39  .........       2  ........A       5
 
 **The check** comes first, and took the second pass on cylinder 39 here. A *witness* is a sector that
-was recovered earlier and isn't one byte repeated. Up to eight tracks that have one get a pass each,
-until four witnesses have matched: those with fewest losses first, then fewest passes, then latest in
-the image. While any track is unread, those passes take nothing new, except over a track whose count
-is 0, where it's the first pass. Throughout the job, every earlier sector that a pass can read is
-compared. If one differs, or the check ends short of four, the exit code is 5.
+was recovered earlier, isn't one byte repeated, and doesn't have the same bytes as another recovered
+sector. Up to eight tracks that have one get a pass each, until four witnesses have matched: those
+with fewest losses first, then fewest passes, then latest in the image. While any track is unread,
+those passes take nothing new, except over a track whose count is 0, where it's the first pass.
+Throughout the job, every earlier sector that a pass can read is compared. If one differs, or the
+check ends short of four, the exit code is 5.
 
 **Then** unread tracks are read, and tracks with losses are retried. `--passes` limits the earlier
 map's count plus this job's, the check's included. Tracks outside the earlier layout are left alone,
@@ -222,6 +223,8 @@ only tested.
   compared has differed. Otherwise the exit code is 5.
 - A match is a sector that has just been read from the witness's own track, with no disk change, and
   that has the very bytes of the earlier image.
+- Sectors that are alike in the earlier image never count as a match. Every other recovered sector is
+  a witness, unless it's one byte repeated.
 - Until four have matched, only the check's tracks are read, of which there are at most eight. After
   a difference, no other pass begins.
 

@@ -20,9 +20,16 @@ pub table Refusal | message: Str {
   few_witnesses   | "the disk can't be checked, since too few tracks with a pass left have sectors to compare"
 }
 
-pub type Earlier { pub readonly summary: Summary, pub readonly image: Frozen<List<u8>> }
+pub type Earlier {
+  pub readonly summary: Summary,
+  pub readonly image: Frozen<List<u8>>,
+  twins: Set<Address>,
+}
   claim @summary.layout.is_spacing_clear and @summary.is_complete()
   claim @image.value.size == @summary.layout.sector_count() * @summary.layout.sector_size()
+  claim every address: Address {
+    if @has_recovered(address) { @twins.has(address) == @has_twin(address) }
+  }
 
 pub fn Earlier.parse(map: Str, take image: List<u8>) -> Earlier {
   claim if succeeds {
@@ -33,12 +40,74 @@ pub fn Earlier.parse(map: Str, take image: List<u8>) -> Earlier {
   summary = map_reader.read(map) else fail Refusal.bad_map
   size = fields.sector_size(summary.layout.size_code)
   if image.size != summary.outcomes.size * size { fail Refusal.wrong_size }
-  for place, bytes in image.chunks(size) {
-    if summary.outcomes[place].is_lost and bytes.any(byte => byte != 0) { fail Refusal.filled_loss }
+  var recovered = Map<Address, [u8]>()
+  for place, address in summary.layout.addresses() {
+    invariant every one: Address {
+      at = summary.layout.place_of(one)
+      if summary.layout.has(one) and at < place and not summary.outcomes[at].is_lost {
+        recovered.get(one) == image[at * size..(at + 1) * size]
+      } else {
+        not recovered.has(one)
+      }
+    }
+
+    bytes = image[place * size..(place + 1) * size]
+    if not summary.outcomes[place].is_lost {
+      recovered[address] = bytes
+    } else if bytes.any(byte => byte != 0) {
+      fail Refusal.filled_loss
+    }
   }
 
   if not summary.layout.is_spacing_clear { fail Refusal.guessed_spacing }
-  Earlier { summary, image: Frozen.of(image) }
+  twins = twins_among(recovered)
+
+  // That's just the bytes that `image_at` gives, for the sectors that `has_recovered` names.
+  prove every one, bytes in recovered {
+    at = summary.layout.place_of(one)
+    summary.layout.has(one)
+      and summary.outcomes.get(at) is some(:recovered | :retried)
+      and (image.slice(at * summary.layout.sector_size(), (at + 1) * summary.layout.sector_size())
+          else [])
+        == bytes
+  }
+
+  Earlier { summary, image: Frozen.of(image), twins }
+}
+
+// The sectors whose bytes another one has too.
+fn twins_among(sectors: Map<Address, [u8]>) -> Set<Address> {
+  claim every address, bytes in sectors {
+    result.has(address) == any other, same in sectors { other != address and same == bytes }
+  }
+
+  var first_with = Map<List<u8>, Address>(), twins = Set<Address>()
+  for address, bytes in sectors {
+    invariant every seen, first in first_with {
+      not _rest.has(first) and sectors.get(first) == seen
+    }
+
+    invariant every done, seen in sectors {
+      _rest.has(done)
+        or (first_with.get(seen) is some(first)
+          and (first == done or (twins.has(first) and twins.has(done))))
+    }
+
+    invariant every twin, seen in sectors {
+      if twins.has(twin) {
+        any other, same in sectors { other != twin and same == seen }
+      }
+    }
+
+    if first_with.get(bytes) is some(first) {
+      twins.add(first)
+      twins.add(address)
+    } else {
+      first_with[bytes] = address
+    }
+  }
+
+  twins
 }
 
 pub fn Earlier.layout(self) -> Layout { @summary.layout }
@@ -102,14 +171,17 @@ pub fn Earlier.heard_addresses(self) -> List<Address> {
   heard
 }
 
-// One byte repeated is what any disk may have in a sector that was never used.
+// Any disk may have the same filler in the sectors that were never used: one byte repeated, or a
+// pattern that shows in more than one of them.
 pub fn Earlier.is_witness(self, track: Track, address: Address) -> Bool {
   claim result
-    == (@bytes_at(track, address) is some(bytes) and any one in bytes {
+    == (@bytes_at(track, address) is some(bytes) and not @has_twin(address) and any one in bytes {
       any other in bytes { one != other }
     })
 
-  @bytes_at(track, address) is some(bytes) and bytes.any(byte => byte != bytes[0])
+  @bytes_at(track, address) is some(bytes)
+    and not @twins.has(address)
+    and bytes.any(byte => byte != bytes[0])
 }
 
 // A map has no count for a track outside its layout. But first passes go in order, so if it says

@@ -96,10 +96,23 @@ test "it takes four witnesses, on tracks with a pass left" {
   var files = whole()
   files.fill(0, 175, 0xe5)
   files.lose(16)
-  for place in [0, 1, 50, 174] { files.image[place * 128 + each(0, 127)] = 0 }
+  for place in [0, 1, 50, 174] { files.image[place * 128 + each(0, 127)] = u8(place) }
   expect files.parse().refusal(2) is none
   files.summary.passes[10] = 2
   expect files.parse().refusal(2) == :few_witnesses
+}
+
+test "sectors that are alike are no witnesses, however many there are and wherever they lie" {
+  var files = whole()
+  alike = each<List<Int>>([0, 1], [3, 174], [7, 90, 91])
+  for place in alike {
+    files.image[place * 128..(place + 1) * 128].copy_from("xy".repeat(64))
+  }
+
+  earlier = files.parse()
+  for place, address in earlier.layout().addresses() {
+    expect earlier.is_witness(track_of(place / 5), address) == not alike.has(place)
+  }
 }
 
 test "the check goes by fewest losses, then fewest passes, then latest, for eight tracks" {
