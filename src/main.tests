@@ -900,3 +900,10 @@ test "another patron's disk with the same filler isn't the same disk" with scena
     )
   })
 }
+
+test "a resumed retry comes from the direction that hasn't been tried" with scenarios {
+  with_anns_rescue(() => {
+    result = run_command("ann out --resume first --passes 2 --contents ann.txt")
+    expect result.exit_code == 0 and result.stdout.contains(" 2  .+...        2\n")
+  })
+}

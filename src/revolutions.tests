@@ -227,3 +227,21 @@ test "a limit after a disk change keeps what's unread for the next job" {
   chain.resume(described, none)
   expect chain.latest.image.value == contents_of(described)
 }
+
+test "short jobs in a row get every sector that reads from only one direction" {
+  set_time_limit(120s)
+  unless_moving = each(mechanism.Direction.all)
+  described = Description {
+    rate: 500,
+    cylinders: 80,
+    sides: 2,
+    sectors: 18,
+    sector_size: 512,
+    damage: [Damage { fault: :bad_data, cylinders: (20, 49), sectors: (3, 5), unless_moving }],
+  }
+
+  var chain = Chain.new(described, 20)
+  while chain.latest.refusal(5) is none { chain.resume(described, 20) }
+  expect chain.latest.summary.recovered_count() == 2880
+  expect chain.latest.image.value == contents_of(described)
+}
