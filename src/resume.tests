@@ -321,6 +321,43 @@ test "a disk of any format, cleaned and resumed, gives what a plain model of one
   }
 }
 
+// One unbroken job shows the direction of each track's first pass, and its later ones alternate.
+fn expect_directions_of_one_job(described: Description, earlier: Earlier) {
+  var unbroken = machine_with(described)
+  with Controller = edit unbroken { _ = rescue.run(1) }
+  first_approaches = Map.of(unbroken.visits, visit => (visit.track, visit.arrived))
+  visits = resume(described, earlier).visits
+  after_check = expect_check(described, earlier.summary, visits, 5) else return
+  for index in after_check..visits.size {
+    Visit { track, arrived, .. } = visits[index]
+    if visits[..index].any(visit => visit.track == track) { continue }
+    expect (arrived == first_approaches[track]) == (earlier.passes_over(track) % 2 == 0)
+  }
+}
+
+test "a resumed job first comes to each track as one unbroken job would for that pass" (
+  disk: DrawnDisk,
+  swap_after_ms: u16?,
+  passes: u8,
+  revolutions: u8?,
+) {
+  set_time_limit(120s)
+  described = disk.description()
+  first = Description { ..described, swap_after_ms: swap_after_ms.map(ms => 2000 + u32(ms)) }
+  allowed: RevolutionLimit? = revolutions.map(drawn_limit => 10 + Int(drawn_limit))
+  earlier = resumable(first, 1 + passes % 4, 5, allowed) else return
+  expect_directions_of_one_job(described, earlier)
+}
+
+// The clues decide the order of a first job's passes, and no map records that.
+test "so does it, whatever the clues to the spacing" {
+  set_time_limit(120s)
+  remnant = drawn.each_remnant().description()
+  scratch = Damage { fault: :bad_data, cylinders: (0, 9), sectors: (2, 2) }
+  described = Description { ..remnant, cylinders: 35, damage: remnant.damage + [scratch] }
+  expect_directions_of_one_job(described, earlier_of(described))
+}
+
 // One job of several on the same disk, which may be in any state each time.
 data Attempt {
   scratches: Scratches,
