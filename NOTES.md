@@ -7,6 +7,8 @@
 - Is it exit code 0 if the limit leaves tracks unread, but none in the layout found so far? An
   80-cylinder disk that's stopped after 35 looks whole, so by rule 5 it's 1, even if the disk does
   turn out to end there.
+- Which way does a retry come, if this job's check has already read that track? The ticket could mean
+  by its pass number, but that may repeat the check's direction. So it's the opposite of the check's.
 
 ## Rules that must always hold
 1. What I'm told was recovered is what was on my disk, in the right place: a sector counts only when
@@ -34,6 +36,8 @@
 - A disk has one rate, one sector size and one range of sector numbers, with at least four sectors
   on a track, evenly spaced.
 - Probing for the data rate is part of a track's first pass.
+- First passes arrive moving outward at positions 0 and 1, inward at 2 and 3, and so on. A track's
+  later passes alternate.
 - A disk ends at the last cylinder where a mark was heard, rounded up to a usual count (35, 40, 77 or
   80), since a loss that's reported wrongly does less harm than one that's hidden.
 - Every position at the disk's spacing gets a first pass on both sides, even past its last cylinder,

@@ -3,7 +3,7 @@
 Rescues an old floppy disk of unknown format, in a simulated drive. It works the motor and head
 through an invented controller's registers and interrupts, and learns the data rate, track spacing
 and layout from the sector headers. It takes sectors as they pass, and retries the difficult ones
-later, from alternate directions. A healthy 1.44 MB disk takes 178 revolutions for its 160 tracks.
+later, from alternate directions. A healthy 1.44 MB disk takes 179 revolutions for its 160 tracks.
 
     stet build
     tmp/main disks/letters.json tmp/rescued
@@ -96,7 +96,9 @@ check ends short of four, the exit code is 5.
 
 **Then** unread tracks are read, and tracks with losses are retried. `--passes` limits the earlier
 map's count plus this job's, the check's included. Tracks outside the earlier layout are left alone,
-unless that job ended by a disk change, or its limit of revolutions stopped its first passes.
+unless that job ended by a disk change, or its limit of revolutions stopped its first passes. Except
+for the check, the job first comes to a track from the direction that one unbroken job would use for
+a pass of that number. Further passes alternate.
 
 **A job is refused,** with exit code 2 and the first of these reasons, if:
 1. The map or the image is missing, or isn't as this program could have written it.
@@ -157,10 +159,11 @@ track, and a limit that it's given counts only its own revolutions:
     it, if its best eight tracks hardly read.
   - The earlier image is trusted. It has no checksums, so a change to it is only noticed in a lost
     range, or in a sector that happens to be compared.
-  - A map remembers neither directions nor passes outside its layout. So a job's first retry of a track
-    may come from the same direction as the last job's, and each job that follows a disk change counts
-    the outside tracks from 0. After a limit, those before the track that the map names count as 1,
-    and the rest as 0.
+  - A map has no directions, and the check chooses its own. So on a track that a check has read, two
+    passes in a row may come from the same direction.
+  - A map has no passes outside its layout. So each job that follows a disk change counts the outside
+    tracks from 0. After a limit, those before the track that the map names count as 1, and the rest
+    as 0.
   - Nor does it remember timing, so a count of sectors is only fitted to the latest job's.
 
 ## Describing a disk
@@ -275,6 +278,8 @@ proved, even with exit code 0.
   outside that layout, the check's order and that it gives a track one pass, that the right disk
   passes it, that every earlier sector which can be read is compared, that finished tracks aren't
   read, and the map's totals. Disks of any format are cleaned, resumed and compared with a plain model.
+- That a resumed job first comes to a track from the direction that one unbroken job would. Disks of
+  any format are run both ways and compared.
 - That the simulated controller keeps to its timer, its clock and the rest of src/controller.stet.
 - That a folder with an earlier rescue is refused before the job starts, that one which could take
   the results isn't, that a refused job leaves nothing in it, and that two jobs take turns.

@@ -17,8 +17,9 @@ pub type PassLimit = Int where it >= 1, "must be at least 1"
 pub type Schedule {
   pub readonly limit: PassLimit,
   pub readonly spacing: Spacing? = none,  // It's none until it's clear, and then never changes.
-  passes: List<Size>,  // with the earlier map's
-  approaches: List<Direction> = List.filled(track_count, :inward),  // of each track's last pass
+  passes: List<Size>,                     // with the earlier map's
+  // of each track's last pass in this job
+  approaches: List<Direction?> = List.filled(track_count, none),
 } where passes.size == track_count, approaches.size == track_count
 
 pub data Turn { track: Track, approach: Direction, goal: Goal }
@@ -60,13 +61,11 @@ pub fn Schedule.next_turn(edit self, findings: Findings, drive: Drive) -> Turn? 
 
   // Even positions have cylinders at either spacing, so they go first while it's in doubt.
   if @spacing is none and @first_unread(findings, 2) is some(track) {
-    return first_pass(track, 2, findings, drive)
+    return first_pass(track, 2, findings)
   }
 
   stride = @spacing else 1
-  if @first_unread(findings, stride) is some(track) {
-    return first_pass(track, stride, findings, drive)
-  }
+  if @first_unread(findings, stride) is some(track) { return first_pass(track, stride, findings) }
 
   // A retry may show more of the layout, such as a sector number that no first pass could read.
   disk = @infer_layout(findings) else return @next_search_for_header(findings)
@@ -90,7 +89,7 @@ fn Schedule.next_check(self, findings: Findings, drive: Drive) -> Turn? {
     :retry(revolution_time)
   }
 
-  Turn { track, approach: alternate_approach(track, drive), goal }
+  Turn { track, approach: check_approach(track, drive), goal }
 }
 
 // Until a good header shows a layout, the tracks that have marks are retried in rounds.
@@ -106,7 +105,12 @@ fn Schedule.next_search_for_header(self, findings: Findings) -> Turn? {
   Turn { track, approach: @next_approach(track), goal: :retry(revolution_time) }
 }
 
-fn Schedule.next_approach(self, track: Track) -> Direction { @approaches[track.index()].opposite() }
+// A track's passes alternate. A map has no directions, so a resumed job starts from its count.
+fn Schedule.next_approach(self, track: Track) -> Direction {
+  if @approaches[track.index()] is some(latest) { return latest.opposite() }
+  first = first_approach(track)
+  if @passes_over(track) % 2 == 0 { first } else { first.opposite() }
+}
 
 // Retries go in rounds, so that no track is worn while another waits for its chance. Within a
 // round, the next is the one that would be over soonest.
@@ -181,14 +185,20 @@ pub spec fn Schedule.has_read_every_track(self, findings: Findings, spacing: Spa
   }
 }
 
-fn first_pass(track: Track, spacing: Spacing, findings: Findings, drive: Drive) -> Turn {
+fn first_pass(track: Track, spacing: Spacing, findings: Findings) -> Turn {
   goal: Goal = if is_likely_blank(track, spacing, findings) { :glance } else { :everything }
-  Turn { track, approach: alternate_approach(track, drive), goal }
+  Turn { track, approach: first_approach(track), goal }
 }
 
-// The approach changes with each cylinder, so that a disk which reads from only one direction
-// still shows its whole extent, and can pass the check.
-fn alternate_approach(track: Track, drive: Drive) -> Direction {
+// This changes every two positions, so that a disk which reads from only one direction still shows
+// its whole extent. It mustn't depend on the spacing or on the order of the passes, since a later
+// job can't tell how long the spacing was in doubt.
+fn first_approach(track: Track) -> Direction {
+  if track.position / 2 % 2 == 0 { :outward } else { :inward }
+}
+
+// This changes with each cylinder, so that a disk which reads from only one direction can pass.
+fn check_approach(track: Track, drive: Drive) -> Direction {
   if track.position == drive.position { drive.arrived } else { drive.arrived.opposite() }
 }
 
