@@ -907,3 +907,57 @@ test "a resumed retry comes from the direction that hasn't been tried" with scen
     expect result.exit_code == 0 and result.stdout.contains(" 2  .+...        2\n")
   })
 }
+
+// Reads part of a disk whose sector 0 never reads into the folder "first".
+fn with_shifted_rescue(scene: fn()) {
+  with_tool(() => {
+    write_disk(
+      "dirty",
+      35,
+      `, "first_sector": 0, "damage": [{"fault": "bad_header", "sectors": [0, 0]}]`,
+    )
+    write_disk("clean", 35, `, "first_sector": 0`)
+    var map = """
+      The job reached its limit of revolutions.
+      250 kbit/s, 35 double-spaced cylinders, 1 side, sectors 1-5 of 128 bytes
+      The sector numbers are a guess, so every sector may be out of place in the image.
+      Recovered 48 of 175 sectors in 20.3 revolutions.
+
+      cylinders  side 0  passes
+           0-11  ....H        1
+          12-34  ?????        0
+
+      .  recovered on the first pass
+      H  header missing or with a bad checksum
+      ?  a job ended before the track's first pass was done
+
+      First passes stopped before cylinder 11, side 1, so the disk may have more than is shown here.
+
+      These bytes of the image were lost, and are zeros:
+
+      """
+
+    for start in 512..=6912 by 640 { map.add("  {start}-{start + 127}\n") }
+    map.add("  7552-22399\n")
+    expect run_command("dirty first --revolutions 20")
+      == CommandResult { exit_code: 1, stdout: map }
+    scene()
+  })
+}
+
+test "a guess at the sector numbers is warned of, until a later job hears them" with scenarios {
+  with_shifted_rescue(() => {
+    result = run_command("clean out --resume first")
+    expect result.exit_code == 0 and result.stdout.contains("sectors 0-4 of 128 bytes\nRecovered")
+  })
+}
+
+test "a map that was saved without that warning can still be resumed" with scenarios {
+  with_shifted_rescue(() => {
+    lines = (read_file("first/map.txt") else panic("there's no map")).lines()
+    write_file("older/map.txt", lines.filter(line => not line.contains("guess")).join("\n") + "\n")
+    write_file("older/disk.img", first_image())
+    disk = each("clean", "dirty")
+    expect run_command("{disk} out --resume older") == run_command("{disk} more --resume first")
+  })
+}
