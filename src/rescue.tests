@@ -263,6 +263,30 @@ test "a sector that's gone from every track is still counted as lost" {
     == contents_without(described, List.filled_by(35, i => 5 * i + number - 1))
 }
 
+// With a prime number of slots, any two of them show how many there are.
+test "whichever numbers are never heard, each sector is in its own place, or the map warns" (
+  first_sector: u8,
+  unheard: [Bool; 7],
+  is_erased: Bool,
+  interleave: u8,
+) {
+  first = min(first_sector, 249)
+  var damage = List<Damage>()
+  for index in 0..7 {
+    number = first + u8(index)
+    fault: Fault = if is_erased { :erased } else { :bad_header }
+    if unheard[index] { damage.push(Damage { fault, sectors: (number, number) }) }
+  }
+
+  if damage.size > 5 { return }
+  described = Description { ..small_with(damage), sectors: 7, first_sector: first, interleave }
+  done = run_on(described, 2)
+  lost = List.filled_by(35 * 7, index => index).filter(index => unheard[index % 7])
+  is_warned = report.map(done.rescue).contains("every sector may be out of place")
+  expect is_warned or done.image() == contents_without(described, lost)
+  expect is_warned == (unheard[0] or unheard[6])
+}
+
 // The other side has nothing to time: it's erased, or has one sector left on each track.
 test "a sector that's gone from every track is noticed by either side's timing alone" {
   (other_side, first_erased, number) = (each(0, 1), each(1, 2), u8(each(2..=5)))
