@@ -31,6 +31,7 @@
 12. No pass begins, nor the seek to it, once the job has turned the disk as often as I allowed.
 13. A limit of revolutions that stops no pass changes nothing in the image, the map or the exit code.
 14. Sectors that are alike in my earlier image never vouch for a disk.
+15. Maps that were saved without the warning about sector numbers are still accepted for resuming.
 
 ## Other rules that a user would notice
 - A disk has one rate, one sector size and one range of sector numbers, with at least four sectors

@@ -145,6 +145,12 @@ track, and a limit that it's given counts only its own revolutions:
 - When the spacing is only a guess, sectors past cylinder 0 are zeros, marked S, since their addresses
   can't be checked. That loses a good cylinder or two from a disk with hardly any others, or from one
   that's changed in its first cylinders.
+- A first or last sector that's gone from every track has a number that can only be guessed. A disk
+  with sectors 0-4 and no 0 looks just like one with 1-5 and no 5. So when the first or the last number
+  is `H` or `?` on every track, the map has this line before its "Recovered" line:
+
+      The sector numbers are a guess, so every sector may be out of place in the image.
+
 - After a disk change, only what had come from the first disk is saved, and that disk may have more
   than its map shows.
 - A limit of revolutions can be too small to be of use:
@@ -267,6 +273,8 @@ proved, even with exit code 0.
 - That every sector which can be read is recovered, that the headers heard are noted, and that the
   map's grid and totals are drawn correctly. Disks of every rate and sector size, up to full tracks,
   are compared with a plain model.
+- That the map warns when its sector numbers are a guess, and that a map which was saved without that
+  line can still be resumed.
 - Finding position 0, waiting for the motor, that retries alternate in direction, and how many
   revolutions a job takes. The tests read these from the simulated drive's own record.
 - That a job with a limit of revolutions makes the same passes as one without until it stops, and

@@ -301,6 +301,7 @@ test "a last sector that only side 1's timing shows is on the map" with scenario
 
     var map = """
       250 kbit/s, 35 double-spaced cylinders, 2 sides, sectors 1-5 of 128 bytes
+      The sector numbers are a guess, so every sector may be out of place in the image.
       Recovered 140 of 350 sectors in 377.1 revolutions.
 
       cylinders  side 0  passes  side 1  passes

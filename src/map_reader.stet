@@ -40,6 +40,7 @@ fn parse(text: Str) -> Summary? {
     outcomes,
     passes,
     first_unread: parse_first_unread(text, layout),
+    warns_of_numbers: text.contains(report.number_warning),
   }
 }
 
@@ -130,6 +131,7 @@ fn is_possible(summary: Summary) -> Bool {
   layout = summary.layout
   if not layout.could_be_inferred() { return false }
   if not can_leave_unread(summary) { return false }
+  if summary.warns_of_numbers and not summary.are_numbers_a_guess() { return false }
   if summary.latest is some(share) {
     has_witnesses = summary.recovered_count() - share.sectors >= witnesses_needed
     if not layout.is_spacing_clear or not has_witnesses or share.revolutions > summary.revolutions {

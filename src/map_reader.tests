@@ -139,6 +139,15 @@ test "a map that's well drawn is refused if no job could end that way" {
   expect parse(summary.map()) == summary and read(summary.map()) is none
 }
 
+test "a warning about the sector numbers may be missing, but not false" {
+  var summary = read(sample) else panic("the sample is a map")
+  (slot, first_cylinder) = (each(0, 2, 4), each(0, 1))
+  for cylinder in first_cylinder..35 { summary.outcomes[5 * cylinder + slot] = :no_header }
+  expect read(summary.map()) == summary
+  summary.warns_of_numbers = true
+  expect (read(summary.map()) == summary) == (slot != 2 and first_cylinder == 0)
+}
+
 fn sample_adding(share: Str) -> Summary? {
   read(sample.replace("revolutions.\n", "revolutions.\nThis job added {share} revolutions.\n"))
 }

@@ -15,6 +15,9 @@ pub table notice(ending: Ending) -> Str {
 pub const spacing_warning =
   "Too few headers agree on that spacing, so no cylinder after 0 counts as recovered.\n"
 
+pub const number_warning =
+  "The sector numbers are a guess, so every sector may be out of place in the image.\n"
+
 // What `?` means once the limit has left tracks unread, since no disk need have been changed.
 const stopped_meaning = "a job ended before the track's first pass was done"
 
@@ -36,11 +39,12 @@ pub type Revolutions = Decimal(1)
 pub data Summary {
   ending: Ending,
   layout: Layout,
-  revolutions: Revolutions,     // of all the jobs
-  latest: Share? = none,        // what the latest job added, if it went on from another
-  outcomes: List<Outcome>,      // for each sector, in the order of the image
-  passes: List<Size>,           // for each track, in the same order
-  first_unread: Track? = none,  // where the limit stopped the first passes, if it did
+  revolutions: Revolutions,        // of all the jobs
+  latest: Share? = none,           // what the latest job added, if it went on from another
+  outcomes: List<Outcome>,         // for each sector, in the order of the image
+  passes: List<Size>,              // for each track, in the same order
+  first_unread: Track? = none,     // where the limit stopped the first passes, if it did
+  warns_of_numbers: Bool = false,  // Older versions never did.
 }
 
 pub spec fn Summary.is_complete(self) -> Bool {
@@ -161,6 +165,7 @@ fn summarize(job: Rescue, layout: Layout) -> Summary {
     first_unread: job.first_unread(),
   }
 
+  summary.warns_of_numbers = summary.are_numbers_a_guess()
   if job.findings.earlier is some(earlier) {
     sectors = summary.recovered_count() - earlier.summary.recovered_count()
     summary.latest = Share { sectors, revolutions: summary.revolutions }
@@ -176,10 +181,19 @@ pub fn map_without_layout(ending: Ending, revolutions: Revolutions) -> Text {
 
 pub fn Summary.recovered_count(self) -> Size { @outcomes.count(outcome => not outcome.is_lost) }
 
+// A first or last number that was never heard could as well belong at the other end of the range.
+pub fn Summary.are_numbers_a_guess(self) -> Bool {
+  slots = @layout.sectors_per_track()
+  [0, slots - 1].any(
+    slot => @outcomes.chunks(slots).all(track => track[slot] is :no_header | :unread)
+  )
+}
+
 pub fn Summary.map(self) -> Text {
   var text = copy notice(@ending)
   text.add("{describe(@layout)}\n")
   if not @layout.is_spacing_clear { text.add(spacing_warning) }
+  if @warns_of_numbers { text.add(number_warning) }
 
   recovered = @recovered_count()
   text.add("Recovered {recovered} of {@outcomes.size} sectors in {@revolutions} revolutions.\n")

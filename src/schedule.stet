@@ -17,9 +17,8 @@ pub type PassLimit = Int where it >= 1, "must be at least 1"
 pub type Schedule {
   pub readonly limit: PassLimit,
   pub readonly spacing: Spacing? = none,  // It's none until it's clear, and then never changes.
-  passes: List<Size>,                     // with the earlier map's
-  // of each track's last pass in this job
-  approaches: List<Direction?> = List.filled(track_count, none),
+  passes: List<Size>,  // with the earlier map's
+  approaches: List<Direction?> = List.filled(track_count, none),  // each track's last, in this job
 } where passes.size == track_count, approaches.size == track_count
 
 pub data Turn { track: Track, approach: Direction, goal: Goal }
