@@ -962,3 +962,78 @@ test "a map that was saved without that warning can still be resumed" with scena
     expect run_command("{disk} out --resume older") == run_command("{disk} more --resume first")
   })
 }
+
+test "a resumed job finds the cylinders that were silent before cleaning" with scenarios {
+  with_tool(() => {
+    write_disk("dirty", 40, `, "damage": [{"fault": "erased", "cylinders": [30, 39]}]`)
+    write_disk("clean", 40)
+    expect run_command("dirty first --passes 1") == CommandResult {
+      exit_code: 1,
+      stdout: """
+        250 kbit/s, 35 double-spaced cylinders, 1 side, sectors 1-5 of 128 bytes
+        Recovered 150 of 175 sectors in 63.2 revolutions.
+
+        cylinders  side 0  passes
+             0-29  .....        1
+            30-34  HHHHH        1
+
+        .  recovered on the first pass
+        H  header missing or with a bad checksum
+
+        These bytes of the image were lost, and are zeros:
+          19200-22399
+
+        """,
+    }
+
+    expect run_command("clean out --resume first") == CommandResult {
+      exit_code: 0,
+      stdout: """
+        250 kbit/s, 40 double-spaced cylinders, 1 side, sectors 1-5 of 128 bytes
+        Recovered 200 of 200 sectors in 80.0 revolutions.
+        This job added 50 sectors in 16.8 revolutions.
+
+        cylinders  side 0  passes
+             0-28  .....        1
+               29  .....        2
+            30-39  +++++        2
+
+        .  recovered on the first pass
+        +  recovered on a retry
+
+        """,
+    }
+  })
+}
+
+test "a limit that stops only the look past the end gives 1, and can be resumed" with scenarios {
+  with_tool(() => {
+    write_file(
+      "edge",
+      `{"rate": 250, "cylinders": 41, "spacing": 2, "sides": 2, "sectors": 9, `
+        + `"sector_size": 512, "damage": [`
+        + `{"fault": "erased", "cylinders": [40, 40], "unless_moving": "inward"}, `
+        + `{"fault": "bad_data", "sectors": [3, 3], "unless_moving": "inward"}]}`,
+    )
+    var map = """
+      The job reached its limit of revolutions.
+      250 kbit/s, 40 double-spaced cylinders, 2 sides, sectors 1-9 of 512 bytes
+      Recovered 720 of 720 sectors in 131.8 revolutions.
+
+      cylinders  side 0     passes  side 1     passes
+
+      """
+
+    for cylinder in 0..40 {
+      track = if cylinder % 2 == 0 { "  ..+......       2" } else { "  .........       1" }
+      map.add("{cylinder}".pad_start(9) + "{track}{track}\n")
+    }
+
+    map.add("\n.  recovered on the first pass\n+  recovered on a retry\n")
+    expect run_command("edge first --revolutions 131")
+      == CommandResult { exit_code: 1, stdout: map }
+    expect_stopped("edge out --resume first --passes 1", 2, `"first": nothing is left to read`)
+    rest = run_command("edge out --resume first --passes 2")
+    expect rest.exit_code == 0 and rest.stdout.contains("Recovered 738 of 738")
+  })
+}
