@@ -72,7 +72,7 @@ fn load_earlier(folder: Path, limit: schedule.PassLimit) -> Earlier {
 
 spec fn exit_code_for(job: Rescue) -> Int {
   if job.ending is :disk_changed { return 4 }
-  if report.is_all_recovered(job) and job.first_unread() is none { 0 } else { 1 }
+  if report.is_all_recovered(job) and job.ending is :finished { 0 } else { 1 }
 }
 
 fn complain(exit_code: u8, message: Str) -> u8 {

@@ -65,6 +65,9 @@ pub fn run(
       and last Schedule.next_turn returned some(_)
   }
 
+  // A job only counts as finished if no other pass was due, so the limit has stopped nothing.
+  claim if succeeds and result.ending is :finished { last Schedule.next_turn returned none }
+
   // Until four witnesses match, only the check's tracks are read. After a difference, none is.
   claim before pass.make_pass(findings: known, track: track) {
     if earlier is some(before) {

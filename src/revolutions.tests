@@ -245,3 +245,41 @@ test "short jobs in a row get every sector that reads from only one direction" {
   expect chain.latest.summary.recovered_count() == 2880
   expect chain.latest.image.value == contents_of(described)
 }
+
+// Why a disk's last cylinders are silent: until it's cleaned, or unless the head moves one way.
+type Silence = dirt | one_way(mechanism.Direction)
+
+test "however a disk's end was hidden and its jobs were stopped, it's whole when none is left" (
+  silence: Silence,
+  silent_cylinders: u8,
+  shape: u8,
+  sides: description.Sides,
+  first_passes: u8,
+  first_limit: u8?,
+  later_limit: u8?,
+) {
+  set_time_limit(120s)
+  shapes: [(Int, mechanism.Spacing)] = [(40, 2), (41, 2), (42, 2), (77, 1), (80, 1), (83, 1)]
+  (cylinders, spacing) = shapes[shape % shapes.size]
+  silent = Damage {
+    fault: :erased,
+    cylinders: (u8(cylinders - 1 - silent_cylinders % (cylinders - 20)), 255),
+    unless_moving: if silence is :one_way(direction) { direction } else { none },
+  }
+
+  before = Description { ..small_with([silent]), cylinders, spacing, sides }
+  after = if silence is :dirt { Description { ..before, damage: [] } } else { before }
+  passes = 1 + first_passes % 4
+  first = run_on(before, first_limit.map(limit => 10 + Int(limit)), passes: passes).finished()
+
+  // With no sign of the silent cylinders, a first job that did all it might has to be believed.
+  is_unnoticed = first.ending is :finished and report.is_all_recovered(first)
+  if is_unnoticed and (silence is :dirt or passes == 1) { return }
+
+  var chain = Chain { latest: samples.saved(first), visits: [] }
+  while chain.latest.refusal(5) is none {
+    chain.resume(after, later_limit.map(limit => 10 + Int(limit)))
+  }
+
+  expect chain.latest.summary.ending is :finished and chain.latest.image.value == contents_of(after)
+}
