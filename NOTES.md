@@ -42,7 +42,7 @@
 - A disk ends at the last cylinder where a mark was heard, rounded up to a usual count (35, 40, 77 or
   80), since a loss that's reported wrongly does less harm than one that's hidden.
 - Every position at the disk's spacing gets a first pass on both sides, even past its last cylinder,
-  unless a resumed job has to leave it alone. On side 1 until something has been heard there, except
+  in one job or another. On side 1 until something has been heard there, except
   on every seventh cylinder, and from position 80 on after a silent cylinder, that pass gives up
   after a quarter of a revolution of silence. A probe gives each rate the same quarter. So a damaged
   track may be missed by its first pass, which with `--passes 1` is its only one.
@@ -54,9 +54,9 @@
 - A sector that's gone from every track is noticed by timing, on either side: a track has the fewest
   slots that fit every gap and number heard. The sector's number is a guess: the range is taken to
   start at 1 if it can, and otherwise at the lowest number heard.
-- The cylinder past the end gets a second pass, from the other direction, even on a healthy disk, in
-  the job that finishes the first passes, if its limits allow. No more looks than that are spent on
-  finding where a disk ends.
+- The cylinder past the end gets a second pass, from the other direction, even on a healthy disk, if
+  the limits allow. A first job makes it in its first round of retries. No job spends more looks than
+  that on finding where a disk ends.
 - After a disk change, what came from the first disk is saved. The map doesn't count a pass that the
   change cut short.
 - The small file that tries the folder is shorter than any map, but has a name of 39 bytes, which the
@@ -74,8 +74,9 @@
   one that a job could find, and its symbols agree with its passes and warnings.
 - A track with a count of 0 is unread, even if the pass that was cut short got all of its sectors.
 - After a limit that left tracks unread, the first passes go on from the track that the map names.
-  Tracks before it that are outside the layout count as having had one pass. After a limit that left
-  none unread, the tracks outside the layout are left alone.
+  Tracks before it that are outside the layout count as having had one pass.
+- The look past the end comes last even in the job that finishes the first passes. It only covers the
+  layout's sides.
 - A check pass lasts a whole revolution, and the direction changes with each cylinder. Over a track
   whose count is 0 it's the first pass, and takes what it can read, marked `.`. Any other takes what
   it can, marked `+`, once no track is unread. Until then, a lost sector that it could have taken

@@ -95,10 +95,13 @@ Throughout the job, every earlier sector that a pass can read is compared. If on
 check ends short of four, the exit code is 5.
 
 **Then** unread tracks are read, and tracks with losses are retried. `--passes` limits the earlier
-map's count plus this job's, the check's included. Tracks outside the earlier layout are left alone,
-unless that job ended by a disk change, or its limit of revolutions stopped its first passes. Except
-for the check, the job first comes to a track from the direction that one unbroken job would use for
-a pass of that number. Further passes alternate.
+map's count plus this job's, the check's included. Except for the check, the job first comes to a track
+from the direction that one unbroken job would use for a pass of that number. Further passes alternate.
+
+**Last,** when there's nothing else to retry, the cylinder past the end gets its second pass, if the
+limits allow. If that look shows more of the disk, the job retries the new losses, and then looks past
+the new end. A map has no counts outside its layout, so tracks there that had a first pass count as 1.
+A later job may therefore repeat the look.
 
 **A job is refused,** with exit code 2 and the first of these reasons, if:
 1. The map or the image is missing, or isn't as this program could have written it.
@@ -167,9 +170,10 @@ track, and a limit that it's given counts only its own revolutions:
     range, or in a sector that happens to be compared.
   - A map has no directions, and the check chooses its own. So on a track that a check has read, two
     passes in a row may come from the same direction.
-  - A map has no passes outside its layout. So each job that follows a disk change counts the outside
-    tracks from 0. After a limit, those before the track that the map names count as 1, and the rest
-    as 0.
+  - After a disk change, a map doesn't say which tracks outside its layout had a first pass, so they all
+    count as 0. After a limit that stopped the first passes, those before the track that the map names
+    count as 1, and the rest as 0.
+  - Once the first passes are done, no later job looks for a second side that was silent in them.
   - Nor does it remember timing, so a count of sectors is only fitted to the latest job's.
 
 ## Describing a disk
@@ -212,8 +216,7 @@ only tested.
   retry, and is never a track's first pass.
 - Every track gets a first pass, unless a disk change, a failed check or the limit ends the job.
 - In those two rules, "every track" leaves out the odd positions once double spacing is clear, in this
-  job or the earlier map. It also leaves out the tracks that a resumed job has to leave alone, which
-  get no pass.
+  job or the earlier map. A resumed job takes the earlier map's word for which tracks have had one.
 - A pass reads only the track that it's counted against, and what it finds is put down to no other.
   That goes by the side selected, and the steps commanded since the head was sent to position 0.
 - A pass sets no search for a header to run past one revolution, by the controller's clock, so at
@@ -286,6 +289,8 @@ proved, even with exit code 0.
   outside that layout, the check's order and that it gives a track one pass, that the right disk
   passes it, that every earlier sector which can be read is compared, that finished tracks aren't
   read, and the map's totals. Disks of any format are cleaned, resumed and compared with a plain model.
+- That a resumed job ends with the look past the end, and retries what that shows. Disks whose last
+  cylinders are silent are rescued in jobs of any length, and have to come out whole.
 - That a resumed job first comes to a track from the direction that one unbroken job would. Disks of
   any format are run both ways and compared.
 - That the simulated controller keeps to its timer, its clock and the rest of src/controller.stet.

@@ -184,23 +184,17 @@ pub fn Earlier.is_witness(self, track: Track, address: Address) -> Bool {
     and bytes.any(byte => byte != bytes[0])
 }
 
-// A map has no count for a track outside its layout. But first passes go in order, so if it says
-// where they stopped, the tracks before that have had one.
+// A map has no count for a track outside its layout, so it's 1 if that track is known to have had a
+// first pass. They go in order, and only a disk change stops them without the map saying where.
 pub fn Earlier.passes_over(self, track: Track) -> Size {
   if @layout().find_track(track) is some(place) { return @summary.passes[place] }
-  first = @summary.first_unread else return 0
-  Int(track.position % @layout().spacing == 0 and track.index() < first.index())
-}
-
-// A job that finished its first passes has already found nothing outside its layout.
-pub fn Earlier.rules_out(self, track: Track) -> Bool {
-  @summary.ending is not :disk_changed
-    and @summary.first_unread is none
-    and @layout().find_track(track) is none
+  if @summary.ending is :disk_changed or track.position % @layout().spacing != 0 { return 0 }
+  first = @summary.first_unread else return 1
+  Int(track.index() < first.index())
 }
 
 fn Earlier.is_unread(self, track: Track) -> Bool {
-  track.position % @layout().spacing == 0 and @passes_over(track) == 0 and not @rules_out(track)
+  track.position % @layout().spacing == 0 and @passes_over(track) == 0
 }
 
 fn Earlier.losses_on(self, track: Track) -> Int {
@@ -218,7 +212,7 @@ fn Earlier.tracks_with_a_pass_left(self, limit: PassLimit) -> List<Track> {
 // The tracks that the check may read, in its order.
 pub fn Earlier.check_tracks(self, limit: PassLimit) -> List<Track> {
   claim result.size <= 8
-  claim every track in result { @passes_over(track) < limit and not @rules_out(track) }
+  claim every track in result { @passes_over(track) < limit }
 
   var tracks = @tracks_with_a_pass_left(limit).filter(track => @witnesses_on(track) > 0)
   tracks.sort_by(track => (@losses_on(track), @passes_over(track), -track.index()))

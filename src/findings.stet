@@ -38,10 +38,6 @@ pub fn Findings.earlier_bytes(self, track: Track, address: Address) -> [u8]? {
 
 pub fn Findings.earlier_passes(self, track: Track) -> Size { @earlier?.passes_over(track) else 0 }
 
-pub fn Findings.is_ruled_out(self, track: Track) -> Bool {
-  @earlier is some(earlier) and earlier.rules_out(track)
-}
-
 // Whether any job has a sector with this address from this track.
 pub fn Findings.has_sector(self, track: Track, address: Address) -> Bool {
   @earlier_bytes(track, address) is not none or @on(track).sector_at(address) is not none

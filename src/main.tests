@@ -470,8 +470,8 @@ test "a resumed job adds what cleaning has mended, and can be resumed in turn" w
       exit_code: 1,
       stdout: """
         250 kbit/s, 35 double-spaced cylinders, 1 side, sectors 1-5 of 128 bytes
-        Recovered 174 of 175 sectors in 72.0 revolutions.
-        This job added 1 sector in 8.8 revolutions.
+        Recovered 174 of 175 sectors in 74.1 revolutions.
+        This job added 1 sector in 10.9 revolutions.
 
         cylinders  side 0  passes
               0-2  .....        1
@@ -720,8 +720,8 @@ test "a job that the limit stops is saved, and can be resumed with a limit of it
       exit_code: 0,
       stdout: """
         250 kbit/s, 35 double-spaced cylinders, 1 side, sectors 1-5 of 128 bytes
-        Recovered 175 of 175 sectors in 82.4 revolutions.
-        This job added 1 sector in 6.5 revolutions.
+        Recovered 175 of 175 sectors in 84.5 revolutions.
+        This job added 1 sector in 8.6 revolutions.
 
         cylinders  side 0  passes
               0-2  .....        1
@@ -904,8 +904,24 @@ test "another patron's disk with the same filler isn't the same disk" with scena
 
 test "a resumed retry comes from the direction that hasn't been tried" with scenarios {
   with_anns_rescue(() => {
-    result = run_command("ann out --resume first --passes 2 --contents ann.txt")
-    expect result.exit_code == 0 and result.stdout.contains(" 2  .+...        2\n")
+    expect run_command("ann out --resume first --passes 2 --contents ann.txt") == CommandResult {
+      exit_code: 0,
+      stdout: """
+        250 kbit/s, 35 double-spaced cylinders, 1 side, sectors 1-5 of 128 bytes
+        Recovered 175 of 175 sectors in 69.9 revolutions.
+        This job added 1 sector in 6.7 revolutions.
+
+        cylinders  side 0  passes
+                0  .....        2
+                1  .....        1
+                2  .+...        2
+             3-34  .....        1
+
+        .  recovered on the first pass
+        +  recovered on a retry
+
+        """,
+    }
   })
 }
 

@@ -123,8 +123,8 @@ test "a resumed job's map has totals, keeps the earlier symbols, and goes by all
   expect earlier.summary.map().contains("Recovered 163 of 175 sectors in 68.8 revolutions")
   expect map(resumed_on(small_with(after), earlier, 3)) == """
     250 kbit/s, 35 double-spaced cylinders, 1 side, sectors 1-5 of 128 bytes
-    Recovered 166 of 175 sectors in 78.7 revolutions.
-    This job added 3 sectors in 9.9 revolutions.
+    Recovered 166 of 175 sectors in 80.7 revolutions.
+    This job added 3 sectors in 11.9 revolutions.
 
     cylinders  side 0  passes
             0  .....        1

@@ -37,7 +37,7 @@ pub type Rescue {
 // covers what has been heard so far.
 pub fn Rescue.first_unread(self) -> Track? {
   if @ending is not :limit_reached { return none }
-  @schedule.first_unread(@findings, try @layout?.spacing)
+  @schedule.first_unread(try @layout?.spacing)
 }
 
 // The disk in the drive wasn't shown to be the one that the earlier rescue came from.
@@ -72,7 +72,6 @@ pub fn run(
   claim before pass.make_pass(findings: known, track: track) {
     if earlier is some(before) {
       not known.has_difference
-        and not before.rules_out(track)
         and (known.matches.size >= 4 or before.check_tracks(limit).has(track))
     }
   }
@@ -103,9 +102,7 @@ pub fn run(
   claim if succeeds and result.ending is :limit_reached and result.first_unread() is none {
     if result.layout is some(found) {
       every track: Track {
-        track.position % found.spacing != 0
-          or passes_over(track, earlier) > 0
-          or (earlier is some(before) and before.rules_out(track))
+        track.position % found.spacing != 0 or passes_over(track, earlier) > 0
       }
     }
   }
@@ -169,9 +166,7 @@ spec fn passes_over(track: Track, earlier: Earlier?) -> Int {
 // Positions may be left out only once the disk has shown that it has nothing there.
 spec fn has_read_every_track(earlier: Earlier?) -> Bool {
   every track: Track {
-    passes_over(track, earlier) > 0
-      or (track.position % 2 == 1 and is_double_spacing_shown())
-      or (earlier is some(before) and before.rules_out(track))
+    passes_over(track, earlier) > 0 or (track.position % 2 == 1 and is_double_spacing_shown())
   }
 }
 

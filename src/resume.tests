@@ -1,6 +1,7 @@
 // Jobs that go on from an earlier rescue, judged by the simulated drive's own record.
 import ./controller { Controller }
 import ./earlier { Earlier }
+import ./layout { Layout }
 import ./map_reader
 import ./mechanism { Direction, Track, revolution_time }
 import ./report { Summary }
@@ -29,6 +30,10 @@ fn resume_in(
 
   expect not used.is_motor_on()
   expect_gentle(used.visits, earlier, limit)
+  if earlier.summary.ending is not :disk_changed and earlier.summary.first_unread is none {
+    expect_one_look_outside(used.visits, job?.layout else earlier.layout())
+  }
+
   Run { job, visits: used.visits }
 }
 
@@ -41,12 +46,17 @@ fn expect_gentle(visits: [Visit], earlier: Earlier, limit: Int) {
   for visit in visits {
     edit before = approaches.get_or_insert(visit.track, [])
     expect earlier.passes_over(visit.track) + before.size < limit and before.last() != visit.arrived
-    expect earlier.summary.ending is :disk_changed
-      or earlier.summary.first_unread is not none
-      or earlier.layout().tracks().has(visit.track)
     expect visit.until - visit.from <= revolution_time * 5 / 4
     before.push(visit.arrived)
   }
+}
+
+// With no first passes left, a job only leaves its layout at the very end, to look past it once.
+fn expect_one_look_outside(visits: [Visit], found: Layout) {
+  start = visits.find_where(visit => found.find_track(visit.track) is none) else return
+  looks =
+    List.filled_by(found.sides, side => Track { position: found.cylinders * found.spacing, side })
+  expect visits[start..].map(visit => visit.track) == looks.first_items(visits.size - start)
 }
 
 fn Run.finished(self) -> Rescue { @job else panic("the disk didn't pass the check") }
@@ -69,9 +79,9 @@ fn bad_sector(cylinder: u8, number: u8) -> Damage {
 
 fn dirty() -> Description { small_with([bad_sector(3, 2), bad_sector(6, 4)]) }
 
-test "after one pass for the check, only the tracks with losses are read" {
+test "after one pass for the check, only the tracks with losses are read, and one past the end" {
   done = resume(small_with([bad_sector(3, 2)]), earlier_of(dirty()), 4)
-  expect done.cylinders()[0] == 34 and done.cylinders()[1..].sorted() == [3, 3, 3, 6]
+  expect done.cylinders()[0] == 34 and done.cylinders()[1..].sorted() == [3, 3, 3, 6, 35]
   var expected = contents_of(small)
   expected[2048..2176].fill(0)
   expect done.image() == expected
@@ -80,14 +90,14 @@ test "after one pass for the check, only the tracks with losses are read" {
 test "a disk of each rate is resumed at that rate" {
   rate = each(250, 300, 500, 1000)
   done = resume(Description { ..small, rate }, earlier_of(Description { ..dirty(), rate }))
-  expect done.visits.size == 3 and done.image() == contents_of(small)
+  expect done.visits.size == 4 and done.image() == contents_of(small)
 }
 
 test "the check stops after the pass in which a fourth witness matches" {
   (first_bad, passes) = each((5, 1), (4, 2), (3, 2), (2, 4))
   worn = small_with([Damage { fault: :bad_data, cylinders: (20, 34), sectors: (u8(first_bad), 5) }])
   done = resume(worn, earlier_of(dirty()))
-  expect done.cylinders().filter(cylinder => cylinder > 6) == [34, 33, 32, 31][..passes]
+  expect done.cylinders().filter(cylinder => cylinder > 6) == [34, 33, 32, 31][..passes] + [35]
   expect done.image() == contents_of(small)
 }
 
@@ -201,9 +211,16 @@ test "after a disk change, the unread tracks come first, and may extend the layo
   expect done.image() == contents_of(long)
 }
 
-test "without a disk change, what lies outside the earlier layout is left alone" {
-  done = resume(Description { ..small, cylinders: 40, sides: 2 }, earlier_of(dirty()))
-  expect done.visits.size == 3 and done.image() == contents_of(small)
+test "without a disk change, a side outside the earlier layout is left alone" {
+  done = resume(Description { ..small, sides: 2 }, earlier_of(dirty()))
+  expect done.visits.size == 4 and done.image() == contents_of(small)
+}
+
+test "a look that shows more of the disk is followed by retries, and by a look past the new end" {
+  long = Description { ..small, cylinders: 41 }
+  done = resume(long, earlier_of(dirty()))
+  expect done.cylinders()[3..] == [35, 36, 37, 38, 39, 40, 41] and done.image() == contents_of(long)
+  expect done.summary().passes[35..].all(passes => passes == 2)
 }
 
 // The check reads side 0, so only the earlier map says that side 1 is worth more than a glance.

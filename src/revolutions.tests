@@ -207,12 +207,13 @@ test "a side that only a later job finds is retried from its start, with its fir
   }
 }
 
-test "after a limit that only stopped retries, the tracks outside the layout are left alone" {
+test "after a limit that only stopped retries, no first pass is made again" {
   var chain = Chain.new(dirty(), 66)
   expect chain.latest.summary.ending is :limit_reached
   before = chain.visits.size
   chain.resume(small, none)
-  expect chain.visits[before..].map(visit => visit.track.position / 2).sorted() == [3, 4, 5, 6, 34]
+  expect chain.visits[before..].map(visit => visit.track.position / 2).sorted()
+    == [3, 4, 5, 6, 34, 35]
   expect chain.latest.summary.ending is :finished and chain.latest.image.value == contents_of(small)
 }
 

@@ -40,17 +40,14 @@ pub fn Schedule.next_turn(edit self, findings: Findings, drive: Drive) -> Turn? 
   claim if old @spacing is not none { @spacing == old @spacing }
   claim if @spacing != old @spacing { @spacing == layout.clear_spacing(findings) }
   claim if result is some(turn) { @passes_over(turn.track) < @limit }
-  claim if result is some(turn) { not findings.is_ruled_out(turn.track) }
   claim if result is some(turn) and findings.needs_check() {
     findings.earlier is some(earlier) and earlier.check_tracks(@limit).has(turn.track)
   }
 
-  claim if result is none and not findings.needs_check() {
-    @has_read_every_track(findings, @spacing else 1)
-  }
+  claim if result is none and not findings.needs_check() { @has_read_every_track(@spacing else 1) }
 
   claim if result is some(turn) and @passes_over(turn.track) > 0 and turn.goal is not :compare {
-    @has_read_every_track(findings, @spacing else 1)
+    @has_read_every_track(@spacing else 1)
   }
 
   claim if result is some(turn) and turn.goal is :compare { @passes_over(turn.track) > 0 }
@@ -59,16 +56,20 @@ pub fn Schedule.next_turn(edit self, findings: Findings, drive: Drive) -> Turn? 
   if findings.needs_check() { return @next_check(findings, drive) }
 
   // Even positions have cylinders at either spacing, so they go first while it's in doubt.
-  if @spacing is none and @first_unread(findings, 2) is some(track) {
-    return first_pass(track, 2, findings)
-  }
+  if @spacing is none and @first_unread(2) is some(track) { return first_pass(track, 2, findings) }
 
   stride = @spacing else 1
-  if @first_unread(findings, stride) is some(track) { return first_pass(track, stride, findings) }
+  if @first_unread(stride) is some(track) { return first_pass(track, stride, findings) }
 
   // A retry may show more of the layout, such as a sector number that no first pass could read.
   disk = @infer_layout(findings) else return @next_search_for_header(findings)
-  @next_retry(findings, disk, drive)
+  looks = @tracks_past_the_end(disk)
+  if findings.earlier is none {
+    return @next_retry(disk.tracks() + looks, findings, disk, drive)
+  }
+
+  // No map remembers a look, so short jobs in a row would each spend their limit on it first.
+  @next_retry(disk.tracks(), findings, disk, drive) else @next_retry(looks, findings, disk, drive)
 }
 
 pub fn Schedule.infer_layout(self, findings: Findings) -> Layout? {
@@ -82,7 +83,7 @@ fn Schedule.next_check(self, findings: Findings, drive: Drive) -> Turn? {
   track = try tracks.first_where(track => @passes_over(track) == findings.earlier_passes(track))
   goal: Goal = if @passes_over(track) == 0 {
     :everything
-  } else if @first_unread(findings, @spacing else 1) is not none {
+  } else if @first_unread(@spacing else 1) is not none {
     :compare
   } else {
     :retry(revolution_time)
@@ -113,14 +114,18 @@ fn Schedule.next_approach(self, track: Track) -> Direction {
 
 // Retries go in rounds, so that no track is worn while another waits for its chance. Within a
 // round, the next is the one that would be over soonest.
-fn Schedule.next_retry(self, findings: Findings, disk: Layout, drive: Drive) -> Turn? {
-  claim if result is some(turn) {
-    @passes_over(turn.track) < @limit and not findings.is_ruled_out(turn.track)
-  }
+fn Schedule.next_retry(
+  self,
+  tracks: [Track],
+  findings: Findings,
+  disk: Layout,
+  drive: Drive,
+) -> Turn? {
+  claim if result is some(turn) { @passes_over(turn.track) < @limit }
 
   var choices = List<(Turn, Int)>()
-  for track in disk.tracks() + @tracks_past_the_end(disk) {
-    if @passes_over(track) >= @limit or findings.is_ruled_out(track) { continue }
+  for track in tracks {
+    if @passes_over(track) >= @limit { continue }
     recovered = disk.addresses_on(track).filter(address => findings.has_sector(track, address))
     if recovered.size == disk.sectors_per_track() { continue }
 
@@ -161,26 +166,24 @@ fn listening_time(recovered: [Int], slots: Int, arrival: Int) -> Int {
   end
 }
 
-pub fn Schedule.first_unread(self, findings: Findings, spacing: Spacing) -> Track? {
+pub fn Schedule.first_unread(self, spacing: Spacing) -> Track? {
   claim if result is some(track) {
-    @passes_over(track) == 0 and not findings.is_ruled_out(track)
+    @passes_over(track) == 0
   } else {
-    @has_read_every_track(findings, spacing)
+    @has_read_every_track(spacing)
   }
 
   for index, passes in @passes {
     track = Track { position: index / 2, side: index % 2 }
-    if passes == 0 and track.position % spacing == 0 and not findings.is_ruled_out(track) {
-      return track
-    }
+    if passes == 0 and track.position % spacing == 0 { return track }
   }
 
   none
 }
 
-pub spec fn Schedule.has_read_every_track(self, findings: Findings, spacing: Spacing) -> Bool {
+pub spec fn Schedule.has_read_every_track(self, spacing: Spacing) -> Bool {
   every track: Track {
-    if track.position % spacing == 0 { @passes_over(track) > 0 or findings.is_ruled_out(track) }
+    if track.position % spacing == 0 { @passes_over(track) > 0 }
   }
 }
 
