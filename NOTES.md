@@ -1,12 +1,6 @@
 # Notes
 
 ## Open questions
-- What if `--revolutions` stops a resumed job before its check has passed? The ticket says that a
-  stopped job saves what it has, but rule 11 outranks it. So that's a check which ended short: nothing
-  is saved, the exit code is 5, and no map counts its passes.
-- Is it exit code 0 if the limit leaves tracks unread, but none in the layout found so far? An
-  80-cylinder disk that's stopped after 35 looks whole, so by rule 5 it's 1, even if the disk does
-  turn out to end there.
 - Which way does a retry come, if this job's check has already read that track? The ticket could mean
   by its pass number, but that may repeat the check's direction. So it's the opposite of the check's.
 
@@ -32,6 +26,7 @@
 13. A limit of revolutions that stops no pass changes nothing in the image, the map or the exit code.
 14. Sectors that are alike in my earlier image never vouch for a disk.
 15. Maps that were saved without the warning about sector numbers are still accepted for resuming.
+16. Exit code 0 means that my limit of revolutions stopped nothing.
 
 ## Other rules that a user would notice
 - A disk has one rate, one sector size and one range of sector numbers, with at least four sectors
@@ -82,6 +77,8 @@
   it can, marked `+`, once no track is unread. Until then, a lost sector that it could have taken
   keeps the earlier map's symbol.
 - An earlier map may have `?` beside a count above 0, as older versions wrote. That's a loss to retry.
+- A check that `--revolutions` stops has ended short: nothing is saved, the exit code is 5, and no map
+  counts its passes.
 - The check has passed once a fourth witness matches, even if the disk is changed later in that pass.
 - The rate, the spacing and the sector size are the earlier map's. Cylinders, sides and slots on a
   track are never fewer than it has, and its sector numbers stand until what's heard contradicts them.

@@ -46,7 +46,7 @@ otherwise holds a label.
 | Exit code | Meaning |
 |-|-|
 | 0 | Every sector of the layout that was found is recovered, by this job or an earlier one |
-| 1 | Some were lost, no layout was found, or `--revolutions` left tracks without a first pass |
+| 1 | Some were lost, no layout was found, or `--revolutions` stopped a pass |
 | 2 | The job didn't start: bad input, a rescue that can't be resumed, or the folder can't take a small file, or already has an image or a map |
 | 3 | The results couldn't be saved. What was written is cleared up, so the same command can be run again |
 | 4 | The disk was changed. What came before that is saved |
@@ -106,7 +106,8 @@ A later job may therefore repeat the look.
 **A job is refused,** with exit code 2 and the first of these reasons, if:
 1. The map or the image is missing, or isn't as this program could have written it.
 2. The earlier spacing was a guess.
-3. Nothing is left to read. If there are losses, raise `--passes`.
+3. Nothing is left to read. If there are losses, raise `--passes`. If there are none, but the limit of
+   revolutions stopped the look past the end, that's left to read, given `--passes 2` or more.
 4. The tracks with a pass left have fewer than four witnesses, so the disk can't be checked.
 
 ## Limiting the whole job's wear
@@ -127,8 +128,9 @@ This disk has 40 cylinders, but the job didn't get far enough to see that. So th
 
     First passes stopped before cylinder 22, side 0, so the disk may have more than is shown here.
 
-With that line the exit code is 1, even if the map shows no loss. A resumed job goes on from that
-track, and a limit that it's given counts only its own revolutions:
+A job whose limit stops any pass exits with 1, even if the map shows no loss, and the pass was only the
+look past the end. A resumed job goes on from there, and a limit that it's given counts only its own
+revolutions:
 
     tmp/main disks/letters.json tmp/longer --resume tmp/short --revolutions 50
 
@@ -161,7 +163,8 @@ track, and a limit that it's given counts only its own revolutions:
   - A job that's stopped before the spacing is clear can't be resumed. On a healthy disk, 10
     revolutions are enough for that.
   - A resumed job that's stopped before its check has passed saves nothing, with exit code 5.
-  - If it stops the second look at the cylinder past the end, no later job makes up for that.
+  - Each resumed job begins the look past the end afresh, so one job has to fit in its check and the
+    whole look before the exit code can be 0.
 - Room for the image isn't checked before the job, since its size isn't known yet.
 - When resuming:
   - Another disk with the same bytes where they're compared passes the check. The right disk can fail
@@ -211,7 +214,7 @@ only tested.
 - No pass begins, nor its seek, once the driver's count of this job's revolutions has reached
   `--revolutions`. That the count agrees with the drive's own record is only tested.
 - A job reports that it reached the limit only if that count has reached it and another pass was due.
-  That the limit never drops a retry without saying so is only tested.
+  It only counts as finished if no other pass was due. Which retries are due is only tested.
 - No track is retried until every track has had a first pass. A check pass that only compares is no
   retry, and is never a track's first pass.
 - Every track gets a first pass, unless a disk change, a failed check or the limit ends the job.
@@ -261,7 +264,7 @@ proved, even with exit code 0.
 - After a job, unless the check or printing fails, the exit code is the first of these that applies:
   - 3 if saving failed. With any other, the map was saved, and then the image if there's a layout.
   - 4 if the disk was changed.
-  - 0 if there's a layout, none of its sectors is lost, and the limit stopped no first pass at its spacing.
+  - 0 if there's a layout, none of its sectors is lost, and the limit of revolutions stopped no pass.
   - 1 otherwise.
 - A file is only ever saved under a name that's free. One is removed only if it's the job's own
   draft, or has just been found to be the very file that the job wrote.

@@ -225,11 +225,11 @@ pub fn Earlier.refusal(self, limit: PassLimit) -> Refusal? {
   readable = @tracks_with_a_pass_left(limit)
   can_retry = readable.any(track => @losses_on(track) > 0)
   if not can_retry and not mechanism.all_tracks().any(track => @is_unread(track)) {
-    return if @summary.outcomes.any(outcome => outcome.is_lost) {
-      :out_of_passes
-    } else {
-      :finished
-    }
+    if @summary.outcomes.any(outcome => outcome.is_lost) { return :out_of_passes }
+
+    // With nothing lost or unread, the pass that a limit stopped was the look past the end.
+    can_look = @layout().tracks_past_the_end().any(track => @passes_over(track) < limit)
+    if @summary.ending is not :limit_reached or not can_look { return :finished }
   }
 
   if readable.sum(track => @witnesses_on(track)) < witnesses_needed { :few_witnesses } else { none }

@@ -92,6 +92,16 @@ test "after a disk change, the tracks outside the layout are left to read" {
   expect files.parse().refusal(2) is none and files.parse().refusal(1) == :few_witnesses
 }
 
+test "after a limit, the look past the end is left to read, but only if nothing is lost" {
+  var files = whole()
+  files.summary.ending = :limit_reached
+  expect files.parse().refusal(2) is none and files.parse().refusal(1) == :finished
+  files.summary.passes.fill(2)
+  expect files.parse().refusal(2) == :few_witnesses
+  files.lose(16)
+  expect files.parse().refusal(2) == :out_of_passes
+}
+
 test "it takes four witnesses, on tracks with a pass left" {
   var files = whole()
   files.fill(0, 175, 0xe5)

@@ -358,6 +358,12 @@ pub fn Layout.tracks(self) -> List<Track> {
   })
 }
 
+// Where one more cylinder would be, if the head can go that far.
+pub fn Layout.tracks_past_the_end(self) -> List<Track> {
+  position = Position.of(@cylinders * @spacing) else return []
+  List.filled_by(@sides, side => Track { position, side })
+}
+
 // The addresses that belong on a track, in the order of the image.
 pub fn Layout.addresses_on(self, track: Track) -> List<Address> {
   List.filled_by(@sectors_per_track(), i => Address {

@@ -160,7 +160,7 @@ fn main() -> u8 {
   Console.print(map.trim_end())
   if job.ending is :disk_changed { return disk_changed }
 
-  // A disk that the limit stopped at a usual count of cylinders can look whole.
-  if job.first_unread() is not none { return some_lost }
+  // A disk can look whole, though the pass that the limit stopped would have shown more.
+  if job.ending is :limit_reached { return some_lost }
   if report.is_all_recovered(job) { all_recovered } else { some_lost }
 }

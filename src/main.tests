@@ -818,7 +818,7 @@ test "a limit that allows no pass gives a map and no image" with scenarios {
   })
 }
 
-test "exit code 0 waits until every track has had a first pass" with scenarios {
+test "exit code 0 waits until the limit has stopped no pass" with scenarios {
   with_tool(() => {
     write_file(
       "long",
@@ -833,7 +833,9 @@ test "exit code 0 waits until every track has had a first pass" with scenarios {
     // This only stops the second look past the end.
     write_scratched("good", [])
     whole = run_command("good whole --revolutions 63")
-    expect whole.exit_code == 0 and whole.stdout.starts_with("The job reached its limit")
+    expect whole.exit_code == 1 and whole.stdout.starts_with("The job reached its limit")
+    looked = run_command("good looked --resume whole")
+    expect looked.exit_code == 0 and looked.stdout.contains("added 0 sectors")
   })
 }
 

@@ -175,7 +175,7 @@ test "wherever the limit stops the first passes, a resumed job gets the rest of 
   described = Description { ..small, cylinders, spacing, sides }
   for revolutions in 9..140 {
     var chain = Chain.new(described, revolutions)
-    if chain.latest.summary.first_unread is not none { chain.resume(described, none) }
+    if chain.latest.summary.ending is :limit_reached { chain.resume(described, none) }
     expect chain.latest.image.value == contents_of(described)
     expect chain.latest.refusal(5) == :finished
   }

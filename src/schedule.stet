@@ -63,7 +63,10 @@ pub fn Schedule.next_turn(edit self, findings: Findings, drive: Drive) -> Turn? 
 
   // A retry may show more of the layout, such as a sector number that no first pass could read.
   disk = @infer_layout(findings) else return @next_search_for_header(findings)
-  looks = @tracks_past_the_end(disk)
+
+  // The cylinder past the end may only have seemed blank, so it gets a look from the other
+  // direction.
+  looks = disk.tracks_past_the_end().filter(track => @passes_over(track) == 1)
   if findings.earlier is none {
     return @next_retry(disk.tracks() + looks, findings, disk, drive)
   }
@@ -139,14 +142,6 @@ fn Schedule.next_retry(
   }
 
   choices.min_by(((turn, time)) => (@passes_over(turn.track), time))?.0
-}
-
-// The cylinder past the end may only have seemed blank, so it gets a look from the other direction.
-fn Schedule.tracks_past_the_end(self, disk: Layout) -> List<Track> {
-  position = mechanism.Position.of(disk.cylinders * disk.spacing) else return []
-  List
-    .filled_by(disk.sides, side => Track { position, side })
-    .filter(track => @passes_over(track) == 1)
 }
 
 // How long a retry has to listen for every missing header to pass, given when the recovered sectors
