@@ -1055,3 +1055,30 @@ test "a limit that stops only the look past the end gives 1, and can be resumed"
     expect rest.exit_code == 0 and rest.stdout.contains("Recovered 738 of 738")
   })
 }
+
+test "a sector that only the check has heard of is H, with no word of a disk change"
+    with scenarios {
+  with_shifted_rescue(() => {
+    expect run_command("clean out --resume first --passes 2") == CommandResult {
+      exit_code: 1,
+      stdout: """
+        250 kbit/s, 35 double-spaced cylinders, 1 side, sectors 0-4 of 128 bytes
+        Recovered 174 of 175 sectors in 82.7 revolutions.
+        This job added 126 sectors in 62.4 revolutions.
+
+        cylinders  side 0  passes
+             0-10  +....        2
+               11  H....        2
+            12-34  .....        1
+
+        .  recovered on the first pass
+        +  recovered on a retry
+        H  header missing or with a bad checksum
+
+        These bytes of the image were lost, and are zeros:
+          7040-7167
+
+        """,
+    }
+  })
+}
