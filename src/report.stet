@@ -92,6 +92,12 @@ fn outcome_at(job: Rescue, layout: Layout, address: Address) -> Outcome {
   claim is_true_of(result, job, layout, address)
   claim result.is_lost == not layout.is_recovered(job.findings, address)
 
+  // No job says that a first pass wasn't done when it was, unless the earlier map already said so.
+  claim if result is :unread {
+    job.schedule.passes_over(layout.track_of(address)) == 0
+      or job.findings.earlier?.outcome_at(layout.track_of(address), address) == :unread
+  }
+
   track = layout.track_of(address)
   log = job.findings.on(track)
   before = job.findings.earlier?.outcome_at(track, address)
