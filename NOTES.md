@@ -75,7 +75,7 @@
 - A check pass lasts a whole revolution, and the direction changes with each cylinder. Over a track
   whose count is 0 it's the first pass, and takes what it can read, marked `.`. Any other takes what
   it can, marked `+`, once no track is unread. Until then, a lost sector that it could have taken
-  keeps the earlier map's symbol.
+  keeps the earlier map's symbol, or is `H` if that map didn't list it.
 - An earlier map may have `?` beside a count above 0, as older versions wrote. That's a loss to retry.
 - A check that `--revolutions` stops has ended short: nothing is saved, the exit code is 5, and no map
   counts its passes.

@@ -177,7 +177,8 @@ revolutions:
     count as 0. After a limit that stopped the first passes, those before the track that the map names
     count as 1, and the rest as 0.
   - Once the first passes are done, no later job looks for a second side that was silent in them.
-  - Nor does it remember timing, so a count of sectors is only fitted to the latest job's.
+  - A `?` that an older version left beside a count above 0 stays until a retry reads that track.
+  - A map has no timing, so a count of sectors is only fitted to the latest job's.
 
 ## Describing a disk
 The JSON file is read only by the simulator. The driver sees nothing but src/controller.stet.
@@ -258,7 +259,8 @@ proved, even with exit code 0.
 - The symbol chosen for a sector is a loss just when the sector isn't recovered, and the cause that
   it gives agrees with the headers that were noted on its track, and with any earlier map. The exception
   is a sector that a check pass read well but couldn't take. It keeps the earlier map's symbol, or
-  gets `?` if it had none, so its cause may be wrong.
+  gets `H` if it had none, so its cause may be wrong.
+- A sector is only shown as `?` if its track's count is 0, or the earlier map showed it so.
 - The map says so if the disk was changed, if the limit of revolutions stopped a first pass, or if the
   driver counts the spacing as a guess.
 - After a job, unless the check or printing fails, the exit code is the first of these that applies:

@@ -66,7 +66,7 @@ spec fn is_true_of(outcome: Outcome, job: Rescue, layout: Layout, address: Addre
 
   // The check could have taken this one, so nothing new was found wrong with it.
   if has_had_pass and log.passed_over.has(address) and log.sector_at(address) is none {
-    return outcome == (before else :unread)
+    return outcome == (before else :no_header)
   }
 
   is_header_heard = log.headers.has(address) or before == :bad_data
@@ -109,7 +109,7 @@ fn outcome_at(job: Rescue, layout: Layout, address: Address) -> Outcome {
   if log.sector_at(address) is not none { return :unchecked }
   passes = job.schedule.passes_over(track)
   if passes == 0 { return :unread }
-  if log.passed_over.has(address) { return before else :unread }
+  if log.passed_over.has(address) { return before else :no_header }
   if log.headers.has(address) or before == :bad_data { return :bad_data }
   if log.headers.any((heard, _) => heard.number == address.number) or before == :wrong_address {
     return :wrong_address
