@@ -58,6 +58,18 @@ expect_exit 1 densest.json retried --resume scratched --passes 10
 cmp scratched/disk.img retried/disk.img
 grep -q "^This job added 0 sectors" printed
 
+# The most sectors, all alike: none is a witness.
+yes x | head -c $((168 * 137 * 128)) > filler
+expect_exit 1 densest.json alike --contents filler --passes 1
+expect_exit 2 densest.json unchecked --contents filler --resume alike 2> complaint
+grep -q "the disk can't be checked" complaint
+
+# The largest disk, silent from cylinder 30 until it's cleaned.
+sed 's/"bad_data", "percent": 50/"erased", "cylinders": [30, 83]/' largest.json > silent.json
+expect_exit 1 silent.json part --contents contents --passes 1
+expect_exit 0 largest.json rest --contents contents --resume part --passes 40
+cmp contents rest/disk.img
+
 # The largest disk in jobs of 100 revolutions each, and then the rest.
 expect_exit 1 largest.json short --contents contents --revolutions 100
 grep -q "^First passes stopped" printed
