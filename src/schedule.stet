@@ -124,7 +124,7 @@ fn Schedule.next_retry(
   disk: Layout,
   drive: Drive,
 ) -> Turn? {
-  claim if result is some(turn) { @passes_over(turn.track) < @limit }
+  claim if result is some(turn) { @passes_over(turn.track) < @limit and turn.goal is :retry(_) }
 
   var choices = List<(Turn, Int)>()
   for track in tracks {
