@@ -45,7 +45,7 @@ otherwise holds a label.
 
 | Exit code | Meaning |
 |-|-|
-| 0 | Every sector of the layout that was found is recovered, by this job or an earlier one |
+| 0 | Every sector of the layout that was found is recovered, by this job or an earlier one, and `--revolutions` stopped nothing |
 | 1 | Some were lost, no layout was found, or `--revolutions` stopped a pass |
 | 2 | The job didn't start: bad input, a rescue that can't be resumed, or the folder can't take a small file, or already has an image or a map |
 | 3 | The results couldn't be saved. What was written is cleared up, so the same command can be run again |
@@ -53,7 +53,7 @@ otherwise holds a label.
 | 5 | A resumed job's disk wasn't shown to be the same one. Nothing is saved or printed |
 
 The results are saved before the map is printed. If printing fails, the exit code is 101 in place of
-the job's own, or 141 if a pipe was closed.
+0, or 141 if a pipe was closed. A job that exits with 1 or 4 may not report that failure.
 
 An image is never there without its map. Only a crash, or a second failure while clearing up, can
 leave a map without the image that it describes. Either can also leave a hidden file whose name
@@ -71,11 +71,11 @@ The first job recovers 696 sectors in 91.8 revolutions. The second only reads th
 map, and saves new ones that cover both jobs, which can be resumed in turn. Its map begins:
 
     250 kbit/s, 40 double-spaced cylinders, 2 sides, sectors 1-9 of 512 bytes
-    Recovered 715 of 720 sectors in 126.6 revolutions.
-    This job added 19 sectors in 34.8 revolutions.
+    Recovered 715 of 720 sectors in 130.2 revolutions.
+    This job added 19 sectors in 38.4 revolutions.
 
     cylinders  side 0     passes  side 1     passes
-            0  +++.+....       3  .........       1
+            0  +++.+....       5  .........       1
             1  .+++++.++       4  .........       1
          2-10  .........       1  .........       1
            11  ..++++...       2  ..++++...       2
@@ -165,6 +165,7 @@ revolutions:
   - A resumed job that's stopped before its check has passed saves nothing, with exit code 5.
   - Each resumed job begins the look past the end afresh, so one job has to fit in its check and the
     whole look before the exit code can be 0.
+- A FOLDER whose path ends in `/.` is refused, even if it could take the results.
 - Room for the image isn't checked before the job, since its size isn't known yet.
 - When resuming:
   - Another disk with the same bytes where they're compared passes the check. The right disk can fail
@@ -290,8 +291,8 @@ proved, even with exit code 0.
   compared.
 - That the map names the track where the limit stopped the first passes, and that a resumed job goes
   on from there.
-- In a resumed job: the refusals, looking up a track's count in the earlier map and whether it's
-  outside that layout, the check's order and that it gives a track one pass, that the right disk
+- In a resumed job: the refusals, working out a track's count from the earlier map, in its layout or
+  outside it, the check's order and that it gives a track one pass, that the right disk
   passes it, that every earlier sector which can be read is compared, that finished tracks aren't
   read, and the map's totals. Disks of any format are cleaned, resumed and compared with a plain model.
 - That a resumed job ends with the look past the end, and retries what that shows. Disks whose last
