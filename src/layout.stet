@@ -175,6 +175,11 @@ pub fn infer(findings: Findings, spacing: Spacing) -> Layout? {
     else => sector_range(lowest, highest, slots)
   }
 
+  prove first_sector <= lowest and highest <= last_sector
+  prove if before is some(kept) {
+    kept.cylinders <= usual_cylinder_count(cylinders, spacing) and kept.sides <= sides
+  }
+
   Layout {
     rate: try findings.rate,
     spacing,
