@@ -1,9 +1,5 @@
 # Notes
 
-## Open questions
-- Which way does a retry come, if this job's check has already read that track? The ticket could mean
-  by its pass number, but that may repeat the check's direction. So it's the opposite of the check's.
-
 ## Rules that must always hold
 1. What I'm told was recovered is what was on my disk, in the right place: a sector counts only when
    its address and its checksum both agree.
@@ -13,7 +9,8 @@
    reads no other track, and listens for one revolution at most, apart from probing and finishing its
    last sector.
 4. If the disk is changed, the job ends, and nothing from the second disk gets into my image.
-5. Every sector that wasn't recovered is on the map of losses, and exit code 0 means there are none.
+5. Every sector that wasn't recovered is on the map of losses, and exit code 0 means that there are
+   none, and that my limit of revolutions stopped nothing.
 6. No file that was there before the job, whatever its name, is ever changed or removed.
 7. The drive isn't abused: the head never hits a stop, nothing is read before the motor and the head
    are steady, and the motor is off at the end.
@@ -21,12 +18,10 @@
 9. An image is never left without its map.
 10. Every sector that an earlier rescue recovered is in the resumed job's image, unchanged, at its own
     address.
-11. Nothing is added from a disk that hasn't passed the check.
-12. No pass begins, nor the seek to it, once the job has turned the disk as often as I allowed.
-13. A limit of revolutions that stops no pass changes nothing in the image, the map or the exit code.
-14. Sectors that are alike in my earlier image never vouch for a disk.
-15. Maps that were saved without the warning about sector numbers are still accepted for resuming.
-16. Exit code 0 means that my limit of revolutions stopped nothing.
+11. Nothing is added from a disk that hasn't passed the check, and sectors that are alike in my earlier
+    image never vouch for a disk.
+12. No pass begins, nor the seek to it, once the job has turned the disk as often as I allowed. A limit
+    that stops no pass changes nothing in the image, the map or the exit code.
 
 ## Other rules that a user would notice
 - A disk has one rate, one sector size and one range of sector numbers, with at least four sectors
@@ -76,7 +71,9 @@
   whose count is 0 it's the first pass, and takes what it can read, marked `.`. Any other takes what
   it can, marked `+`, once no track is unread. Until then, a lost sector that it could have taken
   keeps the earlier map's symbol, or is `H` if that map didn't list it.
-- An earlier map may have `?` beside a count above 0, as older versions wrote. That's a loss to retry.
+- A retry of a track that this job's check has read comes from the opposite direction to the check's.
+- An older version's map may lack the warning about sector numbers, or have `?` beside a count above 0,
+  which is a loss to retry.
 - A check that `--revolutions` stops has ended short: nothing is saved, the exit code is 5, and no map
   counts its passes.
 - The check has passed once a fourth witness matches, even if the disk is changed later in that pass.
