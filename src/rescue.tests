@@ -1,53 +1,12 @@
+import ./jobs { Run, run_job }
 import ./mechanism { Direction, revolution_time }
 import ./report
 import ./simulator/description { Damage, Description, Fault }
 import ./simulator/drawn { DrawnDisk }
-import ./simulator/machine { Machine }
-import ./simulator/samples { contents_of, machine_with, small, small_with }
-
-// What the driver found, and what the simulated drive went through.
-data Run { rescue: Rescue, machine: Machine }
-
-fn run_on(described: Description, limit: PassLimit = 3) -> Run {
-  var simulated = machine_with(described)
-  rescue = with Controller = edit simulated { run(limit) }
-  expect not simulated.is_motor_on() and rescue.turning_time == simulated.turning_time
-  expect_gentle(simulated.visits, limit)
-  if rescue.ending is :finished { expect_every_track_visited(simulated.visits, described) }
-  Run { rescue, machine: simulated }
-}
-
-// Checks the rules on wear against the simulated drive's own record.
-fn expect_gentle(visits: [machine.Visit], limit: Int) {
-  var approaches = Map<Track, List<Direction>>(), has_retried = false
-  for visit in visits {
-    edit earlier = approaches.get_or_insert(visit.track, [])
-    if earlier.is_empty() { expect not has_retried } else { has_retried = true }
-    expect earlier.size < limit and earlier.last() != visit.arrived
-    earlier.push(visit.arrived)
-  }
-
-  // A pass may run over to finish a sector, and the one that finds the rate may be twice as long.
-  times = visits.map(visit => visit.until - visit.from)
-  expect times.count(time => time > revolution_time * 5 / 4) <= 1
-  expect times.all(time => time <= revolution_time * 9 / 4)
-}
-
-// This goes by the disk's true tracks, whatever the driver took its spacing to be.
-fn expect_every_track_visited(visits: [machine.Visit], described: Description) {
-  visited = Set.of(visits.map(visit => visit.track))
-  for cylinder in 0..described.cylinders {
-    for side in 0..described.sides {
-      expect visited.has(Track { position: cylinder * described.spacing, side })
-    }
-  }
-}
-
-fn Run.layout(self) -> Layout { @rescue.layout else panic("no layout was found") }
-fn Run.image(self) -> List<u8> { image(@rescue.findings, @layout()) }
+import ./simulator/samples { contents_of, small, small_with }
 
 fn Run.visits_to(self, position: mechanism.Position, side: mechanism.Side = 0) -> Int {
-  @machine.visits.count(visit => visit.track == Track { position, side })
+  @visits().count(visit => visit.track == Track { position, side })
 }
 
 // The disk's contents, with zeros in the sectors at these places in the image.
@@ -93,7 +52,7 @@ const formats = [
 
 test "a healthy disk of an unknown format is read whole, with one pass on each of its tracks" {
   described = formats[each(0..formats.size)]
-  done = run_on(described)
+  done = run_job(described, passes: 3)
   expect done.image() == contents_of(described)
   expect done.layout().rate.kilobits == described.rate
     and done.layout().spacing == described.spacing
@@ -110,12 +69,13 @@ test "a healthy disk of an unknown format is read whole, with one pass on each o
 // No driver could take less than a revolution for each track.
 test "a healthy two-sided disk takes under 1.15 revolutions a track, and a look past its end" {
   second_look = 2 * revolution_time + revolution_time / 4  // both sides, and the seek
-  expect run_on(formats[0]).rescue.turning_time - second_look < 80 * revolution_time * 115 / 100
+  expect run_job(formats[0], passes: 3).rescue().turning_time - second_look
+    < 80 * revolution_time * 115 / 100
 }
 
 test "a blank second side adds a revolution to every seventh cylinder, and a quarter to each other" {
-  done = run_on(small)
-  for visit in done.machine.visits.filter(visit => visit.track.side == 1) {
+  done = run_job(small, passes: 3)
+  for visit in done.visits().filter(visit => visit.track.side == 1) {
     expect visit.until - visit.from
       == revolution_time / if visit.track.position % 14 == 0 { 1 } else { 4 }
   }
@@ -125,7 +85,7 @@ test "a wrongly numbered cylinder is lost, and doesn't mislead the driver about 
   (spacing, cylinder) = each((1, 2), (2, 1))
   damage = Damage { fault: :wrong_cylinder, cylinders: (u8(cylinder), u8(cylinder)) }
   described = Description { ..small_with([damage]), spacing }
-  expect run_on(described).image()
+  expect run_job(described, passes: 3).image()
     == contents_without(described, List.filled_by(5, i => 5 * cylinder + i))
 }
 
@@ -135,19 +95,19 @@ test "the layout is found although the first and last cylinders are blank" {
     Damage { fault: :erased, cylinders: (34, 34) },
   ])
   lost = List.filled_by(20, i => i) + List.filled_by(5, i => 170 + i)
-  expect run_on(described).image() == contents_without(described, lost)
+  expect run_job(described, passes: 3).image() == contents_without(described, lost)
 }
 
 test "a blank disk has no layout, after one pass everywhere" {
-  done = run_on(small_with([Damage { fault: :erased }]))
-  expect done.rescue.layout is none and done.machine.visits.size == mechanism.track_count
+  done = run_job(small_with([Damage { fault: :erased }]), passes: 3)
+  expect done.rescue().layout is none and done.visits().size == mechanism.track_count
 }
 
 test "a sector that reads from one direction is rescued by the second pass, even at either end" {
   (cylinder, unless_moving) = (each(0, 40, 83), each(Direction.all))
   damage = Damage { fault: :bad_data, cylinders: (u8(cylinder), u8(cylinder)), unless_moving }
   described = Description { ..small_with([damage]), cylinders: 84, spacing: 1 }
-  expect run_on(described, 2).image() == contents_of(described)
+  expect run_job(described, passes: 2).image() == contents_of(described)
 }
 
 test "a disk that's silent from one direction is still found in full" {
@@ -159,20 +119,23 @@ test "a disk that's silent from one direction is still found in full" {
     sides: 2,
   }
 
-  expect run_on(described, 2).image() == contents_of(described)
+  expect run_job(described, passes: 2).image() == contents_of(described)
 }
 
 test "a dead sector's track gets exactly its allowed passes, and its neighbors one" {
   limit = each(1, 2, 7)
-  done =
-    run_on(small_with([Damage { fault: :bad_data, cylinders: (3, 3), sectors: (2, 2) }]), limit)
+  done = run_job(
+    small_with([Damage { fault: :bad_data, cylinders: (3, 3), sectors: (2, 2) }]),
+    passes: limit,
+  )
   expect done.visits_to(6) == limit and done.visits_to(4) == 1 and done.visits_to(8) == 1
   expect done.image() == contents_without(small, [16])
 }
 
 test "weak sectors add up over many passes" (seed: u64) {
   damage = Damage { fault: each(Fault.all), cylinders: (5, 6), percent: 60 }
-  expect run_on(Description { ..small_with([damage]), seed }, 100).image() == contents_of(small)
+  expect run_job(Description { ..small_with([damage]), seed }, passes: 100).image()
+    == contents_of(small)
 }
 
 // Flaws are kept to a few tracks, so that they often meet.
@@ -219,7 +182,7 @@ test "exactly the sectors that read from neither direction are lost" (
   lost = List
     .filled_by(350, index => index)
     .filter(index => Direction.all.all(arrived => flaws.any(flaw => flaw.spoils(index, arrived))))
-  expect run_on(described).image() == contents_without(described, lost)
+  expect run_job(described, passes: 3).image() == contents_without(described, lost)
 }
 
 test "however a disk flickers, each sector is right or is zeros" (
@@ -228,7 +191,7 @@ test "however a disk flickers, each sector is right or is zeros" (
 ) {
   damage = flaws.map(((flaw, percent)) => flaw.damage(percent))
   described = Description { ..small, sides: 2, seed, damage }
-  recovered = run_on(described, each(1, 4)).image()
+  recovered = run_job(described, passes: each(1, 4)).image()
   lost = List.filled_by(350, index => index).filter(index => recovered[index * 128] == 0)
   expect recovered == contents_without(described, lost)
 }
@@ -237,13 +200,13 @@ test "however a disk flickers, each sector is right or is zeros" (
 fn expect_no_mixing(swap_after_ms: u32) {
   damage = Damage { fault: :bad_data, cylinders: (0, 9), sectors: (2, 3) }
   described = Description { ..small_with([damage]), swap_after_ms }
-  done = run_on(described)
+  done = run_job(described, passes: 3)
   swap_time = 1000 * Int(swap_after_ms)
-  expect (done.rescue.ending is :disk_changed) == (swap_time <= done.machine.now)
+  expect (done.rescue().ending is :disk_changed) == (swap_time <= done.machine.now)
 
   // The job ends with the command that was running, of which the longest is the spin-up.
   expect done.machine.now <= swap_time + mechanism.spin_up_time
-  if done.rescue.layout is not none { expect not done.image().contains("Second disk") }
+  if done.rescue().layout is not none { expect not done.image().contains("Second disk") }
 }
 
 test "a disk changed at any moment of the first cylinders isn't mixed in" {
@@ -259,7 +222,7 @@ test "a sector that's gone from every track is still counted as lost" {
   described = small_with([
     Damage { fault: each(Fault.erased, :bad_header), sectors: (u8(number), u8(number)) },
   ])
-  expect run_on(described).image()
+  expect run_job(described, passes: 3).image()
     == contents_without(described, List.filled_by(35, i => 5 * i + number - 1))
 }
 
@@ -280,9 +243,9 @@ test "whichever numbers are never heard, each sector is in its own place, or the
 
   if damage.size > 5 { return }
   described = Description { ..small_with(damage), sectors: 7, first_sector: first, interleave }
-  done = run_on(described, 2)
+  done = run_job(described, passes: 2)
   lost = List.filled_by(35 * 7, index => index).filter(index => unheard[index % 7])
-  is_warned = report.map(done.rescue).contains("every sector may be out of place")
+  is_warned = done.map().contains("every sector may be out of place")
   expect is_warned or done.image() == contents_without(described, lost)
   expect is_warned == (unheard[0] or unheard[6])
 }
@@ -305,13 +268,14 @@ test "scattered retries take under a third of a revolution each" {
   healthy = Description { ..small, cylinders: 40, sides: 2, sectors: 16, skew: 5 }
   damage = Damage { fault: each(Fault.bad_data, :erased), sectors: (7, 7) }
   scratched = Description { ..healthy, damage: [damage] }
-  retry_time = run_on(scratched, 2).rescue.turning_time - run_on(healthy).rescue.turning_time
+  retry_time = run_job(scratched, passes: 2).rescue().turning_time
+    - run_job(healthy, passes: 3).rescue().turning_time
   expect retry_time < 80 * revolution_time / 3
 }
 
 test "a disk whose cylinders are all wrongly numbered gives nothing" {
   described = Description { ..small_with([Damage { fault: :wrong_cylinder }]), spacing: each(1, 2) }
-  expect run_on(described).image() == List.filled(described.capacity(), u8(0))
+  expect run_job(described, passes: 3).image() == List.filled(described.capacity(), u8(0))
 }
 
 // The symbols in a map's grid, in the order of the image.
@@ -346,13 +310,13 @@ fn range_lines(lost: [Int], sector_size: Int) -> Text {
 fn expect_as_modeled(described: Description) {
   symbols = drawn.expected_symbols(described)
   lost = List.filled_by(symbols.size, index => index).filter(index => symbols[index] != '.')
-  done = run_on(described)
-  map = report.map(done.rescue)
+  done = run_job(described, passes: 3)
+  map = done.map()
   expect done.image() == contents_without(described, lost)
   expect symbols_in(map).replace("+", ".") == symbols
   expect map.contains("\nRecovered {symbols.size - lost.size} of {symbols.size} sectors")
   expect (map.cut_text("are zeros:\n").1 else "") == range_lines(lost, described.sector_size)
-  expect report.is_all_recovered(done.rescue) == lost.is_empty()
+  expect report.is_all_recovered(done.rescue()) == lost.is_empty()
 }
 
 test "a disk of any format gives the image and the map that a plain model does" (disk: DrawnDisk) {
@@ -401,7 +365,7 @@ test "a cylinder past the usual last one is found although most of it is erased"
 
 // The sectors of the image that aren't zeros. Each has a label that says where it belongs.
 fn Run.sectors(self) -> List<List<u8>> {
-  found = @rescue.layout else return []
+  found = @rescue().layout else return []
   @image()
     .chunks(fields.sector_size(found.size_code))
     .filter(sector => sector.any(byte => byte != 0))
@@ -418,7 +382,7 @@ fn expect_nothing_readable_lost(described: Description) {
     }
   }
 
-  expect run_on(described).sectors() == readable
+  expect run_job(described, passes: 3).sectors() == readable
 }
 
 // The even positions alone suggest double spacing, since position 2 calls itself cylinder 1.
@@ -451,22 +415,22 @@ test "a misnumbered cylinder isn't called recovered when it's the only clue to t
   damage = Damage { fault: :wrong_cylinder, cylinders: (1, 1) }
   described = Description { ..small_with([damage]), cylinders: 2 }
   expect_nothing_readable_lost(described)
-  expect report.map(run_on(described).rescue).contains("\nRecovered 5 of")
+  expect run_job(described, passes: 3).map().contains("\nRecovered 5 of")
 }
 
 test "a misnumbered cylinder isn't called recovered when the disk is changed just after it" {
   damage = Damage { fault: :wrong_cylinder, cylinders: (1, 1) }
   described = Description { ..small_with([damage]), swap_after_ms: 1400 }
-  expect report.map(run_on(described).rescue).contains("\nRecovered 5 of")
+  expect run_job(described, passes: 3).map().contains("\nRecovered 5 of")
 }
 
 // However little of the disk was seen, the image has the sectors that the map calls recovered, each
 // with the disk's own bytes for its address, and only zeros besides.
 fn expect_only_own_bytes(described: Description) {
-  done = run_on(described)
-  found = done.rescue.layout else return
+  done = run_job(described, passes: 3)
+  found = done.rescue().layout else return
   (bytes, size) = (done.image(), described.sector_size)
-  symbols = symbols_in(report.map(done.rescue))
+  symbols = symbols_in(done.map())
   for place, Address { cylinder, side, number, .. } in found.addresses() {
     sector = bytes[place * size..(place + 1) * size]
     if symbols[place] is '.' | '+' {
@@ -499,7 +463,7 @@ test "one sector left on each track shows the rate, whatever the skew" {
   (rate, sectors) = (each(250, 300, 500, 1000), each(4..=13))
   damage = Damage { fault: :erased, sectors: (2, u8(sectors)) }
   described = Description { ..small_with([damage]), rate, sectors, skew: u8(each(0..sectors)) }
-  expect run_on(described, 1).layout().rate.kilobits == rate
+  expect run_job(described, passes: 1).layout().rate.kilobits == rate
 }
 
 // With this skew, every glance at side 1 falls on the one erased sector.
@@ -589,7 +553,7 @@ test "each track where a mark is heard is retried until it's whole or out of pas
   }
 
   described = Description { ..small_with([damage]), cylinders: 3, seed }
-  done = run_on(described, 4)
+  done = run_job(described, passes: 4)
   for cylinder in 0..3 {
     kept = done.sectors().count(sector => sector.starts_with("Ann, cylinder {cylinder},"))
     expect kept == described.sectors or done.visits_to(2 * cylinder) == 4

@@ -1,77 +1,22 @@
 // Jobs that go on from an earlier rescue, judged by the simulated drive's own record.
-import ./controller { Controller }
 import ./earlier { Earlier }
-import ./layout { Layout }
+import ./jobs { Run, earlier_of, run_job }
 import ./map_reader
 import ./mechanism { Direction, Track, revolution_time }
 import ./report { Summary }
-import ./rescue { Rescue, RevolutionLimit }
+import ./rescue { RevolutionLimit }
 import ./schedule { PassLimit }
 import ./simulator/description { Damage, Description }
 import ./simulator/drawn { DrawnDisk, Scratches }
-import ./simulator/machine { Machine, Visit }
-import ./simulator/samples {
-  contents_of, earlier_of, machine_holding, machine_with, small, small_with,
-}
-
-// There's no job if the disk wasn't shown to be the same.
-data Run { job: Rescue?, visits: List<Visit> }
-
-fn resume_in(
-  take simulated: Machine,
-  earlier: Earlier,
-  limit: PassLimit = 5,
-  revolutions: RevolutionLimit? = none,
-) -> Run {
-  var used = simulated
-  job: Rescue? = with Controller = edit used {
-    rescue.run(limit, earlier, revolutions) catch _ { none }
-  }
-
-  expect not used.is_motor_on()
-  expect_gentle(used.visits, earlier, limit)
-  if earlier.summary.ending is not :disk_changed and earlier.summary.first_unread is none {
-    expect_one_look_outside(used.visits, job?.layout else earlier.layout())
-  }
-
-  Run { job, visits: used.visits }
-}
-
-fn resume(described: Description, earlier: Earlier, limit: PassLimit = 5) -> Run {
-  resume_in(machine_with(described), earlier, limit)
-}
-
-fn expect_gentle(visits: [Visit], earlier: Earlier, limit: Int) {
-  var approaches = Map<Track, List<Direction>>()
-  for visit in visits {
-    edit before = approaches.get_or_insert(visit.track, [])
-    expect earlier.passes_over(visit.track) + before.size < limit and before.last() != visit.arrived
-    expect visit.until - visit.from <= revolution_time * 5 / 4
-    before.push(visit.arrived)
-  }
-}
-
-// With no first passes left, a job only leaves its layout at the very end, to look past it once.
-fn expect_one_look_outside(visits: [Visit], found: Layout) {
-  start = visits.find_where(visit => found.find_track(visit.track) is none) else return
-  looks =
-    List.filled_by(found.sides, side => Track { position: found.cylinders * found.spacing, side })
-  expect visits[start..].map(visit => visit.track) == looks.first_items(visits.size - start)
-}
-
-fn Run.finished(self) -> Rescue { @job else panic("the disk didn't pass the check") }
-
-fn Run.image(self) -> List<u8> {
-  job = @finished()
-  rescue.image(job.findings, job.layout else panic("there's no layout"))
-}
+import ./simulator/machine { Visit }
+import ./simulator/samples { contents_of, small, small_with }
 
 fn Run.summary(self) -> Summary {
-  map_reader.read(report.map(@finished())) else panic("a resumed job's map can be resumed")
+  map_reader.read(@map()) else panic("a resumed job's map can be resumed")
 }
 
 // The cylinder of each pass, on a double-spaced disk.
-fn Run.cylinders(self) -> List<Int> { @visits.map(visit => visit.track.position / 2) }
+fn Run.cylinders(self) -> List<Int> { @visits().map(visit => visit.track.position / 2) }
 
 fn bad_sector(cylinder: u8, number: u8) -> Damage {
   Damage { fault: :bad_data, cylinders: (cylinder, cylinder), sectors: (number, number) }
@@ -80,7 +25,7 @@ fn bad_sector(cylinder: u8, number: u8) -> Damage {
 fn dirty() -> Description { small_with([bad_sector(3, 2), bad_sector(6, 4)]) }
 
 test "after one pass for the check, only the tracks with losses are read, and one past the end" {
-  done = resume(small_with([bad_sector(3, 2)]), earlier_of(dirty()), 4)
+  done = run_job(small_with([bad_sector(3, 2)]), passes: 4, earlier: earlier_of(dirty()))
   expect done.cylinders()[0] == 34 and done.cylinders()[1..].sorted() == [3, 3, 3, 6, 35]
   var expected = contents_of(small)
   expected[2048..2176].fill(0)
@@ -89,22 +34,25 @@ test "after one pass for the check, only the tracks with losses are read, and on
 
 test "a disk of each rate is resumed at that rate" {
   rate = each(250, 300, 500, 1000)
-  done = resume(Description { ..small, rate }, earlier_of(Description { ..dirty(), rate }))
-  expect done.visits.size == 4 and done.image() == contents_of(small)
+  done =
+    run_job(Description { ..small, rate }, earlier: earlier_of(Description { ..dirty(), rate }))
+  expect done.visits().size == 4 and done.image() == contents_of(small)
 }
 
 test "the check stops after the pass in which a fourth witness matches" {
   (first_bad, passes) = each((5, 1), (4, 2), (3, 2), (2, 4))
   worn = small_with([Damage { fault: :bad_data, cylinders: (20, 34), sectors: (u8(first_bad), 5) }])
-  done = resume(worn, earlier_of(dirty()))
+  done = run_job(worn, earlier: earlier_of(dirty()))
   expect done.cylinders().filter(cylinder => cylinder > 6) == [34, 33, 32, 31][..passes] + [35]
   expect done.image() == contents_of(small)
 }
 
 test "the check gives up after eight passes" {
   earlier = earlier_of(dirty())
-  seven_dead = resume(small_with([Damage { fault: :erased, cylinders: (28, 34) }]), earlier)
-  eight_dead = resume(small_with([Damage { fault: :erased, cylinders: (27, 34) }]), earlier)
+  seven_dead =
+    run_job(small_with([Damage { fault: :erased, cylinders: (28, 34) }]), earlier: earlier)
+  eight_dead =
+    run_job(small_with([Damage { fault: :erased, cylinders: (27, 34) }]), earlier: earlier)
   expect seven_dead.image() == contents_of(small)
   expect eight_dead.job is none and eight_dead.cylinders() == [34, 33, 32, 31, 30, 29, 28, 27]
 }
@@ -115,12 +63,12 @@ test "three matches aren't enough" {
     Damage { fault: :bad_data, sectors: (4, 5) },
   ]
 
-  expect resume(small_with(damage), earlier_of(dirty())).job is none
+  expect run_job(small_with(damage), earlier: earlier_of(dirty())).job is none
 }
 
 test "a disk that reads from only one direction passes the check" {
   one_way = small_with([Damage { fault: :erased, unless_moving: each(Direction.all) }])
-  expect resume(one_way, earlier_of(dirty()), 3).image() == contents_of(small)
+  expect run_job(one_way, passes: 3, earlier: earlier_of(dirty())).image() == contents_of(small)
 }
 
 test "a disk of another format doesn't pass the check" {
@@ -131,37 +79,37 @@ test "a disk of another format doesn't pass the check" {
     Description { ..small, sectors: 6, first_sector: 250 },
   )
 
-  done = resume(other, earlier_of(dirty()))
-  expect done.job is none and done.visits.size == 8
+  done = run_job(other, earlier: earlier_of(dirty()))
+  expect done.job is none and done.visits().size == 8
 }
 
 // Both disks have the same labels, but no multiple of 130 slots has room for 137 numbers.
 test "a disk whose timing can't fit the earlier layout isn't the same disk" {
   dense = Description { ..dirty(), rate: 1000, sectors: 137 }
-  done = resume(Description { ..dense, sectors: 130 }, earlier_of(dense))
-  expect done.job is none and done.visits.size == 1
+  done = run_job(Description { ..dense, sectors: 130 }, earlier: earlier_of(dense))
+  expect done.job is none and done.visits().size == 1
 }
 
 test "a sector that differs stops the job, even after the check has passed" {
   cylinder = each(34, 6, 3)
   var contents = contents_of(small)
   contents[(5 * cylinder + each(0, 2, 4)) * 128] ^= 1
-  done = resume_in(machine_holding(dirty(), contents), earlier_of(dirty()))
-  expect done.job is none and done.cylinders().find(cylinder) == done.visits.size - 1
+  done = run_job(dirty(), earlier: earlier_of(dirty()), contents: contents)
+  expect done.job is none and done.cylinders().find(cylinder) == done.visits().size - 1
 }
 
 test "a disk change stops the job before a fourth match, and ends it as usual after one" {
   earlier = earlier_of(dirty())
   var has_passed = false
   for ms in 0..1800 {
-    done = resume(Description { ..dirty(), swap_after_ms: u32(ms) }, earlier, 20)
+    done = run_job(Description { ..dirty(), swap_after_ms: u32(ms) }, passes: 20, earlier: earlier)
     if done.job is some(job) {
       // The first to pass is changed while the check's pass still has a sector to go.
       expect has_passed or job.findings.matches.size == 4
       expect job.ending is :disk_changed and done.image() == earlier.image.value
       has_passed = true
     } else {
-      expect not has_passed and done.visits.size <= 1
+      expect not has_passed and done.visits().size <= 1
     }
   }
 
@@ -172,7 +120,7 @@ test "a check pass over a track that's been read takes new sectors only if no tr
   scratched = small_with([Damage { fault: :bad_data, sectors: (2, 2) }])
   swap_after_ms = each<u32?>(none, 3000)
   earlier = earlier_of(Description { ..scratched, swap_after_ms })
-  done = resume(small, earlier, 2)
+  done = run_job(small, passes: 2, earlier: earlier)
   var expected = contents_of(small)
   start = (5 * done.cylinders()[0] + 1) * 128
   if swap_after_ms is not none { expected[start..start + 128].fill(0) }
@@ -184,7 +132,7 @@ test "wherever a healthy disk was changed, one pass on each track gets all of it
   for ms in 1400..4400 by 20 {
     earlier = earlier_of(Description { ..small, swap_after_ms: u32(ms) })
     if earlier.refusal(1) is not none { continue }
-    done = resume(small, earlier, 1)
+    done = run_job(small, passes: 1, earlier: earlier)
     expect done.image() == contents_of(small) and not done.summary().outcomes.has(:retried)
     resumed += 1
   }
@@ -194,7 +142,7 @@ test "wherever a healthy disk was changed, one pass on each track gets all of it
 
 test "what a check's first pass takes isn't kept if the check then fails" {
   earlier = earlier_of(Description { ..small, swap_after_ms: 4140 })
-  expect resume(small_with([bad_sector(11, 1)]), earlier, 1).job is none
+  expect run_job(small_with([bad_sector(11, 1)]), passes: 1, earlier: earlier).job is none
 }
 
 test "after a disk change, the unread tracks come first, and may extend the layout" {
@@ -202,23 +150,23 @@ test "after a disk change, the unread tracks come first, and may extend the layo
   no_side_1 = Damage { fault: :erased, side: 1 }
   earlier =
     earlier_of(Description { ..long, damage: long.damage + [no_side_1], swap_after_ms: 4000 })
-  done = resume(Description { ..long, damage: [] }, earlier)
+  done = run_job(Description { ..long, damage: [] }, earlier: earlier)
   unread = mechanism.all_tracks()
     .filter(track => track.position % 2 == 0 and earlier.passes_over(track) == 0)
   expect earlier.layout().cylinders == 35 and earlier.layout().sides == 1
-  expect done.visits[1..=unread.size].map(visit => visit.track) == unread
+  expect done.visits()[1..=unread.size].map(visit => visit.track) == unread
   expect done.cylinders()[1 + unread.size..].sorted() == [3, 6, 40, 40]
   expect done.image() == contents_of(long)
 }
 
 test "without a disk change, a side outside the earlier layout is left alone" {
-  done = resume(Description { ..small, sides: 2 }, earlier_of(dirty()))
-  expect done.visits.size == 4 and done.image() == contents_of(small)
+  done = run_job(Description { ..small, sides: 2 }, earlier: earlier_of(dirty()))
+  expect done.visits().size == 4 and done.image() == contents_of(small)
 }
 
 test "a look that shows more of the disk is followed by retries, and by a look past the new end" {
   long = Description { ..small, cylinders: 41 }
-  done = resume(long, earlier_of(dirty()))
+  done = run_job(long, earlier: earlier_of(dirty()))
   expect done.cylinders()[3..] == [35, 36, 37, 38, 39, 40, 41] and done.image() == contents_of(long)
   expect done.summary().passes[35..].all(passes => passes == 2)
 }
@@ -227,8 +175,12 @@ test "a look that shows more of the disk is followed by retries, and by a look p
 test "a side that the earlier job found gets whole passes" {
   damage = Damage { fault: :erased, side: 1, sectors: (1, 4) }
   described = Description { ..small_with([damage]), sides: 2 }
-  done = resume(described, earlier_of(Description { ..described, swap_after_ms: 2500 }), 2)
-  for visit in done.visits[..40] { expect visit.until - visit.from >= revolution_time * 4 / 5 }
+  done = run_job(described, passes: 2, earlier: earlier_of(Description {
+    ..described,
+    swap_after_ms: 2500,
+  }))
+
+  for visit in done.visits()[..40] { expect visit.until - visit.from >= revolution_time * 4 / 5 }
 }
 
 // A track's part of a map.
@@ -276,12 +228,9 @@ fn resumable(
   limit: PassLimit,
   revolutions: RevolutionLimit?,
 ) -> Earlier? {
-  job = with Controller = machine_with(described) {
-    rescue.run(first_limit, revolutions: revolutions)
-  }
-
-  if job.layout?.is_spacing_clear != true { return none }
-  earlier = samples.saved(job)
+  first = run_job(described, first_limit, revolutions)
+  if first.rescue().layout?.is_spacing_clear != true { return none }
+  earlier = first.saved()
   if earlier.refusal(limit) is none { earlier } else { none }
 }
 
@@ -302,9 +251,9 @@ test "a disk of any format, cleaned and resumed, gives what a plain model of one
 
   allowed: RevolutionLimit? = revolutions.map(drawn_limit => 10 + Int(drawn_limit))
   earlier = resumable(first, if has_retries { 2 } else { 1 }, 5, allowed) else return
-  done = resume(described, earlier)
+  done = run_job(described, earlier: earlier)
   before = earlier.summary
-  check_passes = expect_check(described, before, done.visits, 5)
+  check_passes = expect_check(described, before, done.visits(), 5)
   expect (done.job is none) == (check_passes is none)
   after_check = check_passes else return
   after = done.summary()
@@ -320,7 +269,7 @@ test "a disk of any format, cleaned and resumed, gives what a plain model of one
   expect done.image() == image
   expect rows_of(after).map(row => row.symbols).join("").replace("+", ".") == symbols
   for row in rows_of(after) {
-    visits = done.visits.count(visit => visit.track == row.track)
+    visits = done.visits().count(visit => visit.track == row.track)
     expect row.passes == earlier.passes_over(row.track) + visits
     expect row.losses() == 0 or row.passes == 5
   }
@@ -329,10 +278,10 @@ test "a disk of any format, cleaned and resumed, gives what a plain model of one
   finished =
     rows_of(before).filter(row => row.passes > 0 and row.losses() == 0).map(row => row.track)
   var has_retried = false
-  for index in after_check..done.visits.size {
-    track = done.visits[index].track
+  for index in after_check..done.visits().size {
+    track = done.visits()[index].track
     is_unread =
-      earlier.passes_over(track) == 0 and done.visits[..index].all(visit => visit.track != track)
+      earlier.passes_over(track) == 0 and done.visits()[..index].all(visit => visit.track != track)
     expect not finished.has(track) and not (is_unread and has_retried)
     has_retried = not is_unread
   }
@@ -340,10 +289,9 @@ test "a disk of any format, cleaned and resumed, gives what a plain model of one
 
 // One unbroken job shows the direction of each track's first pass, and its later ones alternate.
 fn expect_directions_of_one_job(described: Description, earlier: Earlier) {
-  var unbroken = machine_with(described)
-  with Controller = edit unbroken { _ = rescue.run(1) }
-  first_approaches = Map.of(unbroken.visits, visit => (visit.track, visit.arrived))
-  visits = resume(described, earlier).visits
+  unbroken = run_job(described, passes: 1)
+  first_approaches = Map.of(unbroken.visits(), visit => (visit.track, visit.arrived))
+  visits = run_job(described, earlier: earlier).visits()
   after_check = expect_check(described, earlier.summary, visits, 5) else return
   for index in after_check..visits.size {
     Visit { track, arrived, .. } = visits[index]
@@ -419,8 +367,9 @@ test "however many jobs there are and however they end, a recovered sector is ri
     limit = 1 + attempt.limit % 5
     if earlier.refusal(limit) is not none { continue }
     allowed: RevolutionLimit? = attempt.revolutions.map(drawn_limit => 1 + Int(drawn_limit))
-    done = resume_in(machine_with(described), earlier, limit, allowed)
-    later = samples.saved(done.job else continue)
+    done = run_job(described, limit, allowed, earlier)
+    if done.job is none { continue }
+    later = done.saved()
     for place, address in later.layout().addresses() {
       track = later.layout().track_of(address)
       label = "Ann, cylinder {address.cylinder}, side {address.side}, sector {address.number} "

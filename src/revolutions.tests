@@ -1,36 +1,14 @@
 // Jobs with a limit of revolutions, judged by the simulated drive's own record.
-import ./controller { Controller }
 import ./earlier { Earlier }
+import ./jobs { Run, earlier_of, run_job }
 import ./map_reader
 import ./mechanism { revolution_time }
 import ./report
-import ./rescue { Rescue, RevolutionLimit }
-import ./schedule { PassLimit }
+import ./rescue { RevolutionLimit }
 import ./simulator/description { Damage, Description }
 import ./simulator/drawn { DrawnDisk }
-import ./simulator/machine { Machine, Visit }
-import ./simulator/samples { contents_of, earlier_of, machine_with, small, small_with }
-
-// There's no job if the disk wasn't shown to be the same.
-data Run { job: Rescue?, machine: Machine }
-
-fn run_on(
-  described: Description,
-  revolutions: RevolutionLimit?,
-  earlier: Earlier? = none,
-  passes: PassLimit = 5,
-) -> Run {
-  var used = machine_with(described)
-  job: Rescue? = with Controller = edit used {
-    rescue.run(passes, earlier, revolutions) catch _ { none }
-  }
-
-  expect not used.is_motor_on()
-  Run { job, machine: used }
-}
-
-fn Run.finished(self) -> Rescue { @job else panic("the disk didn't pass the check") }
-fn Run.map(self) -> Text { report.map(@finished()) }
+import ./simulator/machine { Visit }
+import ./simulator/samples { contents_of, small, small_with }
 
 // The map and any image.
 fn Run.results(self) -> (Text, List<u8>?)? {
@@ -41,19 +19,18 @@ fn Run.results(self) -> (Text, List<u8>?)? {
 // How long the disk had turned after this many passes, which is when the next seek would begin.
 fn Run.turned_after(self, passes: Int) -> Int {
   if passes == 0 { return mechanism.spin_up_time }
-  @machine.visits[passes - 1].until - (@machine.now - @machine.turning_time)
+  @visits()[passes - 1].until - (@machine.now - @machine.turning_time)
 }
 
 // A plain model: the job makes each pass of one with no limit that begins in time, and then stops.
 fn expect_as_modeled(limited: Run, free: Run, revolutions: Int) {
   var passes = 0
-  while passes < free.machine.visits.size
-      and free.turned_after(passes) < revolutions * revolution_time {
+  while passes < free.visits().size and free.turned_after(passes) < revolutions * revolution_time {
     passes += 1
   }
 
-  expect limited.machine.visits == free.machine.visits[..passes]
-  if passes == free.machine.visits.size {
+  expect limited.visits() == free.visits()[..passes]
+  if passes == free.visits().size {
     expect limited.results() == free.results()
     return
   }
@@ -74,36 +51,36 @@ fn dirty() -> Description {
 
 test "each limit gives the passes that begin in time, and no others" {
   described = each(small, dirty(), Description { ..dirty(), sides: 2, spacing: 1 })
-  free = run_on(described, none)
+  free = run_job(described)
   for revolutions in 1..=free.machine.turning_time / revolution_time + 1 {
-    expect_as_modeled(run_on(described, revolutions), free, revolutions)
+    expect_as_modeled(run_job(described, revolutions: revolutions), free, revolutions)
   }
 }
 
 test "so does each limit, whatever the clues to the spacing" {
   set_time_limit(120s)
   described = drawn.each_remnant().description()
-  free = run_on(described, none)
+  free = run_job(described)
   for revolutions in [4, 6, 9, 50, 90] {
-    expect_as_modeled(run_on(described, revolutions), free, revolutions)
+    expect_as_modeled(run_job(described, revolutions: revolutions), free, revolutions)
   }
 }
 
 test "so does a limit on a disk of any format" (disk: DrawnDisk, drawn_limit: u8) {
   set_time_limit(120s)
   (described, revolutions) = (disk.description(), 1 + Int(drawn_limit))
-  expect_as_modeled(run_on(described, revolutions), run_on(described, none), revolutions)
+  expect_as_modeled(run_job(described, revolutions: revolutions), run_job(described), revolutions)
 }
 
 // Each probe takes just a revolution, so some passes end on a whole number of them.
 test "a count that's exactly the limit stops the next pass" {
   blank = small_with([Damage { fault: :erased }])
-  free = run_on(blank, none)
+  free = run_job(blank)
   var ties = 0
-  for passes in 0..free.machine.visits.size {
+  for passes in 0..free.visits().size {
     if free.turned_after(passes) % revolution_time != 0 { continue }
     revolutions = free.turned_after(passes) / revolution_time
-    expect run_on(blank, revolutions).machine.visits.size == passes
+    expect run_job(blank, revolutions: revolutions).visits().size == passes
     ties += 1
   }
 
@@ -111,7 +88,7 @@ test "a count that's exactly the limit stops the next pass" {
 }
 
 test "a limit that the spin-up reaches allows no pass" {
-  expect run_on(small, each(1, 2)).map() == """
+  expect run_job(small, revolutions: each(1, 2)).map() == """
     The job reached its limit of revolutions.
     No sector header could be read in 2.5 revolutions.
 
@@ -119,20 +96,20 @@ test "a limit that the spin-up reaches allows no pass" {
 }
 
 test "the largest limit is as good as none" {
-  expect run_on(dirty(), Int.max_value()).results() == run_on(dirty(), none).results()
+  expect run_job(dirty(), revolutions: Int.max_value()).results() == run_job(dirty()).results()
 }
 
 test "a disk that's changed during the last pass allowed is reported as changed" {
-  end = run_on(small, 20).machine.now
-  changed = run_on(Description { ..small, swap_after_ms: u32(end / 1000) }, 20)
+  end = run_job(small, revolutions: 20).machine.now
+  changed = run_job(Description { ..small, swap_after_ms: u32(end / 1000) }, revolutions: 20)
   expect changed.map().starts_with("The disk was changed") and not changed.map().contains("limit")
 }
 
 test "a resumed job counts only its own revolutions" {
   earlier = earlier_of(dirty())
-  free = run_on(dirty(), none, earlier)
+  free = run_job(dirty(), earlier: earlier)
   for revolutions in 3..20 {
-    limited = run_on(dirty(), revolutions, earlier)
+    limited = run_job(dirty(), revolutions: revolutions, earlier: earlier)
     expect limited.job is not none
     expect_as_modeled(limited, free, revolutions)
   }
@@ -142,10 +119,10 @@ test "a resumed job counts only its own revolutions" {
 test "a limit that stops the check leaves no results" {
   worn = small_with([Damage { fault: :bad_data, cylinders: (20, 34), sectors: (2, 5) }])
   earlier = earlier_of(dirty())
-  free = run_on(worn, none, earlier)
+  free = run_job(worn, earlier: earlier)
   for revolutions in 1..12 {
-    limited = run_on(worn, revolutions, earlier)
-    expect (limited.job is none) == (limited.machine.visits.size < 4)
+    limited = run_job(worn, revolutions: revolutions, earlier: earlier)
+    expect (limited.job is none) == (limited.visits().size < 4)
     expect_as_modeled(limited, free, revolutions)
   }
 }
@@ -154,15 +131,15 @@ test "a limit that stops the check leaves no results" {
 data Chain { latest: Earlier, visits: List<Visit> }
 
 fn Chain.new(described: Description, revolutions: RevolutionLimit) -> Chain {
-  first = run_on(described, revolutions)
-  Chain { latest: samples.saved(first.finished()), visits: first.machine.visits }
+  first = run_job(described, revolutions: revolutions)
+  Chain { latest: first.saved(), visits: first.visits() }
 }
 
 fn Chain.resume(edit self, described: Description, revolutions: RevolutionLimit?) {
   expect @latest.refusal(5) is none
-  next = run_on(described, revolutions, @latest)
-  @latest = samples.saved(next.finished())
-  @visits.extend(next.machine.visits)
+  next = run_job(described, revolutions: revolutions, earlier: @latest)
+  @latest = next.saved()
+  @visits.extend(next.visits())
 }
 
 fn Chain.visits_to(self, track: mechanism.Track) -> Int {
@@ -271,13 +248,13 @@ test "however a disk's end was hidden and its jobs were stopped, it's whole when
   before = Description { ..small_with([silent]), cylinders, spacing, sides }
   after = if silence is :dirt { Description { ..before, damage: [] } } else { before }
   passes = 1 + first_passes % 4
-  first = run_on(before, first_limit.map(limit => 10 + Int(limit)), passes: passes).finished()
+  first = run_job(before, passes, revolutions: first_limit.map(limit => 10 + Int(limit)))
 
   // With no sign of the silent cylinders, a first job that did all it might has to be believed.
-  is_unnoticed = first.ending is :finished and report.is_all_recovered(first)
+  is_unnoticed = first.rescue().ending is :finished and report.is_all_recovered(first.rescue())
   if is_unnoticed and (silence is :dirt or passes == 1) { return }
 
-  var chain = Chain { latest: samples.saved(first), visits: [] }
+  var chain = Chain { latest: first.saved(), visits: [] }
   while chain.latest.refusal(5) is none {
     chain.resume(after, later_limit.map(limit => 10 + Int(limit)))
   }
