@@ -1,7 +1,8 @@
 import ./earlier { Earlier }
 import ./fields { Header }
+import ./jobs { earlier_of }
 import ./simulator/description { Damage, Description }
-import ./simulator/samples { earlier_of, small, small_with }
+import ./simulator/samples { small, small_with }
 import ./rescue
 
 // A header that was heard at a position, on the side that it names.

@@ -1,15 +1,10 @@
-import ./controller { Controller }
+import ./jobs { run_job }
 import ./simulator/description { Damage, Description }
 import ./simulator/drawn { DrawnDisk }
-import ./simulator/samples { machine_with, small, small_with }
-import ./rescue
-
-fn map_of(described: Description) -> Text {
-  report.map(with Controller = machine_with(described) { rescue.run(3) })
-}
+import ./simulator/samples { small, small_with }
 
 fn expect_read_back(described: Description) {
-  text = map_of(described)
+  text = run_job(described, passes: 3).map()
   expect is_without_layout(text) == text.contains("No sector header")
   expect (read(text) is none) == is_without_layout(text)
 }

@@ -1,11 +1,9 @@
 import ./earlier { Earlier }
 import ./fields { Address }
+import ./jobs { earlier_of, run_job }
 import ./simulator/description { Damage, Description }
-import ./simulator/samples {
-  contents_of, earlier_of, machine_holding, machine_with, small, small_with,
-}
+import ./simulator/samples { contents_of, machine_holding, machine_with, small, small_with }
 import ./simulator/machine
-import ./rescue
 
 const track = Track { position: 6, side: 0 }
 const sector_time = 178 * 32  // from a header's mark to the end of its data
@@ -112,7 +110,7 @@ test "a sector that has been damaged since neither matches nor differs" {
 }
 
 test "one byte repeated is no witness, but it's still compared" {
-  earlier = samples.saved(with Controller = machine_holding(small, []) { rescue.run(1) })
+  earlier = run_job(small, passes: 1, contents: []).saved()
   same = resumed_pass(earlier, machine_holding(small, []), :compare)
   expect same.matches.is_empty() and not same.has_difference
   expect resumed_pass(earlier, machine_with(small), :compare).has_difference

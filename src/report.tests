@@ -1,17 +1,12 @@
-import ./controller { Controller }
 import ./earlier { Earlier }
+import ./jobs { earlier_of, run_job }
 import ./simulator/description { Damage, Description }
-import ./simulator/samples { earlier_of, machine_with, saved, small, small_with }
-import ./schedule
-
-fn job_on(described: Description) -> Rescue {
-  with Controller = machine_with(described) { rescue.run(3) }
-}
+import ./simulator/samples { fault_at, small, small_with }
 
 test "a healthy disk's map is one row" {
-  job = job_on(small)
-  expect is_all_recovered(job)
-  expect map(job) == """
+  done = run_job(small, passes: 3)
+  expect is_all_recovered(done.rescue())
+  expect done.map() == """
     250 kbit/s, 35 double-spaced cylinders, 1 side, sectors 1-5 of 128 bytes
     Recovered 175 of 175 sectors in 64.5 revolutions.
 
@@ -32,9 +27,9 @@ test "each loss is shown with its cause and its place in the image" {
     Damage { fault: :bad_header, cylinders: (34, 34), side: 1 },
   ]
 
-  job = job_on(Description { ..small_with(damage), sides: 2 })
-  expect not is_all_recovered(job)
-  expect map(job) == """
+  done = run_job(Description { ..small_with(damage), sides: 2 }, passes: 3)
+  expect not is_all_recovered(done.rescue())
+  expect done.map() == """
     250 kbit/s, 35 double-spaced cylinders, 2 sides, sectors 1-5 of 128 bytes
     Recovered 341 of 350 sectors in 98.9 revolutions.
 
@@ -62,13 +57,13 @@ test "each loss is shown with its cause and its place in the image" {
 }
 
 test "a blank disk isn't called recovered" {
-  job = job_on(small_with([Damage { fault: :erased }]))
-  expect not is_all_recovered(job)
-  expect map(job) == "No sector header could be read in 181.6 revolutions.\n"
+  done = run_job(small_with([Damage { fault: :erased }]), passes: 3)
+  expect not is_all_recovered(done.rescue())
+  expect done.map() == "No sector header could be read in 181.6 revolutions.\n"
 }
 
 test "a changed disk's map says so, and shows what wasn't reached" {
-  expect map(job_on(Description { ..small, swap_after_ms: 1500 })) == """
+  expect run_job(Description { ..small, swap_after_ms: 1500 }, passes: 3).map() == """
     The disk was changed, which ended the job. It may have more than is shown here.
     250 kbit/s, 35 double-spaced cylinders, 1 side, sectors 1-5 of 128 bytes
     Recovered 14 of 175 sectors in 7.0 revolutions.
@@ -90,22 +85,14 @@ test "a changed disk's map says so, and shows what wasn't reached" {
 
 // Position 2 calls itself cylinder 2, and no other cylinder's number fits either spacing.
 test "a spacing that few headers agree on is called doubtful" {
-  text = map(job_on(small_with([Damage { fault: :wrong_cylinder }])))
+  text = run_job(small_with([Damage { fault: :wrong_cylinder }]), passes: 3).map()
   expect text.contains("Too few headers agree on that spacing")
 }
 
 test "a sector that was read under a guess at the spacing is listed as lost" {
-  text = map(job_on(Description { ..small, cylinders: 2 }))
+  text = run_job(Description { ..small, cylinders: 2 }, passes: 3).map()
   expect text.contains("Recovered 5 of 175") and text.contains(" 1  SSSSS ")
   expect text.contains("S  address can't be checked") and text.ends_with("zeros:\n  640-22399\n")
-}
-
-fn resumed_on(described: Description, earlier: Earlier, limit: schedule.PassLimit) -> Rescue {
-  with Controller = machine_with(described) { rescue.run(limit, earlier) }
-}
-
-fn fault_at(fault: description.Fault, cylinder: u8, number: u8) -> Damage {
-  Damage { fault, cylinders: (cylinder, cylinder), sectors: (number, number) }
 }
 
 // The first job loses sectors 1 to 3 of cylinders 4 to 7 as D, A and H. In the second, those
@@ -121,7 +108,7 @@ test "a resumed job's map has totals, keeps the earlier symbols, and goes by all
 
   earlier = earlier_of(small_with(before), 2)
   expect earlier.summary.map().contains("Recovered 163 of 175 sectors in 68.8 revolutions")
-  expect map(resumed_on(small_with(after), earlier, 3)) == """
+  expect run_job(small_with(after), passes: 3, earlier: earlier).map() == """
     250 kbit/s, 35 double-spaced cylinders, 1 side, sectors 1-5 of 128 bytes
     Recovered 166 of 175 sectors in 80.7 revolutions.
     This job added 3 sectors in 11.9 revolutions.
@@ -154,12 +141,12 @@ test "a resumed job's map has totals, keeps the earlier symbols, and goes by all
 // The change leaves cylinder 2 as "...?." with no passes, so it's the only one that can be checked.
 test "a check that's a track's first pass takes what it can, and says what's wrong with the rest" {
   earlier = earlier_of(Description { ..small, swap_after_ms: 1500 })
-  text = map(resumed_on(small, earlier, 1))
+  text = run_job(small, passes: 1, earlier: earlier).map()
   expect text.starts_with("250 kbit/s") and text.contains(" 0-34  .....        1\n")
 
   (fault, symbol) = each((description.Fault.bad_data, "D"), (:wrong_side, "A"), (:erased, "H"))
   damaged = small_with([fault_at(fault, 2, 4)])
-  expect map(resumed_on(damaged, earlier, 1)).contains(" 2  ...{symbol}.        1\n")
+  expect run_job(damaged, passes: 1, earlier: earlier).map().contains(" 2  ...{symbol}.        1\n")
 }
 
 // This was saved when a check could use up a track's first pass and take nothing.
@@ -185,18 +172,20 @@ test "a sector that an older version's check left unread is retried" {
   var image = samples.contents_of(small)
   image[7552..7680].fill(0)
   earlier = Earlier.parse(map_with_a_spent_pass, image)
-  expect map(resumed_on(small, earlier, 2)).contains(" 11  ....+        2\n")
+  expect run_job(small, passes: 2, earlier: earlier).map().contains(" 11  ....+        2\n")
 
   // If something is wrong with it, the retry says what.
   (fault, symbol) = each((description.Fault.bad_data, "D"), (:wrong_side, "A"), (:erased, "H"))
   damaged = small_with([fault_at(fault, 11, 5)])
-  expect map(resumed_on(damaged, earlier, 2)).contains(" 11  ....{symbol}        2\n")
+  expect run_job(damaged, passes: 2, earlier: earlier)
+    .map()
+    .contains(" 11  ....{symbol}        2\n")
 }
 
 test "a header that's been cleaned isn't taken for bad data by a check that can't take its sector" {
   dirty = small_with([Damage { fault: :bad_header, sectors: (2, 2) }])
   earlier = earlier_of(Description { ..dirty, swap_after_ms: 3000 })
-  text = map(resumed_on(small, earlier, 2))
+  text = run_job(small, passes: 2, earlier: earlier).map()
   expect text.contains("  .H...        2\n") and not text.contains("D")
 }
 
@@ -204,15 +193,12 @@ test "a job that adds many sectors writes their number without commas" {
   wide = Description { ..small, sides: 2, sectors: 26 }
   earlier = earlier_of(Description { ..wide, swap_after_ms: 2500 })
   added = 1820 - earlier.summary.recovered_count()
-  expect added > 1000 and map(resumed_on(wide, earlier, 2)).contains("added {added} sectors in")
-}
-
-fn stopped_at(revolutions: rescue.RevolutionLimit, described: Description) -> Rescue {
-  with Controller = machine_with(described) { rescue.run(3, revolutions: revolutions) }
+  expect added > 1000
+    and run_job(wide, passes: 2, earlier: earlier).map().contains("added {added} sectors in")
 }
 
 test "a map says where the limit stopped the first passes, and doesn't blame a disk change" {
-  expect map(stopped_at(20, small)) == """
+  expect run_job(small, passes: 3, revolutions: 20).map() == """
     The job reached its limit of revolutions.
     250 kbit/s, 35 double-spaced cylinders, 1 side, sectors 1-5 of 128 bytes
     Recovered 60 of 175 sectors in 20.3 revolutions.
@@ -233,7 +219,7 @@ test "a map says where the limit stopped the first passes, and doesn't blame a d
 }
 
 test "a disk that looks whole when the limit stops its first passes gets the same warning" {
-  expect map(stopped_at(54, Description { ..small, cylinders: 40 })) == """
+  expect run_job(Description { ..small, cylinders: 40 }, passes: 3, revolutions: 54).map() == """
     The job reached its limit of revolutions.
     250 kbit/s, 35 double-spaced cylinders, 1 side, sectors 1-5 of 128 bytes
     Recovered 175 of 175 sectors in 54.2 revolutions.

@@ -9,7 +9,7 @@ import ./schedule { PassLimit }
 import ./simulator/description { Damage, Description }
 import ./simulator/drawn { DrawnDisk, Scratches }
 import ./simulator/machine { Visit }
-import ./simulator/samples { contents_of, small, small_with }
+import ./simulator/samples { contents_of, fault_at, small, small_with }
 
 fn Run.summary(self) -> Summary {
   map_reader.read(@map()) else panic("a resumed job's map can be resumed")
@@ -18,14 +18,12 @@ fn Run.summary(self) -> Summary {
 // The cylinder of each pass, on a double-spaced disk.
 fn Run.cylinders(self) -> List<Int> { @visits().map(visit => visit.track.position / 2) }
 
-fn bad_sector(cylinder: u8, number: u8) -> Damage {
-  Damage { fault: :bad_data, cylinders: (cylinder, cylinder), sectors: (number, number) }
+fn dirty() -> Description {
+  small_with([fault_at(:bad_data, 3, 2), fault_at(:bad_data, 6, 4)])
 }
 
-fn dirty() -> Description { small_with([bad_sector(3, 2), bad_sector(6, 4)]) }
-
 test "after one pass for the check, only the tracks with losses are read, and one past the end" {
-  done = run_job(small_with([bad_sector(3, 2)]), passes: 4, earlier: earlier_of(dirty()))
+  done = run_job(small_with([fault_at(:bad_data, 3, 2)]), passes: 4, earlier: earlier_of(dirty()))
   expect done.cylinders()[0] == 34 and done.cylinders()[1..].sorted() == [3, 3, 3, 6, 35]
   var expected = contents_of(small)
   expected[2048..2176].fill(0)
@@ -142,7 +140,7 @@ test "wherever a healthy disk was changed, one pass on each track gets all of it
 
 test "what a check's first pass takes isn't kept if the check then fails" {
   earlier = earlier_of(Description { ..small, swap_after_ms: 4140 })
-  expect run_job(small_with([bad_sector(11, 1)]), passes: 1, earlier: earlier).job is none
+  expect run_job(small_with([fault_at(:bad_data, 11, 1)]), passes: 1, earlier: earlier).job is none
 }
 
 test "after a disk change, the unread tracks come first, and may extend the layout" {

@@ -1,10 +1,5 @@
 // Disks for the other modules' tests.
-import ../controller { Controller }
-import ../earlier { Earlier }
-import ../report
-import ../rescue { Rescue }
-import ../schedule { PassLimit }
-import ./description { Damage, Description }
+import ./description { Damage, Description, Fault }
 import ./disk { Disk }
 import ./machine { Machine }
 
@@ -20,6 +15,11 @@ pub const small = Description {
 
 pub fn small_with(damage: [Damage]) -> Description { Description { ..small, damage: copy damage } }
 
+// A fault that always shows, in one sector of a cylinder.
+pub fn fault_at(fault: Fault, cylinder: u8, number: u8) -> Damage {
+  Damage { fault, cylinders: (cylinder, cylinder), sectors: (number, number) }
+}
+
 pub fn contents_of(described: Description) -> List<u8> { disk.labeled_contents(described, "Ann") }
 
 pub fn machine_with(described: Description, carriage: Int = 37) -> Machine {
@@ -28,14 +28,4 @@ pub fn machine_with(described: Description, carriage: Int = 37) -> Machine {
 
 pub fn machine_holding(described: Description, contents: [u8]) -> Machine {
   Machine.new(Disk.new(described, copy contents))
-}
-
-// What a later job would read from this one's folder.
-pub fn saved(job: Rescue) -> Earlier {
-  layout = job.layout else panic("no layout was found")
-  Earlier.parse(report.map(job), rescue.image(job.findings, layout))
-}
-
-pub fn earlier_of(described: Description, limit: PassLimit = 1) -> Earlier {
-  saved(with Controller = machine_with(described) { rescue.run(limit) })
 }
