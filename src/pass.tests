@@ -15,7 +15,7 @@ fn address_of(number: Int) -> Address {
 data Heard { rate: Rate?, log: TrackLog, time: Int }
 
 // Makes one pass over cylinder 3, in which the rate may be known already.
-fn pass_over(described: Description, goal: Goal = :everything, rate: Rate? = :k250) -> Heard {
+fn one_pass(described: Description, goal: Goal = :everything, rate: Rate? = :k250) -> Heard {
   with Controller = machine_with(described) {
     var drive = Drive.new(), findings = Findings.new()
     findings.rate = rate
@@ -31,7 +31,7 @@ fn Heard.numbers(self) -> List<Int> {
 }
 
 test "a healthy track takes one revolution, whatever its order" (interleave: u8, skew: u8) {
-  heard = pass_over(Description { ..small, interleave, skew }, each(Goal.everything, :glance))
+  heard = one_pass(Description { ..small, interleave, skew }, each(Goal.everything, :glance))
 
   // The last header comes after 196 ms, and its sector is read to the end.
   expect heard.time == 196_000 + sector_time
@@ -43,29 +43,29 @@ test "a healthy track takes one revolution, whatever its order" (interleave: u8,
 
 test "probing finds each rate, in less than one more revolution" {
   described = Description { ..small, rate: each(250, 300, 500, 1000), sectors: each(4, 5) }
-  heard = pass_over(described, rate: none)
+  heard = one_pass(described, rate: none)
   expect heard.rate == described.data_rate() and heard.numbers().size == described.sectors
   expect heard.time <= 2 * revolution_time
 }
 
 test "a silent track takes a revolution, or a quarter at a glance" {
   blank = small_with([Damage { fault: :erased }])
-  expect pass_over(blank).time == revolution_time and not pass_over(blank).log.is_formatted()
-  expect pass_over(blank, :glance).time == revolution_time / 4
-  expect pass_over(blank, rate: none).time == revolution_time
-  expect pass_over(blank, rate: none).rate is none
+  expect one_pass(blank).time == revolution_time and not one_pass(blank).log.is_formatted()
+  expect one_pass(blank, :glance).time == revolution_time / 4
+  expect one_pass(blank, rate: none).time == revolution_time
+  expect one_pass(blank, rate: none).rate is none
 }
 
 // With no data mark, the next one to come is sector 3's, and it has a good checksum.
 test "a damaged sector is left out, and costs its neighbors nothing" {
-  heard = pass_over(small_with([Damage { fault: each(description.Fault.all), sectors: (2, 2) }]))
+  heard = one_pass(small_with([Damage { fault: each(description.Fault.all), sectors: (2, 2) }]))
   expect heard.numbers() == [1, 3, 4, 5]
 }
 
 // The head arrives 36 ms before sector 3, and a sector comes every 40 ms.
 test "a retry ends with the last sector that begins in its time" {
   described = small_with([Damage { fault: :bad_data, sectors: (4, 4) }])
-  heard = pass_over(described, :retry(76_001))
+  heard = one_pass(described, :retry(76_001))
   expect heard.numbers() == [3]
   expect heard.time == 76_000 + sector_time
 }

@@ -3,18 +3,10 @@ import ./mechanism { Direction, revolution_time }
 import ./report
 import ./simulator/description { Damage, Description, Fault }
 import ./simulator/drawn { DrawnDisk }
-import ./simulator/samples { contents_of, small, small_with }
+import ./simulator/samples { contents_of, contents_without, small, small_with }
 
 fn Run.visits_to(self, position: mechanism.Position, side: mechanism.Side = 0) -> Int {
   @visits().count(visit => visit.track == Track { position, side })
-}
-
-// The disk's contents, with zeros in the sectors at these places in the image.
-fn contents_without(described: Description, lost: [Int]) -> List<u8> {
-  var contents = contents_of(described)
-  size = described.sector_size
-  for index in lost { contents[index * size..(index + 1) * size].fill(0) }
-  contents
 }
 
 const formats = [
@@ -260,7 +252,7 @@ test "a sector that's gone from every track is noticed by either side's timing a
 
   // An erased side 1 is just a one-sided disk.
   sides = if other_side == 1 and first_erased == 1 { 1 } else { 2 }
-  expect_as_modeled(Description { ..small_with(damage), sides })
+  expect_modeled_results(Description { ..small_with(damage), sides })
 }
 
 // Taking the tracks as they lie would wait half a revolution for each, on average.
@@ -307,7 +299,7 @@ fn range_lines(lost: [Int], sector_size: Int) -> Text {
 }
 
 // Compares all that a user gets with the model: the image, the map, and whether all is recovered.
-fn expect_as_modeled(described: Description) {
+fn expect_modeled_results(described: Description) {
   symbols = drawn.expected_symbols(described)
   lost = List.filled_by(symbols.size, index => index).filter(index => symbols[index] != '.')
   done = run_job(described, passes: 3)
@@ -321,7 +313,7 @@ fn expect_as_modeled(described: Description) {
 
 test "a disk of any format gives the image and the map that a plain model does" (disk: DrawnDisk) {
   set_time_limit(120s)
-  expect_as_modeled(disk.description())
+  expect_modeled_results(disk.description())
 }
 
 // On a full track of small sectors, the next sector's data mark is as near as it can be.
@@ -333,20 +325,24 @@ test "on a full track of each size and rate, each fault loses its own sector and
   })
 
   sectors = rate * 25 / (sector_size + 54)
-  expect_as_modeled(Description { ..small, rate, sector_size, sectors, damage })
+  expect_modeled_results(Description { ..small, rate, sector_size, sectors, damage })
 }
 
 // What's left is evenly spaced, so timing alone would take it for a track of one or two sectors.
 test "a disk with only one or two sectors left on each track isn't called whole" {
   (interleave, first_erased) = each((1, 2), (2, 3))
   damage = Damage { fault: :erased, sectors: (u8(first_erased), 4) }
-  expect_as_modeled(Description { ..small_with([damage]), sectors: 4, interleave: u8(interleave) })
+  expect_modeled_results(Description {
+    ..small_with([damage]),
+    sectors: 4,
+    interleave: u8(interleave),
+  })
 }
 
 // With some skews, every glance at side 1 falls in the erased part.
 test "a second side is found although most of each track is erased" {
   damage = Damage { fault: :erased, side: 1, sectors: (1, 3) }
-  expect_as_modeled(Description {
+  expect_modeled_results(Description {
     ..small_with([damage]),
     rate: 300,
     cylinders: 40,
@@ -360,7 +356,7 @@ test "a cylinder past the usual last one is found although most of it is erased"
   (cylinders, spacing) = each((41, 2), (42, 2), (81, 1), (84, 1))
   last = u8(cylinders - 1)
   damage = Damage { fault: :erased, cylinders: (last, last), sectors: each((1, 4), (2, 5)) }
-  expect_as_modeled(Description { ..small_with([damage]), cylinders, spacing })
+  expect_modeled_results(Description { ..small_with([damage]), cylinders, spacing })
 }
 
 // The sectors of the image that aren't zeros. Each has a label that says where it belongs.
@@ -456,7 +452,7 @@ test "whenever a misnumbered disk is changed, what's called recovered is its own
 // With this skew, the disk turns so that each probe at its rate falls in the erased part.
 test "a disk with half of each track erased isn't taken for a blank one" {
   damage = Damage { fault: :erased, sectors: (1, 8) }
-  expect_as_modeled(Description { ..small_with([damage]), sectors: 17, skew: 2 })
+  expect_modeled_results(Description { ..small_with([damage]), sectors: 17, skew: 2 })
 }
 
 test "one sector left on each track shows the rate, whatever the skew" {
@@ -473,7 +469,7 @@ test "a second side is found although its first cylinder is dead" {
     Damage { fault: :erased, side: 1, cylinders: (0, 0) },
   ]
 
-  expect_as_modeled(Description {
+  expect_modeled_results(Description {
     ..small_with(damage),
     cylinders: 40,
     sides: 2,
@@ -495,13 +491,13 @@ test "one sector on each of any seven cylinders in a row shows a second side" (
     Damage { fault: :erased, side: 1, sectors: (2, 5) },
   ]
 
-  expect_as_modeled(Description { ..small_with(damage), sides: 2, spacing, skew })
+  expect_modeled_results(Description { ..small_with(damage), sides: 2, spacing, skew })
 }
 
 // What's left is in slots 0, 3, 6 and 9 of 13, so the shortest gap is nearly a quarter of a track.
 test "a disk with four of thirteen sectors left on each track isn't called whole" {
   damage = Damage { fault: :erased, sectors: (5, 13) }
-  expect_as_modeled(Description { ..small_with([damage]), sectors: 13, interleave: 3 })
+  expect_modeled_results(Description { ..small_with([damage]), sectors: 13, interleave: 3 })
 }
 
 // With a prime number of slots, no two of them fit any smaller number.
@@ -519,12 +515,12 @@ test "any two or three sectors left on each track show how many there were" (
     }
   }
 
-  expect_as_modeled(Description { ..small_with(damage), sectors, interleave })
+  expect_modeled_results(Description { ..small_with(damage), sectors, interleave })
 }
 
 test "a forty-first cylinder that's silent from one direction isn't left behind" {
   damage = Damage { fault: :erased, cylinders: (40, 40), unless_moving: :inward }
-  expect_as_modeled(Description { ..small_with([damage]), cylinders: 41 })
+  expect_modeled_results(Description { ..small_with([damage]), cylinders: 41 })
 }
 
 test "wherever a disk ends, last cylinders that read from one direction are recovered" {

@@ -9,7 +9,7 @@ import ./schedule { PassLimit }
 import ./simulator/description { Damage, Description }
 import ./simulator/drawn { DrawnDisk, Scratches }
 import ./simulator/machine { Visit }
-import ./simulator/samples { contents_of, fault_at, small, small_with }
+import ./simulator/samples { contents_of, contents_without, fault_at, small, small_with }
 
 fn Run.summary(self) -> Summary {
   map_reader.read(@map()) else panic("a resumed job's map can be resumed")
@@ -18,35 +18,38 @@ fn Run.summary(self) -> Summary {
 // The cylinder of each pass, on a double-spaced disk.
 fn Run.cylinders(self) -> List<Int> { @visits().map(visit => visit.track.position / 2) }
 
-fn dirty() -> Description {
-  small_with([fault_at(:bad_data, 3, 2), fault_at(:bad_data, 6, 4)])
-}
+const two_bad_sectors = small_with([fault_at(:bad_data, 3, 2), fault_at(:bad_data, 6, 4)])
 
 test "after one pass for the check, only the tracks with losses are read, and one past the end" {
-  done = run_job(small_with([fault_at(:bad_data, 3, 2)]), passes: 4, earlier: earlier_of(dirty()))
+  done = run_job(
+    small_with([fault_at(:bad_data, 3, 2)]),
+    passes: 4,
+    earlier: earlier_of(two_bad_sectors),
+  )
   expect done.cylinders()[0] == 34 and done.cylinders()[1..].sorted() == [3, 3, 3, 6, 35]
-  var expected = contents_of(small)
-  expected[2048..2176].fill(0)
-  expect done.image() == expected
+  expect done.image() == contents_without(small, [16])
 }
 
 test "a disk of each rate is resumed at that rate" {
   rate = each(250, 300, 500, 1000)
-  done =
-    run_job(Description { ..small, rate }, earlier: earlier_of(Description { ..dirty(), rate }))
+  done = run_job(Description { ..small, rate }, earlier: earlier_of(Description {
+    ..two_bad_sectors,
+    rate,
+  }))
+
   expect done.visits().size == 4 and done.image() == contents_of(small)
 }
 
 test "the check stops after the pass in which a fourth witness matches" {
   (first_bad, passes) = each((5, 1), (4, 2), (3, 2), (2, 4))
   worn = small_with([Damage { fault: :bad_data, cylinders: (20, 34), sectors: (u8(first_bad), 5) }])
-  done = run_job(worn, earlier: earlier_of(dirty()))
+  done = run_job(worn, earlier: earlier_of(two_bad_sectors))
   expect done.cylinders().filter(cylinder => cylinder > 6) == [34, 33, 32, 31][..passes] + [35]
   expect done.image() == contents_of(small)
 }
 
 test "the check gives up after eight passes" {
-  earlier = earlier_of(dirty())
+  earlier = earlier_of(two_bad_sectors)
   seven_dead =
     run_job(small_with([Damage { fault: :erased, cylinders: (28, 34) }]), earlier: earlier)
   eight_dead =
@@ -61,12 +64,13 @@ test "three matches aren't enough" {
     Damage { fault: :bad_data, sectors: (4, 5) },
   ]
 
-  expect run_job(small_with(damage), earlier: earlier_of(dirty())).job is none
+  expect run_job(small_with(damage), earlier: earlier_of(two_bad_sectors)).job is none
 }
 
 test "a disk that reads from only one direction passes the check" {
   one_way = small_with([Damage { fault: :erased, unless_moving: each(Direction.all) }])
-  expect run_job(one_way, passes: 3, earlier: earlier_of(dirty())).image() == contents_of(small)
+  expect run_job(one_way, passes: 3, earlier: earlier_of(two_bad_sectors)).image()
+    == contents_of(small)
 }
 
 test "a disk of another format doesn't pass the check" {
@@ -77,13 +81,13 @@ test "a disk of another format doesn't pass the check" {
     Description { ..small, sectors: 6, first_sector: 250 },
   )
 
-  done = run_job(other, earlier: earlier_of(dirty()))
+  done = run_job(other, earlier: earlier_of(two_bad_sectors))
   expect done.job is none and done.visits().size == 8
 }
 
 // Both disks have the same labels, but no multiple of 130 slots has room for 137 numbers.
 test "a disk whose timing can't fit the earlier layout isn't the same disk" {
-  dense = Description { ..dirty(), rate: 1000, sectors: 137 }
+  dense = Description { ..two_bad_sectors, rate: 1000, sectors: 137 }
   done = run_job(Description { ..dense, sectors: 130 }, earlier: earlier_of(dense))
   expect done.job is none and done.visits().size == 1
 }
@@ -92,15 +96,19 @@ test "a sector that differs stops the job, even after the check has passed" {
   cylinder = each(34, 6, 3)
   var contents = contents_of(small)
   contents[(5 * cylinder + each(0, 2, 4)) * 128] ^= 1
-  done = run_job(dirty(), earlier: earlier_of(dirty()), contents: contents)
+  done = run_job(two_bad_sectors, earlier: earlier_of(two_bad_sectors), contents: contents)
   expect done.job is none and done.cylinders().find(cylinder) == done.visits().size - 1
 }
 
 test "a disk change stops the job before a fourth match, and ends it as usual after one" {
-  earlier = earlier_of(dirty())
+  earlier = earlier_of(two_bad_sectors)
   var has_passed = false
   for ms in 0..1800 {
-    done = run_job(Description { ..dirty(), swap_after_ms: u32(ms) }, passes: 20, earlier: earlier)
+    done = run_job(
+      Description { ..two_bad_sectors, swap_after_ms: u32(ms) },
+      passes: 20,
+      earlier: earlier,
+    )
     if done.job is some(job) {
       // The first to pass is changed while the check's pass still has a sector to go.
       expect has_passed or job.findings.matches.size == 4
@@ -144,7 +152,7 @@ test "what a check's first pass takes isn't kept if the check then fails" {
 }
 
 test "after a disk change, the unread tracks come first, and may extend the layout" {
-  long = Description { ..dirty(), cylinders: 40, sides: 2 }
+  long = Description { ..two_bad_sectors, cylinders: 40, sides: 2 }
   no_side_1 = Damage { fault: :erased, side: 1 }
   earlier =
     earlier_of(Description { ..long, damage: long.damage + [no_side_1], swap_after_ms: 4000 })
@@ -158,13 +166,13 @@ test "after a disk change, the unread tracks come first, and may extend the layo
 }
 
 test "without a disk change, a side outside the earlier layout is left alone" {
-  done = run_job(Description { ..small, sides: 2 }, earlier: earlier_of(dirty()))
+  done = run_job(Description { ..small, sides: 2 }, earlier: earlier_of(two_bad_sectors))
   expect done.visits().size == 4 and done.image() == contents_of(small)
 }
 
 test "a look that shows more of the disk is followed by retries, and by a look past the new end" {
   long = Description { ..small, cylinders: 41 }
-  done = run_job(long, earlier: earlier_of(dirty()))
+  done = run_job(long, earlier: earlier_of(two_bad_sectors))
   expect done.cylinders()[3..] == [35, 36, 37, 38, 39, 40, 41] and done.image() == contents_of(long)
   expect done.summary().passes[35..].all(passes => passes == 2)
 }
@@ -257,14 +265,8 @@ test "a disk of any format, cleaned and resumed, gives what a plain model of one
   after = done.summary()
 
   symbols = drawn.expected_symbols(described)
-  var image = contents_of(described)
-  for place, symbol in symbols.bytes {
-    if symbol != '.' {
-      image[place * disk.sector_size..(place + 1) * disk.sector_size].fill(0)
-    }
-  }
-
-  expect done.image() == image
+  lost = List.filled_by(symbols.size, place => place).filter(place => symbols[place] != '.')
+  expect done.image() == contents_without(described, lost)
   expect rows_of(after).map(row => row.symbols).join("").replace("+", ".") == symbols
   for row in rows_of(after) {
     visits = done.visits().count(visit => visit.track == row.track)
@@ -313,7 +315,7 @@ test "a resumed job first comes to each track as one unbroken job would for that
 }
 
 // The clues decide the order of a first job's passes, and no map records that.
-test "so does it, whatever the clues to the spacing" {
+test "a resumed job keeps one unbroken job's directions, whatever the clues to the spacing" {
   set_time_limit(120s)
   remnant = drawn.each_remnant().description()
   scratch = Damage { fault: :bad_data, cylinders: (0, 9), sectors: (2, 2) }
@@ -352,7 +354,7 @@ test "however many jobs there are and however they end, a recovered sector is ri
     scratches: [],
   }
 
-  var earlier = earlier_of(Description { ..dirty(), sides, swap_after_ms: 2500 })
+  var earlier = earlier_of(Description { ..two_bad_sectors, sides, swap_after_ms: 2500 })
   for attempt in attempts {
     damage = DrawnDisk { ..disk, scratches: attempt.scratches }.description().damage
     described = Description {

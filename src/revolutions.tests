@@ -23,7 +23,7 @@ fn Run.turned_after(self, passes: Int) -> Int {
 }
 
 // A plain model: the job makes each pass of one with no limit that begins in time, and then stops.
-fn expect_as_modeled(limited: Run, free: Run, revolutions: Int) {
+fn expect_same_until_limit(limited: Run, free: Run, revolutions: Int) {
   var passes = 0
   while passes < free.visits().size and free.turned_after(passes) < revolutions * revolution_time {
     passes += 1
@@ -45,31 +45,37 @@ fn expect_as_modeled(limited: Run, free: Run, revolutions: Int) {
   }
 }
 
-fn dirty() -> Description {
-  small_with([Damage { fault: :bad_data, cylinders: (3, 6), sectors: (2, 2) }])
-}
+// Sector 2 is bad on four cylinders in a row.
+const scratched = small_with([Damage { fault: :bad_data, cylinders: (3, 6), sectors: (2, 2) }])
 
 test "each limit gives the passes that begin in time, and no others" {
-  described = each(small, dirty(), Description { ..dirty(), sides: 2, spacing: 1 })
+  described = each(small, scratched, Description { ..scratched, sides: 2, spacing: 1 })
   free = run_job(described)
   for revolutions in 1..=free.machine.turning_time / revolution_time + 1 {
-    expect_as_modeled(run_job(described, revolutions: revolutions), free, revolutions)
+    expect_same_until_limit(run_job(described, revolutions: revolutions), free, revolutions)
   }
 }
 
-test "so does each limit, whatever the clues to the spacing" {
+test "a limit gives the passes that begin in time, whatever the clues to the spacing" {
   set_time_limit(120s)
   described = drawn.each_remnant().description()
   free = run_job(described)
   for revolutions in [4, 6, 9, 50, 90] {
-    expect_as_modeled(run_job(described, revolutions: revolutions), free, revolutions)
+    expect_same_until_limit(run_job(described, revolutions: revolutions), free, revolutions)
   }
 }
 
-test "so does a limit on a disk of any format" (disk: DrawnDisk, drawn_limit: u8) {
+test "a limit gives the passes that begin in time, on a disk of any format" (
+  disk: DrawnDisk,
+  drawn_limit: u8,
+) {
   set_time_limit(120s)
   (described, revolutions) = (disk.description(), 1 + Int(drawn_limit))
-  expect_as_modeled(run_job(described, revolutions: revolutions), run_job(described), revolutions)
+  expect_same_until_limit(
+    run_job(described, revolutions: revolutions),
+    run_job(described),
+    revolutions,
+  )
 }
 
 // Each probe takes just a revolution, so some passes end on a whole number of them.
@@ -96,7 +102,7 @@ test "a limit that the spin-up reaches allows no pass" {
 }
 
 test "the largest limit is as good as none" {
-  expect run_job(dirty(), revolutions: Int.max_value()).results() == run_job(dirty()).results()
+  expect run_job(scratched, revolutions: Int.max_value()).results() == run_job(scratched).results()
 }
 
 test "a disk that's changed during the last pass allowed is reported as changed" {
@@ -106,24 +112,24 @@ test "a disk that's changed during the last pass allowed is reported as changed"
 }
 
 test "a resumed job counts only its own revolutions" {
-  earlier = earlier_of(dirty())
-  free = run_job(dirty(), earlier: earlier)
+  earlier = earlier_of(scratched)
+  free = run_job(scratched, earlier: earlier)
   for revolutions in 3..20 {
-    limited = run_job(dirty(), revolutions: revolutions, earlier: earlier)
+    limited = run_job(scratched, revolutions: revolutions, earlier: earlier)
     expect limited.job is not none
-    expect_as_modeled(limited, free, revolutions)
+    expect_same_until_limit(limited, free, revolutions)
   }
 }
 
 // With one witness on a track, the check takes four passes.
 test "a limit that stops the check leaves no results" {
   worn = small_with([Damage { fault: :bad_data, cylinders: (20, 34), sectors: (2, 5) }])
-  earlier = earlier_of(dirty())
+  earlier = earlier_of(scratched)
   free = run_job(worn, earlier: earlier)
   for revolutions in 1..12 {
     limited = run_job(worn, revolutions: revolutions, earlier: earlier)
     expect (limited.job is none) == (limited.visits().size < 4)
-    expect_as_modeled(limited, free, revolutions)
+    expect_same_until_limit(limited, free, revolutions)
   }
 }
 
@@ -185,7 +191,7 @@ test "a side that only a later job finds is retried from its start, with its fir
 }
 
 test "after a limit that only stopped retries, no first pass is made again" {
-  var chain = Chain.new(dirty(), 66)
+  var chain = Chain.new(scratched, 66)
   expect chain.latest.summary.ending is :limit_reached
   before = chain.visits.size
   chain.resume(small, none)

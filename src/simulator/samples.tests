@@ -22,6 +22,14 @@ pub fn fault_at(fault: Fault, cylinder: u8, number: u8) -> Damage {
 
 pub fn contents_of(described: Description) -> List<u8> { disk.labeled_contents(described, "Ann") }
 
+// The disk's contents, with zeros in the sectors at these places in the image.
+pub fn contents_without(described: Description, lost: [Int]) -> List<u8> {
+  var contents = contents_of(described)
+  size = described.sector_size
+  for index in lost { contents[index * size..(index + 1) * size].fill(0) }
+  contents
+}
+
 pub fn machine_with(described: Description, carriage: Int = 37) -> Machine {
   Machine.new(Disk.new(described, contents_of(described)), carriage)
 }
