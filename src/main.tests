@@ -5,22 +5,25 @@ import server/scenarios {
   CommandResult, check_concurrent, main_host, power_loss, read_file, read_file_bytes, run_command,
   write_file,
 }
+import ./simulator/description { Damage }
+import ./simulator/samples { fault_at, small, small_with, two_bad_sectors }
 
-const shape =
-  `"rate": 250, "cylinders": 35, "spacing": 2, "sides": 1, "sectors": 4, "sector_size": 128`
-
+// The fewest sectors that a disk can have.
+const tiny = Description { ..small, sectors: 4 }
 const capacity = 35 * 4 * 128
 
-fn disk_json(more: Str) -> Text { "\{{shape}, {more}}" }
+fn write_disk(name: Str, described: Description) { write_file("./{name}", json.encode(described)) }
 
+// Begins with three tiny disks, and a file for --contents.
 fn with_tool(scene: fn()) {
-  healthy = disk_json(`"interleave": 2, "skew": 1, "first_sector": 1, "seed": 7`)
-  scratched = disk_json(`"damage": [{"fault": "bad_data", "cylinders": [0, 0], "sectors": [1, 1]}]`)
-  blank = disk_json(`"damage": [{"fault": "erased"}]`)
+  healthy = Description { ..tiny, interleave: 2, skew: 1, seed: 7 }
+  scratched = Description { ..tiny, damage: [fault_at(:bad_data, 0, 1)] }
+  blank = Description { ..tiny, damage: [Damage { fault: :erased }] }
+  disks = [healthy, scratched, blank].map(described => json.encode(described))
   files: [(Str, [u8])] = [
-    ("healthy", healthy),
-    ("scratched", scratched),
-    ("blank", blank),
+    ("healthy", disks[0]),
+    ("scratched", disks[1]),
+    ("blank", disks[2]),
     ("letter", "Dear Ann,"),
   ]
 
@@ -71,7 +74,7 @@ test "a bad track gets five passes, unless --passes says otherwise" with scenari
 
 test "a changed disk ends the job with exit code 4, and what came before is saved" with scenarios {
   with_tool(() => {
-    write_file("swapped", disk_json(`"swap_after_ms": 2000`))
+    write_disk("swapped", Description { ..tiny, swap_after_ms: 2000 })
     expect run_command("swapped out").exit_code == 4
     expect saved_image().starts_with("First disk") and not saved_image().contains("Second disk")
   })
@@ -94,9 +97,39 @@ test "an earlier rescue is never overwritten" with scenarios {
   })
 }
 
+// The other tests' files are written by the same type that reads them, so this one is spelled out.
+test "a disk's file may have every member and fault, or leave out the optional ones"
+    with scenarios {
+  with_tool(() => {
+    write_file(
+      "full",
+      """
+        \{"rate": 250, "cylinders": 35, "spacing": 2, "sides": 1, "sectors": 5, "sector_size": 128,
+         "first_sector": 0, "interleave": 2, "skew": 1, "seed": 7, "swap_after_ms": 60000, "damage": [
+          \{"fault": "bad_data", "cylinders": [3, 3], "side": 0, "sectors": [0, 0], "percent": 100},
+          \{"fault": "bad_header", "cylinders": [3, 3], "sectors": [1, 1]},
+          \{"fault": "no_data_mark", "cylinders": [3, 3], "sectors": [2, 2]},
+          \{"fault": "wrong_cylinder", "cylinders": [3, 3], "sectors": [3, 3]},
+          \{"fault": "wrong_side", "cylinders": [3, 3], "sectors": [4, 4]},
+          \{"fault": "erased", "cylinders": [4, 4], "unless_moving": "inward"}]}
+        """,
+    )
+    map = run_command("full out").stdout
+    expect map.contains("sectors 0-4 of 128 bytes") and map.contains(" 3  DHDAA        5\n")
+    expect map.contains(" 4  +++++        2\n")
+
+    write_file(
+      "least",
+      `{"rate": 250, "cylinders": 35, "sides": 1, "sectors": 5, "sector_size": 128}`,
+    )
+    write_disk("same", Description { ..small, spacing: 1, first_sector: 1, interleave: 1, skew: 0 })
+    expect run_command("least one") == run_command("same other")
+  })
+}
+
 test "bad input is refused before anything is saved" with scenarios {
   with_tool(() => {
-    write_file("typo", disk_json(`"sides_": 1`))
+    write_file("typo", json.encode(tiny).replace("\{", `{"sides_":1,`))
     write_file("long", List.filled(capacity + 1, u8(1)))
     for line in [
       "healthy",
@@ -286,19 +319,10 @@ test "a job that loses a name to another program leaves just that program's file
   })
 }
 
-// A one- or two-sided disk of 35 cylinders, with five sectors on a track.
-fn write_small_disk(sides: Int, more: Str) {
-  size = `"rate": 250, "cylinders": 35, "spacing": 2, "sectors": 5, "sector_size": 128`
-  write_file("small", "\{{size}, \"sides\": {sides}, {more}}")
-}
-
 test "a last sector that only side 1's timing shows is on the map" with scenarios {
   with_tool(() => {
-    write_small_disk(
-      2,
-      `"damage": [{"fault": "erased", "side": 0}, {"fault": "erased", "sectors": [5, 5]}]`,
-    )
-
+    damage = [Damage { fault: :erased, side: 0 }, Damage { fault: :erased, sectors: (5, 5) }]
+    write_disk("small", Description { ..small_with(damage), sides: 2 })
     var map = """
       250 kbit/s, 35 double-spaced cylinders, 2 sides, sectors 1-5 of 128 bytes
       The sector numbers are a guess, so every sector may be out of place in the image.
@@ -323,7 +347,7 @@ test "a last sector that only side 1's timing shows is on the map" with scenario
 
 test "a job adds only its image and its map to a folder, and only once" with scenarios {
   with_tool(() => {
-    write_small_disk(1, `"damage": [{"fault": "bad_data", "cylinders": [3, 3], "sectors": [2, 2]}]`)
+    write_disk("small", small_with([fault_at(:bad_data, 3, 2)]))
     for name in ["notes.txt", "map.txt.tmp", "disk.img.tmp"] { write_file("out/{name}", "mine") }
     var expected = folder_files()
     map = """
@@ -364,7 +388,7 @@ test "a file in place of the folder is refused" with scenarios {
 
 test "a disk changed before its spacing is clear gives only cylinder 0" with scenarios {
   with_tool(() => {
-    write_small_disk(1, `"swap_after_ms": 1300`)
+    write_disk("small", Description { ..small, swap_after_ms: 1300 })
     map = """
       The disk was changed, which ended the job. It may have more than is shown here.
       250 kbit/s, 35 double-spaced cylinders, 1 side, sectors 1-5 of 128 bytes
@@ -391,7 +415,7 @@ test "a disk changed before its spacing is clear gives only cylinder 0" with sce
 
 test "a disk that seems blank takes one round of probes" with scenarios {
   with_tool(() => {
-    write_small_disk(1, `"damage": [{"fault": "erased"}]`)
+    write_disk("small", small_with([Damage { fault: :erased }]))
     map = "No sector header could be read in 181.6 revolutions.\n"
     expect run_command("small out") == CommandResult { exit_code: 1, stdout: map }
   })
@@ -409,15 +433,6 @@ test "a file system without hard links, safe renames or folder syncs takes the r
     expect run_command("healthy out").exit_code == 0
     expect folder_files().keys().sorted() == ["disk.img", "map.txt"]
   })
-}
-
-fn write_scratched(name: Str, scratches: [(Int, Int)], more: Str = "") {
-  size = `"rate": 250, "cylinders": 35, "spacing": 2, "sides": 1, "sectors": 5, "sector_size": 128`
-  damage = scratches.map(((cylinder, number)) => {
-    "\{\"fault\": \"bad_data\", \"cylinders\": [{cylinder}, {cylinder}], \"sectors\": [{number}, {number}]}"
-  })
-
-  write_file("./{name}", "\{{size}, \"damage\": [{damage.join(", ")}]{more}}")
 }
 
 const first_map = """
@@ -443,8 +458,8 @@ const first_map = """
 // Reads a dirty disk once into the folder "first". Cleaning has mended one of its two bad sectors.
 fn with_first_rescue(options: Str, scene: fn()) {
   with_tool(() => {
-    write_scratched("dirty", [(3, 2), (6, 4)])
-    write_scratched("cleaned", [(3, 2)])
+    write_disk("dirty", two_bad_sectors)
+    write_disk("cleaned", small_with([fault_at(:bad_data, 3, 2)]))
     write_file("note", "Dear Ann, the garden is doing well this year. ".repeat(9)[..3 * 128])
     expect run_command("dirty first --passes 1 {options}".trim())
       == CommandResult { exit_code: 1, stdout: first_map }
@@ -496,7 +511,7 @@ test "a resumed job adds what cleaning has mended, and can be resumed in turn" w
     label = "First disk, cylinder 6, side 0, sector 4".pad_end(127)
     expect saved_image() == concat([image[..4224], "{label}\n", image[4352..]])
 
-    write_scratched("mended", [])
+    write_disk("mended", small)
     last = run_command("mended last --resume out")
     expect last.exit_code == 0 and last.stdout.contains("Recovered 175 of 175")
     expect last.stdout.contains(" 3  .+...        4\n")
@@ -510,11 +525,15 @@ test "a disk that isn't shown to be the same gives exit code 5, and nothing else
   disk = each("cleaned --contents other", "hd", "blank", "swapped")
   with_first_rescue("", () => {
     write_file("other", "Another patron's letter\n")
-    write_file(
-      "hd",
-      `{"rate": 500, "cylinders": 80, "sides": 2, "sectors": 18, "sector_size": 512}`,
-    )
-    write_scratched("swapped", [], `, "swap_after_ms": 900`)
+    write_disk("hd", Description {
+      rate: 500,
+      cylinders: 80,
+      sides: 2,
+      sectors: 18,
+      sector_size: 512,
+    })
+
+    write_disk("swapped", Description { ..small, swap_after_ms: 900 })
     expect_stopped(
       "{disk} out --resume first",
       5,
@@ -525,7 +544,7 @@ test "a disk that isn't shown to be the same gives exit code 5, and nothing else
 
 test "a disk change after the check is reported for that job only" with scenarios {
   with_first_rescue("", () => {
-    write_scratched("swapped", [], `, "swap_after_ms": 1100`)
+    write_disk("swapped", Description { ..small, swap_after_ms: 1100 })
     changed = run_command("swapped out --resume first")
     expect changed.exit_code == 4 and changed.stdout.starts_with("The disk was changed")
     expect changed.stdout.contains("added 0 sectors") and saved_image() == first_image()
@@ -536,8 +555,8 @@ test "a disk change after the check is reported for that job only" with scenario
 
 test "with one pass, a healthy disk that's resumed after a disk change is whole" with scenarios {
   with_tool(() => {
-    write_scratched("swapped", [], `, "swap_after_ms": 4140`)
-    write_scratched("good", [])
+    write_disk("swapped", Description { ..small, swap_after_ms: 4140 })
+    write_disk("good", small)
     expect run_command("swapped first --passes 1") == CommandResult {
       exit_code: 4,
       stdout: """
@@ -621,7 +640,7 @@ test "an earlier map or image that's missing or spoiled is refused by name" with
 
 test "an earlier rescue with a guessed spacing is refused" with scenarios {
   with_tool(() => {
-    write_small_disk(1, `"swap_after_ms": 1300`)
+    write_disk("small", Description { ..small, swap_after_ms: 1300 })
     expect run_command("small first").exit_code == 4
     expect_stopped(
       "small out --resume first",
@@ -663,9 +682,9 @@ test "whatever fails, a resumed job leaves the earlier rescue as it was" with sc
 test "a job that the limit stops is saved, and can be resumed with a limit of its own"
     with scenarios {
   with_tool(() => {
-    write_scratched("dirty", [(3, 2), (6, 4)])
-    write_scratched("cleaned", [(3, 2)])
-    write_scratched("good", [])
+    write_disk("dirty", two_bad_sectors)
+    write_disk("cleaned", small_with([fault_at(:bad_data, 3, 2)]))
+    write_disk("good", small)
     expect run_command("dirty first --revolutions 67") == CommandResult {
       exit_code: 1,
       stdout: """
@@ -741,7 +760,7 @@ test "a job that the limit stops is saved, and can be resumed with a limit of it
 
 test "the limit can stop a round of retries partway" with scenarios {
   with_tool(() => {
-    write_scratched("dirty", [(3, 2), (6, 4)])
+    write_disk("dirty", two_bad_sectors)
     expect run_command("dirty out --revolutions 65") == CommandResult {
       exit_code: 1,
       stdout: """
@@ -770,7 +789,7 @@ test "the limit can stop a round of retries partway" with scenarios {
 
 test "a limit that's only passed during the last pass changes nothing" with scenarios {
   with_tool(() => {
-    write_scratched("dirty", [(3, 2), (6, 4)])
+    write_disk("dirty", two_bad_sectors)
     expect run_command("dirty out --revolutions 69") == CommandResult {
       exit_code: 1,
       stdout: """
@@ -820,18 +839,14 @@ test "a limit that allows no pass gives a map and no image" with scenarios {
 
 test "exit code 0 waits until the limit has stopped no pass" with scenarios {
   with_tool(() => {
-    write_file(
-      "long",
-      `{"rate": 250, "cylinders": 40, "spacing": 2, "sides": 1, "sectors": 5, "sector_size": 128}`,
-    )
-
+    write_disk("long", Description { ..small, cylinders: 40 })
     first = run_command("long first --revolutions 54")
     expect first.exit_code == 1 and first.stdout.contains("Recovered 175 of 175")
     rest = run_command("long out --resume first")
     expect rest.exit_code == 0 and rest.stdout.contains("Recovered 200 of 200")
 
     // This only stops the second look past the end.
-    write_scratched("good", [])
+    write_disk("good", small)
     whole = run_command("good whole --revolutions 63")
     expect whole.exit_code == 1 and whole.stdout.starts_with("The job reached its limit")
     looked = run_command("good looked --resume whole")
@@ -849,12 +864,6 @@ test "a limit that stops the check gives exit code 5, and nothing else" with sce
   })
 }
 
-// A one-sided, double-spaced disk with five sectors on a track.
-fn write_disk(name: Str, cylinders: Int, more: Str = "") {
-  size = `"rate": 250, "spacing": 2, "sides": 1, "sectors": 5, "sector_size": 128`
-  write_file("./{name}", "\{{size}, \"cylinders\": {cylinders}{more}}")
-}
-
 fn page(patron: Str, number: Int) -> Text {
   line = "Dear {patron}, this is page {number} of my letter."
   "{line.pad_end(127)}\n"
@@ -865,8 +874,8 @@ fn unused_sectors(count: Int) -> Text { "xy".repeat(64 * count) }
 // Reads Ann's disk once into the folder "first". Her letter is on cylinder 0.
 fn with_anns_rescue(scene: fn()) {
   with_tool(() => {
-    fault = `"fault": "bad_data", "cylinders": [2, 3], "sectors": [2, 2], "unless_moving": "inward"`
-    write_disk("ann", 35, ", \"damage\": [\{{fault}}]")
+    damage = Damage { fault: :bad_data, cylinders: (2, 3), sectors: (2, 2), unless_moving: :inward }
+    write_disk("ann", small_with([damage]))
     write_file("ann.txt", List.filled_by(5, i => page("Ann", i + 1)).join("") + unused_sectors(15))
     expect run_command("ann first --passes 1 --contents ann.txt") == CommandResult {
       exit_code: 1,
@@ -894,7 +903,7 @@ fn with_anns_rescue(scene: fn()) {
 
 test "another patron's disk with the same filler isn't the same disk" with scenarios {
   with_anns_rescue(() => {
-    write_disk("bob", 35)
+    write_disk("bob", small)
     write_file("bob.txt", unused_sectors(11) + page("Bob", 1) + unused_sectors(8))
     expect_stopped(
       "bob out --resume first --contents bob.txt",
@@ -930,12 +939,13 @@ test "a resumed retry comes from the direction that hasn't been tried" with scen
 // Reads part of a disk whose sector 0 never reads into the folder "first".
 fn with_shifted_rescue(scene: fn()) {
   with_tool(() => {
-    write_disk(
-      "dirty",
-      35,
-      `, "first_sector": 0, "damage": [{"fault": "bad_header", "sectors": [0, 0]}]`,
-    )
-    write_disk("clean", 35, `, "first_sector": 0`)
+    clean = Description { ..small, first_sector: 0 }
+    write_disk("clean", clean)
+    write_disk("dirty", Description {
+      ..clean,
+      damage: [Damage { fault: :bad_header, sectors: (0, 0) }],
+    })
+
     var map = """
       The job reached its limit of revolutions.
       250 kbit/s, 35 double-spaced cylinders, 1 side, sectors 1-5 of 128 bytes
@@ -983,8 +993,13 @@ test "a map that was saved without that warning can still be resumed" with scena
 
 test "a resumed job finds the cylinders that were silent before cleaning" with scenarios {
   with_tool(() => {
-    write_disk("dirty", 40, `, "damage": [{"fault": "erased", "cylinders": [30, 39]}]`)
-    write_disk("clean", 40)
+    clean = Description { ..small, cylinders: 40 }
+    write_disk("clean", clean)
+    write_disk("dirty", Description {
+      ..clean,
+      damage: [Damage { fault: :erased, cylinders: (30, 39) }],
+    })
+
     expect run_command("dirty first --passes 1") == CommandResult {
       exit_code: 1,
       stdout: """
@@ -1026,13 +1041,20 @@ test "a resumed job finds the cylinders that were silent before cleaning" with s
 
 test "a limit that stops only the look past the end gives 1, and can be resumed" with scenarios {
   with_tool(() => {
-    write_file(
-      "edge",
-      `{"rate": 250, "cylinders": 41, "spacing": 2, "sides": 2, "sectors": 9, `
-        + `"sector_size": 512, "damage": [`
-        + `{"fault": "erased", "cylinders": [40, 40], "unless_moving": "inward"}, `
-        + `{"fault": "bad_data", "sectors": [3, 3], "unless_moving": "inward"}]}`,
-    )
+    damage = [
+      Damage { fault: :erased, cylinders: (40, 40), unless_moving: :inward },
+      Damage { fault: :bad_data, sectors: (3, 3), unless_moving: :inward },
+    ]
+
+    edge = Description {
+      ..small_with(damage),
+      cylinders: 41,
+      sides: 2,
+      sectors: 9,
+      sector_size: 512,
+    }
+
+    write_disk("edge", edge)
     var map = """
       The job reached its limit of revolutions.
       250 kbit/s, 40 double-spaced cylinders, 2 sides, sectors 1-9 of 512 bytes

@@ -9,7 +9,9 @@ import ./schedule { PassLimit }
 import ./simulator/description { Damage, Description }
 import ./simulator/drawn { DrawnDisk, Scratches }
 import ./simulator/machine { Visit }
-import ./simulator/samples { contents_of, contents_without, fault_at, small, small_with }
+import ./simulator/samples {
+  contents_of, contents_without, fault_at, small, small_with, two_bad_sectors,
+}
 
 fn Run.summary(self) -> Summary {
   map_reader.read(@map()) else panic("a resumed job's map can be resumed")
@@ -17,8 +19,6 @@ fn Run.summary(self) -> Summary {
 
 // The cylinder of each pass, on a double-spaced disk.
 fn Run.cylinders(self) -> List<Int> { @visits().map(visit => visit.track.position / 2) }
-
-const two_bad_sectors = small_with([fault_at(:bad_data, 3, 2), fault_at(:bad_data, 6, 4)])
 
 test "after one pass for the check, only the tracks with losses are read, and one past the end" {
   done = run_job(

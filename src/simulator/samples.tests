@@ -20,6 +20,8 @@ pub fn fault_at(fault: Fault, cylinder: u8, number: u8) -> Damage {
   Damage { fault, cylinders: (cylinder, cylinder), sectors: (number, number) }
 }
 
+pub const two_bad_sectors = small_with([fault_at(:bad_data, 3, 2), fault_at(:bad_data, 6, 4)])
+
 pub fn contents_of(described: Description) -> List<u8> { disk.labeled_contents(described, "Ann") }
 
 // The disk's contents, with zeros in the sectors at these places in the image.
