@@ -51,6 +51,20 @@ pub fn expect_stopped(command: Str, exit_code: u8, message: Str) {
   expect folder_files().is_empty()
 }
 
+// The job prints this map, and saves it with this image.
+pub fn expect_saved(command: Str, exit_code: u8, map: Str, image: [u8]) {
+  folder = command.words().get(1) else panic("the command names no folder")
+  expect run_command(command) == CommandResult { exit_code, stdout: map }
+  expect read_file("{folder}/map.txt") == map and read_file_bytes("{folder}/disk.img") == image
+}
+
+// What the command puts on a disk without --contents, with zeros in these ranges of bytes.
+pub fn labels_without(described: Description, lost: [(Int, Int)] = []) -> List<u8> {
+  var image = disk.labeled_contents(described, "First disk")
+  for (first, last) in lost { image[first..=last].fill(0) }
+  image
+}
+
 // What a job saves and prints.
 
 test "a healthy disk's bytes are saved, and its map is saved and printed" with scenarios {
@@ -60,6 +74,53 @@ test "a healthy disk's bytes are saved, and its map is saved and printed" with s
     expect result.stdout.contains("Recovered 140 of 140")
       and read_file("out/map.txt") == result.stdout
     expect saved_image() == concat(["Dear Ann,", List.filled(capacity - 9, u8(0xe5))])
+  })
+}
+
+test "a healthy 1.44 MB disk takes 179 revolutions" with scenarios {
+  with_tool(() => {
+    dense = Description { rate: 500, cylinders: 80, sides: 2, sectors: 18, sector_size: 512 }
+    write_disk("dense", dense)
+    map = """
+      500 kbit/s, 80 single-spaced cylinders, 2 sides, sectors 1-18 of 512 bytes
+      Recovered 2880 of 2880 sectors in 179.1 revolutions.
+
+      cylinders  side 0              passes  side 1              passes
+           0-79  ..................       1  ..................       1
+
+      .  recovered on the first pass
+
+      """
+
+    expect_saved("dense out", 0, map, labels_without(dense))
+  })
+}
+
+test "a disk of an unusual length is taken to have lost its last cylinders" with scenarios {
+  with_tool(() => {
+    write_disk("odd", Description { ..small, cylinders: 36 })
+    map = """
+      250 kbit/s, 40 double-spaced cylinders, 1 side, sectors 1-5 of 128 bytes
+      Recovered 180 of 200 sectors in 73.4 revolutions.
+
+      cylinders  side 0  passes
+           0-35  .....        1
+          36-39  HHHHH        3
+
+      .  recovered on the first pass
+      H  header missing or with a bad checksum
+
+      These bytes of the image were lost, and are zeros:
+        23040-25599
+
+      """
+
+    expect_saved(
+      "odd out --passes 3",
+      1,
+      map,
+      labels_without(Description { ..small, cylinders: 40 }, [(23_040, 25_599)]),
+    )
   })
 }
 

@@ -4,9 +4,11 @@ import server/scenarios {
   CommandResult, check_concurrent, main_host, read_file, read_file_bytes, run_command, write_file,
 }
 import ../earlier { Refusal }
-import ../main { expect_stopped, saved_image, with_tool, write_disk }
+import ../main { expect_saved, expect_stopped, labels_without, saved_image, with_tool, write_disk }
 import ../simulator/description { Damage, Description }
 import ../simulator/samples { fault_at, small, small_with, two_bad_sectors }
+
+const not_same_disk = "this wasn't shown to be the same disk, so nothing was saved"
 
 const first_map = """
   250 kbit/s, 35 double-spaced cylinders, 1 side, sectors 1-5 of 128 bytes
@@ -189,6 +191,158 @@ test "a resumed retry comes from the direction that hasn't been tried" with scen
   })
 }
 
+// The letter is all that can vouch for the disk, so the check reads the very track that has the
+// loss.
+test "a retry of a track that the check has read comes from the other direction" with scenarios {
+  with_tool(() => {
+    write_disk("ann", small_with([Damage { ..fault_at(:bad_data, 0, 2), unless_moving: :inward }]))
+    letter = List.filled_by(5, i => page("Ann", i + 1)).join("")
+    write_file("ann.txt", letter)
+    whole = concat([letter, List.filled(170 * 128, u8(0xe5))])
+    holed = concat([whole[..128], List.filled(128, u8(0)), whole[256..]])
+    first = """
+      250 kbit/s, 35 double-spaced cylinders, 1 side, sectors 1-5 of 128 bytes
+      Recovered 174 of 175 sectors in 63.2 revolutions.
+
+      cylinders  side 0  passes
+              0  .D...        1
+           1-34  .....        1
+
+      .  recovered on the first pass
+      D  data missing or with a bad checksum
+
+      These bytes of the image were lost, and are zeros:
+        128-255
+
+      """
+
+    expect_saved("ann first --passes 1 --contents ann.txt", 1, first, holed)
+
+    more = """
+      250 kbit/s, 35 double-spaced cylinders, 1 side, sectors 1-5 of 128 bytes
+      Recovered 175 of 175 sectors in 69.0 revolutions.
+      This job added 1 sector in 5.8 revolutions.
+
+      cylinders  side 0  passes
+              0  .+...        3
+           1-34  .....        1
+
+      .  recovered on the first pass
+      +  recovered on a retry
+
+      """
+
+    expect_saved("ann more --resume first --passes 3 --contents ann.txt", 0, more, whole)
+  })
+}
+
+test "a worn disk is whole after a stopped check, a disk change and a cleaning" with scenarios {
+  with_tool(() => {
+    clean = Description {
+      ..small,
+      rate: 300,
+      cylinders: 40,
+      spacing: 1,
+      sides: 2,
+      sector_size: 256,
+      interleave: 2,
+      skew: 1,
+    }
+
+    damage = [
+      Damage { ..fault_at(:bad_data, 1, 3), side: 0, unless_moving: :inward },
+      Damage { ..fault_at(:bad_data, 2, 3), side: 0, unless_moving: :inward },
+      Damage { ..fault_at(:wrong_side, 9, 1), side: 1 },
+      Damage { ..fault_at(:no_data_mark, 20, 5), side: 0 },
+      Damage { ..fault_at(:bad_header, 20, 1), side: 1 },
+    ]
+
+    write_disk("clean", clean)
+    write_disk("worn", Description { ..clean, damage })
+    write_disk("swapped", Description { ..clean, damage, swap_after_ms: 1150 })
+    holed = labels_without(clean, [(24_320, 24_575), (52_224, 52_735)])
+    first = """
+      300 kbit/s, 40 single-spaced cylinders, 2 sides, sectors 1-5 of 256 bytes
+      Recovered 397 of 400 sectors in 179.0 revolutions.
+
+      cylinders  side 0  passes  side 1  passes
+              0  .....        1  .....        1
+              1  ..+..        2  .....        1
+            2-8  .....        1  .....        1
+              9  .....        1  A....        2
+          10-19  .....        1  .....        1
+             20  ....D        2  H....        2
+          21-39  .....        1  .....        1
+
+      .  recovered on the first pass
+      +  recovered on a retry
+      D  data missing or with a bad checksum
+      A  header gives another address
+      H  header missing or with a bad checksum
+
+      These bytes of the image were lost, and are zeros:
+        24320-24575
+        52224-52735
+
+      """
+
+    expect_saved("worn first --passes 2", 1, first, holed)
+    expect_stopped("clean out --resume first --revolutions 2", 5, not_same_disk)
+
+    second = """
+      The disk was changed, which ended the job. It may have more than is shown here.
+      300 kbit/s, 40 single-spaced cylinders, 2 sides, sectors 1-5 of 256 bytes
+      Recovered 397 of 400 sectors in 184.2 revolutions.
+      This job added 0 sectors in 5.2 revolutions.
+
+      cylinders  side 0  passes  side 1  passes
+              0  .....        1  .....        1
+              1  ..+..        2  .....        1
+            2-8  .....        1  .....        1
+              9  .....        1  A....        2
+          10-19  .....        1  .....        1
+             20  ....D        2  H....        2
+          21-38  .....        1  .....        1
+             39  .....        1  .....        2
+
+      .  recovered on the first pass
+      +  recovered on a retry
+      D  data missing or with a bad checksum
+      A  header gives another address
+      H  header missing or with a bad checksum
+
+      These bytes of the image were lost, and are zeros:
+        24320-24575
+        52224-52735
+
+      """
+
+    expect_saved("swapped second --resume first", 4, second, holed)
+
+    third = """
+      300 kbit/s, 40 single-spaced cylinders, 2 sides, sectors 1-5 of 256 bytes
+      Recovered 400 of 400 sectors in 281.8 revolutions.
+      This job added 3 sectors in 97.6 revolutions.
+
+      cylinders  side 0  passes  side 1  passes
+              0  .....        1  .....        1
+              1  ..+..        2  .....        1
+            2-8  .....        1  .....        1
+              9  .....        1  +....        3
+          10-19  .....        1  .....        1
+             20  ....+        3  +....        3
+          21-38  .....        1  .....        1
+             39  .....        2  .....        2
+
+      .  recovered on the first pass
+      +  recovered on a retry
+
+      """
+
+    expect_saved("clean third --resume second", 0, third, labels_without(clean))
+  })
+}
+
 test "a resumed job finds the cylinders that were silent before cleaning" with scenarios {
   with_tool(() => {
     clean = Description { ..small, cylinders: 40 }
@@ -352,11 +506,7 @@ test "a disk that isn't shown to be the same gives exit code 5, and nothing else
     })
 
     write_disk("swapped", Description { ..small, swap_after_ms: 900 })
-    expect_stopped(
-      "{disk} out --resume first",
-      5,
-      "this wasn't shown to be the same disk, so nothing was saved",
-    )
+    expect_stopped("{disk} out --resume first", 5, not_same_disk)
   })
 }
 
@@ -364,21 +514,13 @@ test "another patron's disk with the same filler isn't the same disk" with scena
   with_anns_rescue(() => {
     write_disk("bob", small)
     write_file("bob.txt", unused_sectors(11) + page("Bob", 1) + unused_sectors(8))
-    expect_stopped(
-      "bob out --resume first --contents bob.txt",
-      5,
-      "this wasn't shown to be the same disk, so nothing was saved",
-    )
+    expect_stopped("bob out --resume first --contents bob.txt", 5, not_same_disk)
   })
 }
 
 test "a limit that stops the check gives exit code 5, and nothing else" with scenarios {
   with_first_rescue("", () => {
-    expect_stopped(
-      "cleaned out --resume first --revolutions 2",
-      5,
-      "this wasn't shown to be the same disk, so nothing was saved",
-    )
+    expect_stopped("cleaned out --resume first --revolutions 2", 5, not_same_disk)
   })
 }
 
