@@ -186,7 +186,7 @@ pub fn Earlier.is_witness(self, track: Track, address: Address) -> Bool {
 
 // A map has no count for a track outside its layout, so it's 1 if that track is known to have had a
 // first pass. They go in order, and only a disk change stops them without the map saying where.
-pub fn Earlier.passes_over(self, track: Track) -> Size {
+pub fn Earlier.pass_count(self, track: Track) -> Size {
   if @layout().find_track(track) is some(place) { return @summary.passes[place] }
   if @summary.ending is :disk_changed or track.position % @layout().spacing != 0 { return 0 }
   first = @summary.first_unread else return 1
@@ -194,7 +194,7 @@ pub fn Earlier.passes_over(self, track: Track) -> Size {
 }
 
 fn Earlier.is_unread(self, track: Track) -> Bool {
-  track.position % @layout().spacing == 0 and @passes_over(track) == 0
+  track.position % @layout().spacing == 0 and @pass_count(track) == 0
 }
 
 fn Earlier.losses_on(self, track: Track) -> Int {
@@ -205,31 +205,31 @@ fn Earlier.witnesses_on(self, track: Track) -> Int {
   @layout().addresses_on(track).count(address => @is_witness(track, address))
 }
 
-fn Earlier.tracks_with_a_pass_left(self, limit: PassLimit) -> List<Track> {
-  @layout().tracks().filter(track => @passes_over(track) < limit)
+fn Earlier.tracks_with_a_pass_left(self, pass_limit: PassLimit) -> List<Track> {
+  @layout().tracks().filter(track => @pass_count(track) < pass_limit)
 }
 
 // The tracks that the check may read, in its order.
-pub fn Earlier.check_tracks(self, limit: PassLimit) -> List<Track> {
+pub fn Earlier.check_tracks(self, pass_limit: PassLimit) -> List<Track> {
   claim result.size <= 8
-  claim every track in result { @passes_over(track) < limit }
+  claim every track in result { @pass_count(track) < pass_limit }
 
-  var tracks = @tracks_with_a_pass_left(limit).filter(track => @witnesses_on(track) > 0)
-  tracks.sort_by(track => (@losses_on(track), @passes_over(track), -track.index()))
+  var tracks = @tracks_with_a_pass_left(pass_limit).filter(track => @witnesses_on(track) > 0)
+  tracks.sort_by(track => (@losses_on(track), @pass_count(track), -track.index()))
   tracks.truncate(most_check_passes)
   tracks
 }
 
-// Why a job with this limit can't go on from here, or none if it can.
-pub fn Earlier.refusal(self, limit: PassLimit) -> Refusal? {
-  readable = @tracks_with_a_pass_left(limit)
+// Why a job with this limit of passes can't go on from here, or none if it can.
+pub fn Earlier.refusal(self, pass_limit: PassLimit) -> Refusal? {
+  readable = @tracks_with_a_pass_left(pass_limit)
   can_retry = readable.any(track => @losses_on(track) > 0)
   if not can_retry and not mechanism.all_tracks().any(track => @is_unread(track)) {
     if @summary.outcomes.any(outcome => outcome.is_lost) { return :out_of_passes }
 
-    // With nothing lost or unread, the pass that a limit stopped was the look past the end.
-    can_look = @layout().tracks_past_the_end().any(track => @passes_over(track) < limit)
-    if @summary.ending is not :limit_reached or not can_look { return :finished }
+    // With nothing lost or unread, the pass that was stopped was the look past the end.
+    can_look = @layout().tracks_past_the_end().any(track => @pass_count(track) < pass_limit)
+    if @summary.ending is not :out_of_revolutions or not can_look { return :finished }
   }
 
   if readable.sum(track => @witnesses_on(track)) < witnesses_needed { :few_witnesses } else { none }

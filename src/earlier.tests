@@ -94,7 +94,7 @@ test "after a disk change, the tracks outside the layout are left to read" {
 
 test "after a limit, the look past the end is left to read, but only if nothing is lost" {
   var files = whole()
-  files.summary.ending = :limit_reached
+  files.summary.ending = :out_of_revolutions
   expect files.parse().refusal(2) is none and files.parse().refusal(1) == :finished
   files.summary.passes.fill(2)
   expect files.parse().refusal(2) == :few_witnesses

@@ -21,7 +21,7 @@ pub type TrackLog {
   pub readonly gaps: Set<Int> = Set(),  // from one header to the next heard, less whole revolutions
   pub readonly headers: Map<Address, Int> = Map(),  // when each good header's mark last came
   pub readonly retried: Set<Address> = Set(),  // the sectors that only a retry could read
-  pub readonly passed_over: Set<Address> = Set(),  // last read well, by a pass that takes nothing
+  pub readonly skipped: Set<Address> = Set(),  // last read well, by a pass that takes nothing
   sectors: Map<Address, Sector> = Map(),
 }
   claim every address, sector in @sectors { sector.header.address == address }
@@ -36,7 +36,7 @@ pub fn Findings.earlier_bytes(self, track: Track, address: Address) -> [u8]? {
   @earlier?.bytes_at(track, address)
 }
 
-pub fn Findings.earlier_passes(self, track: Track) -> Size { @earlier?.passes_over(track) else 0 }
+pub fn Findings.earlier_passes(self, track: Track) -> Size { @earlier?.pass_count(track) else 0 }
 
 // Whether any job has a sector with this address from this track.
 pub fn Findings.has_sector(self, track: Track, address: Address) -> Bool {
@@ -93,10 +93,10 @@ pub fn TrackLog.note_mark(edit self, time: Int) {
 
 pub fn TrackLog.note_header(edit self, header: Header, time: Int) {
   @headers[header.address] = time
-  _ = @passed_over.swap_remove(header.address)
+  _ = @skipped.swap_remove(header.address)
 }
 
-pub fn TrackLog.pass_over(edit self, address: Address) { @passed_over.add(address) }
+pub fn TrackLog.note_skipped(edit self, address: Address) { @skipped.add(address) }
 
 pub fn TrackLog.keep(edit self, take sector: Sector, is_retry: Bool) {
   address = sector.header.address

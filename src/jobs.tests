@@ -67,7 +67,7 @@ fn Run.expect_gentle(self, passes: PassLimit, earlier: Earlier?) {
   var approaches = Map<Track, List<Direction>>()
   for visit in @visits() {
     edit before = approaches.get_or_insert(visit.track, [])
-    expect (earlier?.passes_over(visit.track) else 0) + before.size < passes
+    expect (earlier?.pass_count(visit.track) else 0) + before.size < passes
     expect before.last() != visit.arrived
     before.push(visit.arrived)
   }

@@ -1,4 +1,4 @@
-// floppy DISK FOLDER [--resume EARLIER] [--revolutions N]
+// floppy DISK FOLDER [--passes N] [--revolutions N] [--contents FILE] [--resume EARLIER]
 //
 // Puts the disk that DISK describes in the simulated drive, rescues it, and saves its image and its
 // map in FOLDER. It can go on from the image and the map in EARLIER.
@@ -47,8 +47,8 @@ Options is cli.Cli {
   disk as "DISK", folder as "FOLDER", contents as "--contents FILE", resume as "--resume EARLIER"
 }
 
-const all_recovered = u8(0)
-const some_lost = u8(1)
+const complete = u8(0)
+const incomplete = u8(1)  // A sector was lost, no layout was found, or a pass was stopped.
 const not_started = u8(2)
 const not_saved = u8(3)
 const disk_changed = u8(4)
@@ -64,9 +64,9 @@ fn load_machine(description_file: Path, contents_file: Path?) -> Machine {
   Machine.new(Disk.new(described, contents))
 }
 
-fn load_earlier(folder: Path, limit: schedule.PassLimit) -> Earlier {
+fn load_earlier(folder: Path, pass_limit: schedule.PassLimit) -> Earlier {
   earlier = results.load(folder)
-  if earlier.refusal(limit) is some(refusal) { fail refusal }
+  if earlier.refusal(pass_limit) is some(refusal) { fail refusal }
   earlier
 }
 
@@ -85,19 +85,19 @@ fn main() -> u8 {
 
   // There's one job, with the limits that were asked for.
   claim rescue.run.calls.size <= 1
-  claim before rescue.run(limit, _, revolutions) {
+  claim before rescue.run(pass_limit, _, revolution_limit) {
     any cli.read<Options>(_, _, _, _, _) returned options {
-      limit == options.passes and revolutions == options.revolutions
+      pass_limit == options.passes and revolution_limit == options.revolutions
     }
   }
 
   // It goes on from the rescue that was asked for, if any, and not from one that's refused.
-  claim before rescue.run(limit, from, _) {
+  claim before rescue.run(pass_limit, from, _) {
     any cli.read<Options>(_, _, _, _, _) returned options {
       match options.resume {
         some(source) => from is some(earlier)
           and results.is_loaded(source.path(), earlier)
-          and earlier.refusal(limit) is none
+          and earlier.refusal(pass_limit) is none
         none => from is none
       }
     }
@@ -160,7 +160,7 @@ fn main() -> u8 {
   Console.print(map.trim_end())
   if job.ending is :disk_changed { return disk_changed }
 
-  // A disk can look whole, though the pass that the limit stopped would have shown more.
-  if job.ending is :limit_reached { return some_lost }
-  if report.is_all_recovered(job) { all_recovered } else { some_lost }
+  // A disk can look whole, though the pass that was stopped would have shown more.
+  if job.ending is :out_of_revolutions { return incomplete }
+  if report.is_all_recovered(job) { complete } else { incomplete }
 }

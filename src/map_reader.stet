@@ -154,7 +154,7 @@ fn is_possible(summary: Summary) -> Bool {
 fn can_leave_unread(summary: Summary) -> Bool {
   first =
     summary.first_unread else return summary.ending is :disk_changed or not summary.passes.has(0)
-  if summary.ending is not :limit_reached { return false }
+  if summary.ending is not :out_of_revolutions { return false }
   for index, track in summary.layout.tracks() {
     is_unread = summary.passes[index] == 0
     if track.index() <= first.index() and is_unread != (track == first) { return false }

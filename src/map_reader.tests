@@ -158,7 +158,7 @@ test "a resumed job's share is read back, if it's within the totals" {
 // The limit stopped its first passes before cylinder 30.
 fn stopped_sample() -> Summary {
   var summary = read(sample) else panic("the sample is a map")
-  summary.ending = :limit_reached
+  summary.ending = :out_of_revolutions
   summary.outcomes[30 * 5..].fill(:unread)
   summary.passes[30..].fill(0)
   summary.first_unread = Track { position: 60, side: 0 }

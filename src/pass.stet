@@ -133,7 +133,7 @@ fn take_sectors(edit drive: Drive, edit findings: Findings, track: Track, goal: 
       findings.compare(track, sector)
       if findings.has_difference { return }
     } else if goal is :compare {
-      findings.on(track).pass_over(header.address)
+      findings.on(track).note_skipped(header.address)
     } else {
       findings.on(track).keep(sector, is_retry: goal is :retry(_))
     }

@@ -7,9 +7,9 @@ import ./rescue { Ending, Rescue }
 
 // The line that a map begins with, if its job was cut short.
 pub table notice(ending: Ending) -> Str {
-  :finished      => ""
-  :disk_changed  => "The disk was changed, which ended the job. It may have more than is shown here.\n"
-  :limit_reached => "The job reached its limit of revolutions.\n"
+  :finished           => ""
+  :disk_changed       => "The disk was changed, which ended the job. It may have more than is shown here.\n"
+  :out_of_revolutions => "The job reached its limit of revolutions.\n"
 }
 
 pub const spacing_warning =
@@ -18,7 +18,7 @@ pub const spacing_warning =
 pub const number_warning =
   "The sector numbers are a guess, so every sector may be out of place in the image.\n"
 
-// What `?` means once the limit has left tracks unread, since no disk need have been changed.
+// What `?` means once a job has run out of revolutions, since no disk need have been changed.
 const stopped_meaning = "a job ended before the track's first pass was done"
 
 const losses_heading = "These bytes of the image were lost, and are zeros:\n"
@@ -43,7 +43,7 @@ pub data Summary {
   latest: Share? = none,           // what the latest job added, if it went on from another
   outcomes: List<Outcome>,         // for each sector, in the order of the image
   passes: List<Size>,              // for each track, in the same order
-  first_unread: Track? = none,     // where the limit stopped the first passes, if it did
+  first_unread: Track? = none,     // where the first passes ran out of revolutions
   warns_of_numbers: Bool = false,  // Older versions never did.
 }
 
@@ -59,19 +59,19 @@ spec fn is_true_of(outcome: Outcome, job: Rescue, layout: Layout, address: Addre
 
   track = layout.track_of(address)
   log = job.findings.on(track)
-  has_had_pass = job.schedule.passes_over(track) > 0
+  has_had_pass = job.schedule.pass_count(track) > 0
   is_number_heard = any heard, _ in log.headers { heard.number == address.number }
   before = job.findings.earlier?.outcome_at(track, address)
   if before is some(:recovered | :retried) { return before == outcome }
 
   // The check could have taken this one, so nothing new was found wrong with it.
-  if has_had_pass and log.passed_over.has(address) and log.sector_at(address) is none {
+  if has_had_pass and log.skipped.has(address) and log.sector_at(address) is none {
     return outcome == (before else :no_header)
   }
 
   is_header_heard = log.headers.has(address) or before == :bad_data
   is_any_heard = is_number_heard or before is some(:bad_data | :wrong_address)
-  is_untouched = job.schedule.passes_over(track) == job.findings.earlier_passes(track)
+  is_untouched = job.schedule.pass_count(track) == job.findings.earlier_passes(track)
   match outcome {
     :recovered => not log.retried.has(address)
     :retried => log.retried.has(address)
@@ -94,7 +94,7 @@ fn outcome_at(job: Rescue, layout: Layout, address: Address) -> Outcome {
 
   // No job says that a first pass wasn't done when it was, unless the earlier map already said so.
   claim if result is :unread {
-    job.schedule.passes_over(layout.track_of(address)) == 0
+    job.schedule.pass_count(layout.track_of(address)) == 0
       or job.findings.earlier?.outcome_at(layout.track_of(address), address) == :unread
   }
 
@@ -107,9 +107,9 @@ fn outcome_at(job: Rescue, layout: Layout, address: Address) -> Outcome {
   }
 
   if log.sector_at(address) is not none { return :unchecked }
-  passes = job.schedule.passes_over(track)
+  passes = job.schedule.pass_count(track)
   if passes == 0 { return :unread }
-  if log.passed_over.has(address) { return before else :no_header }
+  if log.skipped.has(address) { return before else :no_header }
   if log.headers.has(address) or before == :bad_data { return :bad_data }
   if log.headers.any((heard, _) => heard.number == address.number) or before == :wrong_address {
     return :wrong_address
@@ -167,7 +167,7 @@ fn summarize(job: Rescue, layout: Layout) -> Summary {
     layout,
     revolutions: revolutions_of(job),
     outcomes: all_outcomes(job, layout),
-    passes: layout.tracks().map(track => job.schedule.passes_over(track)),
+    passes: layout.tracks().map(track => job.schedule.pass_count(track)),
     first_unread: job.first_unread(),
   }
 

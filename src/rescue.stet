@@ -11,8 +11,8 @@ import ./schedule { PassLimit, Schedule }
 
 pub type RevolutionLimit = Int where it >= 1, "must be at least 1"
 
-// The limit of revolutions only counts as reached if it stopped a pass.
-pub type Ending = finished | disk_changed | limit_reached
+// A job is only out of revolutions if its limit of them stopped a pass.
+pub type Ending = finished | disk_changed | out_of_revolutions
 
 pub type Rescue {
   pub readonly layout: Layout?,  // none if no header could be read
@@ -33,10 +33,10 @@ pub type Rescue {
       and earlier.fits_in(found)
   }
 
-// Where the limit stopped the first passes, if it did. That may be outside the layout, which only
-// covers what has been heard so far.
+// Where the limit of revolutions stopped the first passes, if it did. That may be outside the
+// layout, which only covers what has been heard so far.
 pub fn Rescue.first_unread(self) -> Track? {
-  if @ending is not :limit_reached { return none }
+  if @ending is not :out_of_revolutions { return none }
   @schedule.first_unread(try @layout?.spacing)
 }
 
@@ -44,35 +44,36 @@ pub fn Rescue.first_unread(self) -> Track? {
 pub data NotSameDisk {}
 
 pub fn run(
-  limit: PassLimit,
+  pass_limit: PassLimit,
   earlier: Earlier? = none,
-  revolutions: RevolutionLimit? = none,
+  revolution_limit: RevolutionLimit? = none,
 ) -> Rescue {
   // No track gets more passes than it's allowed, and nothing is read outside a pass.
-  claim before pass.make_pass(track: track) { passes_over(track, earlier) < limit }
+  claim before pass.make_pass(track: track) { pass_count(track, earlier) < pass_limit }
   claim never uses Drive.read except [pass.make_pass]
   claim never uses Controller.write except [Drive.start, pass.make_pass, Drive.stop]
 
   // No pass begins once the disk has turned as often as it may. A pass begins with its seek.
   claim before pass.make_pass(drive: start) {
-    if revolutions is some(allowed) { start.turning_time() < allowed * revolution_time }
+    if revolution_limit is some(allowed) { start.turning_time() < allowed * revolution_time }
   }
 
-  // The limit only ends a job that has used it up, and that had another pass to make.
-  claim if succeeds and result.ending is :limit_reached {
-    revolutions is some(allowed)
+  // The limit of revolutions only ends a job that has used it up, and that had another pass to
+  // make.
+  claim if succeeds and result.ending is :out_of_revolutions {
+    revolution_limit is some(allowed)
       and result.turning_time >= allowed * revolution_time
       and last Schedule.next_turn returned some(_)
   }
 
-  // A job only counts as finished if no other pass was due, so the limit has stopped nothing.
+  // A job only counts as finished if no other pass was due, so none was stopped.
   claim if succeeds and result.ending is :finished { last Schedule.next_turn returned none }
 
   // Until four witnesses match, only the check's tracks are read. After a difference, none is.
   claim before pass.make_pass(findings: known, track: track) {
     if earlier is some(before) {
       not known.has_difference
-        and (known.matches.size >= 4 or before.check_tracks(limit).has(track))
+        and (known.matches.size >= 4 or before.check_tracks(pass_limit).has(track))
     }
   }
 
@@ -87,22 +88,22 @@ pub fn run(
 
   // No track is retried until every track has had a pass.
   claim before pass.make_pass(track: track, goal: goal) {
-    if passes_over(track, earlier) > 0 and goal is not :compare { has_read_every_track(earlier) }
+    if pass_count(track, earlier) > 0 and goal is not :compare { has_read_every_track(earlier) }
   }
 
   // A track's first pass is never spent on comparing alone.
   claim before pass.make_pass(track: track, goal: goal) {
-    if goal is :compare { passes_over(track, earlier) > 0 }
+    if goal is :compare { pass_count(track, earlier) > 0 }
   }
 
   // A job that isn't cut short leaves no track out.
   claim if succeeds and result.ending is :finished { has_read_every_track(earlier) }
 
-  // Nor does one that the limit stops, unless it names a track that it left.
-  claim if succeeds and result.ending is :limit_reached and result.first_unread() is none {
+  // Nor does one that runs out of revolutions, unless it names a track that it left.
+  claim if succeeds and result.ending is :out_of_revolutions and result.first_unread() is none {
     if result.layout is some(found) {
       every track: Track {
-        track.position % found.spacing != 0 or passes_over(track, earlier) > 0
+        track.position % found.spacing != 0 or pass_count(track, earlier) > 0
       }
     }
   }
@@ -123,19 +124,19 @@ pub fn run(
   claim is_motor_left_off()
 
   var findings = Findings.new(earlier), drive = Drive.new(findings.rate)
-  var schedule = Schedule.new(limit, findings), ending = Ending.finished
+  var schedule = Schedule.new(pass_limit, findings), ending = Ending.finished
   {
     drive.start()
     while not findings.has_difference {
-      invariant schedule.limit == limit and identical(findings.earlier, earlier)
+      invariant schedule.pass_limit == pass_limit and identical(findings.earlier, earlier)
       invariant findings.rate is not none or pass.take_sectors never called
       invariant is_head_at(drive.position) and not is_change_seen()
-      invariant every track: Track { passes_over(track, earlier) == schedule.passes_over(track) }
+      invariant every track: Track { pass_count(track, earlier) == schedule.pass_count(track) }
       invariant if schedule.spacing == 2 { is_double_spacing_shown() }
 
       turn = schedule.next_turn(findings, drive) else break
-      if revolutions is some(allowed) and drive.turning_time() / revolution_time >= allowed {
-        ending = :limit_reached
+      if revolution_limit is some(allowed) and drive.turning_time() / revolution_time >= allowed {
+        ending = :out_of_revolutions
         break
       }
 
@@ -159,14 +160,14 @@ spec fn is_head_at(position: Int) -> Bool {
 
 spec fn passes_made(over: Track) -> Int { pass.make_pass(track: over).calls.size }
 
-spec fn passes_over(track: Track, earlier: Earlier?) -> Int {
-  passes_made(track) + (earlier?.passes_over(track) else 0)
+spec fn pass_count(track: Track, earlier: Earlier?) -> Int {
+  passes_made(track) + (earlier?.pass_count(track) else 0)
 }
 
 // Positions may be left out only once the disk has shown that it has nothing there.
 spec fn has_read_every_track(earlier: Earlier?) -> Bool {
   every track: Track {
-    passes_over(track, earlier) > 0 or (track.position % 2 == 1 and is_double_spacing_shown())
+    pass_count(track, earlier) > 0 or (track.position % 2 == 1 and is_double_spacing_shown())
   }
 }
 

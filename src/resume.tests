@@ -158,7 +158,7 @@ test "after a disk change, the unread tracks come first, and may extend the layo
     earlier_of(Description { ..long, damage: long.damage + [no_side_1], swap_after_ms: 4000 })
   done = run_job(Description { ..long, damage: [] }, earlier: earlier)
   unread = mechanism.all_tracks()
-    .filter(track => track.position % 2 == 0 and earlier.passes_over(track) == 0)
+    .filter(track => track.position % 2 == 0 and earlier.pass_count(track) == 0)
   expect earlier.layout().cylinders == 35 and earlier.layout().sides == 1
   expect done.visits()[1..=unread.size].map(visit => visit.track) == unread
   expect done.cylinders()[1 + unread.size..].sorted() == [3, 6, 40, 40]
@@ -206,8 +206,8 @@ fn Row.losses(self) -> Int { @symbols.bytes.count(symbol => symbol is not ('.' |
 
 // A plain model of the check, for a disk whose faults always show and whose sectors all have
 // labels. Returns how many of the visits are the check's, or none if it ends short.
-fn expect_check(described: Description, before: Summary, visits: [Visit], limit: Int) -> Int? {
-  rows = rows_of(before).filter(row => row.passes < limit and row.losses() < row.symbols.size)
+fn expect_check(described: Description, before: Summary, visits: [Visit], pass_limit: Int) -> Int? {
+  rows = rows_of(before).filter(row => row.passes < pass_limit and row.losses() < row.symbols.size)
   var matches = 0
   for index, row in rows.reversed().sorted_by(row => (row.losses(), row.passes)).first_items(8) {
     expect visits[index].track == row.track
@@ -230,14 +230,14 @@ fn expect_check(described: Description, before: Summary, visits: [Visit], limit:
 // Returns none if the first job left nothing that can be resumed.
 fn resumable(
   described: Description,
-  first_limit: PassLimit,
-  limit: PassLimit,
+  first_passes: PassLimit,
+  pass_limit: PassLimit,
   revolutions: RevolutionLimit?,
 ) -> Earlier? {
-  first = run_job(described, first_limit, revolutions)
+  first = run_job(described, first_passes, revolutions)
   if first.rescue().layout?.is_spacing_clear != true { return none }
   earlier = first.saved()
-  if earlier.refusal(limit) is none { earlier } else { none }
+  if earlier.refusal(pass_limit) is none { earlier } else { none }
 }
 
 test "a disk of any format, cleaned and resumed, gives what a plain model of one job does" (
@@ -270,7 +270,7 @@ test "a disk of any format, cleaned and resumed, gives what a plain model of one
   expect rows_of(after).map(row => row.symbols).join("").replace("+", ".") == symbols
   for row in rows_of(after) {
     visits = done.visits().count(visit => visit.track == row.track)
-    expect row.passes == earlier.passes_over(row.track) + visits
+    expect row.passes == earlier.pass_count(row.track) + visits
     expect row.losses() == 0 or row.passes == 5
   }
 
@@ -281,7 +281,7 @@ test "a disk of any format, cleaned and resumed, gives what a plain model of one
   for index in after_check..done.visits().size {
     track = done.visits()[index].track
     is_unread =
-      earlier.passes_over(track) == 0 and done.visits()[..index].all(visit => visit.track != track)
+      earlier.pass_count(track) == 0 and done.visits()[..index].all(visit => visit.track != track)
     expect not finished.has(track) and not (is_unread and has_retried)
     has_retried = not is_unread
   }
@@ -296,7 +296,7 @@ fn expect_directions_of_one_job(described: Description, earlier: Earlier) {
   for index in after_check..visits.size {
     Visit { track, arrived, .. } = visits[index]
     if visits[..index].any(visit => visit.track == track) { continue }
-    expect (arrived == first_approaches[track]) == (earlier.passes_over(track) % 2 == 0)
+    expect (arrived == first_approaches[track]) == (earlier.pass_count(track) % 2 == 0)
   }
 }
 
@@ -327,7 +327,7 @@ test "a resumed job keeps one unbroken job's directions, whatever the clues to t
 data Attempt {
   scratches: Scratches,
   percent: description.Percent,
-  limit: u8,
+  passes: u8,
   revolutions: u8?,
   swap_after_ms: u16?,
   seed: u64,
@@ -364,10 +364,10 @@ test "however many jobs there are and however they end, a recovered sector is ri
       seed: attempt.seed,
     }
 
-    limit = 1 + attempt.limit % 5
-    if earlier.refusal(limit) is not none { continue }
+    pass_limit = 1 + attempt.passes % 5
+    if earlier.refusal(pass_limit) is not none { continue }
     allowed: RevolutionLimit? = attempt.revolutions.map(drawn_limit => 1 + Int(drawn_limit))
-    done = run_job(described, limit, allowed, earlier)
+    done = run_job(described, pass_limit, allowed, earlier)
     if done.job is none { continue }
     later = done.saved()
     for place, address in later.layout().addresses() {

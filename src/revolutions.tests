@@ -158,7 +158,7 @@ test "wherever the limit stops the first passes, a resumed job gets the rest of 
   described = Description { ..small, cylinders, spacing, sides }
   for revolutions in 9..140 {
     var chain = Chain.new(described, revolutions)
-    if chain.latest.summary.ending is :limit_reached { chain.resume(described, none) }
+    if chain.latest.summary.ending is :out_of_revolutions { chain.resume(described, none) }
     expect chain.latest.image.value == contents_of(described)
     expect chain.latest.refusal(5) == :finished
   }
@@ -186,13 +186,13 @@ test "a side that only a later job finds is retried from its start, with its fir
   chain.resume(described, none)
   expect chain.latest.image.value == contents_of(described)
   for track in chain.latest.layout().tracks() {
-    expect chain.latest.passes_over(track) == chain.visits_to(track)
+    expect chain.latest.pass_count(track) == chain.visits_to(track)
   }
 }
 
 test "after a limit that only stopped retries, no first pass is made again" {
   var chain = Chain.new(scratched, 66)
-  expect chain.latest.summary.ending is :limit_reached
+  expect chain.latest.summary.ending is :out_of_revolutions
   before = chain.visits.size
   chain.resume(small, none)
   expect chain.visits[before..].map(visit => visit.track.position / 2).sorted()

@@ -15,7 +15,7 @@ const side_check_interval = 7
 pub type PassLimit = Int where it >= 1, "must be at least 1"
 
 pub type Schedule {
-  pub readonly limit: PassLimit,
+  pub readonly pass_limit: PassLimit,
   pub readonly spacing: Spacing? = none,  // It's none until it's clear, and then never changes.
   passes: List<Size>,  // with the earlier map's
   approaches: List<Direction?> = List.filled(track_count, none),  // each track's last, in this job
@@ -23,11 +23,14 @@ pub type Schedule {
 
 pub data Turn { track: Track, approach: Direction, goal: Goal }
 
-pub fn Schedule.new(limit: PassLimit, findings: Findings) -> Schedule {
-  Schedule { limit, passes: mechanism.all_tracks().map(track => findings.earlier_passes(track)) }
+pub fn Schedule.new(pass_limit: PassLimit, findings: Findings) -> Schedule {
+  Schedule {
+    pass_limit,
+    passes: mechanism.all_tracks().map(track => findings.earlier_passes(track)),
+  }
 }
 
-pub fn Schedule.passes_over(self, track: Track) -> Size { @passes[track.index()] }
+pub fn Schedule.pass_count(self, track: Track) -> Size { @passes[track.index()] }
 
 pub fn Schedule.record(edit self, turn: Turn) {
   @passes[turn.track.index()] += 1
@@ -36,21 +39,21 @@ pub fn Schedule.record(edit self, turn: Turn) {
 
 // Returns none when the job is done, or the check has ended short.
 pub fn Schedule.next_turn(edit self, findings: Findings, drive: Drive) -> Turn? {
-  claim @limit == old @limit and @passes == old @passes
+  claim @pass_limit == old @pass_limit and @passes == old @passes
   claim if old @spacing is not none { @spacing == old @spacing }
   claim if @spacing != old @spacing { @spacing == layout.clear_spacing(findings) }
-  claim if result is some(turn) { @passes_over(turn.track) < @limit }
+  claim if result is some(turn) { @pass_count(turn.track) < @pass_limit }
   claim if result is some(turn) and findings.needs_check() {
-    findings.earlier is some(earlier) and earlier.check_tracks(@limit).has(turn.track)
+    findings.earlier is some(earlier) and earlier.check_tracks(@pass_limit).has(turn.track)
   }
 
   claim if result is none and not findings.needs_check() { @has_read_every_track(@spacing else 1) }
 
-  claim if result is some(turn) and @passes_over(turn.track) > 0 and turn.goal is not :compare {
+  claim if result is some(turn) and @pass_count(turn.track) > 0 and turn.goal is not :compare {
     @has_read_every_track(@spacing else 1)
   }
 
-  claim if result is some(turn) and turn.goal is :compare { @passes_over(turn.track) > 0 }
+  claim if result is some(turn) and turn.goal is :compare { @pass_count(turn.track) > 0 }
 
   if @spacing is none { @spacing = layout.clear_spacing(findings) }
   if findings.needs_check() { return @next_check(findings, drive) }
@@ -66,12 +69,12 @@ pub fn Schedule.next_turn(edit self, findings: Findings, drive: Drive) -> Turn? 
 
   // The cylinder past the end may only have seemed blank, so it gets a look from the other
   // direction.
-  looks = disk.tracks_past_the_end().filter(track => @passes_over(track) == 1)
+  looks = disk.tracks_past_the_end().filter(track => @pass_count(track) == 1)
   if findings.earlier is none {
     return @next_retry(disk.tracks() + looks, findings, disk, drive)
   }
 
-  // No map remembers a look, so short jobs in a row would each spend their limit on it first.
+  // No map remembers a look, so short jobs in a row would each spend their revolutions on it first.
   @next_retry(disk.tracks(), findings, disk, drive) else @next_retry(looks, findings, disk, drive)
 }
 
@@ -82,9 +85,9 @@ pub fn Schedule.infer_layout(self, findings: Findings) -> Layout? {
 // Each of the check's tracks gets one pass. Unless that's the track's first, to take anything from
 // it would be a retry, which has to wait until no track is unread.
 fn Schedule.next_check(self, findings: Findings, drive: Drive) -> Turn? {
-  tracks = try findings.earlier?.check_tracks(@limit)
-  track = try tracks.first_where(track => @passes_over(track) == findings.earlier_passes(track))
-  goal: Goal = if @passes_over(track) == 0 {
+  tracks = try findings.earlier?.check_tracks(@pass_limit)
+  track = try tracks.first_where(track => @pass_count(track) == findings.earlier_passes(track))
+  goal: Goal = if @pass_count(track) == 0 {
     :everything
   } else if @first_unread(@spacing else 1) is not none {
     :compare
@@ -98,13 +101,13 @@ fn Schedule.next_check(self, findings: Findings, drive: Drive) -> Turn? {
 // Until a good header shows a layout, the tracks that have marks are retried in rounds.
 fn Schedule.next_search_for_header(self, findings: Findings) -> Turn? {
   claim if result is some(turn) {
-    @passes_over(turn.track) < @limit and findings.earlier is none
+    @pass_count(turn.track) < @pass_limit and findings.earlier is none
   }
 
   if findings.earlier is not none { return none }  // What's been heard contradicts its layout.
   track = try mechanism.all_tracks()
-    .filter(track => findings.on(track).is_formatted() and @passes_over(track) < @limit)
-    .min_by(track => @passes_over(track))
+    .filter(track => findings.on(track).is_formatted() and @pass_count(track) < @pass_limit)
+    .min_by(track => @pass_count(track))
   Turn { track, approach: @next_approach(track), goal: :retry(revolution_time) }
 }
 
@@ -112,7 +115,7 @@ fn Schedule.next_search_for_header(self, findings: Findings) -> Turn? {
 fn Schedule.next_approach(self, track: Track) -> Direction {
   if @approaches[track.index()] is some(latest) { return latest.opposite() }
   first = first_approach(track)
-  if @passes_over(track) % 2 == 0 { first } else { first.opposite() }
+  if @pass_count(track) % 2 == 0 { first } else { first.opposite() }
 }
 
 // Retries go in rounds, so that no track is worn while another waits for its chance. Within a
@@ -124,11 +127,13 @@ fn Schedule.next_retry(
   disk: Layout,
   drive: Drive,
 ) -> Turn? {
-  claim if result is some(turn) { @passes_over(turn.track) < @limit and turn.goal is :retry(_) }
+  claim if result is some(turn) {
+    @pass_count(turn.track) < @pass_limit and turn.goal is :retry(_)
+  }
 
   var choices = List<(Turn, Int)>()
   for track in tracks {
-    if @passes_over(track) >= @limit { continue }
+    if @pass_count(track) >= @pass_limit { continue }
     recovered = disk.addresses_on(track).filter(address => findings.has_sector(track, address))
     if recovered.size == disk.sectors_per_track() { continue }
 
@@ -141,7 +146,7 @@ fn Schedule.next_retry(
     choices.push((Turn { track, approach, goal: :retry(listening) }, seek_time + listening))
   }
 
-  choices.min_by(((turn, time)) => (@passes_over(turn.track), time))?.0
+  choices.min_by(((turn, time)) => (@pass_count(turn.track), time))?.0
 }
 
 // How long a retry has to listen for every missing header to pass, given when the recovered sectors
@@ -162,11 +167,7 @@ fn listening_time(recovered: [Int], slots: Int, arrival: Int) -> Int {
 }
 
 pub fn Schedule.first_unread(self, spacing: Spacing) -> Track? {
-  claim if result is some(track) {
-    @passes_over(track) == 0
-  } else {
-    @has_read_every_track(spacing)
-  }
+  claim if result is some(track) { @pass_count(track) == 0 } else { @has_read_every_track(spacing) }
 
   for index, passes in @passes {
     track = Track { position: index / 2, side: index % 2 }
@@ -178,7 +179,7 @@ pub fn Schedule.first_unread(self, spacing: Spacing) -> Track? {
 
 pub spec fn Schedule.has_read_every_track(self, spacing: Spacing) -> Bool {
   every track: Track {
-    if track.position % spacing == 0 { @passes_over(track) > 0 }
+    if track.position % spacing == 0 { @pass_count(track) > 0 }
   }
 }
 
