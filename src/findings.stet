@@ -2,6 +2,7 @@
 // that this job goes on from.
 import ./earlier { Earlier, witnesses_needed }
 import ./fields { Address, Header, Sector }
+import ./layout { Layout }
 import ./mechanism { Rate, Track, revolution_time, track_count }
 
 pub type Findings {
@@ -41,6 +42,26 @@ pub fn Findings.earlier_passes(self, track: Track) -> Size { @earlier?.pass_coun
 // Whether any job has a sector with this address from this track.
 pub fn Findings.has_sector(self, track: Track, address: Address) -> Bool {
   @earlier_bytes(track, address) is not none or @on(track).sector_at(address) is not none
+}
+
+// Returns none if the sector is lost. A cylinder's number is checked by its position and the
+// spacing, so past cylinder 0 a guess is no check: it may have come from that very number.
+pub fn Findings.recovered(self, layout: Layout, address: Address) -> [u8]? {
+  require address.cylinder < layout.cylinders, address.side < layout.sides
+  claim (result is not none) == @is_recovered(layout, address)
+
+  track = layout.track_of(address)
+  if @earlier_bytes(track, address) is some(bytes) { return bytes }
+  if address.cylinder > 0 and not layout.is_spacing_clear { return none }
+  @on(track).sector_at(address)?.bytes()
+}
+
+pub spec fn Findings.is_recovered(self, layout: Layout, address: Address) -> Bool {
+  require address.cylinder < layout.cylinders, address.side < layout.sides
+
+  @earlier_bytes(layout.track_of(address), address) is not none
+    or (@on(layout.track_of(address)).sector_at(address) is not none
+      and (address.cylinder == 0 or layout.is_spacing_clear))
 }
 
 pub fn Findings.compare(edit self, track: Track, sector: Sector) {

@@ -2,6 +2,7 @@
 // same text.
 import ./earlier { witnesses_needed }
 import ./fields { SizeCode }
+import ./inference
 import ./layout { Layout }
 import ./mechanism { Position, Rate, Side, Spacing, Track }
 import ./report { Outcome, Revolutions, Share, Summary }
@@ -129,7 +130,7 @@ fn parse_grid(grid: Str, layout: Layout) -> (List<Outcome>, List<Size>)? {
 
 fn is_possible(summary: Summary) -> Bool {
   layout = summary.layout
-  if not layout.could_be_inferred() { return false }
+  if not inference.could_infer(layout) { return false }
   if not can_leave_unread(summary) { return false }
   if summary.warns_of_numbers and not summary.are_numbers_a_guess() { return false }
   if summary.latest is some(share) {

@@ -100,7 +100,7 @@ test "a pass stops at a sector that differs by one bit, and the earlier bytes st
   found = resumed_pass(earlier_without_sector_2(), machine_holding(small, contents), goal)
   expect found.has_difference and found.on(track).headers.size == 1
   layout = found.earlier?.layout() else panic("the job was resumed")
-  expect layout.recovered(found, address_of(3)) == contents_of(small)[17 * 128..18 * 128]
+  expect found.recovered(layout, address_of(3)) == contents_of(small)[17 * 128..18 * 128]
 }
 
 test "a sector that has been damaged since neither matches nor differs" {

@@ -84,13 +84,13 @@ spec fn is_true_of(outcome: Outcome, job: Rescue, layout: Layout, address: Addre
 }
 
 pub spec fn is_lost(job: Rescue, layout: Layout, address: Address) -> Bool {
-  layout.has(address) and not layout.is_recovered(job.findings, address)
+  layout.has(address) and not job.findings.is_recovered(layout, address)
 }
 
 fn outcome_at(job: Rescue, layout: Layout, address: Address) -> Outcome {
   require address.cylinder < layout.cylinders, address.side < layout.sides
   claim is_true_of(result, job, layout, address)
-  claim result.is_lost == not layout.is_recovered(job.findings, address)
+  claim result.is_lost == not job.findings.is_recovered(layout, address)
 
   // No job says that a first pass wasn't done when it was, unless the earlier map already said so.
   claim if result is :unread {
@@ -102,7 +102,7 @@ fn outcome_at(job: Rescue, layout: Layout, address: Address) -> Outcome {
   log = job.findings.on(track)
   before = job.findings.earlier?.outcome_at(track, address)
   if before is some(kept) and not kept.is_lost { return kept }
-  if layout.recovered(job.findings, address) is not none {
+  if job.findings.recovered(layout, address) is not none {
     return if log.retried.has(address) { :retried } else { :recovered }
   }
 

@@ -8,6 +8,7 @@ import ./layout { Layout }
 import ./mechanism { Track, revolution_time }
 import ./pass
 import ./schedule { PassLimit, Schedule }
+import ./track_spacing
 
 pub type RevolutionLimit = Int where it >= 1, "must be at least 1"
 
@@ -22,7 +23,7 @@ pub type Rescue {
   pub readonly ending: Ending,
 }
   claim if @layout is some(found) and found.is_spacing_clear {
-    layout.is_borne_out(@findings, found.spacing)
+    track_spacing.is_borne_out(@findings, found.spacing)
   }
 
   // A resumed job only has a result if its disk passed the check.
@@ -172,7 +173,7 @@ spec fn has_read_every_track(earlier: Earlier?) -> Bool {
 }
 
 spec fn is_double_spacing_shown() -> Bool {
-  any layout.clear_spacing(_) returned spacing { spacing == 2 }
+  any track_spacing.clear_spacing(_) returned spacing { spacing == 2 }
 }
 
 // The disk's sectors in order of cylinder, side and number, with zeros for each that was lost.
@@ -190,7 +191,7 @@ pub fn image(findings: Findings, layout: Layout) -> List<u8> {
       appears_at(bytes, bytes_for(findings, layout, addresses[done]), done * layout.sector_size())
     }
 
-    match layout.recovered(findings, address) {
+    match findings.recovered(layout, address) {
       some(recovered) => bytes.extend(recovered)
       none => bytes.grow_by(fields.sector_size(address.size_code), 0)
     }
@@ -231,7 +232,7 @@ spec fn bytes_for(findings: Findings, layout: Layout, address: Address) -> [u8] 
   track = layout.track_of(address)
   if findings.earlier_bytes(track, address) is some(bytes) { return bytes }
   match findings.on(track).sector_at(address) {
-    some(sector) if layout.is_recovered(findings, address) => sector.bytes()
+    some(sector) if findings.is_recovered(layout, address) => sector.bytes()
     else => repeated_byte(0, layout.sector_size())
   }
 }

@@ -1,9 +1,11 @@
 // Decides which track gets the next pass, and counts the passes that each has had.
 import ./drive { Drive }
 import ./findings { Findings }
+import ./inference
 import ./layout { Layout }
 import ./mechanism { Direction, Spacing, Track, revolution_time, track_count }
 import ./pass { Goal }
+import ./track_spacing { clear_spacing, likely_spacing }
 
 // Few disks are formatted from this position on.
 const first_spare_position = 80
@@ -41,7 +43,7 @@ pub fn Schedule.record(edit self, turn: Turn) {
 pub fn Schedule.next_turn(edit self, findings: Findings, drive: Drive) -> Turn? {
   claim @pass_limit == old @pass_limit and @passes == old @passes
   claim if old @spacing is not none { @spacing == old @spacing }
-  claim if @spacing != old @spacing { @spacing == layout.clear_spacing(findings) }
+  claim if @spacing != old @spacing { @spacing == clear_spacing(findings) }
   claim if result is some(turn) { @pass_count(turn.track) < @pass_limit }
   claim if result is some(turn) and findings.needs_check() {
     findings.earlier is some(earlier) and earlier.check_tracks(@pass_limit).has(turn.track)
@@ -55,7 +57,7 @@ pub fn Schedule.next_turn(edit self, findings: Findings, drive: Drive) -> Turn? 
 
   claim if result is some(turn) and turn.goal is :compare { @pass_count(turn.track) > 0 }
 
-  if @spacing is none { @spacing = layout.clear_spacing(findings) }
+  if @spacing is none { @spacing = clear_spacing(findings) }
   if findings.needs_check() { return @next_check(findings, drive) }
 
   // Even positions have cylinders at either spacing, so they go first while it's in doubt.
@@ -79,7 +81,7 @@ pub fn Schedule.next_turn(edit self, findings: Findings, drive: Drive) -> Turn? 
 }
 
 pub fn Schedule.infer_layout(self, findings: Findings) -> Layout? {
-  layout.infer(findings, @spacing else layout.likely_spacing(findings))
+  inference.infer(findings, @spacing else likely_spacing(findings))
 }
 
 // Each of the check's tracks gets one pass. Unless that's the track's first, to take anything from
