@@ -13,6 +13,8 @@ pub const checksum_size = 2
 pub const header_size = 4 + checksum_size
 
 pub type SizeCode = u8 where it <= 3
+pub const size_codes: [SizeCode] = [0, 1, 2, 3]
+
 pub data Address { cylinder: u8, side: u8, number: u8, size_code: SizeCode }
 
 pub table Mark | byte: u8 {

@@ -1,4 +1,5 @@
 // Works out a disk's layout from the headers that were heard.
+import ./earlier { Earlier }
 import ./fields { Address, SizeCode }
 import ./findings { Findings }
 import ./layout { Layout }
@@ -34,13 +35,25 @@ pub fn infer(findings: Findings, spacing: Spacing) -> Layout? {
     }
   }
 
-  var addresses = List<Address>(), cylinders = 1, sides = 1, gaps = Set<Int>()
-  before = findings.earlier?.layout()
-  if findings.earlier is some(earlier) {
-    addresses = earlier.heard_addresses()
-    (cylinders, sides) = (earlier.layout().cylinders, earlier.layout().sides)
+  evidence = gather(findings, spacing)
+  match findings.earlier {
+    none => first_layout(evidence, findings, spacing)
+    some(earlier) => revised_layout(evidence, earlier)
   }
+}
 
+// What this job has heard on the tracks that a spacing gives the disk.
+data Evidence {
+  addresses: List<Address>,  // of the good headers
+  cylinders: Int,            // up to the last that has a mark
+  sides: Int,
+  gaps: Set<Int>,
+}
+
+fn gather(findings: Findings, spacing: Spacing) -> Evidence {
+  claim every track: Track { has_gaps_of(result.gaps, findings, spacing, track) }
+
+  var addresses = List<Address>(), cylinders = 1, sides = 1, gaps = Set<Int>()
   for position in 0..position_count by spacing {
     invariant position % spacing == 0
     invariant every track: Track {
@@ -61,58 +74,69 @@ pub fn infer(findings: Findings, spacing: Spacing) -> Layout? {
     }
   }
 
-  numbers = addresses.map(address => address.number)
-  (lowest, highest) = (try numbers.min(), try numbers.max())
-  prove if findings.earlier is some(earlier) {
-    every address: Address {
-      if earlier.has_recovered(address) { lowest <= address.number <= highest }
-    }
-  }
-
-  // A map has no timing, so its count of sectors stands in for the gaps that its job heard.
-  fewest_slots = max(Int(highest) - lowest + 1, before?.sectors_per_track() else 0)
-  slots = slot_count(gaps.keys(), fewest_slots) else {
-    if before is not none { return none }
-    panic("a track's headers are evenly spaced")
-  }
-
-  (first_sector, last_sector) = match before {
-    some(kept) if has_range(kept, lowest, highest, slots) => (kept.first_sector, kept.last_sector)
-    else => sector_range(lowest, highest, slots)
-  }
-
-  prove first_sector <= lowest and highest <= last_sector
-  prove if before is some(kept) {
-    kept.cylinders <= usual_cylinder_count(cylinders, spacing) and kept.sides <= sides
-  }
-
-  Layout {
-    rate: try findings.rate,
-    spacing,
-    is_spacing_clear: clear_spacing(findings) == spacing,
-    cylinders: usual_cylinder_count(cylinders, spacing),
-    sides,
-    first_sector,
-    last_sector,
-    size_code: try (before?.size_code else commonest_size(addresses)),
-  }
-}
-
-fn has_range(layout: Layout, lowest: u8, highest: u8, slots: Int) -> Bool {
-  layout.first_sector <= lowest
-    and highest <= layout.last_sector
-    and slots == layout.sectors_per_track()
-}
-
-fn commonest_size(addresses: [Address]) -> SizeCode? {
-  size_codes: [SizeCode] = [0, 1, 2, 3]
-  try size_codes.max_by(code => addresses.count(address => address.size_code == code))
+  Evidence { addresses, cylinders, sides, gaps }
 }
 
 spec fn has_gaps_of(gaps: Set<Int>, findings: Findings, spacing: Spacing, track: Track) -> Bool {
   if track.position % spacing == 0 and findings.on(track).is_formatted() {
     every gap in findings.on(track).gaps { gaps.has(gap) }
   }
+}
+
+fn first_layout(evidence: Evidence, findings: Findings, spacing: Spacing) -> Layout? {
+  (lowest, highest) = try number_range(evidence.addresses)
+  slots = slot_count(evidence.gaps.keys(), Int(highest) - lowest + 1)
+    else panic("a track's headers are evenly spaced")
+  (first_sector, last_sector) = sector_range(lowest, highest, slots)
+  Layout {
+    rate: try findings.rate,
+    spacing,
+    is_spacing_clear: clear_spacing(findings) == spacing,
+    cylinders: usual_cylinder_count(evidence.cylinders, spacing),
+    sides: evidence.sides,
+    first_sector,
+    last_sector,
+    size_code: try commonest_size(evidence.addresses),
+  }
+}
+
+// The earlier layout can only grow, and its sector numbers stand until what's heard contradicts
+// them. Its rate, spacing and sector size never change.
+fn revised_layout(evidence: Evidence, earlier: Earlier) -> Layout? {
+  claim if result is some(found) { earlier.fits_in(found) }
+
+  before = earlier.layout()
+  (lowest, highest) = try number_range(earlier.heard_addresses() + evidence.addresses)
+
+  // A map has no timing, so its count of sectors stands in for the gaps that its job heard.
+  fewest_slots = max(Int(highest) - lowest + 1, before.sectors_per_track())
+  slots = try slot_count(evidence.gaps.keys(), fewest_slots)
+  do_numbers_stand = before.first_sector <= lowest
+    and highest <= before.last_sector
+    and slots == before.sectors_per_track()
+  (first_sector, last_sector) = if do_numbers_stand {
+    (before.first_sector, before.last_sector)
+  } else {
+    sector_range(lowest, highest, slots)
+  }
+
+  Layout {
+    ..before,
+    cylinders: usual_cylinder_count(max(before.cylinders, evidence.cylinders), before.spacing),
+    sides: max(before.sides, evidence.sides),
+    first_sector,
+    last_sector,
+  }
+}
+
+// The lowest sector number and the highest.
+fn number_range(addresses: [Address]) -> (u8, u8)? {
+  numbers = addresses.map(address => address.number)
+  (try numbers.min(), try numbers.max())
+}
+
+fn commonest_size(addresses: [Address]) -> SizeCode? {
+  try fields.size_codes.max_by(code => addresses.count(address => address.size_code == code))
 }
 
 // The fewest evenly spaced slots that have room for the numbers heard, and account for every gap.

@@ -1,7 +1,7 @@
 // Reads a map back. The parsing is loose, since the result is drawn again and has to give the very
 // same text.
 import ./earlier { witnesses_needed }
-import ./fields { SizeCode }
+import ./fields
 import ./inference
 import ./layout { Layout }
 import ./mechanism { Position, Rate, Side, Spacing, Track }
@@ -86,7 +86,6 @@ fn parse_layout(line: Str, is_spacing_clear: Bool) -> Layout? {
   fits = 1 <= cylinders <= mechanism.position_count / spacing and 1 <= sides <= 2
   if not fits or first_sector > last_sector { return none }
 
-  size_codes: [SizeCode] = [0, 1, 2, 3]
   Layout {
     rate: try Rate.all.first_where(rate => "{rate.kilobits}" == kilobits),
     spacing,
@@ -95,7 +94,7 @@ fn parse_layout(line: Str, is_spacing_clear: Bool) -> Layout? {
     sides,
     first_sector,
     last_sector,
-    size_code: try size_codes.first_where(code => "{fields.sector_size(code)}" == size),
+    size_code: try fields.size_codes.first_where(code => "{fields.sector_size(code)}" == size),
   }
 }
 
