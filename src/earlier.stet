@@ -2,9 +2,10 @@
 import ./fields { Address }
 import ./layout { Layout }
 import ./map_reader
+import ./map_writer
 import ./mechanism { Track }
-import ./report { Outcome, Summary }
 import ./schedule { PassLimit }
+import ./summary { Outcome, Summary }
 
 // The check needs this many witnesses to match, and makes no more passes than this to find them.
 pub const witnesses_needed = 4
@@ -33,7 +34,7 @@ pub type Earlier {
 
 pub fn Earlier.parse(map: Str, take image: List<u8>) -> Earlier {
   claim if succeeds {
-    result.summary.map() == map and result.image.value == old image
+    map_writer.draw(result.summary) == map and result.image.value == old image
   }
 
   if map_reader.is_without_layout(map) { fail Refusal.wrong_size }  // That job saved no image.

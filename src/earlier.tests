@@ -33,7 +33,7 @@ fn Files.lose(edit self, place: Int) {
   @fill(place, place + 1, 0)
 }
 
-fn Files.parse(self) -> Earlier { Earlier.parse(@summary.map(), @image) }
+fn Files.parse(self) -> Earlier { Earlier.parse(map_writer.draw(@summary), @image) }
 
 fn track_of(cylinder: Int) -> Track { Track { position: 2 * cylinder, side: 0 } }
 
@@ -50,7 +50,7 @@ test "a sector is found only under its own address, on its own track" {
 }
 
 test "an image of another size is refused" {
-  map = whole().summary.map()
+  map = map_writer.draw(whole().summary)
   size = each(0, 175 * 128 - 1, 175 * 128 + 1, 176 * 128)
   expect Earlier.parse(map, List.filled(size, u8(1))) fails :wrong_size
   expect Earlier.parse(

@@ -4,59 +4,60 @@ import ./earlier { witnesses_needed }
 import ./fields
 import ./inference
 import ./layout { Layout }
+import ./map_writer { draw, notice }
 import ./mechanism { Position, Rate, Side, Spacing, Track }
-import ./report { Outcome, Revolutions, Share, Summary }
-import ./rescue { Ending }
+import ./summary { Ending, Outcome, Revolutions, Share, Summary }
 
 // Returns none unless this program could have written the text, as the map of an image.
 pub fn read(text: Str) -> Summary? {
-  claim if result is some(summary) { summary.map() == text and summary.is_complete() }
+  claim if result is some(summary) { draw(summary) == text and summary.is_complete() }
 
   summary = try parse(text)
-  if is_possible(summary) and summary.map() == text { summary } else { none }
+  if is_possible(summary) and draw(summary) == text { summary } else { none }
 }
 
 // Whether this is the map of a job that found no layout, and so saved no image.
 pub fn is_without_layout(text: Str) -> Bool {
   revolutions = revolutions_in(text) else return false
-  text == report.map_without_layout(ending_of(text), revolutions)
+  text == map_writer.draw_without_layout(ending_of(text), revolutions)
 }
 
 fn ending_of(text: Str) -> Ending {
-  Ending.all.first_where(ending => ending != :finished and text.starts_with(report.notice(ending)))
+  Ending.all.first_where(ending => ending != :finished and text.starts_with(notice(ending)))
     else :finished
 }
 
 fn parse(text: Str) -> Summary? {
   ending = ending_of(text)
-  [totals, grid, ..] = text.trim_prefix(report.notice(ending)).split_text("\n\n") else return none
+  [totals, grid, ..] = text.trim_prefix(notice(ending)).split_text("\n\n") else return none
   lines = totals.lines()
-  layout = try parse_layout(try lines.first(), not text.contains(report.spacing_warning))
+  layout = try parse_layout(try lines.first(), not text.contains(map_writer.spacing_warning))
   (outcomes, passes) = try parse_grid(grid, layout)
+  recovered = try lines.first_where(line => line.starts_with(map_writer.totals_opening))
   Summary {
     ending,
     layout,
-    revolutions: try revolutions_in(try lines.first_where(line => line.starts_with("Recovered"))),
+    revolutions: try revolutions_in(recovered),
     latest: parse_share(try lines.last()),
     outcomes,
     passes,
     first_unread: parse_first_unread(text, layout),
-    warns_of_numbers: text.contains(report.number_warning),
+    warns_of_numbers: text.contains(map_writer.number_warning),
   }
 }
 
 // Reads "First passes stopped before cylinder 21, side 0, so ...".
 fn parse_first_unread(text: Str, layout: Layout) -> Track? {
-  rest = try text.cut_text("First passes stopped before cylinder ").1
+  rest = try text.cut_text(map_writer.unread_opening).1
   [cylinder, side, ..] = rest.split(',').list() else return none
   Track {
     position: try Position.of(Int(try count_in(cylinder)) * layout.spacing),
-    side: try Side.of(Int(try count_in(side.trim_prefix(" side ")))),
+    side: try Side.of(Int(try count_in(side.trim_prefix(map_writer.side_opening)))),
   }
 }
 
 fn parse_share(line: Str) -> Share? {
-  (sectors, _) = (try line.strip_prefix("This job added ")).cut(' ')
+  (sectors, _) = (try line.strip_prefix(map_writer.share_opening)).cut(' ')
   Share { sectors: try count_in(sectors), revolutions: try revolutions_in(line) }
 }
 
@@ -80,7 +81,7 @@ fn range_in(word: Str) -> (u8, u8)? {
 fn parse_layout(line: Str, is_spacing_clear: Bool) -> Layout? {
   [kilobits, _, length, spaced, _, side_count, _, _, numbers, _, size, _] =
     line.words().list() else return none
-  spacing: Spacing = if spaced == "double-spaced" { 2 } else { 1 }
+  spacing: Spacing = if spaced == map_writer.spacing_name(2) { 2 } else { 1 }
   (cylinders, sides) = (Int(try count_in(length)), Int(try count_in(side_count)))
   (first_sector, last_sector) = try range_in(numbers)
   fits = 1 <= cylinders <= mechanism.position_count / spacing and 1 <= sides <= 2

@@ -131,16 +131,16 @@ test "a map that's well drawn is refused if no job could end that way" {
     }
   }
 
-  expect parse(summary.map()) == summary and read(summary.map()) is none
+  expect parse(draw(summary)) == summary and read(draw(summary)) is none
 }
 
 test "a warning about the sector numbers may be missing, but not false" {
   var summary = read(sample) else panic("the sample is a map")
   (slot, first_cylinder) = (each(0, 2, 4), each(0, 1))
   for cylinder in first_cylinder..35 { summary.outcomes[5 * cylinder + slot] = :no_header }
-  expect read(summary.map()) == summary
+  expect read(draw(summary)) == summary
   summary.warns_of_numbers = true
-  expect (read(summary.map()) == summary) == (slot != 2 and first_cylinder == 0)
+  expect (read(draw(summary)) == summary) == (slot != 2 and first_cylinder == 0)
 }
 
 fn sample_adding(share: Str) -> Summary? {
@@ -168,8 +168,8 @@ fn stopped_sample() -> Summary {
 test "the track where first passes stopped is read back, even from outside the layout" {
   var summary = stopped_sample()
   summary.first_unread = each(Track { position: 60, side: 0 }, Track { position: 58, side: 1 })
-  expect read(summary.map()) == summary
-  expect read(summary.map().replace("before cylinder ", "before cylinder 9")) is none
+  expect read(draw(summary)) == summary
+  expect read(draw(summary).replace("before cylinder ", "before cylinder 9")) is none
 }
 
 test "a map is refused if that track doesn't agree with its passes and its first line" {
@@ -182,5 +182,5 @@ test "a map is refused if that track doesn't agree with its passes and its first
     else => summary.ending = :disk_changed
   }
 
-  expect parse(summary.map()) == summary and read(summary.map()) is none
+  expect parse(draw(summary)) == summary and read(draw(summary)) is none
 }

@@ -1,57 +1,10 @@
-// The map of what was recovered and what was lost.
-import unicode
+// Decides each sector's fate, and sums a job up for its map.
 import ./fields { Address }
 import ./layout { Layout }
-import ./mechanism { Track }
-import ./rescue { Ending, Rescue }
-
-// The line that a map begins with, if its job was cut short.
-pub table notice(ending: Ending) -> Str {
-  :finished           => ""
-  :disk_changed       => "The disk was changed, which ended the job. It may have more than is shown here.\n"
-  :out_of_revolutions => "The job reached its limit of revolutions.\n"
-}
-
-pub const spacing_warning =
-  "Too few headers agree on that spacing, so no cylinder after 0 counts as recovered.\n"
-
-pub const number_warning =
-  "The sector numbers are a guess, so every sector may be out of place in the image.\n"
-
-// What `?` means once a job has run out of revolutions, since no disk need have been changed.
-const stopped_meaning = "a job ended before the track's first pass was done"
-
-const losses_heading = "These bytes of the image were lost, and are zeros:\n"
-
-pub table Outcome | symbol: Str | is_lost: Bool | meaning: Str {
-  recovered       | "."         | false         | "recovered on the first pass"
-  retried         | "+"         | false         | "recovered on a retry"
-  bad_data        | "D"         | true          | "data missing or with a bad checksum"
-  wrong_address   | "A"         | true          | "header gives another address"
-  unchecked       | "S"         | true          | "address can't be checked, since the spacing is a guess"
-  no_header       | "H"         | true          | "header missing or with a bad checksum"
-  unread          | "?"         | true          | "the disk was changed before the track's first pass was done"
-}
-
-pub type Revolutions = Decimal(1)
-
-// All that a map says about a disk whose layout was found.
-pub data Summary {
-  ending: Ending,
-  layout: Layout,
-  revolutions: Revolutions,        // of all the jobs
-  latest: Share? = none,           // what the latest job added, if it went on from another
-  outcomes: List<Outcome>,         // for each sector, in the order of the image
-  passes: List<Size>,              // for each track, in the same order
-  first_unread: Track? = none,     // where the first passes ran out of revolutions
-  warns_of_numbers: Bool = false,  // Older versions never did.
-}
-
-pub spec fn Summary.is_complete(self) -> Bool {
-  @outcomes.size == @layout.sector_count() and @passes.size == @layout.cylinders * @layout.sides
-}
-
-pub data Share { sectors: Int, revolutions: Revolutions }
+import ./map_writer { ByteRange, is_listed }
+import ./mechanism
+import ./rescue { Rescue }
+import ./summary { Outcome, Revolutions, Share, Summary }
 
 // What each line of the legend tells a reader.
 spec fn is_true_of(outcome: Outcome, job: Rescue, layout: Layout, address: Address) -> Bool {
@@ -142,18 +95,18 @@ pub fn is_all_recovered(job: Rescue) -> Bool {
 }
 
 pub fn map(job: Rescue) -> Text {
-  // It ends by listing every byte that was lost, and no others.
+  // It ends by map_writer.listing every byte that was lost, and no others.
   claim if job.layout is some(layout) and not is_all_recovered(job) {
-    result.ends_with(listing(lost_ranges(job, layout)))
+    result.ends_with(map_writer.listing(lost_ranges(job, layout)))
   }
 
-  claim result.starts_with(notice(job.ending))
+  claim result.starts_with(map_writer.notice(job.ending))
   claim if job.layout is some(layout) and not layout.is_spacing_clear {
-    result.contains(spacing_warning)
+    result.contains(map_writer.spacing_warning)
   }
 
-  layout = job.layout else return map_without_layout(job.ending, revolutions_of(job))
-  summarize(job, layout).map()
+  layout = job.layout else return map_writer.draw_without_layout(job.ending, revolutions_of(job))
+  map_writer.draw(summarize(job, layout))
 }
 
 fn revolutions_of(job: Rescue) -> Revolutions {
@@ -181,108 +134,8 @@ fn summarize(job: Rescue, layout: Layout) -> Summary {
   summary
 }
 
-pub fn map_without_layout(ending: Ending, revolutions: Revolutions) -> Text {
-  "{notice(ending)}No sector header could be read in {revolutions} revolutions.\n"
-}
-
-pub fn Summary.recovered_count(self) -> Size { @outcomes.count(outcome => not outcome.is_lost) }
-
-// A first or last number that was never heard could as well belong at the other end of the range.
-pub fn Summary.are_numbers_a_guess(self) -> Bool {
-  slots = @layout.sectors_per_track()
-  [0, slots - 1].any(
-    slot => @outcomes.chunks(slots).all(track => track[slot] is :no_header | :unread)
-  )
-}
-
-pub fn Summary.map(self) -> Text {
-  var text = copy notice(@ending)
-  text.add("{describe(@layout)}\n")
-  if not @layout.is_spacing_clear { text.add(spacing_warning) }
-  if @warns_of_numbers { text.add(number_warning) }
-
-  recovered = @recovered_count()
-  text.add("Recovered {recovered} of {@outcomes.size} sectors in {@revolutions} revolutions.\n")
-  if @latest is some(share) {
-    noun = if share.sectors == 1 { "sector" } else { "sectors" }
-    text.add("This job added {share.sectors} {noun} in {share.revolutions} revolutions.\n")
-  }
-
-  text.add("\n{@grid()}\n{@legend()}")
-  if @first_unread is some(track) { text.add("\n{unread_warning(track, @layout)}") }
-  if recovered < @outcomes.size {
-    text.add("\n{lost_bytes(ranges_of(@outcomes, fields.sector_size(@layout.size_code)))}")
-  }
-
-  text
-}
-
-fn describe(layout: Layout) -> Text {
-  spacing = if layout.spacing == 1 { "single" } else { "double" }
-  [
-    "{layout.rate.kilobits} kbit/s",
-    "{layout.cylinders} {spacing}-spaced cylinders",
-    layout.sides.with_noun("side", "sides"),
-    "sectors {layout.first_sector}-{layout.last_sector} of {fields.sector_size(layout.size_code)} bytes",
-  ].join(", ")
-}
-
-// Has a symbol for each sector. Neighboring cylinders that fared alike share a row.
-fn Summary.grid(self) -> Text {
-  var heading: List<Text> = ["cylinders"]
-  for side in 0..@layout.sides { heading.extend(["side {side}", "passes"]) }
-
-  var track_cells = List<Text>()
-  for index, outcomes in @outcomes.chunks(@layout.sectors_per_track()) {
-    track_cells.extend([outcomes.map(outcome => outcome.symbol).join(""), "{@passes[index]}"])
-  }
-
-  cylinders = track_cells.chunks(2 * @layout.sides).map(cells => copy cells)
-  var rows: List<List<Text>> = [heading], first = 0
-  for alike in cylinders.chunks_by(cells => cells) {
-    last = first + alike.size - 1
-    rows.push([if first == last { "{first}" } else { "{first}-{last}" }] + alike[0])
-    first = last + 1
-  }
-
-  unicode.format_table(rows, [:right, :left, :right, :left, :right])
-}
-
-fn Summary.legend(self) -> Text {
-  Outcome.all
-    .filter(outcome => @outcomes.has(outcome))
-    .map(outcome => "{outcome.symbol}  {@meaning_of(outcome)}\n")
-    .join("")
-}
-
-fn Summary.meaning_of(self, outcome: Outcome) -> Str {
-  if outcome is :unread and @first_unread is not none { stopped_meaning } else { outcome.meaning }
-}
-
-fn unread_warning(first: Track, layout: Layout) -> Text {
-  place = "cylinder {first.position / layout.spacing}, side {first.side}"
-  "First passes stopped before {place}, so the disk may have more than is shown here.\n"
-}
-
-fn lost_bytes(ranges: [ByteRange]) -> Text {
-  claim result == listing(ranges)
-
-  var text = copy losses_heading
-  for range in ranges { text.add("  {range.first}-{range.last}\n") }
-  text
-}
-
-spec fn listing(ranges: [ByteRange]) -> [u8] {
-  losses_heading.bytes + ranges.flat_map(range => "  {range.first}-{range.last}\n".bytes)
-}
-
-data ByteRange { first: Int, last: Int }
-
-spec fn is_listed(ranges: [ByteRange], offset: Int) -> Bool {
-  any range in ranges { range.first <= offset <= range.last }
-}
-
-// The bytes of the image that were lost. Neighboring sectors share a range.
+// The program never calls this. It names the ranges for the claim on `map`, and its own claims say
+// that they're the bytes of the image that were lost.
 fn lost_ranges(job: Rescue, layout: Layout) -> List<ByteRange> {
   claim every address: Address {
     if layout.has(address) {
@@ -297,39 +150,5 @@ fn lost_ranges(job: Rescue, layout: Layout) -> List<ByteRange> {
     0 <= range.first <= range.last < layout.sector_count() * layout.sector_size()
   }
 
-  ranges_of(all_outcomes(job, layout), fields.sector_size(layout.size_code))
-}
-
-fn ranges_of(outcomes: [Outcome], size: Size) -> List<ByteRange> {
-  proved require size > 0
-  claim every place, outcome in outcomes {
-    every offset in place * size..(place + 1) * size {
-      is_listed(result, offset) == outcome.is_lost
-    }
-  }
-
-  claim every range in result { 0 <= range.first <= range.last < outcomes.size * size }
-
-  var ranges = List<ByteRange>()
-  for place, outcome in outcomes {
-    // The ranges end before this sector, so it can be added without changing any earlier byte.
-    invariant every range in ranges { 0 <= range.first <= range.last < place * size }
-
-    // They're right for the sectors so far.
-    invariant every done in 0..place {
-      every offset in done * size..(done + 1) * size {
-        is_listed(ranges, offset) == outcomes[done].is_lost
-      }
-    }
-
-    if not outcome.is_lost { continue }
-    (first, last) = (place * size, (place + 1) * size - 1)
-    if edit ranges.last() is some(range) and range.last == first - 1 {
-      range.last = last
-    } else {
-      ranges.push(ByteRange { first, last })
-    }
-  }
-
-  ranges
+  map_writer.ranges_of(all_outcomes(job, layout), fields.sector_size(layout.size_code))
 }

@@ -107,7 +107,8 @@ test "a resumed job's map has totals, keeps the earlier symbols, and goes by all
   }
 
   earlier = earlier_of(small_with(before), 2)
-  expect earlier.summary.map().contains("Recovered 163 of 175 sectors in 68.8 revolutions")
+  expect map_writer.draw(earlier.summary)
+    .contains("Recovered 163 of 175 sectors in 68.8 revolutions")
   expect run_job(small_with(after), passes: 3, earlier: earlier).map() == """
     250 kbit/s, 35 double-spaced cylinders, 1 side, sectors 1-5 of 128 bytes
     Recovered 166 of 175 sectors in 80.7 revolutions.

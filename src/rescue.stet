@@ -8,12 +8,10 @@ import ./layout { Layout }
 import ./mechanism { Track, revolution_time }
 import ./pass
 import ./schedule { PassLimit, Schedule }
+import ./summary { Ending }
 import ./track_spacing
 
 pub type RevolutionLimit = Int where it >= 1, "must be at least 1"
-
-// A job is only out of revolutions if its limit of them stopped a pass.
-pub type Ending = finished | disk_changed | out_of_revolutions
 
 pub type Rescue {
   pub readonly layout: Layout?,  // none if no header could be read

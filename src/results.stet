@@ -3,8 +3,9 @@
 import codec
 import io
 import ./earlier { Earlier, Refusal }
-import ./rescue { Rescue }
+import ./map_writer
 import ./mechanism
+import ./rescue { Rescue }
 
 // No job writes more than these, so they only keep a stray file from filling the memory. An image
 // has at most 256 sectors of 1024 bytes on a track, and a map has under 32 bytes for each sector.
@@ -29,7 +30,7 @@ pub spec fn is_loaded(folder: Path, earlier: Earlier) -> Bool {
     path == image_file(folder) and bytes == earlier.image.value
   }
     and any io.read(path, _) returned bytes {
-      path == map_file(folder) and bytes == earlier.summary.map().bytes
+      path == map_file(folder) and bytes == map_writer.draw(earlier.summary).bytes
     }
 }
 

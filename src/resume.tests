@@ -3,7 +3,6 @@ import ./earlier { Earlier }
 import ./jobs { Run, earlier_of, run_job }
 import ./map_reader
 import ./mechanism { Direction, Track, revolution_time }
-import ./report { Summary }
 import ./rescue { RevolutionLimit }
 import ./schedule { PassLimit }
 import ./simulator/description { Damage, Description }
@@ -12,6 +11,7 @@ import ./simulator/machine { Visit }
 import ./simulator/samples {
   contents_of, contents_without, fault_at, small, small_with, two_bad_sectors,
 }
+import ./summary { Summary }
 
 fn Run.summary(self) -> Summary {
   map_reader.read(@map()) else panic("a resumed job's map can be resumed")
