@@ -1,15 +1,12 @@
 // An earlier rescue, as its map and its image tell it, and whether a job can go on from it.
+import ./check
 import ./fields { Address }
 import ./layout { Layout }
 import ./map_reader
 import ./map_writer
 import ./mechanism { Track }
-import ./schedule { PassLimit }
 import ./summary { Outcome, Summary }
-
-// The check needs this many witnesses to match, and makes no more passes than this to find them.
-pub const witnesses_needed = 4
-pub const most_check_passes = 8
+import ./turn { PassLimit }
 
 pub table Refusal | message: Str {
   bad_map         | "it isn't a map that this program could write"
@@ -24,7 +21,7 @@ pub table Refusal | message: Str {
 pub type Earlier {
   pub readonly summary: Summary,
   pub readonly image: Frozen<List<u8>>,
-  twins: Set<Address>,
+  pub readonly twins: Set<Address>,  // the recovered sectors whose bytes another has too
 }
   claim @summary.layout.is_spacing_clear and @summary.is_complete()
   claim @image.value.size == @summary.layout.sector_count() * @summary.layout.sector_size()
@@ -172,19 +169,6 @@ pub fn Earlier.heard_addresses(self) -> List<Address> {
   heard
 }
 
-// Any disk may have the same filler in the sectors that were never used: one byte repeated, or a
-// pattern that shows in more than one of them.
-pub fn Earlier.is_witness(self, track: Track, address: Address) -> Bool {
-  claim result
-    == (@bytes_at(track, address) is some(bytes) and not @has_twin(address) and any one in bytes {
-      any other in bytes { one != other }
-    })
-
-  @bytes_at(track, address) is some(bytes)
-    and not @twins.has(address)
-    and bytes.any(byte => byte != bytes[0])
-}
-
 // A map has no count for a track outside its layout, so it's 1 if that track is known to have had a
 // first pass. They go in order, and only a disk change stops them without the map saying where.
 pub fn Earlier.pass_count(self, track: Track) -> Size {
@@ -198,27 +182,12 @@ fn Earlier.is_unread(self, track: Track) -> Bool {
   track.position % @layout().spacing == 0 and @pass_count(track) == 0
 }
 
-fn Earlier.losses_on(self, track: Track) -> Int {
+pub fn Earlier.losses_on(self, track: Track) -> Int {
   @layout().addresses_on(track).count(address => @bytes_at(track, address) is none)
 }
 
-fn Earlier.witnesses_on(self, track: Track) -> Int {
-  @layout().addresses_on(track).count(address => @is_witness(track, address))
-}
-
-fn Earlier.tracks_with_a_pass_left(self, pass_limit: PassLimit) -> List<Track> {
+pub fn Earlier.tracks_with_a_pass_left(self, pass_limit: PassLimit) -> List<Track> {
   @layout().tracks().filter(track => @pass_count(track) < pass_limit)
-}
-
-// The tracks that the check may read, in its order.
-pub fn Earlier.check_tracks(self, pass_limit: PassLimit) -> List<Track> {
-  claim result.size <= 8
-  claim every track in result { @pass_count(track) < pass_limit }
-
-  var tracks = @tracks_with_a_pass_left(pass_limit).filter(track => @witnesses_on(track) > 0)
-  tracks.sort_by(track => (@losses_on(track), @pass_count(track), -track.index()))
-  tracks.truncate(most_check_passes)
-  tracks
 }
 
 // Why a job with this limit of passes can't go on from here, or none if it can.
@@ -233,5 +202,5 @@ pub fn Earlier.refusal(self, pass_limit: PassLimit) -> Refusal? {
     if @summary.ending is not :out_of_revolutions or not can_look { return :finished }
   }
 
-  if readable.sum(track => @witnesses_on(track)) < witnesses_needed { :few_witnesses } else { none }
+  if check.is_possible(self, pass_limit) { none } else { :few_witnesses }
 }

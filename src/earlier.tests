@@ -1,9 +1,9 @@
 import ./simulator/samples { contents_of, small }
 
 // The map and the image of a rescue of `small`, in which each track had one pass and lost nothing.
-data Files { summary: Summary, image: List<u8> }
+pub data Files { summary: Summary, image: List<u8> }
 
-fn whole() -> Files {
+pub fn whole() -> Files {
   summary = Summary {
     ending: :finished,
     layout: Layout {
@@ -24,18 +24,18 @@ fn whole() -> Files {
   Files { summary, image: contents_of(small) }
 }
 
-fn Files.fill(edit self, from: Int, until: Int, byte: u8) {
+pub fn Files.fill(edit self, from: Int, until: Int, byte: u8) {
   @image[from * 128..until * 128].fill(byte)
 }
 
-fn Files.lose(edit self, place: Int) {
+pub fn Files.lose(edit self, place: Int) {
   @summary.outcomes[place] = :bad_data
   @fill(place, place + 1, 0)
 }
 
-fn Files.parse(self) -> Earlier { Earlier.parse(map_writer.draw(@summary), @image) }
+pub fn Files.parse(self) -> Earlier { Earlier.parse(map_writer.draw(@summary), @image) }
 
-fn track_of(cylinder: Int) -> Track { Track { position: 2 * cylinder, side: 0 } }
+pub fn track_of(cylinder: Int) -> Track { Track { position: 2 * cylinder, side: 0 } }
 
 test "a sector is found only under its own address, on its own track" {
   var files = whole()
@@ -110,29 +110,4 @@ test "it takes four witnesses, on tracks with a pass left" {
   expect files.parse().refusal(2) is none
   files.summary.passes[10] = 2
   expect files.parse().refusal(2) == :few_witnesses
-}
-
-test "sectors that are alike are no witnesses, however many there are and wherever they lie" {
-  var files = whole()
-  alike = each<List<Int>>([0, 1], [3, 174], [7, 90, 91])
-  for place in alike {
-    files.image[place * 128..(place + 1) * 128].copy_from("xy".repeat(64))
-  }
-
-  earlier = files.parse()
-  for place, address in earlier.layout().addresses() {
-    expect earlier.is_witness(track_of(place / 5), address) == not alike.has(place)
-  }
-}
-
-test "the check goes by fewest losses, then fewest passes, then latest, for eight tracks" {
-  var files = whole()
-  files.fill(5 * 10, 175, 0xe5)
-  for place in [5 * 9, 5 * 9 + 1, 5 * 8, 5 * 2] { files.lose(place) }
-  (files.summary.passes[8], files.summary.passes[7], files.summary.passes[6]) = (2, 2, 3)
-  expect files.parse().check_tracks(4)
-    == [5, 4, 3, 1, 0, 7, 6, 2].map(cylinder => track_of(cylinder))
-  expect files.parse().check_tracks(3)
-    == [5, 4, 3, 1, 0, 7, 2, 8].map(cylinder => track_of(cylinder))
-  expect files.parse().check_tracks(2) == [5, 4, 3, 1, 0, 2, 9].map(cylinder => track_of(cylinder))
 }

@@ -1,21 +1,23 @@
 // All that the head has heard so far, kept by the track where it was heard, and any earlier rescue
 // that this job goes on from.
-import ./earlier { Earlier, witnesses_needed }
+import ./check { Tally }
+import ./earlier { Earlier }
 import ./fields { Address, Header, Sector }
 import ./layout { Layout }
 import ./mechanism { Rate, Track, revolution_time, track_count }
 
 pub type Findings {
   pub readonly earlier: Earlier?,
-  pub readonly matches: Set<Address> = Set(),  // the witnesses that this disk has too
-  pub readonly has_difference: Bool = false,   // whether an earlier sector has other bytes here
+  pub readonly tally: Tally = Tally.new(),  // how this disk compares with the earlier image
   pub rate: Rate?,
   logs: List<TrackLog> = List.filled(track_count, TrackLog {}),
 } where logs.size == track_count
-  claim if @has_difference { @earlier is not none }
+  claim if @tally.has_difference { @earlier is not none }
 
   // Sectors that are alike in the earlier image never vouch for a disk.
-  claim every address in @matches { @earlier is some(earlier) and not earlier.has_twin(address) }
+  claim every address in @tally.matches {
+    @earlier is some(earlier) and not earlier.has_twin(address)
+  }
 
 pub type TrackLog {
   pub readonly last_mark: Int? = none,  // when a header last passed, even a bad one
@@ -67,29 +69,14 @@ pub spec fn Findings.is_recovered(self, layout: Layout, address: Address) -> Boo
 pub fn Findings.compare(edit self, track: Track, sector: Sector) {
   require @earlier_bytes(track, sector.header.address) is not none
   claim identical(@earlier, old @earlier) and identical(@logs, old @logs) and @rate == old @rate
+  claim @earlier is some(earlier) and @tally.follows(old @tally, earlier, track, sector)
 
-  // A difference is never forgotten, and only a witness with the very same bytes is a match.
-  claim @has_difference
-    == (old @has_difference or @earlier_bytes(track, sector.header.address) != sector.bytes())
-  claim every address: Address {
-    @matches.has(address)
-      == ((old @matches).has(address)
-        or (address == sector.header.address
-          and @earlier is some(earlier)
-          and earlier.is_witness(track, address)
-          and earlier.image_at(address) == sector.bytes()))
-  }
-
-  address = sector.header.address
-  if @earlier_bytes(track, address) != sector.bytes() {
-    @has_difference = true
-  } else if @earlier is some(earlier) and earlier.is_witness(track, address) {
-    @matches.add(address)
-  }
+  earlier = @earlier else panic("only an earlier rescue has earlier bytes")
+  @tally.add(earlier, track, sector)
 }
 
 pub fn Findings.needs_check(self) -> Bool {
-  @earlier is not none and @matches.size < witnesses_needed
+  @earlier is not none and not @tally.has_enough_matches()
 }
 
 // A map doesn't say where marks were heard, so every track of its layout is taken to have them.

@@ -6,10 +6,10 @@ import ./layout { Layout }
 import ./mechanism { Direction, Track, revolution_time }
 import ./report
 import ./rescue { Rescue, RevolutionLimit }
-import ./schedule { PassLimit }
 import ./simulator/description { Description }
 import ./simulator/machine { Machine, Visit }
 import ./simulator/samples { machine_holding, machine_with }
+import ./turn { PassLimit }
 
 // What the driver found, and what the simulated drive went through. There's no job if the disk
 // wasn't shown to be the same.
@@ -57,6 +57,9 @@ pub fn Run.saved(self) -> Earlier { Earlier.parse(@map(), @image()) }
 
 // One for each pass, in order.
 pub fn Run.visits(self) -> [Visit] { @machine.visits }
+
+// The cylinder of each pass, on a double-spaced disk.
+pub fn Run.cylinders(self) -> List<Int> { @visits().map(visit => visit.track.position / 2) }
 
 // The motor is left off, and the job knows how long it ran. No track gets more passes than it's
 // allowed, or two in a row from one direction.

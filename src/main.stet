@@ -11,10 +11,10 @@ import ./earlier { Earlier, Refusal }
 import ./report
 import ./rescue { Rescue, RevolutionLimit }
 import ./results
-import ./schedule
 import ./simulator/description { Description }
 import ./simulator/disk { Disk }
 import ./simulator/machine { Machine }
+import ./turn { PassLimit }
 
 // The rules that `rescue.run` proves cover all that's done to the drive.
 claim never uses Controller except [rescue.run]
@@ -35,12 +35,12 @@ claim before io.remove(path, _) { results.is_own_draft(path) or results.has_own_
 
 // Rescues a simulated floppy disk, and saves disk.img and map.txt in FOLDER.
 data Options {
-  disk: cli.File,                  // a JSON description of the disk in the drive
-  folder: cli.File,                // where to save
-  passes: schedule.PassLimit = 5,  // the most passes that any track may get
-  revolutions: RevolutionLimit?,   // begin no pass once this job has turned the disk N times
-  contents: cli.File?,             // what's written on the disk, in place of a label in each sector
-  resume: cli.File?,               // a folder with an earlier rescue of this disk, to go on from
+  disk: cli.File,                 // a JSON description of the disk in the drive
+  folder: cli.File,               // where to save
+  passes: PassLimit = 5,          // the most passes that any track may get
+  revolutions: RevolutionLimit?,  // begin no pass once this job has turned the disk N times
+  contents: cli.File?,            // what's written on the disk, in place of a label in each sector
+  resume: cli.File?,              // a folder with an earlier rescue of this disk, to go on from
 }
 
 Options is cli.Cli {
@@ -64,7 +64,7 @@ fn load_machine(description_file: Path, contents_file: Path?) -> Machine {
   Machine.new(Disk.new(described, contents))
 }
 
-fn load_earlier(folder: Path, pass_limit: schedule.PassLimit) -> Earlier {
+fn load_earlier(folder: Path, pass_limit: PassLimit) -> Earlier {
   earlier = results.load(folder)
   if earlier.refusal(pass_limit) is some(refusal) { fail refusal }
   earlier

@@ -1,6 +1,6 @@
 // Reads a map back. The parsing is loose, since the result is drawn again and has to give the very
 // same text.
-import ./earlier { witnesses_needed }
+import ./check { witnesses_needed }
 import ./fields
 import ./inference
 import ./layout { Layout }

@@ -4,6 +4,7 @@ import ./drive { Drive, is_change_seen, is_same_disk, is_selected, steps_inward 
 import ./fields { Header, Mark, Sector }
 import ./findings { Findings, TrackLog }
 import ./mechanism { Direction, Rate, Track, revolution_time }
+import ./turn { Goal }
 
 // A formatted track has at least four sectors, so a header comes within this time.
 const glance_time = revolution_time / 4
@@ -11,14 +12,6 @@ const glance_time = revolution_time / 4
 // A header's data begins within this many bytes. A later mark would be the next sector's, whose
 // checksum is just as good.
 const data_mark_window = 43
-
-type ListeningTime = Int where it <= revolution_time
-
-pub type Goal =
-  | everything
-  | glance                // everything, unless the track starts out silent
-  | retry(ListeningTime)  // the sectors that begin within this time
-  | compare               // nothing new: it only compares an earlier rescue's sectors, as all do
 
 pub fn make_pass(
   edit drive: Drive,
@@ -131,7 +124,7 @@ fn take_sectors(edit drive: Drive, edit findings: Findings, track: Track, goal: 
     sector = read_sector(edit drive, header) else continue
     if findings.earlier_bytes(track, header.address) is not none {
       findings.compare(track, sector)
-      if findings.has_difference { return }
+      if findings.tally.has_difference { return }
     } else if goal is :compare {
       findings.on(track).note_skipped(header.address)
     } else {

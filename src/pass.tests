@@ -87,8 +87,8 @@ fn resumed_pass(earlier: Earlier, take simulated: machine.Machine, goal: Goal) -
 test "every kind of pass compares the earlier sectors, and all but one take a new sector" {
   goal = each(Goal.everything, :glance, :retry(revolution_time), :compare)
   found = resumed_pass(earlier_without_sector_2(), machine_with(small), goal)
-  expect found.matches == Set.of([1, 3, 4, 5].map(number => address_of(number)))
-  expect not found.has_difference and not found.needs_check()
+  expect found.tally.matches == Set.of([1, 3, 4, 5].map(number => address_of(number)))
+  expect not found.tally.has_difference and not found.needs_check()
   expect found.has_sector(track, address_of(2)) == (goal is not :compare)
 }
 
@@ -98,7 +98,7 @@ test "a pass stops at a sector that differs by one bit, and the earlier bytes st
   contents[17 * 128 + each(0, 127)] ^= 1
   goal = each(Goal.everything, :retry(revolution_time), :compare)
   found = resumed_pass(earlier_without_sector_2(), machine_holding(small, contents), goal)
-  expect found.has_difference and found.on(track).headers.size == 1
+  expect found.tally.has_difference and found.on(track).headers.size == 1
   layout = found.earlier?.layout() else panic("the job was resumed")
   expect found.recovered(layout, address_of(3)) == contents_of(small)[17 * 128..18 * 128]
 }
@@ -106,12 +106,12 @@ test "a pass stops at a sector that differs by one bit, and the earlier bytes st
 test "a sector that has been damaged since neither matches nor differs" {
   damaged = small_with([Damage { fault: each(description.Fault.all), sectors: (4, 4) }])
   found = resumed_pass(earlier_without_sector_2(), machine_with(damaged), :compare)
-  expect found.matches.size == 3 and found.needs_check() and not found.has_difference
+  expect found.tally.matches.size == 3 and found.needs_check() and not found.tally.has_difference
 }
 
 test "one byte repeated is no witness, but it's still compared" {
   earlier = run_job(small, passes: 1, contents: []).saved()
   same = resumed_pass(earlier, machine_holding(small, []), :compare)
-  expect same.matches.is_empty() and not same.has_difference
-  expect resumed_pass(earlier, machine_with(small), :compare).has_difference
+  expect same.tally.matches.is_empty() and not same.tally.has_difference
+  expect resumed_pass(earlier, machine_with(small), :compare).tally.has_difference
 }

@@ -1,4 +1,5 @@
 // The whole job, from starting the motor to stopping it.
+import ./check
 import ./controller { Controller }
 import ./drive { DiskChanged, Drive, is_change_seen, is_motor_left_off, is_same_disk, steps_inward }
 import ./earlier { Earlier }
@@ -7,9 +8,10 @@ import ./findings { Findings }
 import ./layout { Layout }
 import ./mechanism { Track, revolution_time }
 import ./pass
-import ./schedule { PassLimit, Schedule }
+import ./schedule { Schedule }
 import ./summary { Ending }
 import ./track_spacing
+import ./turn { PassLimit }
 
 pub type RevolutionLimit = Int where it >= 1, "must be at least 1"
 
@@ -26,8 +28,8 @@ pub type Rescue {
 
   // A resumed job only has a result if its disk passed the check.
   claim if @findings.earlier is some(earlier) {
-    @findings.matches.size >= 4
-      and not @findings.has_difference
+    @findings.tally.matches.size >= 4
+      and not @findings.tally.has_difference
       and @layout is some(found)
       and earlier.fits_in(found)
   }
@@ -71,8 +73,8 @@ pub fn run(
   // Until four witnesses match, only the check's tracks are read. After a difference, none is.
   claim before pass.make_pass(findings: known, track: track) {
     if earlier is some(before) {
-      not known.has_difference
-        and (known.matches.size >= 4 or before.check_tracks(pass_limit).has(track))
+      not known.tally.has_difference
+        and (known.tally.matches.size >= 4 or check.tracks(before, pass_limit).has(track))
     }
   }
 
@@ -126,7 +128,7 @@ pub fn run(
   var schedule = Schedule.new(pass_limit, findings), ending = Ending.finished
   {
     drive.start()
-    while not findings.has_difference {
+    while not findings.tally.has_difference {
       invariant schedule.pass_limit == pass_limit and identical(findings.earlier, earlier)
       invariant findings.rate is not none or pass.take_sectors never called
       invariant is_head_at(drive.position) and not is_change_seen()
@@ -147,7 +149,7 @@ pub fn run(
   }
 
   turning_time = drive.stop()
-  if findings.has_difference or findings.needs_check() { fail NotSameDisk {} }
+  if findings.tally.has_difference or findings.needs_check() { fail NotSameDisk {} }
   found = schedule.infer_layout(findings)
   if earlier is not none and found is none { fail NotSameDisk {} }
   Rescue { layout: found, findings, schedule, turning_time, ending }

@@ -1,11 +1,12 @@
 // Decides which track gets the next pass, and counts the passes that each has had.
+import ./check
 import ./drive { Drive }
 import ./findings { Findings }
 import ./inference
 import ./layout { Layout }
 import ./mechanism { Direction, Spacing, Track, revolution_time, track_count }
-import ./pass { Goal }
 import ./track_spacing { clear_spacing, likely_spacing }
+import ./turn { Goal, PassLimit, Turn }
 
 // Few disks are formatted from this position on.
 const first_spare_position = 80
@@ -14,16 +15,12 @@ const first_spare_position = 80
 // It's odd, so that those cylinders are approached from both directions.
 const side_check_interval = 7
 
-pub type PassLimit = Int where it >= 1, "must be at least 1"
-
 pub type Schedule {
   pub readonly pass_limit: PassLimit,
   pub readonly spacing: Spacing? = none,  // It's none until it's clear, and then never changes.
   passes: List<Size>,  // with the earlier map's
   approaches: List<Direction?> = List.filled(track_count, none),  // each track's last, in this job
 } where passes.size == track_count, approaches.size == track_count
-
-pub data Turn { track: Track, approach: Direction, goal: Goal }
 
 pub fn Schedule.new(pass_limit: PassLimit, findings: Findings) -> Schedule {
   Schedule {
@@ -46,7 +43,7 @@ pub fn Schedule.next_turn(edit self, findings: Findings, drive: Drive) -> Turn? 
   claim if @spacing != old @spacing { @spacing == clear_spacing(findings) }
   claim if result is some(turn) { @pass_count(turn.track) < @pass_limit }
   claim if result is some(turn) and findings.needs_check() {
-    findings.earlier is some(earlier) and earlier.check_tracks(@pass_limit).has(turn.track)
+    findings.earlier is some(earlier) and check.tracks(earlier, @pass_limit).has(turn.track)
   }
 
   claim if result is none and not findings.needs_check() { @has_read_every_track(@spacing else 1) }
@@ -58,7 +55,10 @@ pub fn Schedule.next_turn(edit self, findings: Findings, drive: Drive) -> Turn? 
   claim if result is some(turn) and turn.goal is :compare { @pass_count(turn.track) > 0 }
 
   if @spacing is none { @spacing = clear_spacing(findings) }
-  if findings.needs_check() { return @next_check(findings, drive) }
+  if findings.earlier is some(earlier) and findings.needs_check() {
+    is_any_unread = @first_unread(@spacing else 1) is not none
+    return check.next_turn(earlier, @pass_limit, @passes, is_any_unread, drive)
+  }
 
   // Even positions have cylinders at either spacing, so they go first while it's in doubt.
   if @spacing is none and @first_unread(2) is some(track) { return first_pass(track, 2, findings) }
@@ -82,22 +82,6 @@ pub fn Schedule.next_turn(edit self, findings: Findings, drive: Drive) -> Turn? 
 
 pub fn Schedule.infer_layout(self, findings: Findings) -> Layout? {
   inference.infer(findings, @spacing else likely_spacing(findings))
-}
-
-// Each of the check's tracks gets one pass. Unless that's the track's first, to take anything from
-// it would be a retry, which has to wait until no track is unread.
-fn Schedule.next_check(self, findings: Findings, drive: Drive) -> Turn? {
-  tracks = try findings.earlier?.check_tracks(@pass_limit)
-  track = try tracks.first_where(track => @pass_count(track) == findings.earlier_passes(track))
-  goal: Goal = if @pass_count(track) == 0 {
-    :everything
-  } else if @first_unread(@spacing else 1) is not none {
-    :compare
-  } else {
-    :retry(revolution_time)
-  }
-
-  Turn { track, approach: check_approach(track, drive), goal }
 }
 
 // Until a good header shows a layout, the tracks that have marks are retried in rounds.
@@ -195,11 +179,6 @@ fn first_pass(track: Track, spacing: Spacing, findings: Findings) -> Turn {
 // job can't tell how long the spacing was in doubt.
 fn first_approach(track: Track) -> Direction {
   if track.position / 2 % 2 == 0 { :outward } else { :inward }
-}
-
-// This changes with each cylinder, so that a disk which reads from only one direction can pass.
-fn check_approach(track: Track, drive: Drive) -> Direction {
-  if track.position == drive.position { drive.arrived } else { drive.arrived.opposite() }
 }
 
 // A glance can fall in an erased stretch, and a side or a last cylinder that's missed is never
