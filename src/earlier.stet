@@ -1,22 +1,9 @@
-// An earlier rescue, as its map and its image tell it, and whether a job can go on from it.
-import ./check
+// An earlier rescue, as its map and its image tell it.
 import ./fields { Address }
 import ./layout { Layout }
-import ./map_reader
-import ./map_writer
 import ./mechanism { Track }
 import ./summary { Outcome, Summary }
 import ./turn { PassLimit }
-
-pub table Refusal | message: Str {
-  bad_map         | "it isn't a map that this program could write"
-  wrong_size      | "its size isn't the one that the map gives"
-  filled_loss     | "it has more than zeros in a range that the map calls lost"
-  guessed_spacing | "its spacing was a guess, so it can't be resumed"
-  finished        | "nothing is left to read"
-  out_of_passes   | "nothing is left to read, so raise --passes to retry its losses"
-  few_witnesses   | "the disk can't be checked, since too few tracks with a pass left have sectors to compare"
-}
 
 pub type Earlier {
   pub readonly summary: Summary,
@@ -29,15 +16,12 @@ pub type Earlier {
     if @has_recovered(address) { @twins.has(address) == @has_twin(address) }
   }
 
-pub fn Earlier.parse(map: Str, take image: List<u8>) -> Earlier {
-  claim if succeeds {
-    map_writer.draw(result.summary) == map and result.image.value == old image
-  }
+pub fn Earlier.new(take summary: Summary, take image: List<u8>) -> Earlier {
+  proved require summary.layout.is_spacing_clear and summary.is_complete()
+  proved require image.size == summary.layout.sector_count() * summary.layout.sector_size()
+  claim identical(result.summary, old summary) and result.image.value == old image
 
-  if map_reader.is_without_layout(map) { fail Refusal.wrong_size }  // That job saved no image.
-  summary = map_reader.read(map) else fail Refusal.bad_map
   size = fields.sector_size(summary.layout.size_code)
-  if image.size != summary.outcomes.size * size { fail Refusal.wrong_size }
   var recovered = Map<Address, [u8]>()
   for place, address in summary.layout.addresses() {
     invariant every one: Address {
@@ -49,15 +33,11 @@ pub fn Earlier.parse(map: Str, take image: List<u8>) -> Earlier {
       }
     }
 
-    bytes = image[place * size..(place + 1) * size]
     if not summary.outcomes[place].is_lost {
-      recovered[address] = bytes
-    } else if bytes.any(byte => byte != 0) {
-      fail Refusal.filled_loss
+      recovered[address] = image[place * size..(place + 1) * size]
     }
   }
 
-  if not summary.layout.is_spacing_clear { fail Refusal.guessed_spacing }
   twins = twins_among(recovered)
 
   // That's just the bytes that `image_at` gives, for the sectors that `has_recovered` names.
@@ -178,7 +158,7 @@ pub fn Earlier.pass_count(self, track: Track) -> Size {
   Int(track.index() < first.index())
 }
 
-fn Earlier.is_unread(self, track: Track) -> Bool {
+pub fn Earlier.is_unread(self, track: Track) -> Bool {
   track.position % @layout().spacing == 0 and @pass_count(track) == 0
 }
 
@@ -188,19 +168,4 @@ pub fn Earlier.losses_on(self, track: Track) -> Int {
 
 pub fn Earlier.tracks_with_a_pass_left(self, pass_limit: PassLimit) -> List<Track> {
   @layout().tracks().filter(track => @pass_count(track) < pass_limit)
-}
-
-// Why a job with this limit of passes can't go on from here, or none if it can.
-pub fn Earlier.refusal(self, pass_limit: PassLimit) -> Refusal? {
-  readable = @tracks_with_a_pass_left(pass_limit)
-  can_retry = readable.any(track => @losses_on(track) > 0)
-  if not can_retry and not mechanism.all_tracks().any(track => @is_unread(track)) {
-    if @summary.outcomes.any(outcome => outcome.is_lost) { return :out_of_passes }
-
-    // With nothing lost or unread, the pass that was stopped was the look past the end.
-    can_look = @layout().tracks_past_the_end().any(track => @pass_count(track) < pass_limit)
-    if @summary.ending is not :out_of_revolutions or not can_look { return :finished }
-  }
-
-  if check.is_possible(self, pass_limit) { none } else { :few_witnesses }
 }

@@ -6,6 +6,7 @@ import ./layout { Layout }
 import ./mechanism { Direction, Track, revolution_time }
 import ./report
 import ./rescue { Rescue, RevolutionLimit }
+import ./resume
 import ./simulator/description { Description }
 import ./simulator/machine { Machine, Visit }
 import ./simulator/samples { machine_holding, machine_with }
@@ -53,7 +54,7 @@ pub fn Run.image(self) -> List<u8> { rescue.image(@rescue().findings, @layout())
 pub fn Run.map(self) -> Text { report.map(@rescue()) }
 
 // What a later job would read from this one's folder.
-pub fn Run.saved(self) -> Earlier { Earlier.parse(@map(), @image()) }
+pub fn Run.saved(self) -> Earlier { resume.parse(@map(), @image()) }
 
 // One for each pass, in order.
 pub fn Run.visits(self) -> [Visit] { @machine.visits }

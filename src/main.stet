@@ -7,10 +7,11 @@ import io
 import json
 import system
 import ./controller { Controller }
-import ./earlier { Earlier, Refusal }
+import ./earlier { Earlier }
 import ./report
 import ./rescue { Rescue, RevolutionLimit }
 import ./results
+import ./resume { Refusal }
 import ./simulator/description { Description }
 import ./simulator/disk { Disk }
 import ./simulator/machine { Machine }
@@ -66,7 +67,7 @@ fn load_machine(description_file: Path, contents_file: Path?) -> Machine {
 
 fn load_earlier(folder: Path, pass_limit: PassLimit) -> Earlier {
   earlier = results.load(folder)
-  if earlier.refusal(pass_limit) is some(refusal) { fail refusal }
+  if resume.refusal(earlier, pass_limit) is some(refusal) { fail refusal }
   earlier
 }
 
@@ -97,7 +98,7 @@ fn main() -> u8 {
       match options.resume {
         some(source) => from is some(earlier)
           and results.is_loaded(source.path(), earlier)
-          and earlier.refusal(pass_limit) is none
+          and resume.refusal(earlier, pass_limit) is none
         none => from is none
       }
     }

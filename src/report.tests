@@ -1,5 +1,5 @@
-import ./earlier { Earlier }
 import ./jobs { earlier_of, run_job }
+import ./resume
 import ./simulator/description { Damage, Description }
 import ./simulator/samples { fault_at, small, small_with }
 
@@ -172,7 +172,7 @@ const map_with_a_spent_pass = """
 test "a sector that an older version's check left unread is retried" {
   var image = samples.contents_of(small)
   image[7552..7680].fill(0)
-  earlier = Earlier.parse(map_with_a_spent_pass, image)
+  earlier = resume.parse(map_with_a_spent_pass, image)
   expect run_job(small, passes: 2, earlier: earlier).map().contains(" 11  ....+        2\n")
 
   // If something is wrong with it, the retry says what.

@@ -2,10 +2,11 @@
 // later job may load them.
 import codec
 import io
-import ./earlier { Earlier, Refusal }
+import ./earlier { Earlier }
 import ./map_writer
 import ./mechanism
 import ./rescue { Rescue }
+import ./resume { Refusal }
 
 // No job writes more than these, so they only keep a stray file from filling the memory. An image
 // has at most 256 sectors of 1024 bytes on a track, and a map has under 32 bytes for each sector.
@@ -22,7 +23,7 @@ pub fn load(folder: Path) -> Earlier {
 
   map = io.read(map_file(folder), max_bytes: largest_map)
   image = io.read(image_file(folder), max_bytes: largest_image)
-  Earlier.parse(map.utf8() else fail Refusal.bad_map, image)
+  resume.parse(map.utf8() else fail Refusal.bad_map, image)
 }
 
 pub spec fn is_loaded(folder: Path, earlier: Earlier) -> Bool {

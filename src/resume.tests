@@ -1,7 +1,5 @@
-// Jobs that go on from an earlier rescue, judged by the simulated drive's own record.
-import ./earlier { Earlier }
+import ./earlier { whole }
 import ./jobs { Run, earlier_of, run_job }
-import ./map_reader
 import ./mechanism { Direction, Track, revolution_time }
 import ./rescue { RevolutionLimit }
 import ./simulator/description { Damage, Description }
@@ -11,7 +9,70 @@ import ./simulator/samples {
   contents_of, contents_without, fault_at, small, small_with, two_bad_sectors,
 }
 import ./summary { Summary }
-import ./turn { PassLimit }
+
+// Rescues that are refused.
+
+test "an image of another size is refused" {
+  map = map_writer.draw(whole().summary)
+  size = each(0, 175 * 128 - 1, 175 * 128 + 1, 176 * 128)
+  expect parse(map, List.filled(size, u8(1))) fails :wrong_size
+  expect parse("No sector header could be read in 181.6 revolutions.\n", []) fails :wrong_size
+  expect parse("", []) fails :bad_map
+}
+
+test "an image with a byte in a lost range is refused" {
+  var files = whole()
+  files.lose(16)
+  files.image[each(2048, 2175)] = 1
+  expect files.parse() fails :filled_loss
+}
+
+test "a guessed spacing is refused, but a bad image comes first" {
+  var files = whole()
+  files.summary.layout.is_spacing_clear = false
+  for place in 5..175 { files.lose(place) }
+  expect files.parse() fails :guessed_spacing
+  files.image[640] = 1
+  expect files.parse() fails :filled_loss
+}
+
+test "something must be left to read, even if the disk can't be checked either" {
+  var files = whole()
+  files.fill(0, 175, 0xe5)
+  expect refusal(files.parse(), 5) == :finished
+  files.lose(16)
+  files.summary.passes[3] = 4
+  expect refusal(files.parse(), each(1, 4)) == :out_of_passes
+  expect refusal(files.parse(), 5) == :few_witnesses
+}
+
+test "after a disk change, the tracks outside the layout are left to read" {
+  var files = whole()
+  files.summary.ending = :disk_changed
+  expect refusal(files.parse(), 2) is none and refusal(files.parse(), 1) == :few_witnesses
+}
+
+test "after a limit, the look past the end is left to read, but only if nothing is lost" {
+  var files = whole()
+  files.summary.ending = :out_of_revolutions
+  expect refusal(files.parse(), 2) is none and refusal(files.parse(), 1) == :finished
+  files.summary.passes.fill(2)
+  expect refusal(files.parse(), 2) == :few_witnesses
+  files.lose(16)
+  expect refusal(files.parse(), 2) == :out_of_passes
+}
+
+test "it takes four witnesses, on tracks with a pass left" {
+  var files = whole()
+  files.fill(0, 175, 0xe5)
+  files.lose(16)
+  for place in [0, 1, 50, 174] { files.image[place * 128 + each(0, 127)] = u8(place) }
+  expect refusal(files.parse(), 2) is none
+  files.summary.passes[10] = 2
+  expect refusal(files.parse(), 2) == :few_witnesses
+}
+
+// Jobs that go on from an earlier rescue, judged by the simulated drive's own record.
 
 fn Run.summary(self) -> Summary {
   map_reader.read(@map()) else panic("a resumed job's map can be resumed")
@@ -41,7 +102,7 @@ test "wherever a healthy disk was changed, one pass on each track gets all of it
   var resumed = 0
   for ms in 1400..4400 by 20 {
     earlier = earlier_of(Description { ..small, swap_after_ms: u32(ms) })
-    if earlier.refusal(1) is not none { continue }
+    if refusal(earlier, 1) is not none { continue }
     done = run_job(small, passes: 1, earlier: earlier)
     expect done.image() == contents_of(small) and not done.summary().outcomes.has(:retried)
     resumed += 1
@@ -136,7 +197,7 @@ fn resumable(
   first = run_job(described, first_passes, revolutions)
   if first.rescue().layout?.is_spacing_clear != true { return none }
   earlier = first.saved()
-  if earlier.refusal(pass_limit) is none { earlier } else { none }
+  if refusal(earlier, pass_limit) is none { earlier } else { none }
 }
 
 test "a disk of any format, cleaned and resumed, gives what a plain model of one job does" (
@@ -264,7 +325,7 @@ test "however many jobs there are and however they end, a recovered sector is ri
     }
 
     pass_limit = 1 + attempt.passes % 5
-    if earlier.refusal(pass_limit) is not none { continue }
+    if refusal(earlier, pass_limit) is not none { continue }
     allowed: RevolutionLimit? = attempt.revolutions.map(drawn_limit => 1 + Int(drawn_limit))
     done = run_job(described, pass_limit, allowed, earlier)
     if done.job is none { continue }

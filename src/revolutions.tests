@@ -5,6 +5,7 @@ import ./map_reader
 import ./mechanism { revolution_time }
 import ./report
 import ./rescue { RevolutionLimit }
+import ./resume
 import ./simulator/description { Damage, Description }
 import ./simulator/drawn { DrawnDisk }
 import ./simulator/machine { Visit }
@@ -142,7 +143,7 @@ fn Chain.new(described: Description, revolutions: RevolutionLimit) -> Chain {
 }
 
 fn Chain.resume(edit self, described: Description, revolutions: RevolutionLimit?) {
-  expect @latest.refusal(5) is none
+  expect resume.refusal(@latest, 5) is none
   next = run_job(described, revolutions: revolutions, earlier: @latest)
   @latest = next.saved()
   @visits.extend(next.visits())
@@ -160,7 +161,7 @@ test "wherever the limit stops the first passes, a resumed job gets the rest of 
     var chain = Chain.new(described, revolutions)
     if chain.latest.summary.ending is :out_of_revolutions { chain.resume(described, none) }
     expect chain.latest.image.value == contents_of(described)
-    expect chain.latest.refusal(5) == :finished
+    expect resume.refusal(chain.latest, 5) == :finished
   }
 }
 
@@ -172,7 +173,8 @@ test "short jobs in a row get to the end, and don't read the tracks outside the 
     if chain.latest.summary.first_unread is not none { chain.resume(described, 8) }
   }
 
-  expect chain.latest.refusal(5) == :finished and chain.latest.image.value == contents_of(described)
+  expect resume.refusal(chain.latest, 5) == :finished
+    and chain.latest.image.value == contents_of(described)
   for position in 0..mechanism.position_count by 2 {
     expect chain.visits_to(mechanism.Track { position, side: 1 }) == 1
   }
@@ -225,7 +227,7 @@ test "short jobs in a row get every sector that reads from only one direction" {
   }
 
   var chain = Chain.new(described, 20)
-  while chain.latest.refusal(5) is none { chain.resume(described, 20) }
+  while resume.refusal(chain.latest, 5) is none { chain.resume(described, 20) }
   expect chain.latest.summary.recovered_count() == 2880
   expect chain.latest.image.value == contents_of(described)
 }
@@ -261,7 +263,7 @@ test "however a disk's end was hidden and its jobs were stopped, it's whole when
   if is_unnoticed and (silence is :dirt or passes == 1) { return }
 
   var chain = Chain { latest: first.saved(), visits: [] }
-  while chain.latest.refusal(5) is none {
+  while resume.refusal(chain.latest, 5) is none {
     chain.resume(after, later_limit.map(limit => 10 + Int(limit)))
   }
 

@@ -68,16 +68,23 @@ pub fn Schedule.next_turn(edit self, findings: Findings, drive: Drive) -> Turn? 
 
   // A retry may show more of the layout, such as a sector number that no first pass could read.
   disk = @infer_layout(findings) else return @next_search_for_header(findings)
-
-  // The cylinder past the end may only have seemed blank, so it gets a look from the other
-  // direction.
-  looks = disk.tracks_past_the_end().filter(track => @pass_count(track) == 1)
+  looks = looks_due(disk, @pass_limit, track => @pass_count(track))
   if findings.earlier is none {
     return @next_retry(disk.tracks() + looks, findings, disk, drive)
   }
 
   // No map remembers a look, so short jobs in a row would each spend their revolutions on it first.
   @next_retry(disk.tracks(), findings, disk, drive) else @next_retry(looks, findings, disk, drive)
+}
+
+// The cylinder past the end may only have seemed blank, so after its first pass it gets one look
+// from the other direction. `resume.refusal` asks this too, to tell whether a job has work left.
+pub fn looks_due(
+  disk: Layout,
+  pass_limit: PassLimit,
+  pass_count: fn(Track) -> Size,
+) -> List<Track> {
+  disk.tracks_past_the_end().filter(track => pass_count(track) == 1 and pass_limit > 1)
 }
 
 pub fn Schedule.infer_layout(self, findings: Findings) -> Layout? {

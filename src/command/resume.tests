@@ -3,8 +3,8 @@ import file_details
 import server/scenarios {
   CommandResult, check_concurrent, main_host, read_file, read_file_bytes, run_command, write_file,
 }
-import ../earlier { Refusal }
 import ../main { expect_saved, expect_stopped, labels_without, saved_image, with_tool, write_disk }
+import ../resume { Refusal }
 import ../simulator/description { Damage, Description }
 import ../simulator/samples { fault_at, small, small_with, two_bad_sectors }
 
