@@ -19,9 +19,9 @@ pub const track_count = 2 * position_count
 
 pub fn Track.index(self) -> Int { 2 * @position + @side }
 
-pub fn all_tracks() -> List<Track> {
+// In order of their indexes.
+pub const all_tracks: List<Track> =
   List.filled_by(track_count, index => Track { position: index / 2, side: index % 2 })
-}
 
 // The steps from one cylinder to the next. A 40-track disk has them two apart.
 pub type Spacing = Int where 1 <= it <= 2

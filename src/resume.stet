@@ -42,7 +42,7 @@ pub fn parse(map: Str, take image: List<u8>) -> Earlier {
 // Why a job with this limit of passes can't go on from here, or none if it can.
 pub fn refusal(earlier: Earlier, pass_limit: PassLimit) -> Refusal? {
   can_retry = earlier.tracks_with_a_pass_left(pass_limit).any(track => earlier.losses_on(track) > 0)
-  if not can_retry and not mechanism.all_tracks().any(track => earlier.is_unread(track)) {
+  if not can_retry and not mechanism.all_tracks.any(track => earlier.is_unread(track)) {
     if earlier.summary.outcomes.any(outcome => outcome.is_lost) { return :out_of_passes }
 
     // With nothing lost or unread, the pass that was stopped was the look past the end.

@@ -117,8 +117,8 @@ test "after a disk change, the unread tracks come first, and may extend the layo
   earlier =
     earlier_of(Description { ..long, damage: long.damage + [no_side_1], swap_after_ms: 4000 })
   done = run_job(Description { ..long, damage: [] }, earlier: earlier)
-  unread = mechanism.all_tracks()
-    .filter(track => track.position % 2 == 0 and earlier.pass_count(track) == 0)
+  unread =
+    mechanism.all_tracks.filter(track => track.position % 2 == 0 and earlier.pass_count(track) == 0)
   expect earlier.layout().cylinders == 35 and earlier.layout().sides == 1
   expect done.visits()[1..=unread.size].map(visit => visit.track) == unread
   expect done.cylinders()[1 + unread.size..].sorted() == [3, 6, 40, 40]

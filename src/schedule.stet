@@ -23,10 +23,7 @@ pub type Schedule {
 } where passes.size == track_count, approaches.size == track_count
 
 pub fn Schedule.new(pass_limit: PassLimit, findings: Findings) -> Schedule {
-  Schedule {
-    pass_limit,
-    passes: mechanism.all_tracks().map(track => findings.earlier_passes(track)),
-  }
+  Schedule { pass_limit, passes: mechanism.all_tracks.map(track => findings.earlier_passes(track)) }
 }
 
 pub fn Schedule.pass_count(self, track: Track) -> Size { @passes[track.index()] }
@@ -98,7 +95,7 @@ fn Schedule.next_search_for_header(self, findings: Findings) -> Turn? {
   }
 
   if findings.earlier is not none { return none }  // What's been heard contradicts its layout.
-  track = try mechanism.all_tracks()
+  track = try mechanism.all_tracks
     .filter(track => findings.on(track).is_formatted() and @pass_count(track) < @pass_limit)
     .min_by(track => @pass_count(track))
   Turn { track, approach: @next_approach(track), goal: :retry(revolution_time) }
@@ -162,12 +159,9 @@ fn listening_time(recovered: [Int], slots: Int, arrival: Int) -> Int {
 pub fn Schedule.first_unread(self, spacing: Spacing) -> Track? {
   claim if result is some(track) { @pass_count(track) == 0 } else { @has_read_every_track(spacing) }
 
-  for index, passes in @passes {
-    track = Track { position: index / 2, side: index % 2 }
-    if passes == 0 and track.position % spacing == 0 { return track }
-  }
-
-  none
+  try mechanism.all_tracks.first_where(
+    track => @pass_count(track) == 0 and track.position % spacing == 0
+  )
 }
 
 pub spec fn Schedule.has_read_every_track(self, spacing: Spacing) -> Bool {
