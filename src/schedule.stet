@@ -23,12 +23,20 @@ pub type Schedule {
 } where passes.size == track_count, approaches.size == track_count
 
 pub fn Schedule.new(pass_limit: PassLimit, findings: Findings) -> Schedule {
+  claim result.pass_limit == pass_limit and result.spacing is none
+  claim every track: Track { result.pass_count(track) == findings.earlier_passes(track) }
+
+  prove every track: Track { mechanism.all_tracks[track.index()] == track }
   Schedule { pass_limit, passes: mechanism.all_tracks.map(track => findings.earlier_passes(track)) }
 }
 
 pub fn Schedule.pass_count(self, track: Track) -> Size { @passes[track.index()] }
 
 pub fn Schedule.record(edit self, turn: Turn) {
+  claim every track: Track {
+    @pass_count(track) == (old self).pass_count(track) + Int(track == turn.track)
+  }
+
   @passes[turn.track.index()] += 1
   @approaches[turn.track.index()] = turn.approach
 }
@@ -38,6 +46,7 @@ pub fn Schedule.next_turn(edit self, findings: Findings, drive: Drive) -> Turn? 
   claim @pass_limit == old @pass_limit and @passes == old @passes
   claim if old @spacing is not none { @spacing == old @spacing }
   claim if @spacing != old @spacing { @spacing == clear_spacing(findings) }
+  claim if @spacing != old @spacing { any clear_spacing(_) returned found { found == @spacing } }
   claim if result is some(turn) { @pass_count(turn.track) < @pass_limit }
   claim if result is some(turn) and findings.needs_check() {
     findings.earlier is some(earlier) and check.tracks(earlier, @pass_limit).has(turn.track)
