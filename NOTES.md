@@ -24,61 +24,61 @@
     that stops no pass changes nothing in the image, the map or the exit code.
 
 ## Other rules that a user would notice
+README.md explains the terms. A *mark* is the start of a header, which is heard even if the header is bad.
+
+### In any job
 - A disk has one rate, one sector size and one range of sector numbers, with at least four sectors
   on a track, evenly spaced.
-- Probing for the data rate is part of a track's first pass.
-- First passes arrive moving outward at positions 0 and 1, inward at 2 and 3, and so on. A track's
-  later passes alternate.
-- A disk ends at the last cylinder where a mark was heard, rounded up to a usual count (35, 40, 77 or
-  80), since a loss that's reported wrongly does less harm than one that's hidden.
-- Every position at the disk's spacing gets a first pass on both sides, even past its last cylinder,
-  in one job or another. On side 1 until something has been heard there, except
-  on every seventh cylinder, and from position 80 on after a silent cylinder, that pass gives up
-  after a quarter of a revolution of silence. A probe gives each rate the same quarter. So a damaged
-  track may be missed by its first pass, which with `--passes 1` is its only one.
-- Until a good header is read, only tracks where a mark was heard are retried, so a disk that seems
-  blank isn't. If none is ever read, there's a map but no image.
+- Probing for the data rate gives each rate a quarter of a revolution, and is part of a first pass.
+- First passes arrive moving outward at positions 0 and 1, inward at 2 and 3, and so on.
+- Every position at the disk's spacing gets a first pass on both sides, even past its last cylinder.
+  That pass is a *glance*, which gives up after a quarter of a revolution of silence, from position 80
+  on after a silent cylinder, and on side 1 until a mark is heard there, except on every seventh cylinder.
+- A disk's length, before it's rounded up, goes by the last cylinder where a mark was heard.
+- Until a good header is read, only tracks where a mark was heard are retried. If none is ever read,
+  there's a map but no image.
 - The spacing is clear once there's a mark at an odd position, or two more cylinders' numbers fit one
-  spacing than the other. Until then it's a guess, which a retry may change, and every position gets
-  a first pass. The map warns of a guess, and under one, sectors past cylinder 0 are zeros, marked S.
-- A sector that's gone from every track is noticed by timing, on either side: a track has the fewest
-  slots that fit every gap and number heard. The sector's number is a guess: the range is taken to
-  start at 1 if it can, and otherwise at the lowest number heard.
-- The cylinder past the end gets a second pass, from the other direction, even on a healthy disk, if
-  the limits allow. A first job makes it in its first round of retries. No job spends more looks than
-  that on finding where a disk ends.
-- After a disk change, what came from the first disk is saved. The map doesn't count a pass that the
-  change cut short.
+  spacing than the other. Until then it's a guess, which a retry may change.
+- A track has the fewest sectors that fit every number heard, and every gap between marks, on either
+  side. If some numbers weren't heard, the range starts at 1 if it can, or else at the lowest one heard.
+- The map warns of the sector numbers just when the first or the last is `H` or `?` on every track.
+- The look past the end is one more pass on each of the layout's sides, from the other direction. Even a
+  healthy disk gets it, if the limits allow. A first job makes it in its first round of retries.
+- The map doesn't count a pass that a disk change cut short.
+- A job only writes `?` on a track whose count is 0, or where the earlier map had it. The legend blames a
+  disk change, unless the map says where the limit of revolutions stopped the first passes.
+- The count of revolutions includes spin-up and seeks, so a limit of 1 or 2 makes no pass. Simulated
+  time takes no real time.
 - The small file that tries the folder is shorter than any map, but has a name of 39 bytes, which the
   folder's path must leave room for. A folder that the job made stays, even if nothing is saved in it.
-- A job waits for any other that's using its folder.
-- The count of revolutions includes spin-up and seeks. Simulated time takes no real time.
-- Spin-up takes 2.5 revolutions, so a limit of 1 or 2 turns the disk that far and makes no pass.
-- If the limit leaves tracks unread, the map names the first of them, and warns that the disk may have
-  more. Its legend for `?` then doesn't speak of a disk change.
 
-### In a resumed job
-- EARLIER is refused before FOLDER is looked at or made. It isn't locked, and a link that leads its
-  map or its image out of the folder is refused.
-- A map is one that this program could write if drawing it again gives the same bytes, its layout is
-  one that a job could find, and its symbols agree with its passes and warnings.
-- A track with a count of 0 is unread, even if the pass that was cut short got all of its sectors.
-- After a limit that left tracks unread, the first passes go on from the track that the map names.
-  Tracks before it that are outside the layout count as having had one pass.
-- The look past the end comes last even in the job that finishes the first passes. It only covers the
-  layout's sides.
-- A check pass lasts a whole revolution, and the direction changes with each cylinder. Over a track
-  whose count is 0 it's the first pass, and takes what it can read, marked `.`. Any other takes what
-  it can, marked `+`, once no track is unread. Until then, a lost sector that it could have taken
-  keeps the earlier map's symbol, or is `H` if that map didn't list it.
-- A retry of a track that this job's check has read comes from the opposite direction to the check's.
+### Whether a rescue can be resumed
+- The first reason to refuse that applies, in README.md's order, is the one given. That's before FOLDER
+  is looked at or made. EARLIER isn't locked, and a link that leads its map or image out of it is refused.
+- A map is spoiled unless drawing it again gives the same bytes, its layout is one that a job could find,
+  and its symbols agree with its passes and warnings. An image is spoiled if it has the wrong size, or
+  more than zeros in a lost range.
 - An older version's map may lack the warning about sector numbers, or have `?` beside a count above 0,
   which is a loss to retry.
-- A check that `--revolutions` stops has ended short: nothing is saved, the exit code is 5, and no map
-  counts its passes.
+- If nothing is lost or unread, but the limit of revolutions stopped the look past the end, that look is
+  left to read, given `--passes 2` or more.
+
+### In a resumed job
+- A track with a count of 0 is unread, even if the pass that was cut short got all of its sectors.
+- A map has no counts outside its layout, so tracks there count as 1, and a later job may repeat the look
+  past the end. They count as 0 after a disk change, or from the track where first passes stopped.
+- The check gives one pass each to tracks that have a witness and a pass left: those with fewest losses
+  first, then fewest passes, then latest in the image. Each pass lasts a whole revolution, and the
+  direction changes with each cylinder, whichever way an earlier job came.
+- Over an unread track, a check pass is the first pass, and what it takes is `.`. Over any other, what it
+  takes is `+`. A sector that it may not take yet keeps the earlier map's symbol, or is `H` if it had none.
 - The check has passed once a fourth witness matches, even if the disk is changed later in that pass.
-- The rate, the spacing and the sector size are the earlier map's. Cylinders, sides and slots on a
+- After the check come the unread tracks, then the retries, and last the look past the end. If that shows
+  more of the disk, the job retries the new losses, and then looks past the new end.
+- The job first comes to a track from the direction that one unbroken job would use for a pass of that
+  number. If its check has read the track, the retry comes from the opposite direction to the check's.
+- The rate, the spacing and the sector size are the earlier map's. Cylinders, sides and sectors on a
   track are never fewer than it has, and its sector numbers stand until what's heard contradicts them.
-  If no layout fits both that map and what's heard, it isn't the same disk, and the exit code is 5.
+  Only this job's timing is known. If no layout fits both that map and what's heard, the exit code is 5.
 - The earlier layout's tracks count as formatted, so none of them gets only a glance.
 - The total of revolutions is the earlier map's figure plus this job's, as each is printed.
