@@ -46,7 +46,10 @@ pub fn Schedule.next_turn(edit self, findings: Findings, drive: Drive) -> Turn? 
   claim @pass_limit == old @pass_limit and @passes == old @passes
   claim if old @spacing is not none { @spacing == old @spacing }
   claim if @spacing != old @spacing { @spacing == clear_spacing(findings) }
-  claim if @spacing != old @spacing { any clear_spacing(_) returned found { found == @spacing } }
+  claim if @spacing != old @spacing {
+    any clear_spacing(_) returned found { found == @spacing }
+  }
+
   claim if result is some(turn) { @pass_count(turn.track) < @pass_limit }
   claim if result is some(turn) and findings.needs_check() {
     findings.earlier is some(earlier) and check.tracks(earlier, @pass_limit).has(turn.track)
